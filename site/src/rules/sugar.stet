@@ -1,0 +1,46 @@
+// Amounts of sugar. They're whole milligrams, so that no rounding can make or lose any.
+import ./flavor { Flavor }
+
+pub type Milligrams = Int where it >= 0
+
+// How much there is of each flavor, in the order of `Flavor.all`.
+pub type Sugar { amounts: List<Milligrams> }
+  claim @amounts.size == Flavor.all.size
+
+pub fn Sugar.new() -> Sugar {
+  claim every flavor: Flavor { result.amount(flavor) == 0 }
+  claim result.total() == 0
+
+  Sugar { amounts: List.filled(Flavor.all.size, 0) }
+}
+
+pub fn Sugar.amount(self, flavor: Flavor) -> Milligrams { @amounts[Int(flavor)] }
+
+pub fn Sugar.total(self) -> Milligrams { @amounts.sum() }
+
+pub fn Sugar.add(edit self, flavor: Flavor, weight: Milligrams) {
+  claim @amount(flavor) == old @amount(flavor) + weight
+  claim every other: Flavor { other == flavor or @amount(other) == old @amount(other) }
+  claim @total() == old @total() + weight
+
+  @amounts[Int(flavor)] += weight
+}
+
+// Takes away `part / whole` of each flavor, and returns it. What's rounded off one flavor is
+// carried to the next, so the weight that's taken doesn't depend on the mix of flavors.
+pub fn Sugar.split_off(edit self, part: Int, whole: Int) -> Sugar {
+  require 0 <= part <= whole and whole > 0
+  claim every flavor: Flavor {
+    @amount(flavor) + result.amount(flavor) == old @amount(flavor)
+  }
+
+  var taken = List<Milligrams>(), carry = 0
+  for i in 0..@amounts.size {
+    due = @amounts[i] * part + carry
+    taken.push(due / whole)
+    @amounts[i] -= due / whole
+    carry = due % whole
+  }
+
+  Sugar { amounts: taken }
+}
