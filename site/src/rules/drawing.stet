@@ -1,0 +1,72 @@
+// What the user draws: ropes of sugar on a round pad, and a flavor to pack around them.
+import ./flavor { Flavor }
+
+// The pad is a circle in a square grid of cells, with one cell at its very center.
+pub const pad_size = 399
+pub const pad_center = 199
+
+// These keep a drawing quick to lay out, and small enough for the browser to save.
+pub const max_ropes = 150
+pub const max_bends = 600
+
+pub type Coordinate = Int where 0 <= it < pad_size
+pub data Cell { x: Coordinate, y: Coordinate }
+
+// The radius is in cells.
+pub table Thickness | label: Str | radius: u8 {
+  fine              | "Fine"     | 6
+  medium            | "Medium"   | 13
+  thick             | "Thick"    | 24
+  jumbo             | "Jumbo"    | 44
+}
+
+// A rope runs straight from each cell of its path to the next. With one cell, it's a dot.
+pub data Rope { flavor: Flavor, thickness: Thickness, path: List<Cell> }
+  where 1 <= path.size <= max_bends
+
+// Later ropes lie on top of earlier ones.
+pub data Drawing { ropes: List<Rope> = [], filler: Flavor = :vanilla } where ropes.size <= max_ropes
+
+// One straight stretch of a rope, with round ends.
+pub data Stretch { from: Cell, to: Cell, radius: u8 }
+
+pub fn is_on_pad(x: Int, y: Int) -> Bool {
+  4 * (square(x - pad_center) + square(y - pad_center)) <= square(pad_size)
+}
+
+pub fn Rope.stretches(self) -> List<Stretch> {
+  List.filled_by(@path.size, i => {
+    Stretch { from: @path[max(i - 1, 0)], to: @path[i], radius: @thickness.radius }
+  })
+}
+
+pub fn Stretch.left(self) -> Int { min(@from.x, @to.x) - Int(@radius) }
+pub fn Stretch.right(self) -> Int { max(@from.x, @to.x) + Int(@radius) }
+pub fn Stretch.top(self) -> Int { min(@from.y, @to.y) - Int(@radius) }
+pub fn Stretch.bottom(self) -> Int { max(@from.y, @to.y) + Int(@radius) }
+
+pub fn Stretch.covers(self, x: Int, y: Int) -> Bool {
+  claim if (x, y) == (@from.x, @from.y) or (x, y) == (@to.x, @to.y) { result }
+
+  @left() <= x <= @right() and @top() <= y <= @bottom() and @is_within_radius(x, y)
+}
+
+fn Stretch.is_within_radius(self, x: Int, y: Int) -> Bool {
+  (run, rise) = (@to.x - @from.x, @to.y - @from.y)
+  (dx, dy) = (x - @from.x, y - @from.y)
+  along = dx * run + dy * rise
+  length_squared = square(run) + square(rise)
+  if along <= 0 { return square(dx) + square(dy) <= square(@radius) }
+  if along >= length_squared {
+    return square(x - @to.x) + square(y - @to.y) <= square(@radius)
+  }
+
+  square(dx * rise - dy * run) <= square(@radius) * length_squared
+}
+
+fn square(n: Int) -> Int { n * n }
+
+// The position of the rope that shows at this cell.
+pub fn Drawing.rope_at(self, cell: Cell) -> Size? {
+  @ropes.find_last_where(rope => rope.stretches().any(stretch => stretch.covers(cell.x, cell.y)))
+}
