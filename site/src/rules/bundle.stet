@@ -1,0 +1,59 @@
+// The pieces of a bundle, and which of them is where.
+import ./flavor { Flavor }
+
+pub const min_ring = 3
+pub const max_ring = 12
+
+// The way around a bundle is counted in ticks. Every size of ring divides this number.
+pub const ticks_around = 27_720_000
+
+pub type Tick = Int where 0 <= it < ticks_around
+
+// An upright copy has its top away from the bundle's center.
+pub type Pose = upright | mirrored | upside_down
+
+// A piece is a length cut from the rod, or else a plain rope of the same size.
+pub type Piece = cut(Pose) | plain(Flavor)
+
+// The ring goes clockwise from the top.
+pub data Bundle { ring: List<Piece>, center: Piece? = none } where min_ring <= ring.size <= max_ring
+
+pub fn Piece.is_copy(self) -> Bool { self is :cut(_) }
+
+pub fn Bundle.pieces(self) -> List<Piece> {
+  if @center is some(center) { @ring + [center] } else { @ring }
+}
+
+// How many lengths the rod has to be cut into.
+pub fn Bundle.copy_count(self) -> Int {
+  claim result
+    == @ring.count(piece => piece.is_copy()) + (if @center is some(:cut(_)) { 1 } else { 0 })
+
+  @pieces().count(piece => piece.is_copy())
+}
+
+pub fn Bundle.ticks_a_seat(self) -> Int {
+  claim result * @ring.size == ticks_around
+
+  ticks_around / @ring.size
+}
+
+// The position in the ring of the piece that's this far around, from where the first one begins.
+pub fn Bundle.seat_at(self, tick: Tick) -> Int {
+  // Nothing is in the ring but what was placed there.
+  claim 0 <= result < @ring.size
+
+  // Each piece fills one equal arc, and the arcs are in the order of the pieces.
+  claim every seat in 0..@ring.size {
+    (result == seat) == (seat * @ticks_a_seat() <= tick < (seat + 1) * @ticks_a_seat())
+  }
+
+  tick / @ticks_a_seat()
+}
+
+// Going once around meets the first piece, and then each of the others, with none skipped or met
+// twice.
+pub proof fn keeps_its_order(bundle: Bundle, tick: Tick) {
+  claim bundle.seat_at(0) == 0 and bundle.seat_at(ticks_around - 1) == bundle.ring.size - 1
+  claim if tick > 0 { 0 <= bundle.seat_at(tick) - bundle.seat_at(tick - 1) <= 1 }
+}
