@@ -1,0 +1,122 @@
+// Follows a speck of a cut face back through every layer, to where its sugar came from.
+import ../shapes/mold { Mold }
+import ../shapes/outline { Outline, Spot }
+import ../shapes/rosette { Rosette }
+import ./bundle { Bundle, Piece, Pose, ticks_around }
+import ./drawing { pad_center, pad_size }
+import ./face { Jacket, Layer }
+import ./flavor { Flavor }
+
+// A jacket adds a fifth to the rod, so what's inside it reaches the square root of 5/6.
+const reach_inside_jacket = (5.0 / 6.0).sqrt()
+const stripes_a_side = 12.0
+
+// A cell of the picture, or sugar that was added at a later step.
+pub type Source = drawn(cell: Int) | added(Flavor)
+
+// A layer, with its outlines worked out ahead.
+type Shell = wrapped(Jacket) | packed(inside: Outline, filler: Flavor) | bundled(Rosette, Bundle)
+
+// Where a spot was before a layer was made, unless its sugar came with that layer.
+type Origin = inside(Spot) | added(Flavor)
+
+// The shells go from the outside in.
+pub type Tracer { shells: List<Shell>, circle: Outline }
+
+pub fn Tracer.new(layers: [Layer]) -> Tracer {
+  Tracer { shells: layers.reversed().map(shell_of), circle: Mold.round.outline() }
+}
+
+fn shell_of(layer: Layer) -> Shell {
+  match layer {
+    :wrapped(jacket) => :wrapped(jacket)
+    :packed(shape, filler) => {
+      inside = shape.outline()
+      :packed(inside.scaled(1.0 / inside.radius()), filler)
+    }
+    :bundled(tip, placed) => :bundled(rosette_of(tip, placed), placed)
+  }
+}
+
+pub fn rosette_of(tip: Mold, placed: Bundle) -> Rosette {
+  Rosette(tip, placed.ring.size, placed.center is not none)
+}
+
+pub fn Tracer.source_of(self, start: Spot) -> Source {
+  var spot = start
+  for shell in @shells {
+    match @origin_of(spot, shell) {
+      :inside(earlier) => spot = earlier
+      :added(flavor) => return :added(flavor)
+    }
+  }
+
+  // A petal's outline trims its corners a little, so a spot in one can reach just past the edge.
+  point = @circle.point_at(Spot { turn: spot.turn, reach: min(spot.reach, 0.998) })
+  :drawn(coordinate_of(point.y) * pad_size + coordinate_of(point.x))
+}
+
+fn coordinate_of(offset: F64) -> Int {
+  (F64(pad_center) + offset * F64(pad_center) + 0.5).floor().to_int_clamped(0, pad_size - 1)
+}
+
+fn Tracer.origin_of(self, spot: Spot, shell: Shell) -> Origin {
+  match shell {
+    :wrapped(jacket) => origin_in_jacket(spot, jacket)
+    :packed(inside, filler) => {
+      earlier = inside.spot_at(@circle.point_at(spot))
+      if earlier.reach <= 1.0 { :inside(earlier) } else { :added(filler) }
+    }
+    :bundled(petals, placed) => origin_in_bundle(spot, petals, placed)
+  }
+}
+
+fn origin_in_jacket(spot: Spot, jacket: Jacket) -> Origin {
+  if spot.reach <= reach_inside_jacket {
+    return :inside(Spot { turn: spot.turn, reach: spot.reach / reach_inside_jacket })
+  }
+
+  stripe = (spot.turn.abs() * stripes_a_side + 0.5).floor().to_int_clamped()
+  :added(if stripe % 2 == 0 { jacket.flavor } else { jacket.stripe })
+}
+
+fn origin_in_bundle(spot: Spot, petals: Rosette, placed: Bundle) -> Origin {
+  // The first piece is centered on the top, so it begins half a seat before it.
+  ticks_a_seat = placed.ticks_a_seat()
+  from_top = (spot.turn * F64(ticks_around / 2)).floor().to_int_clamped()
+  tick = (from_top + ticks_a_seat / 2).floor_mod(ticks_around)
+  seat = placed.seat_at(tick)
+  turn = 2.0 * F64(tick - seat * ticks_a_seat) / F64(ticks_a_seat) - 1.0
+  point = petals.wedge.point_at(Spot { turn, reach: spot.reach })
+
+  if placed.center is some(center) and petals.core_wedge is some(core_wedge) {
+    in_core = core_wedge.spot_at(point)
+    if in_core.reach <= 1.0 {
+      around = wrap_turn((2.0 * F64(seat) + in_core.turn) / F64(petals.count))
+      return origin_in_piece(Spot { turn: around, reach: in_core.reach }, center)
+    }
+  }
+
+  origin_in_piece(petals.petal.spot_at(point - petals.petal_center), placed.ring[seat])
+}
+
+fn origin_in_piece(spot: Spot, piece: Piece) -> Origin {
+  match piece {
+    :cut(pose) => :inside(posed(spot, pose))
+    :plain(flavor) => :added(flavor)
+  }
+}
+
+// Moves a spot as a pose does. Doing that twice puts it back.
+pub fn posed(spot: Spot, pose: Pose) -> Spot {
+  match pose {
+    :upright => spot
+    :mirrored => Spot { turn: -spot.turn, reach: spot.reach }
+    :upside_down => Spot { turn: wrap_turn(spot.turn + 1.0), reach: spot.reach }
+  }
+}
+
+// A turn that goes past the bottom comes up the left side.
+fn wrap_turn(turn: F64) -> F64 {
+  if turn > 1.0 { turn - 2.0 } else { turn }
+}
