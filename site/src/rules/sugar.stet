@@ -26,6 +26,13 @@ pub fn Sugar.add(edit self, flavor: Flavor, weight: Milligrams) {
   @amounts[Int(flavor)] += weight
 }
 
+pub fn Sugar.add_all(edit self, more: Sugar) {
+  claim every flavor: Flavor { @amount(flavor) == old @amount(flavor) + more.amount(flavor) }
+  claim @total() == old @total() + more.total()
+
+  for i, weight in more.amounts { @amounts[i] += weight }
+}
+
 // Takes away `part / whole` of each flavor, and returns it. What's rounded off one flavor is
 // carried to the next, so the weight that's taken doesn't depend on the mix of flavors.
 pub fn Sugar.split_off(edit self, part: Int, whole: Int) -> Sugar {

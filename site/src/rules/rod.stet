@@ -1,0 +1,132 @@
+// A rod of sugar, and what a candy maker can do to it.
+//
+// A rod's thickness isn't stored. It's worked out from its sugar and its length, so there's no way
+// to make one thinner except to make it longer.
+import math { pi }
+import ../shapes/mold { Mold }
+import ./bundle { Bundle }
+import ./face { Face, Jacket }
+import ./flavor { Flavor }
+import ./sugar { Sugar }
+
+// Lengths are in millimeters.
+pub const first_length = 120
+pub const max_length = 5000
+pub const min_length = 10
+pub const slice_length = 8
+
+// Thicknesses are in milligrams for each millimeter of length. These are 10 and 200 mm across.
+const min_thickness = 118
+const max_thickness = 47_124
+
+const milligrams_a_cubic_millimeter = 1.5
+
+pub type Length = Int where min_length <= it <= max_length
+
+pub table Refusal | message: Str {
+  not_longer      | "Rolling can only make the rod longer."
+  too_thin        | "The rod won't stretch any further. Bundle it, or slice it."
+  too_thick       | "That would be too thick to handle. Roll the rod thinner first."
+  too_short       | "The rod is too short for that. Roll it longer first."
+  same_shape      | "The rod already has that shape."
+  no_gaps         | "A round rod has no gaps to pack. Pinch it or bundle it first."
+  no_copies       | "A bundle needs at least one copy of the rod."
+}
+
+pub type Rod { pub readonly sugar: Sugar, pub readonly length: Length, pub readonly face: Face }
+
+pub fn Rod.new(take sugar: Sugar) -> Rod { Rod { sugar, length: first_length, face: Face {} } }
+
+pub fn Rod.thickness(self) -> Int { @sugar.total() / @length }
+
+// How many millimeters across it is, or would be if it were round.
+pub fn Rod.width(self) -> F64 { @width_at(F64(@length)) }
+
+pub fn Rod.width_at(self, length: F64) -> F64 {
+  2.0 * (F64(@sugar.total()) / milligrams_a_cubic_millimeter / length / pi).sqrt()
+}
+
+pub fn Rod.longest(self) -> Int { min(max_length, @sugar.total() / min_thickness) }
+
+pub fn Rod.roll(edit self, length: Length) {
+  claim succeeds == (old @length < length <= old @longest())
+  claim identical(self, if fails { old self } else { Rod { ..old self, length } })
+
+  if length > @longest() { fail Refusal.too_thin }
+  if length <= @length { fail Refusal.not_longer }
+  @length = length
+}
+
+pub fn Rod.pinch(edit self, form: Mold) {
+  if @face.shape == :pinched(form) { fail Refusal.same_shape }
+  @face.shape = :pinched(form)
+}
+
+// Cuts the whole rod into as many lengths as the bundle has copies, and squeezes them together.
+// This and the next two return the fresh sugar that they took.
+pub fn Rod.bundle(edit self, placed: Bundle) -> Sugar {
+  claim if succeeds {
+    @face.layers == old @face.layers + [:bundled(old @face.shape.tip(), placed)]
+      and @length == old @length / placed.copy_count()
+  }
+
+  copies = placed.copy_count()
+  if copies == 0 { fail Refusal.no_copies }
+  length = Length.of(@length / copies) else fail Refusal.too_short
+  fresh = plain_ropes(placed, @sugar.total() / copies)
+  @thicken(fresh, length)
+  tip = @face.shape.tip()
+  @face.layers.push(:bundled(tip, placed))
+  @face.shape = :flower(tip, placed.ring.size)
+  fresh
+}
+
+fn plain_ropes(placed: Bundle, weight: sugar.Milligrams) -> Sugar {
+  claim every flavor: Flavor {
+    result.amount(flavor) == weight * placed.pieces().count(piece => piece == :plain(flavor))
+  }
+
+  var fresh = Sugar()
+  for piece in placed.pieces() {
+    if piece is :plain(flavor) { fresh.add(flavor, weight) }
+  }
+
+  fresh
+}
+
+pub fn Rod.wrap(edit self, jacket: Jacket) -> Sugar {
+  var fresh = Sugar()
+  fresh.add(jacket.flavor, @sugar.total() / 10)
+  fresh.add(jacket.stripe, @sugar.total() / 10)
+  @thicken(fresh, @length)
+  @face.layers.push(:wrapped(jacket))
+  fresh
+}
+
+// Fills the hollows around a shaped rod, which makes it round again without squashing that shape.
+pub fn Rod.pack(edit self, filler: Flavor) -> Sugar {
+  if @face.shape == :pinched(:round) { fail Refusal.no_gaps }
+  var fresh = Sugar()
+  fresh.add(filler, @sugar.total() * @face.shape.gaps_a_thousand() / 1000)
+  @thicken(fresh, @length)
+  @face.layers.push(:packed(@face.shape, filler))
+  @face.shape = :pinched(:round)
+  fresh
+}
+
+fn Rod.thicken(edit self, fresh: Sugar, length: Length) {
+  if (@sugar.total() + fresh.total()) / length > max_thickness { fail Refusal.too_thick }
+  @sugar.add_all(fresh)
+  @length = length
+}
+
+// There's always an end left to hold.
+pub fn Rod.most_slices(self) -> Int { (@length - min_length) / slice_length }
+
+// Returns the sugar that's in the slices.
+pub fn Rod.slice(edit self, count: Size) -> Sugar {
+  if count > @most_slices() { fail Refusal.too_short }
+  taken = @sugar.split_off(count * slice_length, @length)
+  @length -= count * slice_length
+  taken
+}
