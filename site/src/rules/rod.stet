@@ -31,6 +31,7 @@ pub table Refusal | message: Str {
   same_shape      | "The rod already has that shape."
   no_gaps         | "A round rod has no gaps to pack. Pinch it or bundle it first."
   no_copies       | "A bundle needs at least one copy of the rod."
+  tray_full       | "There isn't room on the tray for that many."
 }
 
 pub type Rod { pub readonly sugar: Sugar, pub readonly length: Length, pub readonly face: Face }
@@ -125,8 +126,21 @@ pub fn Rod.most_slices(self) -> Int { (@length - min_length) / slice_length }
 
 // Returns the sugar that's in the slices.
 pub fn Rod.slice(edit self, count: Size) -> Sugar {
+  claim @thickness() >= old @thickness()
+
   if count > @most_slices() { fail Refusal.too_short }
+  proof keeps_thickness(@sugar.total(), @length, count * slice_length)
   taken = @sugar.split_off(count * slice_length, @length)
   @length -= count * slice_length
   taken
+}
+
+// A slice's weight is rounded down, so what's left is at least as thick as it was.
+proof fn keeps_thickness(weight: Int, length: Int, cut: Int) {
+  require weight >= 0 and 0 <= cut < length
+  claim (weight - weight * cut / length) / (length - cut) >= weight / length
+
+  prove (weight - weight * cut / length) * length >= weight * (length - cut)
+  prove weight * (length - cut) >= weight / length * length * (length - cut)
+  prove weight - weight * cut / length >= weight / length * (length - cut)
 }

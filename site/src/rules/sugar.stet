@@ -41,8 +41,18 @@ pub fn Sugar.split_off(edit self, part: Int, whole: Int) -> Sugar {
     @amount(flavor) + result.amount(flavor) == old @amount(flavor)
   }
 
+  claim @total() == old @total() - old @total() * part / whole
+
   var taken = List<Milligrams>(), carry = 0
   for i in 0..@amounts.size {
+    invariant 0 <= carry < whole and taken.size == i and @amounts.size == Flavor.all.size
+    invariant every j in 0..@amounts.size {
+      (old @amounts)[j] == @amounts[j] + (if j < i { taken[j] } else { 0 })
+    }
+
+    invariant ((old @amounts).sum() - @amounts.sum()) * whole + carry
+      == (old @amounts)[..i].sum() * part
+
     due = @amounts[i] * part + carry
     taken.push(due / whole)
     @amounts[i] -= due / whole

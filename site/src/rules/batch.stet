@@ -1,0 +1,81 @@
+// All the sugar in the kitchen: the rod, the slices on the tray, and the account of what went in.
+import ../shapes/mold { Mold }
+import ./bundle { Bundle }
+import ./face { Face, Jacket }
+import ./flavor { Flavor }
+import ./rod { Length, Refusal, Rod }
+import ./sugar { Sugar }
+
+pub const tray_capacity = 120
+
+pub type SliceCount = Int where 1 <= it <= tray_capacity
+
+pub type Step =
+  | roll(Length)
+  | pinch(Mold)
+  | bundle(Bundle)
+  | wrap(Jacket)
+  | pack(Flavor)
+  | slice(SliceCount)
+
+// Slices that were cut in one go. `sugar` is what they have between them.
+pub data Cutting { count: SliceCount, face: Face, width: F64, sugar: Sugar }
+
+pub type Batch {
+  pub readonly rod: Rod,
+  pub readonly tray: List<Cutting>,
+  pub readonly put_in: Sugar,
+}
+  // Every milligram of each flavor that was put in is either in the rod or on the tray.
+  claim every flavor: Flavor {
+    @put_in.amount(flavor) == @rod.sugar.amount(flavor) + @tray.sum(cut => cut.sugar.amount(flavor))
+  }
+
+pub fn Batch.new(drawn: Sugar) -> Batch {
+  claim result.put_in == drawn
+
+  Batch { rod: Rod(drawn), tray: [], put_in: drawn }
+}
+
+pub fn Batch.on_tray(self, flavor: Flavor) -> Int { @tray.sum(cut => cut.sugar.amount(flavor)) }
+
+pub fn Batch.slice_count(self) -> Int { @tray.sum(cut => Int(cut.count)) }
+
+pub fn Batch.most_slices(self) -> Int { min(@rod.most_slices(), tray_capacity - @slice_count()) }
+
+pub fn Batch.apply(edit self, step: Step) {
+  claim if fails { identical(self, old self) }
+
+  // The account can't be balanced by cheating: it never falls, and only rises for a flavor that the
+  // step asks for.
+  claim every flavor: Flavor {
+    gain = @put_in.amount(flavor) - old @put_in.amount(flavor)
+    gain == 0 or (gain > 0 and asks_for(step, flavor))
+  }
+
+  // Whatever the step is, a thinner rod is a longer one.
+  claim if @rod.thickness() < old @rod.thickness() { @rod.length > old @rod.length }
+
+  match step {
+    :roll(length) => @rod.roll(length)
+    :pinch(form) => @rod.pinch(form)
+    :bundle(placed) => @put_in.add_all(@rod.bundle(placed))
+    :wrap(jacket) => @put_in.add_all(@rod.wrap(jacket))
+    :pack(filler) => @put_in.add_all(@rod.pack(filler))
+    :slice(count) => {
+      if @slice_count() + count > tray_capacity { fail Refusal.tray_full }
+      width = @rod.width()
+      taken = @rod.slice(count)
+      @tray.push(Cutting { count, face: @rod.face, width, sugar: taken })
+    }
+  }
+}
+
+spec fn asks_for(step: Step, flavor: Flavor) -> Bool {
+  match step {
+    :bundle(placed) => placed.pieces().count(piece => piece == :plain(flavor)) > 0
+    :wrap(jacket) => flavor == jacket.flavor or flavor == jacket.stripe
+    :pack(filler) => flavor == filler
+    :roll(_) | :pinch(_) | :slice(_) => false
+  }
+}
