@@ -34,6 +34,18 @@ pub fn is_on_pad(x: Int, y: Int) -> Bool {
   4 * (square(x - pad_center) + square(y - pad_center)) <= square(pad_size)
 }
 
+pub fn nearest_cell(x: F64, y: F64) -> Cell {
+  Cell { x: nearest_coordinate(x), y: nearest_coordinate(y) }
+}
+
+fn nearest_coordinate(position: F64) -> Coordinate {
+  (position + 0.5).floor().to_int_clamped(0, pad_size - 1)
+}
+
+pub fn Rope.mirrored(self) -> Rope {
+  Rope { ..self, path: @path.map(cell => Cell { x: pad_size - 1 - cell.x, y: cell.y }) }
+}
+
 pub fn Rope.stretches(self) -> List<Stretch> {
   List.filled_by(@path.size, i => {
     Stretch { from: @path[max(i - 1, 0)], to: @path[i], radius: @thickness.radius }

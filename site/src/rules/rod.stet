@@ -32,6 +32,7 @@ pub table Refusal | message: Str {
   no_gaps         | "A round rod has no gaps to pack. Pinch it or bundle it first."
   no_copies       | "A bundle needs at least one copy of the rod."
   tray_full       | "There isn't room on the tray for that many."
+  too_cold        | "The sugar has set. Undo a step, or start a fresh rod."
 }
 
 pub type Rod { pub readonly sugar: Sugar, pub readonly length: Length, pub readonly face: Face }

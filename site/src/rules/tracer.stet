@@ -3,7 +3,7 @@ import ../shapes/mold { Mold }
 import ../shapes/outline { Outline, Spot }
 import ../shapes/rosette { Rosette }
 import ./bundle { Bundle, Piece, Pose, ticks_around }
-import ./drawing { pad_center, pad_size }
+import ./drawing { nearest_cell, pad_center, pad_size }
 import ./face { Jacket, Layer }
 import ./flavor { Flavor }
 
@@ -53,11 +53,8 @@ pub fn Tracer.source_of(self, start: Spot) -> Source {
 
   // A petal's outline trims its corners a little, so a spot in one can reach just past the edge.
   point = @circle.point_at(Spot { turn: spot.turn, reach: min(spot.reach, 0.998) })
-  :drawn(coordinate_of(point.y) * pad_size + coordinate_of(point.x))
-}
-
-fn coordinate_of(offset: F64) -> Int {
-  (F64(pad_center) + offset * F64(pad_center) + 0.5).floor().to_int_clamped(0, pad_size - 1)
+  cell = nearest_cell((1.0 + point.x) * F64(pad_center), (1.0 + point.y) * F64(pad_center))
+  :drawn(cell.y * pad_size + cell.x)
 }
 
 fn Tracer.origin_of(self, spot: Spot, shell: Shell) -> Origin {

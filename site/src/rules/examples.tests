@@ -1,0 +1,9 @@
+import json
+import ./batch { Batch }
+import ./picture { Picture }
+
+test "every step of an example can be taken, and it reads back from its saved form" {
+  made = each(Example.all).recipe()
+  expect recipe.follow(Batch(Picture(made.drawing).weigh()), made.steps).size == made.steps.size
+  expect json.decode<Recipe>(json.encode(made)) == made
+}
