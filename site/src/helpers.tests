@@ -1,0 +1,39 @@
+// Steps and questions that the page's tests share.
+import json
+import test_tabs { BrowserTab, css, open_blank_tab, wait }
+import ./rules/flavor { Flavor }
+import ./rules/recipe { Recipe }
+
+pub fn open_with(saved: Recipe) -> BrowserTab {
+  tab = open_blank_tab()
+  tab.set_frame_rate(5)
+  tab.store(:local, "recipe", json.encode(saved))
+  tab.visit("/")
+  tab
+}
+
+// Here and below, a position is in hundredths of the canvas's width and height.
+pub fn point(tab: BrowserTab, canvas: Str, x: F64, y: F64) {
+  box = tab.bounding_box(css(canvas))
+  tab.point_at(css(canvas), box.width * x / 100.0, box.height * y / 100.0)
+}
+
+pub fn drag(tab: BrowserTab, canvas: Str, path: [(F64, F64)]) {
+  point(tab, canvas, path[0].0, path[0].1)
+  tab.pointer_down()
+  for (x, y) in path[1..] { point(tab, canvas, x, y) }
+  tab.pointer_up()
+}
+
+// Waits until everything has stopped moving.
+pub fn settle() { wait(3s) }
+
+// The flavor that a pixel looks like, allowing for gloss and shade.
+pub fn flavor_at(tab: BrowserTab, canvas: Str, x: F64, y: F64) -> Flavor? {
+  box = tab.bounding_box(css(canvas))
+  seen = tab.color_at(css(canvas), box.width * x / 100.0, box.height * y / 100.0)
+  if seen.a < 250 { return none }
+  Flavor.all.first_where(taste => {
+    (seen.r - taste.red).abs() + (seen.g - taste.green).abs() + (seen.b - taste.blue).abs() < 60
+  })
+}

@@ -1,0 +1,52 @@
+// The recipe, which is saved in the browser, and all that follows from it. Other files change it
+// only by the functions here, and each of those is one step for Undo.
+import storage
+import extra/undo
+import ./rules/drawing { Cell, Rope, max_ropes }
+import ./rules/examples { Example }
+import ./rules/flavor { Flavor }
+import ./rules/recipe { Recipe }
+
+var history = undo.History<Recipe>.new(max_steps: 100)
+
+// Undo would erase what another tab has done, so its changes clear the history.
+live saved =
+  storage.slot("recipe", Example.strawberry.recipe(), on.outside_change: @history.clear())
+
+pub live design = @saved.value.drawing
+pub live can_undo = @history.can_undo()
+pub live can_redo = @history.can_redo()
+
+fn change(make_change: fn(edit Recipe)) {
+  var changed = copy @saved.value
+  make_change(edit changed)
+  if changed == @saved.value { return }
+  @history.record(@saved.value)
+  @saved.set(changed)
+}
+
+pub fn undo_change() {
+  var earlier = copy @saved.value
+  if @history.undo(edit earlier) { @saved.set(earlier) }
+}
+
+pub fn redo_change() {
+  var later = copy @saved.value
+  if @history.redo(edit later) { @saved.set(later) }
+}
+
+// Returns false if the pad has no room for them.
+pub fn lay_ropes(ropes: [Rope]) -> Bool {
+  if @design.ropes.size + ropes.size > max_ropes { return false }
+  change(it => it.drawing.ropes.extend(ropes))
+  true
+}
+
+pub fn lift_rope(cell: Cell) {
+  position = @design.rope_at(cell) else return
+  change(it => _ = it.drawing.ropes.remove(position))
+}
+
+pub fn clear_pad() { change(it => it.drawing.ropes.clear()) }
+
+pub fn set_filler(filler: Flavor) { change(it => it.drawing.filler = filler) }

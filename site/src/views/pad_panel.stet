@@ -1,0 +1,76 @@
+import browser
+import icons { Icon }
+import ../kitchen
+import ../pad
+import ../paint/brush { fresh_pen }
+import ../paint/ropes
+import ../rules/drawing { Cell, Thickness, nearest_cell }
+import ./swatches { Swatches }
+
+pub view PadPanel() {
+  <section class="panel pad-panel" aria-labelledby="pad-title">
+    <header>
+      <h2 id="pad-title">"Draw"</h2>
+      <p>
+        if pad.tool == :lift {
+          "Press a rope to lift it off."
+        } else {
+          "Each stroke runs through every sweet."
+        }
+      </p>
+    </header>
+    <Pad/>
+    <Swatches label="Rope" chosen={pad.rope_flavor} on.choose={pad.choose_flavor(value)}/>
+    <div class="choices" role="group" aria-label="Thickness">
+      for thickness in Thickness.all {
+        <button
+          aria-pressed={pad.tool == :lay and pad.thickness == thickness}
+          on.click={pad.choose_thickness(thickness)}
+        >
+          <span class="gauge"><span style.width="{thickness.radius / 2 + 2}px"></span></span>
+          {thickness.label}
+        </button>
+      }
+    </div>
+    <Swatches label="Filler" chosen={kitchen.design.filler} on.choose={kitchen.set_filler(value)}/>
+    <div class="choices">
+      <button aria-pressed={pad.is_mirrored} on.click={pad.toggle_mirror()}>
+        <Icon name={icons.flip_horizontal_2}/>"Mirror"
+      </button>
+      <button aria-pressed={pad.tool == :lift} on.click={pad.toggle_lifting()}>
+        <Icon name={icons.eraser}/>"Lift a rope"
+      </button>
+      <button disabled={kitchen.design.ropes.is_empty()} on.click={kitchen.clear_pad()}>
+        <Icon name={icons.trash_2}/>"Clear the pad"
+      </button>
+    </div>
+  </section>
+}
+
+view Pad() {
+  task paint {
+    restart on kitchen.design, pad.fresh_ropes
+
+    await next_draw()
+    pen = fresh_pen(document.element("canvas#pad"), ropes.size) else return
+    ropes.paint(pen, kitchen.design, pad.fresh_ropes)
+  }
+
+  <canvas
+    id="pad"
+    class.lifting={pad.tool == :lift}
+    width="798"
+    height="798"
+    role="img"
+    aria-label="The pad, with {kitchen.design.ropes.size.with_noun("rope", "ropes")}"
+    on.pointerdown={if event.button == 0 { pad.press(event.id, cell_under(event)) }}
+    on.pointermove={pad.move(event.id, cell_under(event))}
+    on.pointerup={pad.release(event.id)}
+    on.pointercancel={pad.cancel(event.id)}
+  ></canvas>
+}
+
+fn cell_under(event: PointerEvent) -> Cell {
+  scale = ropes.size / event.width
+  nearest_cell(event.x * scale - 0.5, event.y * scale - 0.5)
+}
