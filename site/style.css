@@ -55,3 +55,11 @@ main { display: grid; grid-template-columns: minmax(0, 27fr) minmax(0, 36fr) min
 #pad.lifting { cursor: pointer }
 .gauge { display: grid; place-items: center; height: 24px }
 .gauge span { aspect-ratio: 1; border-radius: 50%; background: currentColor }
+
+/* The bench */
+
+.bench-panel { grid-column: span 2 }
+.bench { display: grid; grid-template-columns: minmax(0, 250fr) minmax(0, 620fr); border-radius: 12px; background: linear-gradient(115deg, #c5e6dd, #d9f0e9 30%, #c2e3db 55%, #d3ede6 75%, #bfe1d9) }
+.measures { display: flex; gap: 14px; margin: 0 0 0 auto; padding: 0; list-style: none; color: var(--muted-foreground); font-size: 0.88rem; font-variant-numeric: tabular-nums }
+.measures li { margin: 0 }
+.measures b { color: var(--foreground) }

@@ -4,6 +4,7 @@ import widgets/shortcuts
 import widgets/toasts
 import widgets/tooltips
 import ./kitchen
+import ./views/bench_panel { BenchPanel }
 import ./views/pad_panel { PadPanel }
 
 type Shortcut = undo | redo
@@ -28,6 +29,7 @@ view Page() {
     <Masthead/>
     <main>
       <PadPanel/>
+      <BenchPanel/>
     </main>
     <toasts.ToastList/>
     <tooltips.Tooltips/>

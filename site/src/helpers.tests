@@ -37,3 +37,5 @@ pub fn flavor_at(tab: BrowserTab, canvas: Str, x: F64, y: F64) -> Flavor? {
     (seen.r - taste.red).abs() + (seen.g - taste.green).abs() + (seen.b - taste.blue).abs() < 60
   })
 }
+
+pub fn measures(tab: BrowserTab) -> Text { tab.texts(css(".measures li")).join(", ") }

@@ -2,9 +2,11 @@
 // only by the functions here, and each of those is one step for Undo.
 import storage
 import extra/undo
+import ./rules/batch { Batch }
 import ./rules/drawing { Cell, Rope, max_ropes }
 import ./rules/examples { Example }
 import ./rules/flavor { Flavor }
+import ./rules/picture { Picture }
 import ./rules/recipe { Recipe }
 
 var history = undo.History<Recipe>.new(max_steps: 100)
@@ -14,6 +16,11 @@ live saved =
   storage.slot("recipe", Example.strawberry.recipe(), on.outside_change: @history.clear())
 
 pub live design = @saved.value.drawing
+pub live steps = @saved.value.steps
+pub live art = Picture(@design)
+pub live start = Batch(@art.weigh())
+pub live stages = recipe.follow(@start, @steps)
+pub live current = @stages.last()?.after else @start
 pub live can_undo = @history.can_undo()
 pub live can_redo = @history.can_redo()
 

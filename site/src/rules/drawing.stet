@@ -5,6 +5,9 @@ import ./flavor { Flavor }
 pub const pad_size = 399
 pub const pad_center = 199
 
+// The radius is a hair under half the grid, which gives the pad about 125,000 cells.
+const pad_radius_squared = 39_785
+
 // These keep a drawing quick to lay out, and small enough for the browser to save.
 pub const max_ropes = 150
 pub const max_bends = 600
@@ -31,7 +34,7 @@ pub data Drawing { ropes: List<Rope> = [], filler: Flavor = :vanilla } where rop
 pub data Stretch { from: Cell, to: Cell, radius: u8 }
 
 pub fn is_on_pad(x: Int, y: Int) -> Bool {
-  4 * (square(x - pad_center) + square(y - pad_center)) <= square(pad_size)
+  square(x - pad_center) + square(y - pad_center) <= pad_radius_squared
 }
 
 pub fn nearest_cell(x: F64, y: F64) -> Cell {

@@ -1,0 +1,17 @@
+// The rod's cut face, enlarged to fill its canvas.
+import ../rules/face { Face }
+import ../shapes/point { Point }
+import ./brush { Pen }
+import ./prints
+
+pub const size = 250.0
+
+const center = Point { x: size / 2.0, y: size / 2.0 - 3.0 }
+const span = 220.0
+const depth = 6.0
+const pixels = 400
+
+pub fn paint(pen: Pen, cut: Face) {
+  print = prints.print_of(cut, size: pixels)
+  print.paint_slice(pen, center, span / print.radius, depth)
+}

@@ -1,0 +1,62 @@
+// Pictures of cut faces, which are kept up with the drawing, even in the middle of a stroke.
+import browser
+import ../kitchen
+import ../pad
+import ../rules/face { Face }
+import ../rules/tracer { Tracer }
+import ./candy { Print }
+import ./stencil { Inks, Stencil }
+
+// This is enough for every step of the longest recipe.
+const most_kept = 44
+
+data Kept { face: Face, size: Int, stencil: Stencil, print: Print, edition: Int }
+
+// This goes up whenever the drawing changes. Whatever shows a print has to be painted again then.
+pub var edition = 0
+
+// The one that was used longest ago comes first.
+var kept = List<Kept>()
+
+live inks = mix_inks()
+
+fn mix_inks() -> Inks {
+  var art = copy kitchen.art
+  for rope in pad.fresh_ropes { art.lay(rope) }
+  Inks(art)
+}
+
+task count_editions {
+  restart on kitchen.design, pad.fresh_ropes
+
+  @edition += 1
+}
+
+// `size` is how many pixels across the print is.
+pub fn print_of(cut: Face, size: Int = 200) -> Print {
+  var entry = match @kept.find_where(it => it.size == size and it.face == cut) {
+    some(position) => @kept.remove(position)
+    none => trace_face(cut, size)
+  }
+
+  if entry.edition != @edition {
+    entry.print.ink(entry.stencil, @inks)
+    entry.edition = @edition
+  }
+
+  print = copy entry.print
+  @kept.push(entry)
+  if @kept.size > most_kept { _ = @kept.remove(0) }
+  print
+}
+
+fn trace_face(cut: Face, size: Int) -> Kept {
+  edge = cut.shape.outline()
+  Kept {
+    face: cut,
+    size,
+    stencil: Stencil(edge, Tracer(cut.layers), size),
+    print: Print(edge, size),
+    edition: -1,
+  }
+}

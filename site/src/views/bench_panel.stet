@@ -1,0 +1,54 @@
+import browser
+import ../kitchen
+import ../paint/bench
+import ../paint/brush { fresh_pen }
+import ../paint/closeup
+import ../paint/prints
+import ../words
+
+pub view BenchPanel() {
+  live shown = kitchen.current.rod
+
+  task paint_face {
+    restart on @shown.face, prints.edition
+
+    await next_draw()
+    pen = fresh_pen(document.element("canvas#face"), closeup.size) else return
+    closeup.paint(pen, @shown.face)
+  }
+
+  task paint_rod {
+    restart on @shown, prints.edition
+
+    await next_draw()
+    pen = fresh_pen(document.element("canvas#rod"), bench.width) else return
+    bench.paint(pen, @shown, F64(@shown.length))
+  }
+
+  <section class="panel bench-panel" aria-labelledby="bench-title">
+    <header>
+      <h2 id="bench-title">"The rod"</h2>
+      <ul class="measures">
+        <li><b>{words.width(@shown.width())}</b>" across"</li>
+        <li><b>{words.length(@shown.length)}</b>" long"</li>
+        <li><b>{words.weight(@shown.sugar.total())}</b></li>
+      </ul>
+    </header>
+    <div class="bench">
+      <canvas
+        id="face"
+        width="500"
+        height="500"
+        role="img"
+        aria-label="The rod's cut face, enlarged"
+      ></canvas>
+      <canvas
+        id="rod"
+        width="1240"
+        height="500"
+        role="img"
+        aria-label="The rod on the bench"
+      ></canvas>
+    </div>
+  </section>
+}

@@ -1,0 +1,16 @@
+// How the page says things.
+
+pub fn width(millimeters: F64) -> Text { "{millimeters.to_fixed(0)} mm" }
+
+pub fn length(millimeters: Int) -> Text {
+  if millimeters % 10 == 0 {
+    "{millimeters / 10} cm"
+  } else {
+    "{millimeters / 10}.{millimeters % 10} cm"
+  }
+}
+
+pub fn weight(milligrams: Int) -> Text { "{((milligrams + 500) / 1000).with_commas()} g" }
+
+expect length(120) == "12 cm" and length(1205) == "120.5 cm"
+expect weight(1_200_500) == "1,201 g"
