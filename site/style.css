@@ -6,6 +6,7 @@
   --radius: 10px;
   --font-heading: "Iowan Old Style", "Palatino Linotype", Georgia, serif;
   --paper: light-dark(#fffdf9, #2b2127);
+  --wafer: light-dark(#f8eee4, #3a2e35);
   --blush: light-dark(#ffe6ea, #542636);
 }
 
@@ -37,9 +38,11 @@ main { display: grid; grid-template-columns: minmax(0, 27fr) minmax(0, 36fr) min
 .caption { color: var(--muted-foreground); font-size: 0.8rem }
 .caption b { color: var(--foreground); font-weight: 600 }
 
+.choices button, .sizes button { background: var(--wafer) }
+.choices button:hover:enabled, .sizes button:hover { background: var(--blush) }
 .choices { display: flex; gap: 6px }
 .choices button { flex: 1; flex-direction: column; gap: 2px; min-width: 0; height: auto; padding: 7px 2px; font-size: 0.8rem }
-.choices button[aria-pressed="true"] { border-color: var(--primary); background: var(--blush); color: var(--foreground) }
+.choices button[aria-pressed="true"] { box-shadow: inset 0 0 0 1.5px var(--primary); background: var(--blush); color: var(--foreground) }
 
 .swatches { display: grid; grid-template-columns: repeat(10, minmax(0, 32px)); gap: 3px 5px }
 .swatches .caption { grid-column: 1 / -1 }
@@ -63,3 +66,25 @@ main { display: grid; grid-template-columns: minmax(0, 27fr) minmax(0, 36fr) min
 .measures { display: flex; gap: 14px; margin: 0 0 0 auto; padding: 0; list-style: none; color: var(--muted-foreground); font-size: 0.88rem; font-variant-numeric: tabular-nums }
 .measures li { margin: 0 }
 .measures b { color: var(--foreground) }
+#rod { cursor: ew-resize; touch-action: pan-y }
+
+/* The tools */
+
+.tool-panel [role="tab"] { flex: 1; justify-content: center; padding-inline: 0; font: 700 1.05rem var(--font-heading) }
+.tool-panel [role="tab"][aria-selected="true"] { color: var(--primary-text) }
+.tool { display: flex; flex: 1; flex-direction: column; gap: 12px; margin: 0; padding: 0 }
+.tool > p { font-size: 0.88rem }
+.tool > p b { color: var(--foreground) }
+
+.sizes { display: grid; flex: 1; gap: 8px }
+.sizes button { display: grid; grid-template-columns: 1fr 8.5rem; gap: 16px; height: auto; padding: 10px 16px; text-align: start }
+.sizes small { display: block; color: var(--muted-foreground) }
+.sample span { display: block; border-radius: 20px; background: linear-gradient(#ff96ba 22%, #fff8ea 0 38%, #e22442 0 62%, #f3dccf 0 78%, #d9789c 0); box-shadow: 0 2px 3px #5a203040 }
+
+.molds { flex: 1; flex-wrap: wrap; justify-content: center }
+.molds button { flex: 0 0 calc(25% - 5px) }
+.molds svg { width: 64px; height: 64px; fill: #ff96ba; stroke: #e22442; stroke-width: 0.14; stroke-linejoin: round }
+
+.choices.large { flex: 1 }
+.choices.large button { gap: 8px; font-size: 0.9rem }
+.choices.large svg { width: 34px; height: 34px; color: var(--primary-text) }

@@ -6,6 +6,7 @@ import widgets/tooltips
 import ./kitchen
 import ./views/bench_panel { BenchPanel }
 import ./views/pad_panel { PadPanel }
+import ./views/tool_panel { ToolPanel }
 
 type Shortcut = undo | redo
 
@@ -30,6 +31,7 @@ view Page() {
     <main>
       <PadPanel/>
       <BenchPanel/>
+      <ToolPanel/>
     </main>
     <toasts.ToastList/>
     <tooltips.Tooltips/>

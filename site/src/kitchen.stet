@@ -2,7 +2,7 @@
 // only by the functions here, and each of those is one step for Undo.
 import storage
 import extra/undo
-import ./rules/batch { Batch }
+import ./rules/batch { Batch, Step }
 import ./rules/drawing { Cell, Rope, max_ropes }
 import ./rules/examples { Example }
 import ./rules/flavor { Flavor }
@@ -57,3 +57,12 @@ pub fn lift_rope(cell: Cell) {
 pub fn clear_pad() { change(it => it.drawing.ropes.clear()) }
 
 pub fn set_filler(filler: Flavor) { change(it => it.drawing.filler = filler) }
+
+// Fails with the reason if the step can't be taken.
+pub fn take_step(step: Step) {
+  var trial = copy @current
+  trial.apply(step)
+  var taken = @stages.map(stage => stage.step)
+  recipe.add_step(edit taken, step)
+  change(it => it.steps = taken)
+}

@@ -1,4 +1,5 @@
 import browser
+import ../hands
 import ../kitchen
 import ../paint/bench
 import ../paint/brush { fresh_pen }
@@ -18,19 +19,19 @@ pub view BenchPanel() {
   }
 
   task paint_rod {
-    restart on @shown, prints.edition
+    restart on @shown, hands.length, prints.edition
 
     await next_draw()
     pen = fresh_pen(document.element("canvas#rod"), bench.width) else return
-    bench.paint(pen, @shown, F64(@shown.length))
+    bench.paint(pen, @shown, F64(hands.length))
   }
 
   <section class="panel bench-panel" aria-labelledby="bench-title">
     <header>
       <h2 id="bench-title">"The rod"</h2>
       <ul class="measures">
-        <li><b>{words.width(@shown.width())}</b>" across"</li>
-        <li><b>{words.length(@shown.length)}</b>" long"</li>
+        <li><b>{words.width(@shown.width_at(F64(hands.length)))}</b>" across"</li>
+        <li><b>{words.length(hands.length)}</b>" long"</li>
         <li><b>{words.weight(@shown.sugar.total())}</b></li>
       </ul>
     </header>
@@ -48,6 +49,10 @@ pub view BenchPanel() {
         height="500"
         role="img"
         aria-label="The rod on the bench"
+        on.pointerdown={if event.button == 0 { hands.press(event.id, event.x / event.width) }}
+        on.pointermove={hands.move(event.id, event.x / event.width)}
+        on.pointerup={hands.release(event.id)}
+        on.pointercancel={hands.cancel(event.id)}
       ></canvas>
     </div>
   </section>

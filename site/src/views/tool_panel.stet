@@ -1,0 +1,115 @@
+// The things that can be done to the rod, with a tab for each.
+import icons { Icon }
+import widgets/tabs
+import ../hands
+import ../kitchen
+import ../rules/face { Jacket }
+import ../rules/flavor { Flavor }
+import ../shapes/mold { Mold }
+import ../words
+import ./swatches { Swatches }
+
+table Tool | label: Str {
+  roll     | "Roll"
+  pinch    | "Pinch"
+  wrap     | "Wrap"
+}
+
+table Stretch | label: Str      | factor: F64 {
+  little      | "A little"      | 1.25
+  double      | "Twice as long" | 2.0
+  half        | "Half as wide"  | 4.0
+}
+
+var tool = Tool.roll
+var sheet = Flavor.cherry
+var stripe = Flavor.vanilla
+
+pub view ToolPanel() {
+  <section class="panel tool-panel" aria-label="Tools">
+    <tabs.Tabs
+      id="tools"
+      aria-label="Tools"
+      items={Tool.all}
+      selected={@tool}
+      on.select={@tool = value}
+    >
+      view label(tab) { {tab.label} }
+    </tabs.Tabs>
+    <tabs.Panel id="tools" class="tool">
+      match @tool {
+        :roll => <RollTool/>
+        :pinch => <PinchTool/>
+        :wrap => <WrapTool/>
+      }
+    </tabs.Panel>
+  </section>
+}
+
+view RollTool() {
+  <p>
+    <b>"Rub back and forth over the rod"</b>
+    " to roll it, or choose a size here. The picture shrinks, and the sugar goes into length."
+  </p>
+  <div class="sizes">
+    for stretch in Stretch.all {
+      length = hands.stretched_by(stretch.factor)
+      <button aria-label={stretch.label} on.click={hands.roll_to(length)}>
+        <span class="sample">
+          <span
+            style.width="{stretch.factor * 25.0}%"
+            style.height="{36.0 / stretch.factor.sqrt()}px"
+          ></span>
+        </span>
+        <span>
+          {stretch.label}
+          <small>
+            "{words.width(kitchen.current.rod.width_at(F64(length)))} × {words.length(length)}"
+          </small>
+        </span>
+      </button>
+    }
+  </div>
+}
+
+view PinchTool() {
+  <p>
+    "Pinching squeezes the picture into a new shape. If you bundle the rod next, that shapes its petals."
+  </p>
+  <div class="choices molds">
+    for form in Mold.all {
+      <button
+        aria-pressed={kitchen.current.rod.face.shape == :pinched(form)}
+        on.click={hands.work(:pinch(form))}
+      >
+        <svg viewBox="-1.7 -1.7 3.4 3.4" aria-hidden="true">
+          <polygon points={corners_of(form)}/>
+        </svg>
+        {form.label}
+      </button>
+    }
+  </div>
+}
+
+fn corners_of(form: Mold) -> Text {
+  form.outline().edge().map(point => "{point.x.to_fixed(2)},{point.y.to_fixed(2)}").join(" ")
+}
+
+view WrapTool() {
+  <p>
+    "A jacket follows the rod's shape. Packing fills the gaps around a pinched or bundled rod, and makes it round again."
+  </p>
+  <Swatches label="Sugar" chosen={@sheet} on.choose={@sheet = value}/>
+  <Swatches label="Stripes" chosen={@stripe} on.choose={@stripe = value}/>
+  <div class="choices large">
+    <button on.click={hands.work(:wrap(Jacket { flavor: @sheet, stripe: @sheet }))}>
+      <Icon name={icons.circle}/>"Plain jacket"
+    </button>
+    <button on.click={hands.work(:wrap(Jacket { flavor: @sheet, stripe: @stripe }))}>
+      <Icon name={icons.circle_dashed}/>"Striped jacket"
+    </button>
+    <button on.click={hands.work(:pack(@sheet))}>
+      <Icon name={icons.paint_bucket}/>"Pack the gaps"
+    </button>
+  </div>
+}
