@@ -88,3 +88,12 @@ main { display: grid; grid-template-columns: minmax(0, 27fr) minmax(0, 36fr) min
 .choices.large { flex: 1 }
 .choices.large button { gap: 8px; font-size: 0.9rem }
 .choices.large svg { width: 34px; height: 34px; color: var(--primary-text) }
+.drops { display: flex; flex-wrap: wrap; place-content: center; gap: 4px; width: 80px; height: 112px }
+.drops .drop { width: 24px }
+
+/* The tray */
+
+.tray { display: grid; flex: 1; place-items: center }
+.tray > * { grid-area: 1 / 1 }
+.tray canvas { max-width: clamp(350px, 100vh - 450px, 480px) }
+.panel .tray p { width: 11rem; color: #fff8ea; font: italic 1.15rem var(--font-heading); text-align: center }

@@ -7,6 +7,7 @@ import ./kitchen
 import ./views/bench_panel { BenchPanel }
 import ./views/pad_panel { PadPanel }
 import ./views/tool_panel { ToolPanel }
+import ./views/tray_panel { TrayPanel }
 
 type Shortcut = undo | redo
 
@@ -32,6 +33,7 @@ view Page() {
       <PadPanel/>
       <BenchPanel/>
       <ToolPanel/>
+      <TrayPanel/>
     </main>
     <toasts.ToastList/>
     <tooltips.Tooltips/>

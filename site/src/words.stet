@@ -1,4 +1,5 @@
 // How the page says things.
+import ./rules/batch { Batch }
 
 pub fn width(millimeters: F64) -> Text { "{millimeters.to_fixed(0)} mm" }
 
@@ -11,6 +12,10 @@ pub fn length(millimeters: Int) -> Text {
 }
 
 pub fn weight(milligrams: Int) -> Text { "{((milligrams + 500) / 1000).with_commas()} g" }
+
+pub fn tray_of(made: Batch) -> Text {
+  "{made.slice_count().with_noun("sweet", "sweets")}, {weight(made.tray.sum(cut => cut.sugar.total()))}"
+}
 
 expect length(120) == "12 cm" and length(1205) == "120.5 cm"
 expect weight(1_200_500) == "1,201 g"

@@ -14,7 +14,7 @@ const ruler_color = "#3f6660"
 
 // `length` is the rod's own, except while it's being rolled.
 pub fn paint(pen: Pen, shown: Rod, length: F64) {
-  print = prints.print_of(shown.face)
+  print = prints.print_of(shown.face, size: prints.large)
   across = shown.width_at(length)
   path = Coil(length, across * print.radius, Point { x: width, y: height - ruler_height })
   points = List.filled_by(path.length.ceil().to_int_clamped(low: 1), i => path.point_at(F64(i)))

@@ -9,9 +9,8 @@ pub const size = 250.0
 const center = Point { x: size / 2.0, y: size / 2.0 - 3.0 }
 const span = 220.0
 const depth = 6.0
-const pixels = 400
 
 pub fn paint(pen: Pen, cut: Face) {
-  print = prints.print_of(cut, size: pixels)
+  print = prints.print_of(cut, size: prints.large)
   print.paint_slice(pen, center, span / print.radius, depth)
 }

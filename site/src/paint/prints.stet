@@ -7,8 +7,12 @@ import ../rules/tracer { Tracer }
 import ./candy { Print }
 import ./stencil { Inks, Stencil }
 
-// This is enough for every step of the longest recipe.
-const most_kept = 44
+// How many pixels across a print is.
+pub const small = 160
+pub const large = 360
+
+// This is enough for every step and every slice of the longest recipe.
+const most_kept = 40
 
 data Kept { face: Face, size: Int, stencil: Stencil, print: Print, edition: Int }
 
@@ -32,8 +36,7 @@ task count_editions {
   @edition += 1
 }
 
-// `size` is how many pixels across the print is.
-pub fn print_of(cut: Face, size: Int = 200) -> Print {
+pub fn print_of(cut: Face, size: Int = small) -> Print {
   var entry = match @kept.find_where(it => it.size == size and it.face == cut) {
     some(position) => @kept.remove(position)
     none => trace_face(cut, size)

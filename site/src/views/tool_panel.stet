@@ -5,14 +5,16 @@ import ../hands
 import ../kitchen
 import ../rules/face { Jacket }
 import ../rules/flavor { Flavor }
+import ../rules/rod { slice_length }
 import ../shapes/mold { Mold }
 import ../words
-import ./swatches { Swatches }
+import ./swatches { Drop, Swatches }
 
 table Tool | label: Str {
   roll     | "Roll"
   pinch    | "Pinch"
   wrap     | "Wrap"
+  slice    | "Slice"
 }
 
 table Stretch | label: Str      | factor: F64 {
@@ -41,6 +43,7 @@ pub view ToolPanel() {
         :roll => <RollTool/>
         :pinch => <PinchTool/>
         :wrap => <WrapTool/>
+        :slice => <SliceTool/>
       }
     </tabs.Panel>
   </section>
@@ -112,4 +115,26 @@ view WrapTool() {
       <Icon name={icons.paint_bucket}/>"Pack the gaps"
     </button>
   </div>
+}
+
+view SliceTool() {
+  live most = kitchen.current.most_slices()
+
+  <p>
+    "Each slice takes {slice_length} mm of the rod. Cut a few, work the rest some more, and cut again for an assortment."
+  </p>
+  <div class="choices large">
+    <button on.click={hands.work(:slice(1))}><Drops count={1}/>"Cut one"</button>
+    <button on.click={hands.work(:slice(6))}><Drops count={6}/>"Cut six"</button>
+    <button disabled={@most == 0} on.click={hands.work(:slice(@most))}>
+      <Drops count={12}/>
+      if @most > 1 { "Cut all {@most}" } else { "Cut the rest" }
+    </button>
+  </div>
+}
+
+view Drops(count: Int) {
+  <span class="drops">
+    for i in 0..count { <Drop taste={Flavor.all[1 + i % 8]}/> }
+  </span>
 }
