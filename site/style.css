@@ -91,6 +91,24 @@ main { display: grid; grid-template-columns: minmax(0, 27fr) minmax(0, 36fr) min
 .drops { display: flex; flex-wrap: wrap; place-content: center; gap: 4px; width: 80px; height: 112px }
 .drops .drop { width: 24px }
 
+/* The bundle */
+
+.ring { display: grid; flex: 1; grid-template-columns: 150px minmax(0, 1fr); gap: 10px; align-items: start }
+.ring .seats { display: flex; flex-wrap: wrap; gap: 4px; margin: 4px 0 0 }
+.ring .seats > li { gap: 0; min-height: 0; margin: 0; padding: 0; border: 0; border-radius: 8px; background: var(--wafer) }
+.ring .seats button { display: grid; place-items: center; width: 20px; min-width: 0; height: 28px; min-height: 0; margin: 0; padding: 0 }
+.seat { display: flex; align-items: center; gap: 2px; font-size: 0.8rem }
+.seat b { width: 15px; text-align: center }
+.symbol { display: grid; flex: none; width: 16px; color: var(--primary-text) }
+.symbol svg { width: 16px; height: 16px; fill: currentColor }
+.pose-mirrored { scale: -1 1 }
+.pose-upside_down { rotate: 180deg }
+.pieces { flex-wrap: wrap }
+.pieces button { flex: auto; flex-direction: row; padding-inline: 6px }
+.squeeze, .squeeze label { display: flex; flex-wrap: wrap; align-items: center; gap: 8px }
+.squeeze select { width: auto }
+.squeeze button { flex: 1 }
+
 /* The tray */
 
 .tray { display: grid; flex: 1; place-items: center }

@@ -8,7 +8,7 @@ import ./candy { Print }
 import ./stencil { Inks, Stencil }
 
 // How many pixels across a print is.
-pub const small = 160
+pub const small = 200
 pub const large = 360
 
 // This is enough for every step and every slice of the longest recipe.

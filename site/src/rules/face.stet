@@ -16,6 +16,11 @@ pub type Layer = wrapped(Jacket) | packed(Shape, Flavor) | bundled(Mold, Bundle)
 // The layers go from the inside out.
 pub data Face { layers: List<Layer> = [], shape: Shape = :pinched(:round) }
 
+pub fn Face.bundled(self, placed: Bundle) -> Face {
+  tip = @shape.tip()
+  Face { layers: @layers + [:bundled(tip, placed)], shape: :flower(tip, placed.ring.size) }
+}
+
 pub fn Shape.outline(self) -> Outline {
   match self {
     :pinched(form) => form.outline()

@@ -77,9 +77,7 @@ pub fn Rod.bundle(edit self, placed: Bundle) -> Sugar {
   length = Length.of(@length / copies) else fail Refusal.too_short
   fresh = plain_ropes(placed, @sugar.total() / copies)
   @thicken(fresh, length)
-  tip = @face.shape.tip()
-  @face.layers.push(:bundled(tip, placed))
-  @face.shape = :flower(tip, placed.ring.size)
+  @face = @face.bundled(placed)
   fresh
 }
 

@@ -8,11 +8,13 @@ import ../rules/flavor { Flavor }
 import ../rules/rod { slice_length }
 import ../shapes/mold { Mold }
 import ../words
+import ./bundle_tool { BundleTool }
 import ./swatches { Drop, Swatches }
 
 table Tool | label: Str {
   roll     | "Roll"
   pinch    | "Pinch"
+  bundle   | "Bundle"
   wrap     | "Wrap"
   slice    | "Slice"
 }
@@ -42,6 +44,7 @@ pub view ToolPanel() {
       match @tool {
         :roll => <RollTool/>
         :pinch => <PinchTool/>
+        :bundle => <BundleTool/>
         :wrap => <WrapTool/>
         :slice => <SliceTool/>
       }
