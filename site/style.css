@@ -93,7 +93,7 @@ main { display: grid; grid-template-columns: minmax(0, 27fr) minmax(0, 36fr) min
 
 /* The bundle */
 
-.ring { display: grid; flex: 1; grid-template-columns: 150px minmax(0, 1fr); gap: 10px; align-items: start }
+.ring { display: grid; flex: 1; grid-template-columns: minmax(0, 41%) minmax(0, 1fr); gap: 10px; align-items: start }
 .ring .seats { display: flex; flex-wrap: wrap; gap: 4px; margin: 4px 0 0 }
 .ring .seats > li { gap: 0; min-height: 0; margin: 0; padding: 0; border: 0; border-radius: 8px; background: var(--wafer) }
 .ring .seats button { display: grid; place-items: center; width: 20px; min-width: 0; height: 28px; min-height: 0; margin: 0; padding: 0 }
@@ -115,3 +115,15 @@ main { display: grid; grid-template-columns: minmax(0, 27fr) minmax(0, 36fr) min
 .tray > * { grid-area: 1 / 1 }
 .tray canvas { max-width: clamp(350px, 100vh - 450px, 480px) }
 .panel .tray p { width: 11rem; color: #fff8ea; font: italic 1.15rem var(--font-heading); text-align: center }
+
+/* The diagram */
+
+.diagram-panel { grid-column: span 2 }
+.diagram { display: grid; grid-template-columns: repeat(auto-fill, minmax(98px, 1fr)); gap: 16px 22px; margin: 0; padding: 0 12px 0 0; list-style: none; outline: none; counter-reset: step }
+.diagram li { position: relative; margin: 0; text-align: center; counter-increment: step; container-type: inline-size }
+.diagram li:not(:last-child)::after { content: "→" / ""; position: absolute; top: 50cqw; left: 100%; width: 22px; translate: 0 -50%; color: #b0808f }
+.diagram b { display: block; font-family: var(--font-heading) }
+.diagram b::before { content: counter(step) ". "; color: var(--primary-text) }
+.diagram small { display: block; color: var(--muted-foreground); font-size: 0.76rem; line-height: 1.3 }
+.diagram button { position: absolute; top: -8px; right: -14px; opacity: 0.55 }
+.diagram li:is(:hover, :focus-within) button { opacity: 1 }

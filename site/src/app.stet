@@ -5,6 +5,7 @@ import widgets/toasts
 import widgets/tooltips
 import ./kitchen
 import ./views/bench_panel { BenchPanel }
+import ./views/diagram_panel { DiagramPanel }
 import ./views/pad_panel { PadPanel }
 import ./views/tool_panel { ToolPanel }
 import ./views/tray_panel { TrayPanel }
@@ -34,6 +35,7 @@ view Page() {
       <BenchPanel/>
       <ToolPanel/>
       <TrayPanel/>
+      <DiagramPanel/>
     </main>
     <toasts.ToastList/>
     <tooltips.Tooltips/>

@@ -66,3 +66,10 @@ pub fn take_step(step: Step) {
   recipe.add_step(edit taken, step)
   change(it => it.steps = taken)
 }
+
+// Drops all but the first `count` steps.
+pub fn keep_steps(count: Int) {
+  var kept = @stages.map(stage => stage.step)
+  kept.truncate(count)
+  change(it => it.steps = kept)
+}

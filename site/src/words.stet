@@ -1,6 +1,10 @@
 // How the page says things.
 import ./rules/batch { Batch }
 import ./rules/bundle { Bundle, Piece }
+import ./rules/drawing { Drawing }
+import ./rules/recipe { Stage }
+
+pub data Caption { title: Text, detail: Text }
 
 pub fn width(millimeters: F64) -> Text { "{millimeters.to_fixed(0)} mm" }
 
@@ -27,7 +31,49 @@ pub fn piece(placed: Piece) -> Text {
   }
 }
 
-pub fn ring(placed: Bundle) -> Text { placed.ring.map(piece).join(", ").lower_ascii() }
+pub fn ring(placed: Bundle) -> Text {
+  is_uniform = placed.ring.all(it => it == :cut(:upright))
+  around = if is_uniform {
+    "{placed.ring.size} copies"
+  } else {
+    placed.ring.map(piece).join(", ").lower_ascii()
+  }
+
+  match placed.center {
+    some(:cut(_)) => "{around}, around a copy"
+    some(:plain(taste)) => "{around}, around {taste.name}"
+    none => around
+  }
+}
+
+// With no stage, this describes the drawing.
+pub fn caption(stage: Stage?, design: Drawing) -> Caption {
+  done = stage else return Caption {
+    title: "Draw",
+    detail: "{design.ropes.size.with_noun("rope", "ropes")}, packed in {design.filler.name}",
+  }
+
+  (was, now) = (width(done.before.rod.width()), width(done.after.rod.width()))
+  match done.step {
+    :roll(long) => Caption { title: "Roll", detail: "from {was} to {now}, and {length(long)} long" }
+    :pinch(:round) => Caption { title: "Pinch", detail: "round again" }
+    :pinch(form) => Caption { title: "Pinch", detail: "into a {form.name}" }
+    :bundle(placed) => Caption { title: "Bundle", detail: ring(placed) }
+    :wrap(jacket) if jacket.flavor == jacket.stripe => Caption {
+      title: "Wrap",
+      detail: "in {jacket.flavor.name}",
+    }
+    :wrap(jacket) => Caption {
+      title: "Wrap",
+      detail: "in {jacket.flavor.name} and {jacket.stripe.name}",
+    }
+    :pack(filler) => Caption { title: "Pack", detail: "the gaps with {filler.name}" }
+    :slice(count) => Caption {
+      title: "Slice",
+      detail: "{count.with_noun("sweet", "sweets")}, {was} across",
+    }
+  }
+}
 
 expect length(120) == "12 cm" and length(1205) == "120.5 cm"
 expect weight(1_200_500) == "1,201 g"

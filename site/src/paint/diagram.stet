@@ -1,10 +1,14 @@
 // The small figures that explain how a rod is put together.
 import browser
 import math { tau }
+import ../rules/drawing { Drawing }
 import ../rules/face { Face }
+import ../rules/recipe { Stage }
+import ../shapes/outline { Outline }
 import ../shapes/point { Point }
-import ./brush { Pen, trace_circle }
+import ./brush { Pen, trace_circle, trace_line }
 import ./prints
+import ./ropes
 
 pub const size = 140.0
 
@@ -12,6 +16,54 @@ const center = Point { x: size / 2.0, y: size / 2.0 }
 const span = 112.0
 const depth = 4.0
 const ink = "#5a2a3c"
+const pencil = "#b0808f"
+
+// With no stage, this shows the drawing.
+pub fn paint(pen: Pen, stage: Stage?, design: Drawing) {
+  done = stage else return paint_drawing(pen, design)
+  cut = done.after.rod.face
+  match done.step {
+    :roll(_) | :pinch(_) => paint_squeeze(pen, done)
+    :bundle(placed) => paint_bundle(pen, cut, placed.ring.size)
+    :wrap(_) | :pack(_) => paint_face(pen, cut)
+    :slice(count) => paint_slices(pen, cut, min(count, 3))
+  }
+}
+
+fn paint_drawing(pen: Pen, design: Drawing) {
+  pen.save()
+  pen.translate((size - span) / 2.0, (size - span) / 2.0)
+  pen.scale(span / ropes.size, span / ropes.size)
+  ropes.paint(pen, design, [])
+  pen.restore()
+}
+
+// The new face, and to the same scale, a dashed line where the old one was.
+fn paint_squeeze(pen: Pen, done: Stage) {
+  earlier = done.before.rod.face.shape.outline().scaled(done.before.rod.width() / 2.0)
+  print = prints.print_of(done.after.rod.face)
+  scale = span / max(2.0 * earlier.radius(), done.after.rod.width() * print.radius)
+  paint_dashes(pen, earlier.scaled(scale))
+  print.paint_slice(pen, center, done.after.rod.width() * scale, depth)
+}
+
+fn paint_dashes(pen: Pen, shape: Outline) {
+  pen.save()
+  trace_line(pen, shape.edge().map(point => center + point))
+  pen.set_line_dash([3.0, 5.0])
+  pen.stroke_style = pencil
+  pen.line_width = 1.4
+  pen.stroke()
+  pen.restore()
+}
+
+fn paint_slices(pen: Pen, cut: Face, count: Int) {
+  print = prints.print_of(cut)
+  for i in 0..count {
+    offset = Point { x: 28.0, y: 18.0 } * (F64(i) - F64(count - 1) / 2.0)
+    print.paint_slice(pen, center + offset, 0.58 * span / print.radius, 1.5 * depth)
+  }
+}
 
 fn paint_face(pen: Pen, cut: Face) {
   print = prints.print_of(cut)
