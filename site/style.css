@@ -127,3 +127,22 @@ main { display: grid; grid-template-columns: minmax(0, 27fr) minmax(0, 36fr) min
 .diagram small { display: block; color: var(--muted-foreground); font-size: 0.76rem; line-height: 1.3 }
 .diagram button { position: absolute; top: -8px; right: -14px; opacity: 0.55 }
 .diagram li:is(:hover, :focus-within) button { opacity: 1 }
+
+/* Smaller screens */
+
+@media (width < 1100px) {
+  main { grid-template-columns: repeat(2, minmax(0, 1fr)) }
+  .bench-panel { order: -1 }
+  .ledger-panel { grid-column: span 2 }
+  .pad-panel { justify-content: start; gap: 16px }
+}
+
+@media (width < 760px) {
+  .shop { padding-inline: 10px }
+  .masthead .row { --gap: 0px }
+  .masthead button { padding-inline: 8px }
+  main { display: flex; flex-direction: column }
+  .bench-panel { order: 0 }
+  .bench { grid-template-columns: minmax(0, 1fr) }
+  #face { width: 60%; margin: 0 auto }
+}

@@ -1,9 +1,12 @@
 // Draw a design, and it becomes a rod of sugar to stretch, bundle and slice into sweets.
 import icons { Icon }
+import widgets/menus
 import widgets/shortcuts
 import widgets/toasts
 import widgets/tooltips
 import ./kitchen
+import ./rules/examples { Example }
+import ./rules/recipe { Recipe }
 import ./views/bench_panel { BenchPanel }
 import ./views/diagram_panel { DiagramPanel }
 import ./views/pad_panel { PadPanel }
@@ -46,6 +49,21 @@ view Masthead() {
   <header class="masthead">
     <h1>"Pictures Through the Candy"</h1>
     <div class="row">
+      <menus.Menu class="ghost">
+        view label() { "Examples" <Icon name={icons.chevron_down}/> }
+        for example in Example.all {
+          <menus.MenuItem on.click={kitchen.open(example.recipe())}>{example.label}</menus.MenuItem>
+        }
+      </menus.Menu>
+      <button
+        class="ghost"
+        data-tip="Keep the drawing, and drop the steps"
+        disabled={kitchen.steps.is_empty()}
+        on.click={kitchen.keep_steps(0)}
+      >
+        "Fresh rod"
+      </button>
+      <button class="ghost" on.click={kitchen.open(Recipe {})}>"Start blank"</button>
       <button
         class="ghost icon"
         aria-label="Undo"

@@ -73,3 +73,5 @@ pub fn keep_steps(count: Int) {
   kept.truncate(count)
   change(it => it.steps = kept)
 }
+
+pub fn open(chosen: Recipe) { change(it => it = chosen) }

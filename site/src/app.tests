@@ -1,0 +1,26 @@
+import test_tabs { css }
+import ./helpers { measures, open_with }
+import ./rules/recipe { Recipe }
+
+with test_tabs
+
+test "an example replaces the recipe, and a fresh rod keeps only its drawing" {
+  tab = open_with(Recipe {})
+  tab.click("Examples")
+  tab.click("Orange wheel")
+  expect tab.has_text(css(".tray-panel p"), "27 sweets")
+  tab.click("Fresh rod")
+  expect tab.texts(css(".diagram li")) == ["Draw 5 ropes, packed in orange"]
+  expect measures(tab) == "84 mm across, 12 cm long, 1,000 g"
+  tab.click("Start blank")
+  expect tab.texts(css(".diagram li")) == ["Draw 0 ropes, packed in vanilla"]
+}
+
+test "the page fits a phone" {
+  tab = open_with(Recipe { steps: [:roll(500), :slice(3)] })
+  tab.resize(360, 800)
+  for tool in ["Roll", "Pinch", "Bundle", "Wrap", "Slice"] {
+    tab.click(tool)
+    expect not tab.overflows_horizontally(css("html"))
+  }
+}
