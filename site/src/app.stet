@@ -5,6 +5,7 @@ import widgets/shortcuts
 import widgets/toasts
 import widgets/tooltips
 import ./kitchen
+import ./poster
 import ./rules/examples { Example }
 import ./rules/recipe { Recipe }
 import ./views/bench_panel { BenchPanel }
@@ -40,6 +41,7 @@ view Page() {
       <TrayPanel/>
       <DiagramPanel/>
     </main>
+    <canvas id="poster" hidden></canvas>
     <toasts.ToastList/>
     <tooltips.Tooltips/>
   </div>
@@ -82,6 +84,7 @@ view Masthead() {
       >
         <Icon name={icons.redo_2}/>
       </button>
+      <button on.click={poster.save()}><Icon name={icons.download}/>"Save picture"</button>
     </div>
   </header>
 }

@@ -1,4 +1,4 @@
-import test_tabs { css }
+import test_tabs { becomes_true, css }
 import ./helpers { measures, open_with }
 import ./rules/recipe { Recipe }
 
@@ -23,4 +23,14 @@ test "the page fits a phone" {
     tab.click(tool)
     expect not tab.overflows_horizontally(css("html"))
   }
+}
+
+test "the tray and the diagram can be saved as a picture" {
+  tab = open_with(Recipe { steps: [:roll(500), :slice(3)] })
+  tab.click("Save picture")
+  expect becomes_true(10s, () => tab.downloads().size == 1)
+  saved = tab.downloads()[0]
+
+  // A PNG has its width and height at these offsets.
+  expect (saved.name, saved.body.be32(16), saved.body.be32(20)) == ("candy.png", 2000, 2410)
 }
