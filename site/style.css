@@ -118,8 +118,8 @@ main { display: grid; grid-template-columns: minmax(0, 27fr) minmax(0, 36fr) min
 
 /* The diagram */
 
-.diagram-panel { grid-column: span 2 }
-.diagram { display: grid; grid-template-columns: repeat(auto-fill, minmax(98px, 1fr)); gap: 16px 22px; margin: 0; padding: 0 12px 0 0; list-style: none; outline: none; counter-reset: step }
+.diagram-panel { grid-column: 1 / -1 }
+.diagram { display: grid; grid-template-columns: repeat(auto-fill, minmax(clamp(84px, 10vw, 124px), 1fr)); gap: 16px 22px; margin: 0; padding: 0 12px 0 0; list-style: none; outline: none; counter-reset: step }
 .diagram li { position: relative; margin: 0; text-align: center; counter-increment: step; container-type: inline-size }
 .diagram li:not(:last-child)::after { content: "→" / ""; position: absolute; top: 50cqw; left: 100%; width: 22px; translate: 0 -50%; color: #b0808f }
 .diagram b { display: block; font-family: var(--font-heading) }
@@ -133,7 +133,6 @@ main { display: grid; grid-template-columns: minmax(0, 27fr) minmax(0, 36fr) min
 @media (width < 1100px) {
   main { grid-template-columns: repeat(2, minmax(0, 1fr)) }
   .bench-panel { order: -1 }
-  .ledger-panel { grid-column: span 2 }
   .pad-panel { justify-content: start; gap: 16px }
 }
 

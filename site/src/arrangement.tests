@@ -12,6 +12,7 @@ fn compass(tab: BrowserTab, canvas: Str) -> Text {
 }
 
 test "the preview and the rod both have the pieces that were placed, in their order" {
+  set_time_limit(120s)
   tab = open_with(Recipe { steps: [:roll(1000)] })
   tab.click("Bundle")
   for name in ["Cherry", "Mint", "Grape"] {

@@ -37,8 +37,6 @@ pub fn Batch.new(drawn: Sugar) -> Batch {
   Batch { rod: Rod(drawn), tray: [], put_in: drawn }
 }
 
-pub fn Batch.on_tray(self, flavor: Flavor) -> Int { @tray.sum(cut => cut.sugar.amount(flavor)) }
-
 pub fn Batch.slice_count(self) -> Int { @tray.sum(cut => Int(cut.count)) }
 
 pub fn Batch.most_slices(self) -> Int { min(@rod.most_slices(), tray_capacity - @slice_count()) }
