@@ -139,7 +139,5 @@ proof fn keeps_thickness(weight: Int, length: Int, cut: Int) {
   require weight >= 0 and 0 <= cut < length
   claim (weight - weight * cut / length) / (length - cut) >= weight / length
 
-  prove (weight - weight * cut / length) * length >= weight * (length - cut)
   prove weight * (length - cut) >= weight / length * length * (length - cut)
-  prove weight - weight * cut / length >= weight / length * (length - cut)
 }
