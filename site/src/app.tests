@@ -1,4 +1,4 @@
-import test_tabs { becomes_true, css }
+import test_tabs { css, wait }
 import ./helpers { measures, open_with }
 import ./rules/recipe { Recipe }
 
@@ -26,9 +26,14 @@ test "the page fits a phone" {
 }
 
 test "the tray and the diagram can be saved as a picture" {
+  set_time_limit(120s)
   tab = open_with(Recipe { steps: [:roll(500), :slice(3)] })
   tab.click("Save picture")
-  expect becomes_true(10s, () => tab.downloads().size == 1)
+
+  // The browser encodes it in real time, which the page's simulated clock outruns. So the deadline
+  // here is the test's own time limit.
+  while tab.downloads().is_empty() { wait(10ms) }
+  expect tab.downloads().size == 1
   saved = tab.downloads()[0]
 
   // A PNG has its width and height at these offsets.
