@@ -18,7 +18,7 @@ pub data Face { layers: List<Layer> = [], shape: Shape = :pinched(:round) }
 
 pub fn Face.bundled(self, placed: Bundle) -> Face {
   tip = @shape.tip()
-  Face { layers: @layers + [:bundled(tip, placed)], shape: :flower(tip, placed.ring.size) }
+  Face { layers: (copy @layers) + [:bundled(tip, placed)], shape: :flower(tip, placed.ring.size) }
 }
 
 pub fn Shape.outline(self) -> Outline {

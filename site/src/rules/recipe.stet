@@ -19,7 +19,7 @@ pub data Stage { step: Step, before: Batch, after: Batch }
 pub fn follow(start: Batch, steps: [Step]) -> List<Stage> {
   var stages = List<Stage>(), after = start
   for step in steps {
-    before = after
+    before = copy after
     after.apply(step) catch _ { continue }
     stages.push(Stage { step, before, after })
   }
@@ -29,7 +29,7 @@ pub fn follow(start: Batch, steps: [Step]) -> List<Stage> {
 
 // Rolling twice running is one roll, and likewise for slicing.
 pub fn add_step(edit steps: List<Step>, step: Step) {
-  match (steps.last(), step) {
+  match (copy steps.last(), step) {
     (some(:roll(_)), :roll(_)) => steps[steps.size - 1] = step
     (some(:slice(earlier)), :slice(more)) => steps[steps.size - 1] = :slice(earlier + more)
     else => {
