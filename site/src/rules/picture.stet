@@ -86,12 +86,53 @@ spec fn is_laid_up_to(
 
 // The sugar that it takes to build a rod with this picture.
 pub fn Picture.weigh(self) -> Sugar {
+  // Each cell of the pad is weighed once, as the flavor that it shows.
+  claim every flavor: Flavor {
+    result.amount(flavor) == milligrams_a_cell * cells_showing(self, flavor, cell_count)
+  }
+
+  // So whatever is drawn, the rod weighs the same.
+  claim result.weight() == milligrams_a_cell * cells_on_pad(cell_count)
+
   var sugar = Sugar()
   for y in 0..pad_size {
+    invariant is_weighed_up_to(y * pad_size, self, sugar)
+
     for x in 0..pad_size {
+      invariant is_weighed_up_to(y * pad_size + x, self, sugar)
+
+      proof counts_one_more(self, x, y)
       if is_on_pad(x, y) { sugar.add(@flavor_at(y * pad_size + x), milligrams_a_cell) }
     }
   }
 
   sugar
+}
+
+spec fn is_weighed_up_to(end: Int, picture: Picture, sugar: Sugar) -> Bool {
+  sugar.weight() == milligrams_a_cell * cells_on_pad(end) and every flavor: Flavor {
+    sugar.amount(flavor) == milligrams_a_cell * cells_showing(picture, flavor, end)
+  }
+}
+
+// These two count the cells before `end`.
+spec fn cells_showing(picture: Picture, flavor: Flavor, end: Int) -> Int {
+  range_list(0, end).count(cell => is_inside(cell) and picture.flavor_at(cell) == flavor)
+}
+
+spec fn cells_on_pad(end: Int) -> Int { range_list(0, end).count(cell => is_inside(cell)) }
+
+spec fn is_inside(cell: Int) -> Bool { is_on_pad(cell % pad_size, cell / pad_size) }
+
+proof fn counts_one_more(picture: Picture, x: Int, y: Int) {
+  require 0 <= x < pad_size and 0 <= y < pad_size
+
+  spec cell = y * pad_size + x
+  claim cells_on_pad(cell + 1) == cells_on_pad(cell) + (if is_on_pad(x, y) { 1 } else { 0 })
+  claim every flavor: Flavor {
+    gain = if is_on_pad(x, y) and picture.flavor_at(cell) == flavor { 1 } else { 0 }
+    cells_showing(picture, flavor, cell + 1) == cells_showing(picture, flavor, cell) + gain
+  }
+
+  prove cell % pad_size == x and cell / pad_size == y
 }

@@ -9,26 +9,33 @@ pub type Sugar { amounts: List<Milligrams> }
 
 pub fn Sugar.new() -> Sugar {
   claim every flavor: Flavor { result.amount(flavor) == 0 }
-  claim result.total() == 0
+  claim result.weight() == 0
 
   Sugar { amounts: List.filled(Flavor.all.size, 0) }
 }
 
 pub fn Sugar.amount(self, flavor: Flavor) -> Milligrams { @amounts[Int(flavor)] }
 
-pub fn Sugar.total(self) -> Milligrams { @amounts.sum() }
+pub fn Sugar.total(self) -> Milligrams {
+  claim result == @weight()
+
+  @amounts.sum()
+}
+
+// The total as claims have it. This one can't overflow, so they hold for any amounts.
+pub spec fn Sugar.weight(self) -> Int { @amounts.sum() }
 
 pub fn Sugar.add(edit self, flavor: Flavor, weight: Milligrams) {
   claim @amount(flavor) == old @amount(flavor) + weight
   claim every other: Flavor { other == flavor or @amount(other) == old @amount(other) }
-  claim @total() == old @total() + weight
+  claim @weight() == old @weight() + weight
 
   @amounts[Int(flavor)] += weight
 }
 
 pub fn Sugar.add_all(edit self, more: Sugar) {
   claim every flavor: Flavor { @amount(flavor) == old @amount(flavor) + more.amount(flavor) }
-  claim @total() == old @total() + more.total()
+  claim @weight() == old @weight() + more.weight()
 
   for i, weight in more.amounts { @amounts[i] += weight }
 }
@@ -41,7 +48,12 @@ pub fn Sugar.split_off(edit self, part: Int, whole: Int) -> Sugar {
     @amount(flavor) + result.amount(flavor) == old @amount(flavor)
   }
 
-  claim @total() == old @total() - old @total() * part / whole
+  claim @weight() == old @weight() - old @weight() * part / whole
+
+  // Each flavor gives up its fair share, to less than a milligram.
+  claim every flavor: Flavor {
+    (result.amount(flavor) * whole - old @amount(flavor) * part).abs() < whole
+  }
 
   var taken = List<Milligrams>(), carry = 0
   for i in 0..@amounts.size {
@@ -50,6 +62,7 @@ pub fn Sugar.split_off(edit self, part: Int, whole: Int) -> Sugar {
       (old @amounts)[j] == @amounts[j] + (if j < i { taken[j] } else { 0 })
     }
 
+    invariant every j in 0..i { (taken[j] * whole - (old @amounts)[j] * part).abs() < whole }
     invariant ((old @amounts).sum() - @amounts.sum()) * whole + carry
       == (old @amounts)[..i].sum() * part
 
