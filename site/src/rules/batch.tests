@@ -81,3 +81,11 @@ test "a full tray takes no more" {
   expect batch.most_slices() == 1
   expect batch.apply(:slice(2)) fails Refusal.tray_full
 }
+
+test "a jacket that would make the rod a hair over 200 mm across is refused" {
+  var batch = Batch(sampler().weigh())
+  batch.apply(:roll(235))
+  batch.apply(:slice(4))
+  batch.apply(:bundle(Bundle { ring: List.filled(9, Piece.cut(:upright)) }))
+  expect batch.apply(:wrap(Jacket { flavor: :lime, stripe: :lime })) fails Refusal.too_thick
+}

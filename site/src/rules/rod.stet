@@ -15,9 +15,10 @@ pub const max_length = 5000
 pub const min_length = 10
 pub const slice_length = 8
 
-// Thicknesses are in milligrams for each millimeter of length. These are 10 and 200 mm across.
+// Thicknesses are in milligrams for each millimeter of length. These are just inside 10 and 200 mm
+// across.
 const min_thickness = 118
-const max_thickness = 47_124
+const max_thickness = 47_123
 
 const milligrams_a_cubic_millimeter = 1.5
 
@@ -36,13 +37,22 @@ pub table Refusal | message: Str {
 }
 
 pub type Rod { pub readonly sugar: Sugar, pub readonly length: Length, pub readonly face: Face }
+  claim min_thickness * @length <= @sugar.weight() <= max_thickness * @length
 
-pub fn Rod.new(take sugar: Sugar) -> Rod { Rod { sugar, length: first_length, face: Face {} } }
+pub fn Rod.new(take sugar: Sugar) -> Rod {
+  require min_thickness * first_length <= sugar.total() <= max_thickness * first_length
+
+  Rod { sugar, length: first_length, face: Face {} }
+}
 
 pub fn Rod.thickness(self) -> Int { @sugar.total() / @length }
 
 // How many millimeters across it is, or would be if it were round.
-pub fn Rod.width(self) -> F64 { @width_at(F64(@length)) }
+pub fn Rod.width(self) -> F64 {
+  claim 10.0 <= result <= 200.0
+
+  @width_at(F64(@length))
+}
 
 pub fn Rod.width_at(self, length: F64) -> F64 {
   2.0 * (F64(@sugar.total()) / milligrams_a_cubic_millimeter / length / pi).sqrt()
@@ -115,7 +125,9 @@ pub fn Rod.pack(edit self, filler: Flavor) -> Sugar {
 }
 
 fn Rod.thicken(edit self, fresh: Sugar, length: Length) {
-  if (@sugar.total() + fresh.total()) / length > max_thickness { fail Refusal.too_thick }
+  proved require length <= @length
+
+  if @sugar.total() + fresh.total() > max_thickness * length { fail Refusal.too_thick }
   @sugar.add_all(fresh)
   @length = length
 }
