@@ -4,6 +4,7 @@ import ./bundle { Bundle }
 import ./face { Face, Jacket }
 import ./flavor { Flavor }
 import ./rod { Length, Refusal, Rod }
+import ./rulebook { Gauge }
 import ./sugar { Sugar }
 
 pub const tray_capacity = 120
@@ -30,9 +31,12 @@ pub type Batch {
   claim every flavor: Flavor {
     @put_in.amount(flavor) == @rod.sugar.amount(flavor) + @tray.sum(cut => cut.sugar.amount(flavor))
   }
+  claim @tray.sum(cut => Int(cut.count)) <= tray_capacity
 
 pub fn Batch.new(drawn: Sugar) -> Batch {
   claim result.put_in == drawn
+  claim result.gauge()
+    == Gauge { weight: drawn.weight(), length: 120, layers: [], shape: :pinched(:round), sweets: 0 }
 
   Batch { rod: Rod(drawn), tray: [], put_in: drawn }
 }
@@ -41,8 +45,41 @@ pub fn Batch.slice_count(self) -> Int { @tray.sum(cut => Int(cut.count)) }
 
 pub fn Batch.most_slices(self) -> Int { min(@rod.most_slices(), tray_capacity - @slice_count()) }
 
+pub spec fn Batch.gauge(self) -> Gauge {
+  Gauge {
+    weight: @rod.sugar.weight(),
+    length: @rod.length,
+    layers: @rod.face.layers,
+    shape: @rod.face.shape,
+    sweets: @tray.sum(cut => Int(cut.count)),
+  }
+}
+
 pub fn Batch.apply(edit self, step: Step) {
   claim if fails { identical(self, old self) }
+
+  // A step is taken just when the rulebook allows it, and then does just what that says.
+  spec was = (old self).gauge()
+  claim succeeds == was.allows(step)
+  claim if succeeds { @gauge() == was.after(step) }
+  claim if succeeds {
+    every flavor: Flavor {
+      @put_in.amount(flavor) == old @put_in.amount(flavor) + was.needs(step, flavor)
+    }
+  }
+
+  // No step strips or rearranges what's already in the face, or touches a sweet that has been cut.
+  claim @rod.face.layers.starts_with(old @rod.face.layers)
+  claim @tray.size >= old @tray.size and identical(@tray[..old @tray.size], old @tray[..])
+
+  // Only slicing adds to the tray, and its sweets have the rod's face.
+  claim if succeeds and step is :slice(count) {
+    @tray.size == old @tray.size + 1
+      and @tray[old @tray.size].count == count
+      and @tray[old @tray.size].face == old @rod.face
+  } else {
+    @tray.size == old @tray.size
+  }
 
   // The account can't be balanced by cheating: it never falls, and only rises for a flavor that the
   // step asks for.

@@ -96,6 +96,8 @@ fn plain_ropes(placed: Bundle, weight: sugar.Milligrams) -> Sugar {
     result.amount(flavor) == weight * placed.pieces().count(piece => piece == :plain(flavor))
   }
 
+  claim result.weight() == weight * placed.pieces().count(piece => piece is :plain(_))
+
   var fresh = Sugar()
   for piece in placed.pieces() {
     if piece is :plain(flavor) { fresh.add(flavor, weight) }

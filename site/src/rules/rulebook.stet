@@ -1,0 +1,71 @@
+// What each step has to do, said plainly. None of this runs: `Batch.apply` is proved to agree with
+// it. Its numbers are written out, so that a slip in one of the code's own is noticed.
+import ./batch { Step }
+import ./bundle { Bundle }
+import ./face { Layer, Shape }
+import ./flavor { Flavor }
+
+// All that a step depends on. It leaves out the drawing, and which flavors the sugar is.
+pub spec data Gauge { weight: Int, length: Int, layers: [Layer], shape: Shape, sweets: Int }
+
+pub spec fn Gauge.allows(self, step: Step) -> Bool {
+  next = @after(step)
+  next.fits() and match step {
+    :roll(length) => length > @length
+    :pinch(form) => @shape != :pinched(form)
+    :bundle(placed) => placed.copy_count() > 0
+    :pack(_) => @shape != :pinched(:round)
+    :wrap(_) | :slice(_) => true
+  }
+}
+
+// A millimeter of rod weighs 118 mg if it's 10 mm across, and 47,123 mg if it's 200.
+pub spec fn Gauge.fits(self) -> Bool {
+  10 <= @length <= 5000 and 118 * @length <= @weight <= 47_123 * @length and @sweets <= 120
+}
+
+pub spec fn Gauge.after(self, step: Step) -> Gauge {
+  match step {
+    :roll(length) => Gauge { ..self, length }
+    :pinch(form) => Gauge { ..self, shape: :pinched(form) }
+    :bundle(placed) => Gauge {
+      ..self,
+      weight: @weight + @piece_weight(placed) * placed.pieces().count(piece => piece is :plain(_)),
+      length: @length / max(placed.copy_count(), 1),
+      layers: @layers + [:bundled(@shape.tip(), placed)],
+      shape: :flower(@shape.tip(), placed.ring.size),
+    }
+    :wrap(jacket) => Gauge {
+      ..self,
+      weight: @weight + 2 * (@weight / 10),
+      layers: @layers + [:wrapped(jacket)],
+    }
+    :pack(filler) => Gauge {
+      ..self,
+      weight: @weight + @gaps(),
+      layers: @layers + [:packed(@shape, filler)],
+      shape: :pinched(:round),
+    }
+    :slice(count) => Gauge {
+      ..self,
+      weight: @weight - @weight * (8 * count) / @length,
+      length: @length - 8 * count,
+      sweets: @sweets + count,
+    }
+  }
+}
+
+// How much fresh sugar of this flavor the step takes.
+pub spec fn Gauge.needs(self, step: Step, flavor: Flavor) -> Int {
+  match step {
+    :bundle(placed) => @piece_weight(placed) * placed.pieces().count(it => it == :plain(flavor))
+    :wrap(jacket) => (if flavor == jacket.flavor { @weight / 10 } else { 0 })
+      + (if flavor == jacket.stripe { @weight / 10 } else { 0 })
+    :pack(filler) => if flavor == filler { @gaps() } else { 0 }
+    :roll(_) | :pinch(_) | :slice(_) => 0
+  }
+}
+
+spec fn Gauge.piece_weight(self, placed: Bundle) -> Int { @weight / max(placed.copy_count(), 1) }
+
+spec fn Gauge.gaps(self) -> Int { @weight * @shape.gaps_a_thousand() / 1000 }
