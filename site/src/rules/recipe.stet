@@ -3,7 +3,9 @@
 import json { Json }
 import ./batch { Batch, Step }
 import ./drawing { Drawing }
+import ./picture { Picture }
 import ./rod { Refusal }
+import ./rulebook { Gauge }
 
 pub const max_steps = 30
 
@@ -17,8 +19,19 @@ pub data Stage { step: Step, before: Batch, after: Batch }
 
 // The page only records steps that can be taken. If a saved recipe has another, it's skipped.
 pub fn follow(start: Batch, steps: [Step]) -> List<Stage> {
+  claim result.map(stage => stage.step) == start.gauge().takes(steps)
+  claim last_gauge(start, result) == start.gauge().after_all(steps)
+
+  // Each stage begins where the one before it ended, and does what the rulebook says.
+  claim is_unbroken(start, result)
+
   var stages = List<Stage>(), after = start
-  for step in steps {
+  for i, step in steps {
+    invariant stages.map(stage => stage.step) == start.gauge().takes(steps[..i])
+    invariant after.gauge() == start.gauge().after_all(steps[..i])
+    invariant identical(after, stages.last()?.after else start)
+    invariant is_unbroken(start, stages)
+
     before = copy after
     after.apply(step) catch _ { continue }
     stages.push(Stage { step, before, after })
@@ -27,11 +40,52 @@ pub fn follow(start: Batch, steps: [Step]) -> List<Stage> {
   stages
 }
 
+spec fn last_gauge(start: Batch, stages: [Stage]) -> Gauge {
+  (stages.last()?.after else start).gauge()
+}
+
+spec fn is_unbroken(start: Batch, stages: [Stage]) -> Bool {
+  every i, stage in stages {
+    identical(stage.before, if i == 0 { start } else { stages[i - 1].after })
+      and stage.after.gauge() == stage.before.gauge().after(stage.step)
+  }
+}
+
+// Changing the drawing never drops a step or a sweet, or changes the rod's size.
+pub proof fn any_drawing_will_do(one: Picture, other: Picture, steps: [Step]) {
+  claim if Batch(one.weigh()) returns start and Batch(other.weigh()) returns other_start {
+    if follow(start, steps) returns stages and follow(other_start, steps) returns other_stages {
+      stages.map(stage => stage.step) == other_stages.map(stage => stage.step)
+        and last_gauge(start, stages) == last_gauge(other_start, other_stages)
+    }
+  }
+}
+
 // Rolling twice running is one roll, and likewise for slicing.
 pub fn add_step(edit steps: List<Step>, step: Step) {
+  // If the steps could be taken one by one, they still can, and leave as much rod and as many
+  // sweets.
+  claim every start: Gauge {
+    if succeeds and start.fits() and start.allows_all(old steps + [step]) {
+      (merged, apart) = (start.after_all(steps), start.after_all(old steps + [step]))
+      start.allows_all(steps) and merged == Gauge { ..apart, weight: merged.weight }
+    }
+  }
+
   match (copy steps.last(), step) {
     (some(:roll(_)), :roll(_)) => steps[steps.size - 1] = step
-    (some(:slice(earlier)), :slice(more)) => steps[steps.size - 1] = :slice(earlier + more)
+    (some(:slice(earlier)), :slice(more)) => {
+      prove every start: Gauge {
+        before = start.after_all(steps[..steps.size - 1])
+        if start.fits() and start.allows_all(steps + [step]) {
+          before.allows(:slice(earlier + more))
+        }
+      } by {
+        rulebook.cuts_add_up(start.after_all(steps[..steps.size - 1]), earlier, more)
+      }
+
+      steps[steps.size - 1] = :slice(earlier + more)
+    }
     else => {
       if steps.size >= max_steps { fail Refusal.too_cold }
       steps.push(step)
