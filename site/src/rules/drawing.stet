@@ -1,6 +1,8 @@
 // What the user draws: ropes of sugar on a round pad, and a flavor to pack around them.
 import ./flavor { Flavor }
 
+part coverage
+
 // The pad is a circle in a square grid of cells, with one cell at its very center.
 pub const pad_size = 399
 pub const pad_center = 199
@@ -50,9 +52,21 @@ pub fn Rope.mirrored(self) -> Rope {
 }
 
 pub fn Rope.stretches(self) -> List<Stretch> {
+  // There's one for the first cell, and one from each cell to the next, with no corner cut.
+  claim result.size == @path.size and result[0].from == @path[0]
+  claim every i, stretch in result {
+    stretch.to == @path[i] and stretch.radius == @thickness.radius
+  }
+
+  claim every i in 1..result.size { result[i].from == @path[i - 1] }
+
   List.filled_by(@path.size, i => {
     Stretch { from: @path[max(i - 1, 0)], to: @path[i], radius: @thickness.radius }
   })
+}
+
+pub spec fn Rope.crosses(self, x: Int, y: Int) -> Bool {
+  @stretches().any(stretch => stretch.covers(x, y))
 }
 
 pub fn Stretch.left(self) -> Int { min(@from.x, @to.x) - Int(@radius) }
@@ -83,5 +97,13 @@ fn square(n: Int) -> Int { n * n }
 
 // The position of the rope that shows at this cell.
 pub fn Drawing.rope_at(self, cell: Cell) -> Size? {
+  claim every i, rope in @ropes {
+    if rope.crosses(cell.x, cell.y) { result is some(found) and found >= i }
+  }
+
+  claim if result is some(found) {
+    found < @ropes.size and @ropes[found].crosses(cell.x, cell.y)
+  }
+
   @ropes.find_last_where(rope => rope.stretches().any(stretch => stretch.covers(cell.x, cell.y)))
 }

@@ -27,14 +27,21 @@ pub fn Picture.new(drawing: Drawing) -> Picture {
     }
   }
 
+  // Where ropes overlap, that's the one that was drawn last.
+  claim every cell in 0..cell_count {
+    every i, rope in drawing.ropes {
+      is_on_top = crosses(rope, cell)
+        and every j in i + 1..drawing.ropes.size { not crosses(drawing.ropes[j], cell) }
+      if is_on_top { result.flavor_at(cell) == rope.flavor }
+    }
+  }
+
   var picture = Picture { laid: List.filled(cell_count, none), filler: drawing.filler }
   for rope in drawing.ropes { picture.lay(rope) }
   picture
 }
 
-spec fn crosses(rope: Rope, cell: Int) -> Bool {
-  rope.stretches().any(stretch => stretch.covers(cell % pad_size, cell / pad_size))
-}
+spec fn crosses(rope: Rope, cell: Int) -> Bool { rope.crosses(cell % pad_size, cell / pad_size) }
 
 pub fn Picture.flavor_at(self, cell: Int) -> Flavor { @laid[cell] else @filler }
 
