@@ -35,7 +35,7 @@ pub fn Stencil.new(edge: Outline, layers: Tracer, size: Int) -> Stencil {
       // The edge's colors carry on outward, so that the face can be cut out cleanly at any size.
       samples[row * 2 * size + column] = match layers.source_of(Spot {
         turn: spot.turn,
-        reach: min(spot.reach, 0.995),
+        reach: if spot.reach <= 1.0 { spot.reach } else { 0.995 },
       }) {
         :drawn(cell) => i32(cell)
         :added(taste) => i32(cell_count + Int(taste))

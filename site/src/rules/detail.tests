@@ -1,0 +1,119 @@
+// The smallest mark that can be drawn is a fine dot, which is 0.09% of the pad. These follow one
+// from every part of the pad into the cut face.
+import ../shapes/mold { Mold }
+import ../shapes/point { Point }
+import ./batch { Batch, Step }
+import ./bundle { Bundle, Piece, Pose }
+import ./drawing { Drawing, is_on_pad, pad_center, pad_size }
+import ./examples { Example }
+import ./face { Face, Jacket }
+import ./picture { Picture, cell_count }
+import ./rod { Rod }
+import ./sugar { Sugar }
+import ./tracer { Tracer }
+
+// The share of the face that shows each cell of the pad, found from about this many specks.
+fn shares_of(cut: Face, specks: F64) -> List<F64> {
+  (edge, tracer) = (cut.shape.outline(), Tracer(cut.layers))
+  spacing = (edge.area() / specks).sqrt()
+  last = (edge.radius() / spacing).ceil().to_int_clamped()
+  var hits = List.filled(cell_count, 0), inside = 0
+  for row in -last..=last {
+    for column in -last..=last {
+      spot = edge.spot_at((Point { x: F64(column), y: F64(row) } * spacing).rotated(0.1))
+      if spot.reach > 1.0 { continue }
+      inside += 1
+      if tracer.source_of(spot) is :drawn(cell) { hits[cell] += 1 }
+    }
+  }
+
+  hits.map(count => F64(count) / F64(inside))
+}
+
+// The cells of a fine dot that are on the pad.
+fn dot_at(x: Int, y: Int) -> List<Int> {
+  var cells = List<Int>()
+  for dy in -6..=6 {
+    for dx in -6..=6 {
+      if dx * dx + dy * dy <= 36 and is_on_pad(x + dx, y + dy) {
+        cells.push((y + dy) * pad_size + x + dx)
+      }
+    }
+  }
+
+  cells
+}
+
+// The drawing is all licorice, which no step adds, so the rod's licorice is what was drawn.
+fn drawn_sugar() -> Sugar { Picture(Drawing { filler: :licorice }).weigh() }
+
+fn rod_after(steps: [Step]) -> Rod {
+  var batch = Batch(drawn_sugar())
+  for step in steps { batch.apply(step) }
+  batch.rod
+}
+
+// The dots overlap, and between them cover the pad.
+fn expect_every_dot_to_keep_its_share(rod: Rod) {
+  drawn = F64(rod.sugar.amount(:licorice)) / F64(rod.sugar.total())
+  share_a_cell = drawn / F64(drawn_sugar().total() / 8)
+  shares = shares_of(rod.face, 4.0 / share_a_cell)
+  for y in 7..pad_size by 8 {
+    for x in 7..pad_size by 8 {
+      if not is_on_pad(x, y) { continue }
+      dot = dot_at(x, y)
+      kept = dot.sum(cell => shares[cell]) / (share_a_cell * F64(dot.size))
+
+      // The face doesn't show the outer half of the pad's last cell, and a dot there is only part
+      // of one.
+      is_at_rim = Point { x: F64(x - pad_center), y: F64(y - pad_center) }.length() > 192.0
+      expect (if is_at_rim { 0.75 } else { 0.875 }) < kept < 1.125
+    }
+  }
+}
+
+fn copies(count: Size) -> List<Piece> { List.filled_by(count, i => Piece.cut(Pose.all[i % 3])) }
+
+const jacket = Step.wrap(Jacket { flavor: :lime, stripe: :mint })
+
+test "a fine dot keeps its share through a pinch, and then a jacket or a packing" {
+  set_time_limit(120s)
+  finish: List<Step> = each([], [jacket], [:pack(:lime)], [jacket, :pack(:lime), jacket])
+  expect_every_dot_to_keep_its_share(rod_after([Step.pinch(each(Mold.all[1..]))] + finish))
+}
+
+test "a fine dot keeps its share in every size and shape of bundle" {
+  set_time_limit(120s)
+  form = each(Mold.all)
+  pinch: List<Step> = if form == :round { [] } else { [:pinch(form)] }
+  placed = Bundle { ring: copies(each(3..=12)), center: each(none, some(Piece.plain(:lime))) }
+  expect_every_dot_to_keep_its_share(rod_after(pinch + [:roll(3000), :bundle(placed)]))
+}
+
+test "a fine dot keeps its share in a bundle's only copy, whichever seat that has" {
+  set_time_limit(120s)
+  var pieces = List.filled(6, Piece.plain(:lime))
+  pieces[each(0..6)] = :cut(each(Pose.all))
+  placed = Bundle { ring: pieces[..5], center: pieces[5] }
+  expect_every_dot_to_keep_its_share(rod_after([:roll(3000), :bundle(placed)]))
+}
+
+test "a fine dot keeps its share when a bundle is pinched, wrapped, packed or bundled again" {
+  set_time_limit(120s)
+  first = Step.bundle(Bundle { ring: copies(each(3, 8, 12)), center: :plain(:lemon) })
+  second = Step.bundle(Bundle { ring: copies(4), center: :cut(:upright) })
+  finish: List<Step> = each(
+    [:pinch(:star)],
+    [:pinch(:round)],
+    [jacket],
+    [:pack(:lime)],
+    [second],
+    [:pack(:lime), :pinch(:heart), second, :pack(:mint)],
+  )
+  expect_every_dot_to_keep_its_share(rod_after([Step.roll(5000), first] + finish))
+}
+
+test "a fine dot keeps its share through the steps of each example" {
+  set_time_limit(120s)
+  expect_every_dot_to_keep_its_share(rod_after(each(Example.all).recipe().steps))
+}
