@@ -1,6 +1,10 @@
+import math { tau }
 import test_tabs { BrowserTab, css }
-import ./helpers { drag, flavor_at, measures, open_with, settle }
+import ./helpers { color_at, flavor_at, flavor_under_gloss, measures, open_with, settle }
+import ./rules/drawing { Cell, Drawing, Rope }
+import ./rules/flavor { Flavor }
 import ./rules/recipe { Recipe }
+import ./shapes/point { Point }
 
 with test_tabs
 
@@ -55,4 +59,58 @@ test "a ring has from three pieces to twelve" {
   expect tab.is_disabled("Remove piece 1")
   for _ in 0..9 { tab.click("Add: Mirrored") }
   expect tab.is_disabled("Add: Copy")
+}
+
+// It's cherry at the top left, mint at the top right, grape at the bottom left, and lemon at the
+// bottom right.
+fn quarters() -> Drawing {
+  corners = [(Flavor.cherry, -1, -1), (:mint, 1, -1), (:grape, -1, 1), (:lemon, 1, 1)]
+  Drawing {
+    ropes: corners.map(((flavor, across, down)) => Rope {
+      flavor,
+      thickness: :jumbo,
+      path: [(45, 45), (45, 170), (125, 125), (125, 45)].map(((x, y)) => {
+        Cell { x: 199 + across * x, y: 199 + down * y }
+      }),
+    }),
+  }
+}
+
+// For each of four petals, the flavors at the left and right of its outer end.
+fn petal_ends(tab: BrowserTab, canvas: Str, middle: Point, radius: F64) -> List<Text> {
+  List.filled_by(4, seat => {
+    [-0.15, 0.15]
+      .map(x => middle + Point { x, y: -0.78 }.rotated(tau * F64(seat) / 4.0) * radius)
+      .map(at => "{flavor_under_gloss(color_at(tab, canvas, at.x, at.y))?.name else "none"}")
+      .join(" ")
+  })
+}
+
+test "a mirrored or upturned copy is that way round in the preview, the rod and the sweet" {
+  set_time_limit(120s)
+  tab = open_with(Recipe { drawing: quarters(), steps: [:roll(1000)] })
+  tab.click("Bundle")
+  tab.click("Plain rope: Blueberry")
+  for piece in ["Mirrored", "Upturned", "Blueberry"] { tab.click("Add: {piece}") }
+  for _ in 0..5 { tab.click("Remove piece 1") }
+  tab.type("Center", "Nothing")
+  ends: List<Text> = ["cherry mint", "mint cherry", "lemon grape", "blueberry blueberry"]
+  expect petal_ends(tab, "#preview", Point { x: 50.0, y: 50.0 }, 40.0) == ends
+
+  tab.click("Squeeze together")
+  tab.click("Slice")
+  tab.click("Cut one")
+  expect petal_ends(tab, "#face", Point { x: 50.0, y: 48.8 }, 44.0) == ends
+  expect petal_ends(tab, "#tray", Point { x: 50.0, y: 48.7 }, 24.0) == ends
+  expect tab.is_visible("copy, mirrored, upturned, blueberry")
+}
+
+test "a copy that's chosen for the center is upright there" {
+  tab = open_with(Recipe { drawing: quarters(), steps: [:roll(1000)] })
+  tab.click("Bundle")
+  tab.type("Center", "A copy")
+  tab.click("Squeeze together")
+  expect [(45.0, 44.0), (55.0, 44.0), (45.0, 54.0), (55.0, 54.0)].map(
+    ((x, y)) => flavor_at(tab, "#face", x, y)
+  ) == [some(Flavor.cherry), :mint, :grape, :lemon]
 }

@@ -1,6 +1,6 @@
 // Steps and questions that the page's tests share.
 import json
-import test_tabs { BrowserTab, css, open_blank_tab, wait }
+import test_tabs { BrowserTab, TestColor, css, open_blank_tab, wait }
 import ./rules/flavor { Flavor }
 import ./rules/recipe { Recipe }
 
@@ -28,13 +28,28 @@ pub fn drag(tab: BrowserTab, canvas: Str, path: [(F64, F64)]) {
 // Waits until everything has stopped moving.
 pub fn settle() { wait(3s) }
 
+pub fn color_at(tab: BrowserTab, canvas: Str, x: F64, y: F64) -> TestColor {
+  box = tab.bounding_box(css(canvas))
+  tab.color_at(css(canvas), box.width * x / 100.0, box.height * y / 100.0)
+}
+
 // The flavor that a pixel looks like, allowing for gloss and shade.
 pub fn flavor_at(tab: BrowserTab, canvas: Str, x: F64, y: F64) -> Flavor? {
-  box = tab.bounding_box(css(canvas))
-  seen = tab.color_at(css(canvas), box.width * x / 100.0, box.height * y / 100.0)
+  seen = color_at(tab, canvas, x, y)
   if seen.a < 250 { return none }
   Flavor.all.first_where(taste => {
     (seen.r - taste.red).abs() + (seen.g - taste.green).abs() + (seen.b - taste.blue).abs() < 60
+  })
+}
+
+// The same for the top of a cut face too, whose gloss is up to 26% white.
+pub fn flavor_under_gloss(seen: TestColor) -> Flavor? {
+  if seen.a < 250 { return none }
+  Flavor.all.first_where(taste => {
+    channels = [(seen.r, taste.red), (seen.g, taste.green), (seen.b, taste.blue)]
+    [0, 5, 10, 15, 20, 25].any(white => {
+      channels.all(((found, bare)) => (found - bare - (255 - Int(bare)) * white / 100).abs() <= 16)
+    })
   })
 }
 
