@@ -12,6 +12,10 @@ pub fn open_with(saved: Recipe) -> BrowserTab {
   tab
 }
 
+pub fn saved_in(tab: BrowserTab) -> Recipe {
+  json.decode<Recipe>(tab.stored(:local, "recipe") else panic("nothing has been saved"))
+}
+
 // Here and below, a position is in hundredths of the canvas's width and height.
 pub fn point(tab: BrowserTab, canvas: Str, x: F64, y: F64) {
   box = tab.bounding_box(css(canvas))

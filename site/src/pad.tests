@@ -1,6 +1,7 @@
 import test_tabs { BrowserTab, css, open_tab }
-import ./helpers { drag, flavor_at, open_with, point }
+import ./helpers { color_at, drag, flavor_at, flavor_under_gloss, open_with, point, saved_in }
 import ./rules/drawing { Drawing, max_ropes }
+import ./rules/picture { Picture }
 import ./rules/recipe { Recipe }
 
 with test_tabs
@@ -68,4 +69,77 @@ test "Undo doesn't erase what another tab has drawn" {
   drag(first, "#pad", [(50.0, 50.0)])
   drag(open_tab("/"), "#pad", [(30.0, 30.0)])
   expect ropes_on(first) == "2 ropes" and first.is_disabled("Undo")
+}
+
+// This has each thickness, a dot, sharp bends, a rope that doubles back, and ropes that cross.
+fn tangle() -> Drawing {
+  strokes: List<(Flavor, Thickness, List<(Int, Int)>)> = [
+    (:cherry, :jumbo, [(90, 120), (260, 90), (300, 220)]),
+    (:mint, :thick, [(20, 230), (200, 130), (150, 330), (398, 300)]),
+    (:licorice, :fine, [(70, 70), (330, 330), (200, 200), (320, 150), (240, 370)]),
+    (:grape, :medium, [(90, 300)]),
+    (:orange, :medium, [(140, 40), (150, 220), (160, 40)]),
+  ]
+  Drawing {
+    ropes: strokes.map(((flavor, width, path)) => {
+      Rope { flavor, thickness: width, path: path.map(((x, y)) => Cell { x, y }) }
+    }),
+    filler: :lemon,
+  }
+}
+
+fn is_one_flavor_around(art: Picture, x: Int, y: Int, reach: Int) -> Bool {
+  offsets = List.filled_by(2 * reach + 1, i => i - reach)
+  offsets.all(dy => offsets.all(dx => {
+    art.flavor_at((y + dy) * 399 + x + dx) == art.flavor_at(y * 399 + x)
+  }))
+}
+
+test "the pad and the cut face both show the sugar that's weighed, close up to every edge" {
+  set_time_limit(120s)
+  art = Picture(tangle())
+  tab = open_with(Recipe { drawing: tangle() })
+  var seen = Set<Flavor>()
+  for y in 10..390 by 7 {
+    for x in 10..390 by 7 {
+      // These cells are three or four from an edge, which is just clear of its shading.
+      if (x - 199).pow(2) + (y - 199).pow(2) > 188 * 188 { continue }
+      if not is_one_flavor_around(art, x, y, 2) or is_one_flavor_around(art, x, y, 4) { continue }
+      (across, down) = (F64(x - 199) / 199.0, F64(y - 199) / 199.0)
+      on_pad = color_at(tab, "#pad", 50.0 + 49.875 * across, 50.0 + 49.875 * down)
+      in_face = color_at(tab, "#face", 50.0 + 44.0 * across, 48.8 + 44.0 * down)
+      weighed = art.flavor_at(y * 399 + x)
+      expect (x, y, flavor_under_gloss(on_pad), flavor_under_gloss(in_face))
+        == (x, y, some(weighed), some(weighed))
+      seen.add(weighed)
+    }
+  }
+
+  expect seen.size == 6
+}
+
+test "a very long stroke carries on in a second rope, with no gap between them" {
+  set_time_limit(480s)
+  tab = open_with(Recipe {})
+  tab.click("Fine")
+
+  // A finger slides in eight moves. It scribbles until its rope has room for just seven more, so
+  // the second rope begins on the way from left to right.
+  side = tab.bounding_box(css("#pad")).width
+  tab.finger_down(css("#pad"), 0.2 * side, 0.6 * side)
+  for i in 0..max_bends / 8 - 1 {
+    tab.finger_move(css("#pad"), 0.2 * side, (if i % 2 == 0 { 0.48 } else { 0.6 }) * side)
+  }
+
+  tab.finger_move(css("#pad"), 0.8 * side, 0.6 * side)
+  tab.finger_move(css("#pad"), 0.8 * side, 0.4 * side)
+  tab.finger_up()
+  [first, second] = saved_in(tab).drawing.ropes else panic("there should be two ropes")
+  expect (first.path.size, second.path.size) == (max_bends, 10)
+  expect first.path.last() == second.path[0]
+  expect (second.flavor, second.thickness) == (:blueberry, :fine)
+  for (x, y) in [(20.0, 50.0), (50.0, 60.0), (76.0, 60.0), (80.0, 50.0)] {
+    expect flavor_at(tab, "#pad", x, y) == :blueberry
+    expect flavor_at(tab, "#face", 6.0 + 0.88 * x, 4.8 + 0.88 * y) == :blueberry
+  }
 }
