@@ -24,7 +24,10 @@ pub live current = @stages.last()?.after else @start
 pub live can_undo = @history.can_undo()
 pub live can_redo = @history.can_redo()
 
-fn change(make_change: fn(edit Recipe)) {
+// A tab that was frozen may have missed another's save. So this catches up first, and whatever
+// depends on the recipe has to be worked out inside `make_change`.
+fn change<E>(make_change: fn(edit Recipe) fails E) fails E {
+  @saved.read_again()
   var changed = copy @saved.value
   make_change(edit changed)
   if changed == @saved.value { return }
@@ -33,25 +36,32 @@ fn change(make_change: fn(edit Recipe)) {
 }
 
 pub fn undo_change() {
+  @saved.read_again()
   var earlier = copy @saved.value
   if @history.undo(edit earlier) { @saved.set(earlier) }
 }
 
 pub fn redo_change() {
+  @saved.read_again()
   var later = copy @saved.value
   if @history.redo(edit later) { @saved.set(later) }
 }
 
 // Returns false if the pad has no room for them.
 pub fn lay_ropes(ropes: [Rope]) -> Bool {
-  if @design.ropes.size + ropes.size > max_ropes { return false }
-  change(it => it.drawing.ropes.extend(ropes))
-  true
+  var has_room = false
+  change(it => {
+    has_room = it.drawing.ropes.size + ropes.size <= max_ropes
+    if has_room { it.drawing.ropes.extend(ropes) }
+  })
+
+  has_room
 }
 
 pub fn lift_rope(cell: Cell) {
-  position = @design.rope_at(cell) else return
-  change(it => _ = it.drawing.ropes.remove(position))
+  change(it => {
+    if it.drawing.rope_at(cell) is some(position) { _ = it.drawing.ropes.remove(position) }
+  })
 }
 
 pub fn clear_pad() { change(it => it.drawing.ropes.clear()) }
@@ -60,18 +70,22 @@ pub fn set_filler(filler: Flavor) { change(it => it.drawing.filler = filler) }
 
 // Fails with the reason if the step can't be taken.
 pub fn take_step(step: Step) {
-  var trial = copy @current
-  trial.apply(step)
-  var taken = @stages.map(stage => stage.step)
-  recipe.add_step(edit taken, step)
-  change(it => it.steps = taken)
+  change(it => {
+    var trial = copy @current
+    trial.apply(step)
+    var taken = @stages.map(stage => stage.step)
+    recipe.add_step(edit taken, step)
+    it.steps = taken
+  })
 }
 
 // Drops all but the first `count` steps.
 pub fn keep_steps(count: Int) {
-  var kept = @stages.map(stage => stage.step)
-  kept.truncate(count)
-  change(it => it.steps = kept)
+  change(it => {
+    var kept = @stages.map(stage => stage.step)
+    kept.truncate(count)
+    it.steps = kept
+  })
 }
 
 pub fn open(chosen: Recipe) { change(it => it = chosen) }
