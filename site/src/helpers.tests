@@ -4,8 +4,8 @@ import test_tabs { BrowserTab, TestColor, css, open_blank_tab, wait }
 import ./rules/flavor { Flavor }
 import ./rules/recipe { Recipe }
 
-pub fn open_with(saved: Recipe) -> BrowserTab {
-  tab = open_blank_tab()
+pub fn open_with(saved: Recipe, browser: Str = "tab") -> BrowserTab {
+  tab = open_blank_tab(browser: browser)
   tab.set_frame_rate(5)
   tab.store(:local, "recipe", json.encode(saved))
   tab.visit("/")

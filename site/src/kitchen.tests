@@ -52,3 +52,59 @@ test "Undo in a tab that's behind doesn't erase the other's work" {
   tab.click("Undo")
   expect summary(tab) == ([:cherry, :blueberry], [:roll(480)])
 }
+
+fn open_text(text: Str) -> BrowserTab {
+  tab = open_blank_tab()
+  tab.set_frame_rate(5)
+  tab.store(:local, "recipe", text)
+  tab.visit("/")
+  tab
+}
+
+const whole_save = `{"drawing":{"ropes":[{"flavor":"cherry","thickness":"fine","path":[{"x":80,"y":199}]}],"filler":"mint"},"steps":[{"roll":480},{"slice":2},{"bundle":{"ring":[{"cut":"upright"},{"cut":"mirrored"},{"plain":"lime"}]}}]}`
+
+test "a save that was written out by hand is read" {
+  expect open_text(whole_save).texts(css(".diagram li")) == [
+    "Draw 1 rope, packed in mint",
+    "Roll from 84 mm to 42 mm, and 48 cm long",
+    "Slice 2 sweets, 42 mm across",
+    "Bundle copy, mirrored, lime",
+  ]
+}
+
+test "a damaged save gives way to the first example, and is put aside and not erased" {
+  set_time_limit(120s)
+  damaged: Text = each(
+    whole_save[..whole_save.size / 2],
+    "null",
+    whole_save.replace("cherry", "durian"),
+    whole_save.replace(`"x":80`, `"x":399`),
+    whole_save.replace(`[{"x":80,"y":199}]`, "[]"),
+    whole_save.replace("480", "5001"),
+    whole_save.replace(`"slice":2`, `"slice":0`),
+    whole_save.replace(`,{"plain":"lime"}`, ""),
+    whole_save.replace(`{"slice":2},`, `{"slice":1},`.repeat(29)),
+  )
+  tab = open_text(damaged)
+  expect tab.texts(css(".tray-panel p")) == ["26 sweets, 471 g"]
+  expect tab.stored(:local, "recipe") == damaged
+  tab.click("Start blank")
+  expect saved_in(tab) == Recipe {} and tab.stored(:local, "recipe.unread") == damaged
+}
+
+test "a saved step that can't be taken is left out, and the others are kept" {
+  tab = open_with(Recipe { steps: [:slice(14), :roll(480), :pack(:lime), :slice(2), :roll(200)] })
+  expect tab.texts(css(".diagram b")) == ["Draw", "Roll", "Slice"]
+  expect measures(tab) == "42 mm across, 46.4 cm long, 967 g"
+  tab.click("Go back to step 2")
+  expect saved_in(tab).steps == [:roll(480)]
+}
+
+test "a recipe of thirty steps takes no more, and says why" {
+  set_time_limit(120s)
+  pinches = List.filled_by(30, i => Step.pinch(if i % 2 == 0 { :star } else { :heart }))
+  tab = open_with(Recipe { steps: pinches })
+  tab.click("A little")
+  expect tab.is_visible("The sugar has set. Undo a step, or start a fresh rod.")
+  expect saved_in(tab).steps == pinches and tab.count(css(".diagram li")) == 31
+}
