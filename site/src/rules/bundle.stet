@@ -21,6 +21,9 @@ pub data Bundle { ring: List<Piece>, center: Piece? = none } where min_ring <= r
 pub fn Piece.is_copy(self) -> Bool { self is :cut(_) }
 
 pub fn Bundle.pieces(self) -> List<Piece> {
+  claim result.starts_with(@ring) and result.get(@ring.size) == @center
+  claim result.size <= @ring.size + 1
+
   if @center is some(center) { @ring + [center] } else { @ring }
 }
 

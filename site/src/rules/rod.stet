@@ -82,6 +82,15 @@ pub fn Rod.bundle(edit self, placed: Bundle) -> Sugar {
       and @length == old @length / placed.copy_count()
   }
 
+  spec ropes = placed.pieces().count(piece => piece is :plain(_))
+  spec cuts = max(placed.copy_count(), 1)
+  spec weight = old @sugar.weight() + old @sugar.weight() / cuts * ropes
+  claim succeeds
+    == (placed.copy_count() > 0
+      and old @length / cuts >= min_length
+      and weight <= max_thickness * (old @length / cuts))
+  claim if succeeds { @sugar.weight() == weight }
+
   copies = placed.copy_count()
   if copies == 0 { fail Refusal.no_copies }
   length = Length.of(@length / copies) else fail Refusal.too_short
@@ -139,6 +148,7 @@ pub fn Rod.most_slices(self) -> Int { (@length - min_length) / slice_length }
 
 // Returns the sugar that's in the slices.
 pub fn Rod.slice(edit self, count: Size) -> Sugar {
+  claim succeeds == (old @length - count * slice_length >= min_length)
   claim @thickness() >= old @thickness()
 
   if count > @most_slices() { fail Refusal.too_short }

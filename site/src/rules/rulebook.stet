@@ -94,6 +94,14 @@ pub spec fn Gauge.allows_all(self, steps: [Step]) -> Bool {
   @allows_all(earlier) and @after_all(earlier).allows(last)
 }
 
+// What's left once steps have been left out can all be taken, and comes to the same.
+pub proof fn taken_steps_stand(start: Gauge, steps: [Step]) {
+  claim start.allows_all(start.takes(steps))
+  claim start.after_all(start.takes(steps)) == start.after_all(steps)
+
+  if steps.size > 0 { taken_steps_stand(start, steps[..steps.size - 1]) }
+}
+
 // Two cuts in a row can be made as one. Only the rounding of the weight differs.
 pub proof fn cuts_add_up(start: Gauge, first: SliceCount, second: SliceCount) {
   require start.fits() and start.allows(:slice(first))
