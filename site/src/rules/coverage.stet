@@ -52,6 +52,8 @@ pub proof fn adds_nothing(stretch: Stretch, x: Coordinate, y: Coordinate) {
     prove stretch.brushes(Share { part: 1, whole: 1 }, x, y)
   } else {
     foot_touches(x - stretch.from.x, y - stretch.from.y, run, rise, stretch.radius)
+
+    // Between the ends, the brush is nearest when it's level with the cell.
     prove stretch.brushes(Share { part: along, whole }, x, y)
   }
 }
@@ -63,16 +65,11 @@ proof fn stays_in_box(dx: Int, dy: Int, run: Int, rise: Int, at: Share, radius: 
   spec (across, reach) = (dx * at.whole - run * at.part, radius * at.whole)
   prove across * across <= reach * reach
   prove -reach <= across <= reach
-  prove min(run, 0) * at.whole <= run * at.part <= max(run, 0) * at.whole
 }
 
 proof fn start_is_nearest(dx: Int, dy: Int, run: Int, rise: Int, at: Share, radius: Int) {
   require touches(dx, dy, run, rise, at, radius) and dx * run + dy * rise <= 0
   claim dx * dx + dy * dy <= radius * radius
-
-  prove (dx * run + dy * rise) * (at.whole * at.part) <= 0
-  prove (run * run + rise * rise) * (at.part * at.part) >= 0
-  prove (dx * dx + dy * dy) * (at.whole * at.whole) <= radius * radius * (at.whole * at.whole)
 }
 
 proof fn line_is_nearer(dx: Int, dy: Int, run: Int, rise: Int, at: Share, radius: Int) {
@@ -84,14 +81,11 @@ proof fn line_is_nearer(dx: Int, dy: Int, run: Int, rise: Int, at: Share, radius
   spec (across, down) = (dx * at.whole - run * at.part, dy * at.whole - rise * at.part)
   spec ahead = across * run + down * rise
   spec scale = at.whole * at.whole
+
+  // The brush's distance from the cell has one part across the line, and one along it.
   prove (across * across + down * down) * span == aside * aside * scale + ahead * ahead
   prove (across * across + down * down) * span <= radius * radius * scale * span
   prove ahead * ahead >= 0
-  cancels(aside * aside, radius * radius * span, scale)
-}
-
-proof fn cancels(small: Int, large: Int, factor: Int) {
-  claim if factor > 0 and small * factor <= large * factor { small <= large }
 }
 
 // The foot of the perpendicular from the cell is the nearest point of the line.
@@ -101,8 +95,4 @@ proof fn foot_touches(dx: Int, dy: Int, run: Int, rise: Int, radius: Int) {
   require 0 < along < span and aside * aside <= radius * radius * span
 
   claim touches(dx, dy, run, rise, Share { part: along, whole: span }, radius)
-
-  spec (across, down) = (dx * span - run * along, dy * span - rise * along)
-  prove across * across + down * down == aside * aside * span
-  prove aside * aside * span <= radius * radius * span * span
 }

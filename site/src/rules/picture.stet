@@ -103,8 +103,6 @@ pub fn Picture.weigh(self) -> Sugar {
 
   var sugar = Sugar()
   for y in 0..pad_size {
-    invariant is_weighed_up_to(y * pad_size, self, sugar)
-
     for x in 0..pad_size {
       invariant is_weighed_up_to(y * pad_size + x, self, sugar)
 

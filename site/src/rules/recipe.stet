@@ -27,10 +27,8 @@ pub fn follow(start: Batch, steps: [Step]) -> List<Stage> {
 
   var stages = List<Stage>(), after = start
   for i, step in steps {
-    invariant stages.map(stage => stage.step) == start.gauge().takes(steps[..i])
     invariant after.gauge() == start.gauge().after_all(steps[..i])
     invariant identical(after, stages.last()?.after else start)
-    invariant is_unbroken(start, stages)
 
     before = copy after
     after.apply(step) catch _ { continue }

@@ -62,7 +62,6 @@ pub fn Sugar.split_off(edit self, part: Int, whole: Int) -> Sugar {
       (old @amounts)[j] == @amounts[j] + (if j < i { taken[j] } else { 0 })
     }
 
-    invariant every j in 0..i { (taken[j] * whole - (old @amounts)[j] * part).abs() < whole }
     invariant ((old @amounts).sum() - @amounts.sum()) * whole + carry
       == (old @amounts)[..i].sum() * part
 
