@@ -143,3 +143,17 @@ test "a very long stroke carries on in a second rope, with no gap between them" 
     expect flavor_at(tab, "#face", 6.0 + 0.88 * x, 4.8 + 0.88 * y) == :blueberry
   }
 }
+
+test "a stroke that goes around the outside of the pad leaves nothing on its rim" {
+  tab = open_with(Recipe {})
+  drag(tab, "#pad", [(50.0, 50.0), (50.0, 130.0), (160.0, 130.0), (160.0, -20.0)])
+  expect flavor_at(tab, "#pad", 50.0, 90.0) == :blueberry
+  expect flavor_at(tab, "#pad", 98.5, 50.0) == :vanilla
+}
+
+test "a quick stroke off the pad keeps its direction" {
+  tab = open_with(Recipe {})
+  drag(tab, "#pad", [(50.0, 50.0), (250.0, 100.0)])
+  expect flavor_at(tab, "#pad", 90.0, 60.0) == :blueberry
+  expect flavor_at(tab, "#pad", 80.0, 80.0) == :vanilla
+}
