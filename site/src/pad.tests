@@ -1,8 +1,10 @@
+import random
 import test_tabs { BrowserTab, css, open_tab }
 import ./helpers { color_at, drag, flavor_at, flavor_under_gloss, open_with, point, saved_in }
 import ./rules/drawing { Drawing, max_ropes }
 import ./rules/picture { Picture }
 import ./rules/recipe { Recipe }
+import ./shapes/point as plane { Point }
 
 with test_tabs
 
@@ -156,4 +158,42 @@ test "a quick stroke off the pad keeps its direction" {
   drag(tab, "#pad", [(50.0, 50.0), (250.0, 100.0)])
   expect flavor_at(tab, "#pad", 90.0, 60.0) == :blueberry
   expect flavor_at(tab, "#pad", 80.0, 80.0) == :vanilla
+}
+
+fn distance_to_line(spot: Point, from: Point, to: Point) -> F64 {
+  (line, offset) = (to - from, spot - from)
+  share = (offset.x * line.x + offset.y * line.y) / (line.x * line.x + line.y * line.y)
+  (spot - from.blend(to, share.clamp(0.0, 1.0))).length()
+}
+
+test "wherever the pointer goes, there's rope within its reach and nowhere else" {
+  set_time_limit(120s)
+  var dice = random.new(1)
+  tab = open_with(Recipe {})
+
+  // At this width the pad is centered, and has room on every side.
+  tab.resize(750, 1000)
+  for width in Thickness.all {
+    tab.click(width.label)
+    for _ in 0..4 {
+      path = [(40.0, 60.0)]
+        + List.filled_by(5, _ => (170.0 * dice.float() - 35.0, 170.0 * dice.float() - 30.0))
+      drag(tab, "#pad", path)
+      art = Picture(saved_in(tab).drawing)
+      bends = path.map(((x, y)) => Point { x: 3.99 * x - 0.5, y: 3.99 * y - 0.5 })
+      for y in 0..399 by 2 {
+        for x in 0..399 by 2 {
+          spot = Point { x: F64(x), y: F64(y) }
+          distances = List.filled_by(5, i => distance_to_line(spot, bends[i], bends[i + 1]))
+          beyond = (distances.min() else panic("there are five")) - F64(width.radius)
+
+          // A bend is put on the nearest cell.
+          if not is_on_pad(x, y) or beyond.abs() < 1.0 { continue }
+          expect (x, y, art.flavor_at(y * 399 + x) == :blueberry) == (x, y, beyond < 0.0)
+        }
+      }
+
+      tab.click("Undo")
+    }
+  }
 }
