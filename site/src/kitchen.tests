@@ -78,7 +78,7 @@ test "a damaged save gives way to the first example, and is put aside and not er
     whole_save[..whole_save.size / 2],
     "null",
     whole_save.replace("cherry", "durian"),
-    whole_save.replace(`"x":80`, `"x":399`),
+    whole_save.replace(`"x":80`, `"x":444`),
     whole_save.replace(`[{"x":80,"y":199}]`, "[]"),
     whole_save.replace("480", "5001"),
     whole_save.replace(`"slice":2`, `"slice":0`),

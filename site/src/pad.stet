@@ -1,15 +1,17 @@
 // The drawing tools, and the stroke that's being made with them.
 import widgets/toasts
 import ./kitchen
-import ./rules/drawing { Cell, Rope, Thickness, is_on_pad, max_bends }
+import ./rules/drawing { Cell, Rope, Thickness, bends_between, is_on_pad, max_bends, nearest_cell }
 import ./rules/flavor { Flavor }
+import ./shapes/point { Point }
 
 // A move of fewer cells than this is just a shaky hand.
-const least_move = 4
+const least_move = 4.0
 
 pub type Tool = lay | lift
 
-data Stroke { pointer: Int, rope: Rope }
+// Here and below, a position is in cells, and may be far off the pad.
+data Stroke { pointer: Int, position: Point, rope: Rope }
 
 pub var tool = Tool.lay
 pub var rope_flavor = Flavor.blueberry
@@ -19,10 +21,10 @@ pub var is_mirrored = false
 var stroke: Stroke? = none
 
 // What the unfinished stroke would add to the drawing.
-pub live fresh_ropes: List<Rope> = match @stroke {
-  some(held) if @is_mirrored => [held.rope, held.rope.mirrored()]
-  some(held) => [held.rope]
-  none => []
+pub live fresh_ropes: List<Rope> = if @stroke is some(held) {
+  with_mirror_image(held.rope)
+} else {
+  []
 }
 
 pub fn choose_flavor(chosen: Flavor) {
@@ -41,43 +43,57 @@ pub fn toggle_lifting() {
 
 pub fn toggle_mirror() { @is_mirrored = not @is_mirrored }
 
-pub fn press(pointer: Int, cell: Cell) {
+pub fn press(pointer: Int, position: Point) {
   // A second finger, or the side of a hand, mustn't take over the stroke.
   if @stroke is some(held) and held.pointer != pointer { return }
+  cell = nearest_cell(position.x, position.y)
   if not is_on_pad(cell.x, cell.y) { return }
   match @tool {
     :lay => @stroke = Stroke {
       pointer,
+      position,
       rope: Rope { flavor: @rope_flavor, thickness: @thickness, path: [cell] },
     }
     :lift => kitchen.lift_rope(cell)
   }
 }
 
-pub fn move(pointer: Int, cell: Cell) {
+pub fn move(pointer: Int, position: Point) {
   var held = @stroke else return
-  last = held.rope.path[held.rope.path.size - 1]
-  if held.pointer != pointer or (cell.x - last.x).abs() + (cell.y - last.y).abs() < least_move {
-    return
+  moved = position - held.position
+  if held.pointer != pointer or moved.x.abs() + moved.y.abs() < least_move { return }
+  for cell in bends_between(held.position, position) {
+    last = held.rope.path[held.rope.path.size - 1]
+    if cell == last { continue }
+
+    // A very long stroke carries on in a new rope.
+    if held.rope.path.size == max_bends {
+      lay(held.rope)
+      held.rope.path = [last]
+    }
+
+    held.rope.path.push(cell)
   }
 
-  // A very long stroke carries on in a new rope.
-  if held.rope.path.size == max_bends {
-    release(pointer)
-    held.rope.path = [last]
-  }
-
-  held.rope.path.push(cell)
+  held.position = position
   @stroke = held
 }
 
 pub fn release(pointer: Int) {
-  if @stroke?.pointer != pointer { return }
-  if not kitchen.lay_ropes(@fresh_ropes) {
+  if @stroke is some(held) and held.pointer == pointer {
+    lay(held.rope)
+    @stroke = none
+  }
+}
+
+fn lay(rope: Rope) {
+  if not kitchen.lay_ropes(with_mirror_image(rope)) {
     toasts.show("The pad is full. Lift some ropes off to make room.")
   }
+}
 
-  @stroke = none
+fn with_mirror_image(rope: Rope) -> List<Rope> {
+  if @is_mirrored { [rope, rope.mirrored()] } else { [rope] }
 }
 
 pub fn cancel(pointer: Int) {

@@ -1,4 +1,5 @@
 // What the user draws: ropes of sugar on a round pad, and a flavor to pack around them.
+import ../shapes/point { Point }
 import ./flavor { Flavor }
 
 part coverage
@@ -14,7 +15,14 @@ const pad_radius_squared = 39_785
 pub const max_ropes = 150
 pub const max_bends = 600
 
-pub type Coordinate = Int where 0 <= it < pad_size
+// A path can go this far outside the grid, where even the thickest rope doesn't touch the pad.
+const overhang = 45
+const first_coordinate = -overhang
+const last_coordinate = pad_size - 1 + overhang
+
+claim every thickness: Thickness { thickness.radius < overhang }
+
+pub type Coordinate = Int where first_coordinate <= it <= last_coordinate
 pub data Cell { x: Coordinate, y: Coordinate }
 
 // The radius is in cells.
@@ -44,7 +52,20 @@ pub fn nearest_cell(x: F64, y: F64) -> Cell {
 }
 
 fn nearest_coordinate(position: F64) -> Coordinate {
-  (position + 0.5).floor().to_int_clamped(0, pad_size - 1)
+  (position + 0.5).floor().to_int_clamped(first_coordinate, last_coordinate)
+}
+
+// The cells that carry a path straight on from one position to another. Where that line is further
+// out than a cell can be, the path keeps to the limit, so it bends wherever the line crosses one.
+pub fn bends_between(from: Point, to: Point) -> List<Cell> {
+  var shares: List<F64> = [1.0]
+  for (start, end) in [(from.x, to.x), (from.y, to.y)] {
+    for limit in [F64(first_coordinate), F64(last_coordinate)] {
+      if min(start, end) < limit < max(start, end) { shares.push((limit - start) / (end - start)) }
+    }
+  }
+
+  shares.sorted().map(share => from.blend(to, share)).map(bend => nearest_cell(bend.x, bend.y))
 }
 
 pub fn Rope.mirrored(self) -> Rope {

@@ -4,7 +4,8 @@ import ../kitchen
 import ../pad
 import ../paint/brush { fresh_pen }
 import ../paint/ropes
-import ../rules/drawing { Cell, Thickness, nearest_cell }
+import ../rules/drawing { Thickness }
+import ../shapes/point { Point }
 import ./swatches { Swatches }
 
 pub view PadPanel() {
@@ -63,14 +64,14 @@ view Pad() {
     height="798"
     role="img"
     aria-label="The pad, with {kitchen.design.ropes.size.with_noun("rope", "ropes")}"
-    on.pointerdown={if event.button == 0 { pad.press(event.id, cell_under(event)) }}
-    on.pointermove={pad.move(event.id, cell_under(event))}
+    on.pointerdown={if event.button == 0 { pad.press(event.id, position_of(event)) }}
+    on.pointermove={pad.move(event.id, position_of(event))}
     on.pointerup={pad.release(event.id)}
     on.pointercancel={pad.cancel(event.id)}
   ></canvas>
 }
 
-fn cell_under(event: PointerEvent) -> Cell {
+fn position_of(event: PointerEvent) -> Point {
   scale = ropes.size / event.width
-  nearest_cell(event.x * scale - 0.5, event.y * scale - 0.5)
+  Point { x: event.x * scale - 0.5, y: event.y * scale - 0.5 }
 }
