@@ -65,7 +65,7 @@ view Pad() {
     role="img"
     aria-label="The pad, with {kitchen.design.ropes.size.with_noun("rope", "ropes")}"
     on.pointerdown={if event.button == 0 { pad.press(event.id, position_of(event)) }}
-    on.pointermove={pad.move(event.id, position_of(event))}
+    on.pointermove={for position in positions_passed(event) { pad.move(event.id, position) }}
     on.pointerup={pad.release(event.id)}
     on.pointercancel={pad.cancel(event.id)}
   ></canvas>
@@ -74,4 +74,15 @@ view Pad() {
 fn position_of(event: PointerEvent) -> Point {
   scale = ropes.size / event.width
   Point { x: event.x * scale - 0.5, y: event.y * scale - 0.5 }
+}
+
+// A browser sends one move a frame, and keeps those that it skipped inside it. Some browsers don't.
+fn positions_passed(event: PointerEvent) -> List<Point> {
+  last = position_of(event)
+  native = browser.event_of(event.handle)?.as<browser.PointerEvent>() else return [last]
+  if not native.supports("getCoalescedEvents") { return [last] }
+  scale = ropes.size / event.width
+  native.get_coalesced_events().map(move => {
+    last + Point { x: move.client_x - event.client_x, y: move.client_y - event.client_y } * scale
+  }) + [last]
 }
