@@ -1,0 +1,51 @@
+#!/usr/bin/env -S python3 -B
+"""No change may freeze the page for long, even on a pad that's full of the longest, thickest ropes."""
+import json
+
+from lib.chromium import open_site
+
+# This is the page's processor time, which doesn't depend on what else is running. It leaves room
+# for a slower machine.
+MOST_SECONDS = 15
+
+
+def scribble(number):
+    path = [{"x": 40 + abs(i * 8 % 640 - 320), "y": 50 + (i // 2 + number) % 300} for i in range(600)]
+    return {"flavor": ["cherry", "mint", "grape"][number % 3], "thickness": "jumbo", "path": path}
+
+
+def busy_seconds():
+    metrics = tab.call("Performance.getMetrics")["metrics"]
+    return next(metric["value"] for metric in metrics if metric["name"] == "ThreadTime")
+
+
+def expect_to_be_quick(name, act, ropes):
+    start = busy_seconds()
+    act()
+    tab.wait_for_paint()
+    seconds = busy_seconds() - start
+    print(f"{name}: {seconds:.1f} s")
+    assert seconds < MOST_SECONDS, f"{name} took {seconds:.0f} s"
+    assert len(tab.saved_ropes()) == ropes
+
+
+def press_middle():
+    tab.mouse("Pressed", (199, 199))
+    tab.mouse("Released", (199, 199))
+
+
+def click(label):
+    buttons = "[...document.querySelectorAll('button')]"
+    tab.run(f"{buttons}.find(it => (it.ariaLabel ?? it.textContent) == {json.dumps(label)}).click()")
+
+
+with open_site() as (tab, address):
+    recipe = {"drawing": {"ropes": [scribble(i) for i in range(149)]}}
+    tab.run(f"localStorage.recipe = {json.dumps(json.dumps(recipe))}")
+    tab.visit(address)
+    tab.call("Performance.enable", timeDomain="threadTicks")
+    expect_to_be_quick("A dot", press_middle, ropes=150)
+    expect_to_be_quick("Undo", lambda: click("Undo"), ropes=149)
+    expect_to_be_quick("A new filler", lambda: click("Filler: Lime"), ropes=149)
+    click("Lift a rope")
+    expect_to_be_quick("Lifting a rope", press_middle, ropes=148)
