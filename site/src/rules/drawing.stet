@@ -11,7 +11,7 @@ pub const pad_center = 199
 // The radius is a hair under half the grid, which gives the pad about 125,000 cells.
 const pad_radius_squared = 39_785
 
-// These keep a drawing quick to lay out, and small enough for the browser to save.
+// These bound the time to lay a drawing out, and keep it small enough for the browser to save.
 pub const max_ropes = 150
 pub const max_bends = 600
 

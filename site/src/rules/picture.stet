@@ -53,27 +53,57 @@ pub fn Picture.lay(edit self, rope: Rope) {
   }
 
   stretches = rope.stretches()
+  var runs = List.filled(cell_count + 1, i32(0))
   for i, stretch in stretches {
+    invariant are_runs_of(rope.flavor, runs, self)
     invariant every cell in 0..cell_count {
       is_laid = stretches[..i].any(done => done.covers(cell % pad_size, cell / pad_size))
       @laid[cell] == if is_laid { some(rope.flavor) } else { old @laid[cell] }
     }
 
-    @lay_stretch(stretch, rope.flavor)
+    @lay_stretch(stretch, rope.flavor, edit runs)
   }
 }
 
-fn Picture.lay_stretch(edit self, stretch: Stretch, flavor: Flavor) {
+// A stretch mostly lies on those before it, and testing all of its cells again would be slow. So
+// `runs` says how many cells in a row, from each one on, are known to have the flavor already.
+fn Picture.lay_stretch(edit self, stretch: Stretch, flavor: Flavor, edit runs: [i32]) {
+  proved require are_runs_of(flavor, runs, self)
+  claim are_runs_of(flavor, runs, self)
   claim is_laid_up_to(cell_count, self, old self, stretch, flavor)
 
+  end = min(stretch.right() + 1, pad_size)
   for y in max(stretch.top(), 0)..min(stretch.bottom() + 1, pad_size) {
+    invariant are_runs_of(flavor, runs, self)
     invariant is_laid_up_to(y * pad_size, self, old self, stretch, flavor)
 
-    for x in max(stretch.left(), 0)..min(stretch.right() + 1, pad_size) {
-      invariant is_laid_up_to(y * pad_size + x, self, old self, stretch, flavor)
+    var x = max(stretch.left(), 0)
+    while x < end {
+      invariant x >= 0 and are_runs_of(flavor, runs, self)
+      invariant is_laid_up_to(y * pad_size + min(x, pad_size), self, old self, stretch, flavor)
 
-      if stretch.covers(x, y) { @laid[y * pad_size + x] = flavor }
+      cell = y * pad_size + x
+      run = runs[cell]
+      if run > 0 {
+        // Joining it to the next run halves the jumps for a later stretch.
+        runs[cell] += runs[cell + run]
+        x += run
+      } else {
+        if stretch.covers(x, y) {
+          @laid[cell] = flavor
+          runs[cell] = 1
+        }
+
+        x += 1
+      }
     }
+  }
+}
+
+spec fn are_runs_of(flavor: Flavor, runs: [i32], picture: Picture) -> Bool {
+  runs.size == cell_count + 1 and every start, run in runs {
+    0 <= run <= cell_count - start
+      and every cell in start..start + run { picture.laid[cell] == some(flavor) }
   }
 }
 
