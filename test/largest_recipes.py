@@ -1,5 +1,5 @@
 #!/usr/bin/env -S python3 -B
-"""No change may freeze the page for long, even on a pad that's full of the longest, thickest ropes."""
+"""Nothing may freeze the page for long, even with the fullest pad or the longest recipe."""
 import json
 
 from lib.chromium import open_site
@@ -34,17 +34,36 @@ def press_middle():
     tab.mouse("Released", (199, 199))
 
 
+def draw_slowly():
+    """The page paints after each of these moves."""
+    tab.mouse("Pressed", (40, 199))
+    for x in range(45, 360, 5):
+        tab.mouse("Moved", (x, 199))
+        tab.wait_for_paint()
+    tab.mouse("Released", (355, 199))
+
+
+def open_with(recipe):
+    tab.run(f"localStorage.recipe = {json.dumps(json.dumps(recipe))}")
+    tab.visit(address)
+    tab.call("Performance.enable", timeDomain="threadTicks")
+
+
 def click(label):
     buttons = "[...document.querySelectorAll('button')]"
     tab.run(f"{buttons}.find(it => (it.ariaLabel ?? it.textContent) == {json.dumps(label)}).click()")
 
 
 with open_site() as (tab, address):
-    recipe = {"drawing": {"ropes": [scribble(i) for i in range(149)]}}
-    tab.run(f"localStorage.recipe = {json.dumps(json.dumps(recipe))}")
-    tab.visit(address)
-    tab.call("Performance.enable", timeDomain="threadTicks")
-    expect_to_be_quick("A dot", press_middle, ropes=150)
+    steps = [{"roll": 5000}]
+    for flavor in ["cherry", "mint", "grape", "lime", "lemon", "orange", "licorice"] * 2:
+        steps += [{"wrap": {"flavor": flavor, "stripe": "vanilla"}}, {"slice": 8}]
+    open_with({"steps": steps})
+    assert tab.run("document.querySelectorAll('.diagram li').length") == 30
+    expect_to_be_quick("A stroke through 112 sweets", draw_slowly, ropes=1)
+
+    open_with({"drawing": {"ropes": [scribble(i) for i in range(149)]}})
+    expect_to_be_quick("A stroke on a full pad", draw_slowly, ropes=150)
     expect_to_be_quick("Undo", lambda: click("Undo"), ropes=149)
     expect_to_be_quick("A new filler", lambda: click("Filler: Lime"), ropes=149)
     click("Lift a rope")
