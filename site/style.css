@@ -56,6 +56,7 @@ main { display: grid; grid-template-columns: minmax(0, 27fr) minmax(0, 36fr) min
 .pad-panel { grid-row: span 2; justify-content: space-between }
 #pad { max-width: 420px; width: calc(100% - 12px); margin: 6px auto; border-radius: 50%; box-shadow: 0 0 0 6px var(--blush), 0 6px 14px #5a203040; cursor: crosshair; touch-action: none }
 #pad.lifting { cursor: pointer }
+#finished { display: none }
 .gauge { display: grid; place-items: center; height: 24px }
 .gauge span { aspect-ratio: 1; border-radius: 50%; background: currentColor }
 

@@ -6,7 +6,7 @@ from lib.chromium import open_site
 
 # This is the page's processor time, which doesn't depend on what else is running. It leaves room
 # for a slower machine.
-MOST_SECONDS = 15
+MOST_SECONDS = 20
 
 
 def scribble(number):

@@ -16,6 +16,11 @@ test "an example replaces the recipe, and a fresh rod keeps only its drawing" {
   expect tab.texts(css(".diagram li")) == ["Draw 0 ropes, packed in vanilla"]
 }
 
+test "the canvases that are only for painting on don't show" {
+  tab = open_with(Recipe {})
+  expect ["#pad", "#finished", "#poster"].map(id => tab.is_visible(css(id))) == [true, false, false]
+}
+
 test "the page fits a phone" {
   tab = open_with(Recipe { steps: [:roll(500), :slice(3)] })
   tab.resize(360, 800)

@@ -34,7 +34,7 @@ fn paint_drawing(pen: Pen, design: Drawing) {
   pen.save()
   pen.translate((size - span) / 2.0, (size - span) / 2.0)
   pen.scale(span / ropes.size, span / ropes.size)
-  ropes.paint(pen, design, [])
+  ropes.paint(pen, design)
   pen.restore()
 }
 

@@ -16,8 +16,15 @@ const most_kept = 40
 
 data Kept { face: Face, size: Int, stencil: Stencil, print: Print, edition: Int }
 
+// A hand that has been still for this long is resting.
+const rest = 150ms
+
 // This goes up whenever the drawing changes. Whatever shows a print has to be painted again then.
 pub var edition = 0
+
+// Painting everything at every move would make a stroke lag. So most pictures follow this instead,
+// which catches up when the hand rests or the stroke ends.
+pub var rested_edition = 0
 
 // The one that was used longest ago comes first.
 var kept = List<Kept>()
@@ -34,6 +41,8 @@ task count_editions {
   restart on kitchen.design, pad.fresh_ropes
 
   @edition += 1
+  if not pad.fresh_ropes.is_empty() { await sleep(rest) }
+  @rested_edition = @edition
 }
 
 pub fn print_of(cut: Face, size: Int = small) -> Print {

@@ -1,7 +1,7 @@
 // Prints are kept from one painting to the next. These check that none is left showing an old
 // drawing, or the wrong face.
 import json
-import test_tabs { BrowserTab, css, open_tab }
+import test_tabs { BrowserTab, css, open_tab, wait }
 import ../helpers { drag, flavor_at, open_with, saved_in }
 import ../rules/bundle { Bundle, Piece }
 import ../rules/drawing { Cell, Drawing, Rope }
@@ -72,6 +72,7 @@ test "a stroke that's interrupted is wiped from every picture" {
   tab.click("Jumbo")
   side = tab.bounding_box(css("#pad")).width
   tab.finger_down(css("#pad"), side / 2.0, side / 2.0)
+  wait(rest)
   expect flavor_at(tab, "#tray", 50.0, 48.7) == :blueberry
   tab.cancel_touch()
   expect_in_every_middle(tab, :cherry)

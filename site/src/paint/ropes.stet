@@ -10,14 +10,25 @@ pub const size = F64(pad_size)
 const center = Point { x: size / 2.0, y: size / 2.0 }
 const filler_radius = 13.0
 
-pub fn paint(pen: Pen, design: Drawing, fresh_ropes: [Rope]) {
+pub fn paint(pen: Pen, design: Drawing) {
   pen.save()
-  trace_circle(pen, center, size / 2.0)
-  pen.clip()
+  clip_to_pad(pen)
   paint_filler(pen, design.filler)
   for rope in design.ropes { paint_rope(pen, rope) }
+  pen.restore()
+}
+
+// Adds ropes to a drawing that has been painted.
+pub fn paint_on_top(pen: Pen, fresh_ropes: [Rope]) {
+  pen.save()
+  clip_to_pad(pen)
   for rope in fresh_ropes { paint_rope(pen, rope) }
   pen.restore()
+}
+
+fn clip_to_pad(pen: Pen) {
+  trace_circle(pen, center, size / 2.0)
+  pen.clip()
 }
 
 // The filler is a honeycomb of thin ropes, seen from their ends.

@@ -19,7 +19,7 @@ pub view BenchPanel() {
   }
 
   task paint_rod {
-    restart on @shown, hands.length, prints.edition
+    restart on @shown, hands.length, prints.rested_edition
 
     await next_draw()
     pen = fresh_pen(document.element("canvas#rod"), bench.width) else return

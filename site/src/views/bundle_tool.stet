@@ -55,7 +55,7 @@ view Preview() {
   live cut = kitchen.current.rod.face.bundled(arrangement.placed)
 
   task paint {
-    restart on @cut, prints.edition
+    restart on @cut, prints.rested_edition
 
     await next_draw()
     pen = fresh_pen(document.element("canvas#preview"), diagram.size) else return

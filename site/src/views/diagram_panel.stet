@@ -24,7 +24,7 @@ view Figure(position: Int, stage: Stage?) {
   live caption = words.caption(stage, kitchen.design)
 
   task paint {
-    restart on stage, prints.edition
+    restart on stage, prints.rested_edition
 
     await next_draw()
     pen = fresh_pen(@canvas else return, diagram.size) else return

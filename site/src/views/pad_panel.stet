@@ -49,14 +49,24 @@ pub view PadPanel() {
 }
 
 view Pad() {
+  // The finished ropes are painted once, out of sight, and copied at each move of a stroke.
   task paint {
-    restart on kitchen.design, pad.fresh_ropes
+    restart on kitchen.design
 
     await next_draw()
-    pen = fresh_pen(document.element("canvas#pad"), ropes.size) else return
-    ropes.paint(pen, kitchen.design, pad.fresh_ropes)
+    finished = document.element("canvas#finished")
+    ropes.paint(fresh_pen(finished, ropes.size) else return, kitchen.design)
+    loop {
+      fresh_ropes = copy pad.fresh_ropes
+      pen = fresh_pen(document.element("canvas#pad"), ropes.size) else return
+      pen.draw_image(finished, 0, 0, ropes.size, ropes.size)
+      ropes.paint_on_top(pen, fresh_ropes)
+      await until pad.fresh_ropes != fresh_ropes
+      await next_draw()
+    }
   }
 
+  <canvas id="finished" width="798" height="798" hidden></canvas>
   <canvas
     id="pad"
     class.lifting={pad.tool == :lift}

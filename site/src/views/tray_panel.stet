@@ -9,7 +9,7 @@ live sweets = tray.lay_out(kitchen.current.tray)
 
 pub view TrayPanel() {
   task paint {
-    restart on kitchen.current.tray, prints.edition
+    restart on kitchen.current.tray, prints.rested_edition
 
     await next_draw()
     pen = fresh_pen(document.element("canvas#tray"), tray.size) else return
