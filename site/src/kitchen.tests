@@ -63,8 +63,12 @@ fn open_text(text: Str) -> BrowserTab {
 
 const whole_save = `{"drawing":{"ropes":[{"flavor":"cherry","thickness":"fine","path":[{"x":80,"y":199}]}],"filler":"mint"},"steps":[{"roll":480},{"slice":2},{"bundle":{"ring":[{"cut":"upright"},{"cut":"mirrored"},{"plain":"lime"}]}}]}`
 
+fn warnings(tab: BrowserTab) -> List<Text> { tab.texts(css(".alert")) }
+
 test "a save that was written out by hand is read" {
-  expect open_text(whole_save).texts(css(".diagram li")) == [
+  tab = open_text(whole_save)
+  expect warnings(tab) == []
+  expect tab.texts(css(".diagram li")) == [
     "Draw 1 rope, packed in mint",
     "Roll from 84 mm to 42 mm, and 48 cm long",
     "Slice 2 sweets, 42 mm across",
@@ -72,7 +76,7 @@ test "a save that was written out by hand is read" {
   ]
 }
 
-test "a damaged save gives way to the first example, and is put aside and not erased" {
+test "a damaged save gives way to the first example with a warning, and is put aside and not erased" {
   set_time_limit(120s)
   damaged: Text = each(
     whole_save[..whole_save.size / 2],
@@ -87,17 +91,20 @@ test "a damaged save gives way to the first example, and is put aside and not er
   )
   tab = open_text(damaged)
   expect tab.texts(css(".tray-panel p")) == ["26 sweets, 471 g"]
+  expect warnings(tab) == ["Your saved recipe couldn't be read, so this is an example."]
   expect tab.stored(:local, "recipe") == damaged
   tab.click("Start blank")
   expect saved_in(tab) == Recipe {} and tab.stored(:local, "recipe.unread") == damaged
+  expect warnings(tab) == []
 }
 
-test "a saved step that can't be taken is left out, and the others are kept" {
+test "a saved step that can't be taken is left out with a warning, and the others are kept" {
   tab = open_with(Recipe { steps: [:slice(14), :roll(480), :pack(:lime), :slice(2), :roll(200)] })
   expect tab.texts(css(".diagram b")) == ["Draw", "Roll", "Slice"]
   expect measures(tab) == "42 mm across, 46.4 cm long, 967 g"
+  expect warnings(tab) == ["The diagram leaves out 3 saved steps that can't be taken."]
   tab.click("Go back to step 2")
-  expect saved_in(tab).steps == [:roll(480)]
+  expect saved_in(tab).steps == [:roll(480)] and warnings(tab) == []
 }
 
 test "a recipe of thirty steps takes no more, and says why" {
