@@ -1,4 +1,5 @@
 import json
+import random
 import test_tabs { BrowserTab, css, open_blank_tab }
 import ./helpers { drag, measures, open_with, saved_in }
 import ./rules/drawing { Drawing }
@@ -105,6 +106,19 @@ test "a saved step that can't be taken is left out with a warning, and the other
   expect warnings(tab) == ["The diagram leaves out 3 saved steps that can't be taken."]
   tab.click("Go back to step 2")
   expect saved_in(tab).steps == [:roll(480)] and warnings(tab) == []
+}
+
+test "whatever another tab saves, each of its steps is in the diagram or counted in the warning" {
+  set_time_limit(120s)
+  choices: List<Step> = [:roll(300), :roll(900), :slice(9), :slice(60), :pinch(:star), :pack(:lime)]
+  var dice = random.new(1)
+  tab = open_with(Recipe {})
+  for size in 1..=10 {
+    saved_steps = List.filled_by(size, _ => choices[dice.below(choices.size)])
+    tab.store(:local, "recipe", json.encode(Recipe { steps: saved_steps }))
+    counted = warnings(tab).flat_map(text => text.words().list().filter_map(word => word.to_int()))
+    expect tab.count(css(".diagram li")) - 1 + counted.sum() == size
+  }
 }
 
 test "a recipe of thirty steps takes no more, and says why" {
