@@ -24,6 +24,7 @@ body {
 .masthead { display: flex; flex-wrap: wrap; align-items: center; justify-content: space-between; gap: 4px 16px; margin-bottom: 10px }
 .masthead h1 { margin: 0; color: var(--primary-text); font-size: clamp(1.3rem, 5.6vw, 1.75rem); font-style: italic }
 .masthead .row { --gap: 6px }
+.shop > .alert { margin: 0 0 14px }
 
 main { display: grid; grid-template-columns: minmax(0, 27fr) minmax(0, 36fr) minmax(0, 37fr); gap: 14px }
 

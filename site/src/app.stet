@@ -34,6 +34,7 @@ fn press_key(event: KeyEvent) {
 view Page() {
   <div class="shop" on.keydown={press_key(event)}>
     <Masthead/>
+    <Warning/>
     <main>
       <PadPanel/>
       <BenchPanel/>
@@ -45,6 +46,16 @@ view Page() {
     <toasts.ToastList/>
     <tooltips.Tooltips/>
   </div>
+}
+
+view Warning() {
+  if kitchen.is_save_damaged {
+    <p class="alert warning" role="alert">"Your saved recipe couldn't be read, so this is an example."</p>
+  } else if kitchen.skipped_count > 0 {
+    <p class="alert warning" role="alert">
+      "The diagram leaves out {kitchen.skipped_count.with_noun("saved step", "saved steps")} that can't be taken."
+    </p>
+  }
 }
 
 view Masthead() {

@@ -21,6 +21,8 @@ pub live art = Picture(@design)
 pub live start = Batch(@art.weigh())
 pub live stages = recipe.follow(@start, @steps)
 pub live current = @stages.last()?.after else @start
+pub live is_save_damaged = @saved.is_unreadable
+pub live skipped_count = @steps.size - @stages.size
 pub live can_undo = @history.can_undo()
 pub live can_redo = @history.can_redo()
 
