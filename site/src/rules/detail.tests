@@ -63,11 +63,7 @@ fn expect_every_dot_to_keep_its_share(rod: Rod) {
       if not is_on_pad(x, y) { continue }
       dot = dot_at(x, y)
       kept = dot.sum(cell => shares[cell]) / (share_a_cell * F64(dot.size))
-
-      // The face doesn't show the outer half of the pad's last cell, and a dot there is only part
-      // of one.
-      is_at_rim = Point { x: F64(x - pad_center), y: F64(y - pad_center) }.length() > 192.0
-      expect (if is_at_rim { 0.75 } else { 0.875 }) < kept < 1.125
+      expect 0.875 < kept < 1.125
     }
   }
 }
