@@ -113,3 +113,13 @@ test "a fine dot keeps its share through the steps of each example" {
   set_time_limit(120s)
   expect_every_dot_to_keep_its_share(rod_after(each(Example.all).recipe().steps))
 }
+
+test "the face shows every cell that's weighed, and no other" {
+  set_time_limit(120s)
+  flower = Step.bundle(Bundle { ring: copies(3) })
+  steps: List<Step> = each([], [:pinch(:star)], [jacket], [:roll(3000), flower])
+  for cell, share in shares_of(rod_after(steps).face, 2_000_000.0) {
+    (x, y) = (cell % pad_size, cell / pad_size)
+    expect (x, y, share > 0.0) == (x, y, is_on_pad(x, y))
+  }
+}
