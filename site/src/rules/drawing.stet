@@ -51,6 +51,19 @@ pub fn nearest_cell(x: F64, y: F64) -> Cell {
   Cell { x: nearest_coordinate(x), y: nearest_coordinate(y) }
 }
 
+// The pad's cell at this point, if the pad is a circle of radius 1 around the origin.
+pub fn cell_in_circle(point: Point) -> Cell {
+  radius = F64(pad_radius_squared).sqrt()
+  cell = cell_from_center(point * radius)
+
+  // The pad's edge is ragged, and its notches are filled from the cells just inside them.
+  if is_on_pad(cell.x, cell.y) { cell } else { cell_from_center(point * (radius - 0.75)) }
+}
+
+fn cell_from_center(offset: Point) -> Cell {
+  nearest_cell(F64(pad_center) + offset.x, F64(pad_center) + offset.y)
+}
+
 fn nearest_coordinate(position: F64) -> Coordinate {
   (position + 0.5).floor().to_int_clamped(first_coordinate, last_coordinate)
 }

@@ -3,7 +3,7 @@ import ../shapes/mold { Mold }
 import ../shapes/outline { Outline, Spot }
 import ../shapes/rosette { Rosette }
 import ./bundle { Bundle, Piece, Pose, ticks_around }
-import ./drawing { nearest_cell, pad_center, pad_size }
+import ./drawing { pad_size }
 import ./face { Jacket, Layer }
 import ./flavor { Flavor }
 
@@ -52,8 +52,8 @@ pub fn Tracer.source_of(self, start: Spot) -> Source {
   }
 
   // A petal's outline trims its corners a little, so a spot in one can reach just past the edge.
-  point = @circle.point_at(Spot { turn: spot.turn, reach: min(spot.reach, 0.998) })
-  cell = nearest_cell((1.0 + point.x) * F64(pad_center), (1.0 + point.y) * F64(pad_center))
+  cell =
+    drawing.cell_in_circle(@circle.point_at(Spot { turn: spot.turn, reach: min(spot.reach, 1.0) }))
   :drawn(cell.y * pad_size + cell.x)
 }
 
