@@ -29,3 +29,42 @@ test "a rope can be drawn and lifted off with only a keyboard" {
   tab.press_in(css("#pad"), "enter")
   expect paths(tab) == []
 }
+
+// Goes to a control as a person would, and presses keys there.
+fn use_keys(tab: BrowserTab, target: Str, keys: Str = "enter") {
+  for _ in 0..100 {
+    if tab.is_focused(target) { break }
+    tab.press("tab")
+  }
+
+  expect tab.is_focused(target)
+  press_all(tab, keys)
+}
+
+test "the keyboard alone makes the same recipe as the mouse, with every tool" {
+  set_time_limit(240s)
+  (keys, mouse) = (open_with(Recipe {}), open_with(Recipe {}, browser: "mouse"))
+  for button in ["Rope: Cherry", "Thick", "Filler: Lime", "Mirror"] {
+    use_keys(keys, button)
+    mouse.click(button)
+  }
+
+  use_keys(keys, css("#pad"), keys: "shift+left space shift+up space")
+  drag(mouse, "#pad", [(45.0, 50.0), (45.0, 45.0)])
+  use_keys(keys, "Half as wide")
+  mouse.click("Half as wide")
+  var last_tool = "Roll"
+  for (tool, button) in [
+    ("Pinch", "Heart"), ("Bundle", "Squeeze together"), ("Wrap", "Plain jacket"),
+    ("Slice", "Cut one"),
+  ] {
+    use_keys(keys, last_tool, keys: "right enter")
+    use_keys(keys, button)
+    mouse.click(tool)
+    mouse.click(button)
+    last_tool = tool
+  }
+
+  expect saved_in(keys) == saved_in(mouse)
+  expect (saved_in(keys).drawing.ropes.size, saved_in(keys).steps.size) == (2, 5)
+}
