@@ -55,9 +55,12 @@ main { display: grid; grid-template-columns: minmax(0, 27fr) minmax(0, 36fr) min
 /* The pad */
 
 .pad-panel { grid-row: span 2; justify-content: space-between }
-#pad { max-width: 420px; width: calc(100% - 12px); margin: 6px auto; border-radius: 50%; box-shadow: 0 0 0 6px var(--blush), 0 6px 14px #5a203040; cursor: crosshair; touch-action: none }
+.pad { position: relative; max-width: 420px; width: calc(100% - 12px); margin: 6px auto }
+#pad { border-radius: 50%; box-shadow: 0 0 0 6px var(--blush), 0 6px 14px #5a203040; cursor: crosshair; touch-action: none }
 #pad.lifting { cursor: pointer }
-#finished { display: none }
+#finished, #pad:not(:focus-visible) ~ * { display: none }
+.cursor { position: absolute; width: 12px; height: 12px; translate: -50% -50%; border: 2px solid #30202c; border-radius: 50%; box-shadow: 0 0 0 2px white; pointer-events: none }
+#pad-keys { position: absolute; inset: calc(100% + 4px) -6px auto; z-index: 1; border-radius: 6px; background: var(--paper); text-align: center; pointer-events: none }
 .gauge { display: grid; place-items: center; height: 24px }
 .gauge span { aspect-ratio: 1; border-radius: 50%; background: currentColor }
 

@@ -6,7 +6,7 @@ import ./rules/flavor { Flavor }
 import ./shapes/point { Point }
 
 // A move of fewer cells than this is just a shaky hand.
-const least_move = 4.0
+pub const least_move = 4.0
 
 pub type Tool = lay | lift
 
@@ -42,6 +42,8 @@ pub fn toggle_lifting() {
 }
 
 pub fn toggle_mirror() { @is_mirrored = not @is_mirrored }
+
+pub fn is_drawing(pointer: Int) -> Bool { @stroke?.pointer == pointer }
 
 pub fn press(pointer: Int, position: Point) {
   // A second finger, or the side of a hand, mustn't take over the stroke.
@@ -97,5 +99,5 @@ fn with_mirror_image(rope: Rope) -> List<Rope> {
 }
 
 pub fn cancel(pointer: Int) {
-  if @stroke?.pointer == pointer { @stroke = none }
+  if is_drawing(pointer) { @stroke = none }
 }

@@ -68,3 +68,24 @@ test "the keyboard alone makes the same recipe as the mouse, with every tool" {
   expect saved_in(keys) == saved_in(mouse)
   expect (saved_in(keys).drawing.ropes.size, saved_in(keys).steps.size) == (2, 5)
 }
+
+test "Escape drops a rope, and leaving the pad or pressing on it keeps one" {
+  tab = open_at_pad()
+  press_all(tab, "space left escape space up tab")
+  tab.press_in(css("#pad"), "space")
+  drag(tab, "#pad", [(25.0, 50.0)])
+  expect paths(tab) == [[(195, 199), (195, 195)], [(195, 195)], [(99, 199)]]
+  tab.press("ctrl+z")
+  expect paths(tab).size == 2
+}
+
+test "the cursor stops at the rim, and shows where its rope goes" {
+  tab = open_at_pad()
+  press_all(tab, "shift+right ".repeat(11) + "right ".repeat(6) + "space space")
+  expect paths(tab) == [[(395, 199)]]
+  (ring, canvas) = (tab.bounding_box(css(".cursor")), tab.bounding_box(css("#pad")))
+  expect ((ring.x + ring.width / 2.0 - canvas.x) / canvas.width * 399.0).floor() == 395.0
+  expect ((ring.y + ring.height / 2.0 - canvas.y) / canvas.height * 399.0).floor() == 199.0
+  tab.press("tab")
+  expect not tab.is_visible(css(".cursor"))
+}

@@ -2,6 +2,7 @@ import browser
 import icons { Icon }
 import ../kitchen
 import ../pad
+import ../pad_keys
 import ../paint/brush { fresh_pen }
 import ../paint/ropes
 import ../rules/drawing { Thickness }
@@ -67,18 +68,36 @@ view Pad() {
   }
 
   <canvas id="finished" width="798" height="798" hidden></canvas>
-  <canvas
-    id="pad"
-    class.lifting={pad.tool == :lift}
-    width="798"
-    height="798"
-    role="img"
-    aria-label="The pad, with {kitchen.design.ropes.size.with_noun("rope", "ropes")}"
-    on.pointerdown={if event.button == 0 { pad.press(event.id, position_of(event)) }}
-    on.pointermove={for position in positions_passed(event) { pad.move(event.id, position) }}
-    on.pointerup={pad.release(event.id)}
-    on.pointercancel={pad.cancel(event.id)}
-  ></canvas>
+  <div class="pad">
+    <canvas
+      id="pad"
+      class.lifting={pad.tool == :lift}
+      width="798"
+      height="798"
+      role="application"
+      tabindex="0"
+      aria-label="The pad, with {kitchen.design.ropes.size.with_noun("rope", "ropes")}"
+      aria-describedby="pad-keys"
+      on.pointerdown={
+        pad_keys.finish()
+        if event.button == 0 { pad.press(event.id, position_of(event)) }
+      }
+      on.pointermove={for position in positions_passed(event) { pad.move(event.id, position) }}
+      on.pointerup={pad.release(event.id)}
+      on.pointercancel={pad.cancel(event.id)}
+      on.keydown={pad_keys.press(event)}
+      on.blur={pad_keys.finish()}
+    ></canvas>
+    <span
+      class="cursor"
+      style.left="{100.0 * (pad_keys.cursor.x + 0.5) / ropes.size}%"
+      style.top="{100.0 * (pad_keys.cursor.y + 0.5) / ropes.size}%"
+    ></span>
+    <p id="pad-keys">
+      "Arrows move, faster with Shift. "
+      if pad.tool == :lift { "Space lifts a rope." } else { "Space starts and ends a rope." }
+    </p>
+  </div>
 }
 
 fn position_of(event: PointerEvent) -> Point {
