@@ -50,7 +50,9 @@ view Page() {
 
 view Warning() {
   if kitchen.is_save_damaged {
-    <p class="alert warning" role="alert">"Your saved recipe couldn't be read, so this is an example."</p>
+    <p class="alert warning" role="alert">
+      "Your saved recipe couldn't be read, so this is an example."
+    </p>
   } else if kitchen.skipped_count > 0 {
     <p class="alert warning" role="alert">
       "The diagram leaves out {kitchen.skipped_count.with_noun("saved step", "saved steps")} that can't be taken."

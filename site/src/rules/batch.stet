@@ -81,6 +81,14 @@ pub fn Batch.apply(edit self, step: Step) {
     @tray.size == old @tray.size
   }
 
+  // Those sweets have their share of each of the rod's flavors, to less than a milligram.
+  claim if succeeds and step is :slice(count) {
+    every flavor: Flavor {
+      in_sweets = @tray[old @tray.size].sugar.amount(flavor)
+      (in_sweets * was.length - old @rod.sugar.amount(flavor) * 8 * count).abs() < was.length
+    }
+  }
+
   // The account can't be balanced by cheating: it never falls, and only rises for a flavor that the
   // step asks for.
   claim every flavor: Flavor {
@@ -88,8 +96,10 @@ pub fn Batch.apply(edit self, step: Step) {
     gain == 0 or (gain > 0 and asks_for(step, flavor))
   }
 
-  // Whatever the step is, a thinner rod is a longer one.
-  claim if @rod.thickness() < old @rod.thickness() { @rod.length > old @rod.length }
+  // Whatever the step is, a rod with less sugar in each millimeter is a longer one.
+  claim if @rod.sugar.weight() * old @rod.length < was.weight * @rod.length {
+    @rod.length > old @rod.length
+  }
 
   match step {
     :roll(length) => @rod.roll(length)

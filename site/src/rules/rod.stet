@@ -45,8 +45,6 @@ pub fn Rod.new(take sugar: Sugar) -> Rod {
   Rod { sugar, length: first_length, face: Face {} }
 }
 
-pub fn Rod.thickness(self) -> Int { @sugar.total() / @length }
-
 // How many millimeters across it is, or would be if it were round.
 pub fn Rod.width(self) -> F64 {
   claim 10.0 <= result <= 200.0
@@ -149,19 +147,10 @@ pub fn Rod.most_slices(self) -> Int { (@length - min_length) / slice_length }
 // Returns the sugar that's in the slices.
 pub fn Rod.slice(edit self, count: Size) -> Sugar {
   claim succeeds == (old @length - count * slice_length >= min_length)
-  claim @thickness() >= old @thickness()
+  claim @sugar.weight() * old @length >= old @sugar.weight() * @length
 
   if count > @most_slices() { fail Refusal.too_short }
-  proof keeps_thickness(@sugar.total(), @length, count * slice_length)
   taken = @sugar.split_off(count * slice_length, @length)
   @length -= count * slice_length
   taken
-}
-
-// A slice's weight is rounded down, so what's left is at least as thick as it was.
-proof fn keeps_thickness(weight: Int, length: Int, cut: Int) {
-  require weight >= 0 and 0 <= cut < length
-  claim (weight - weight * cut / length) / (length - cut) >= weight / length
-
-  prove weight * (length - cut) >= weight / length * length * (length - cut)
 }
