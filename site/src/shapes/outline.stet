@@ -63,11 +63,6 @@ pub fn Outline.scaled(self, factor: F64) -> Outline {
 
 pub fn Outline.with_area(self, area: F64) -> Outline { @scaled((area / @area()).sqrt()) }
 
-// The outline `share` of the way through being squeezed into `other`.
-pub fn Outline.blend(self, other: Outline, share: F64) -> Outline {
-  Outline { side: List.filled_by(@side.size, i => @side[i].blend(other.side[i], share)) }
-}
-
 pub fn Outline.point_at(self, spot: Spot) -> Point {
   along = spot.turn.abs() * F64(triangle_count)
   i = along.floor().to_int_clamped(0, triangle_count - 1)
