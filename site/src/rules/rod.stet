@@ -49,6 +49,9 @@ pub fn Rod.new(take sugar: Sugar) -> Rod {
 pub fn Rod.width(self) -> F64 {
   claim 10.0 <= result <= 200.0
 
+  // A round rod that's a millimeter across and a millimeter long weighs 1.178 mg.
+  claim 1.177 <= F64(@sugar.total()) / F64(@length) / (result * result) <= 1.179
+
   @width_at(F64(@length))
 }
 
