@@ -58,6 +58,8 @@ pub fn Sugar.split_off(edit self, part: Int, whole: Int) -> Sugar {
   var taken = List<Milligrams>(), carry = 0
   for i in 0..@amounts.size {
     invariant 0 <= carry < whole and taken.size == i and @amounts.size == Flavor.all.size
+
+    // What each flavor has lost so far is just what has been taken from it.
     invariant every j in 0..@amounts.size {
       (old @amounts)[j] == @amounts[j] + (if j < i { taken[j] } else { 0 })
     }
