@@ -12,6 +12,14 @@ pub fn open_with(saved: Recipe, browser: Str = "tab") -> BrowserTab {
   tab
 }
 
+// A browser that has nothing saved.
+pub fn open_new() -> BrowserTab {
+  tab = open_blank_tab()
+  tab.set_frame_rate(5)
+  tab.visit("/")
+  tab
+}
+
 pub fn saved_in(tab: BrowserTab) -> Recipe {
   json.decode<Recipe>(tab.stored(:local, "recipe") else panic("nothing has been saved"))
 }
@@ -58,3 +66,31 @@ pub fn flavor_under_gloss(seen: TestColor) -> Flavor? {
 }
 
 pub fn measures(tab: BrowserTab) -> Text { tab.texts(css(".measures li")).join(", ") }
+
+// One stroke, rolled and sliced.
+pub fn make_the_v(tab: BrowserTab) {
+  tab.click("Start blank")
+  drag(tab, "#pad", [(30.0, 30.0), (50.0, 70.0), (70.0, 30.0)])
+  tab.click("Roll")
+  tab.click("Twice as long")
+  tab.click("Slice")
+  tab.click("Cut six")
+}
+
+pub fn open_example(tab: BrowserTab, label: Str) {
+  tab.click("Examples")
+  tab.click(label)
+}
+
+// What each of the earlier candies says, from the top.
+pub fn earlier_candies(tab: BrowserTab) -> List<Text> {
+  tab.click("Earlier candies")
+  entries = tab.texts(css(".candies button"))
+  tab.press("escape")
+  entries
+}
+
+pub fn choose_earlier(tab: BrowserTab, position: Int) {
+  tab.click("Earlier candies")
+  tab.click(css(".candies li:nth-child({position + 1}) button"))
+}
