@@ -1,7 +1,9 @@
 // Long sessions of steps that are chosen at random.
 import random
-import test_tabs { BrowserTab, TestColor, css }
-import ./helpers { drag, measures, open_with, saved_in }
+import test_tabs { BrowserTab, TestColor, css, open_tab }
+import ./helpers {
+  choose_earlier, drag, earlier_candies, measures, open_example, open_with, saved_in,
+}
 import ./rules/examples { Example }
 import ./rules/flavor { Flavor }
 import ./rules/recipe { Recipe }
@@ -78,4 +80,58 @@ test "after any session, the page looks as it does when its recipe is opened afr
 
     fresh.close()
   }
+}
+
+fn click_if_enabled(tab: BrowserTab, button: Str) {
+  if tab.is_enabled(button) { tab.click(button) }
+}
+
+// None of these may change the earlier candies.
+fn work_on_candy(tab: BrowserTab, edit dice: random.Rng) {
+  match dice.below(10) {
+    0..=2 => drag(tab, "#pad", [(30.0 + 20.0 * F64(dice.below(3)), 50.0)])
+    3 => tab.click("Filler: {["Vanilla", "Mint"][dice.below(2)]}")
+    4 | 5 => use_tool(tab, "Slice", "Cut one")
+    6 => if tab.is_visible("Go back to step 1") { tab.click("Go back to step 1") }
+    7 => click_if_enabled(tab, "Undo")
+    8 => click_if_enabled(tab, "Redo")
+    else => tab.reload()
+  }
+}
+
+fn replace_candy(tab: BrowserTab, earlier: [Recipe], edit dice: random.Rng) {
+  match dice.below(if earlier.is_empty() { 4 } else { 7 }) {
+    0 => tab.click("Start blank")
+    1 => click_if_enabled(tab, "Clear the pad")
+    2 => click_if_enabled(tab, "Fresh rod")
+    3 => open_example(tab, "Panda")
+    else => {
+      position = dice.below(earlier.size)
+      choose_earlier(tab, position)
+      expect saved_in(tab) == earlier[position]
+    }
+  }
+}
+
+test "in any session, in either of two tabs, each candy that's replaced can be had back exactly" {
+  set_time_limit(480s)
+  var dice = random.new(each(1..=2)), earlier = List<Recipe>()
+  tabs = [open_with(Recipe {}), open_tab("/")]
+  tabs[1].set_frame_rate(5)
+  for _ in 0..16 {
+    tab = tabs[dice.below(2)]
+    for _ in 0..dice.below(4) { work_on_candy(tab, edit dice) }
+    was = saved_in(tab)
+    replace_candy(tab, earlier, edit dice)
+    is_blank = was.drawing.ropes.is_empty() and was.steps.is_empty()
+    if saved_in(tab) != was and not is_blank and was != Example.panda.recipe() {
+      earlier = [was] + earlier.filter(other => other != was)
+    }
+
+    expect earlier_candies(tabs[dice.below(2)]) == earlier.map(it => {
+      "{it.drawing.ropes.size.with_noun("rope", "ropes")}, {it.steps.size.with_noun("step", "steps")}"
+    })
+  }
+
+  expect earlier.size >= 3
 }
