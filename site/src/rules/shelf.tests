@@ -1,0 +1,28 @@
+import ./drawing { Drawing }
+
+fn entry(name: Str, length: Int) -> Entry {
+  candy = Candy {
+    recipe: Recipe { steps: [:roll(200 + length)] },
+    thumbnail: ".".repeat(thumbnail.side * thumbnail.side),
+  }
+
+  Entry { name, candy: Frozen.of(candy) }
+}
+
+test "a full shelf drops its oldest for a new candy, but not for one that it has" {
+  var full = Shelf()
+  for number in 1..=21 { full.put(entry("{number}", number)) }
+  full.put(entry("again", 7))
+  expect full.entries.map(it => it.name).join(" ")
+    == "again 21 20 19 18 17 16 15 14 13 12 11 10 9 8 6 5 4 3 2"
+}
+
+test "an example isn't worth keeping until something in it has been changed" {
+  made = each(Example.all).recipe()
+  expect not is_worth_keeping(made)
+  expect is_worth_keeping(Recipe { ..made, steps: [] })
+  expect is_worth_keeping(Recipe { ..made, drawing: Drawing { ..made.drawing, ropes: [] } })
+  expect is_worth_keeping(Recipe { ..made, drawing: Drawing { ..made.drawing, filler: :cherry } })
+}
+
+expect not is_worth_keeping(Recipe { drawing: Drawing { filler: :mint } })
