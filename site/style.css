@@ -52,6 +52,16 @@ main { display: grid; grid-template-columns: minmax(0, 27fr) minmax(0, 36fr) min
 
 .drop { display: block; width: 100%; aspect-ratio: 1; border-radius: 50%; background-image: radial-gradient(circle at 33% 28%, #fffa, #fff0 32%); box-shadow: inset 0 -2px 3px #40102030, inset 0 0 0 1px #80607050 }
 
+/* The earlier candies */
+
+.earlier { --popover-width: 17rem }
+.earlier p { margin: 0 0 6px; font-size: 0.82rem }
+.earlier p:not(.warning) { color: var(--muted-foreground) }
+.candies { margin: 0; padding: 0; list-style: none }
+.candies li { margin: 0 }
+.candies button { justify-content: start; gap: 12px; width: 100%; height: auto; padding: 6px 8px; color: var(--foreground) }
+.candies canvas { width: 56px; height: 56px; filter: drop-shadow(0 0 1px #5a2030b0) }
+
 /* The pad */
 
 .pad-panel { grid-row: span 2; justify-content: space-between }

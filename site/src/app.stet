@@ -10,6 +10,7 @@ import ./rules/examples { Example }
 import ./rules/recipe { Recipe }
 import ./views/bench_panel { BenchPanel }
 import ./views/diagram_panel { DiagramPanel }
+import ./views/earlier_menu { EarlierMenu }
 import ./views/pad_panel { PadPanel }
 import ./views/tool_panel { ToolPanel }
 import ./views/tray_panel { TrayPanel }
@@ -70,11 +71,12 @@ view Masthead() {
           <menus.MenuItem on.click={kitchen.open(example.recipe())}>{example.label}</menus.MenuItem>
         }
       </menus.Menu>
+      <EarlierMenu/>
       <button
         class="ghost"
         data-tip="Keep the drawing, and drop the steps"
         disabled={kitchen.steps.is_empty()}
-        on.click={kitchen.keep_steps(0)}
+        on.click={kitchen.start_fresh_rod()}
       >
         "Fresh rod"
       </button>

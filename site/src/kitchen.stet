@@ -2,12 +2,15 @@
 // only by the functions here, and each of those is one step for Undo.
 import storage
 import extra/undo
+import ./earlier
 import ./rules/batch { Batch, Step }
 import ./rules/drawing { Cell, Rope, max_ropes }
 import ./rules/examples { Example }
 import ./rules/flavor { Flavor }
 import ./rules/picture { Picture }
 import ./rules/recipe { Recipe }
+import ./rules/shelf { Candy }
+import ./rules/thumbnail
 
 var history = undo.History<Recipe>.new(max_steps: 100)
 
@@ -37,10 +40,23 @@ fn change<E>(make_change: fn(edit Recipe) fails E) fails E {
   @saved.set(changed)
 }
 
+// A change that takes the place of the candy, which goes to the earlier ones.
+fn replace_candy(make_change: fn(edit Recipe)) {
+  var replaced: Candy? = none
+  change(it => {
+    make_change(edit it)
+    if it != @saved.value and shelf.is_worth_keeping(@saved.value) {
+      replaced = Candy { recipe: @saved.value, thumbnail: thumbnail.of(@current.rod.face, @art) }
+    }
+  })
+
+  if replaced is some(candy) { earlier.keep(candy) }
+}
+
 pub fn undo_change() {
   @saved.read_again()
-  var earlier = copy @saved.value
-  if @history.undo(edit earlier) { @saved.set(earlier) }
+  var previous = copy @saved.value
+  if @history.undo(edit previous) { @saved.set(previous) }
 }
 
 pub fn redo_change() {
@@ -66,7 +82,7 @@ pub fn lift_rope(cell: Cell) {
   })
 }
 
-pub fn clear_pad() { change(it => it.drawing.ropes.clear()) }
+pub fn clear_pad() { replace_candy(it => it.drawing.ropes.clear()) }
 
 pub fn set_filler(filler: Flavor) { change(it => it.drawing.filler = filler) }
 
@@ -90,4 +106,6 @@ pub fn keep_steps(count: Int) {
   })
 }
 
-pub fn open(chosen: Recipe) { change(it => it = chosen) }
+pub fn start_fresh_rod() { replace_candy(it => it.steps.clear()) }
+
+pub fn open(chosen: Recipe) { replace_candy(it => it = chosen) }

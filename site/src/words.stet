@@ -2,7 +2,7 @@
 import ./rules/batch { Batch }
 import ./rules/bundle { Bundle, Piece }
 import ./rules/drawing { Drawing }
-import ./rules/recipe { Stage }
+import ./rules/recipe { Recipe, Stage }
 
 pub data Caption { title: Text, detail: Text }
 
@@ -20,6 +20,10 @@ pub fn weight(milligrams: Int) -> Text { "{((milligrams + 500) / 1000).with_comm
 
 pub fn tray_of(made: Batch) -> Text {
   "{made.slice_count().with_noun("sweet", "sweets")}, {weight(made.tray.sum(cut => cut.sugar.total()))}"
+}
+
+pub fn contents(made: Recipe) -> Text {
+  "{made.drawing.ropes.size.with_noun("rope", "ropes")}, {made.steps.size.with_noun("step", "steps")}"
 }
 
 pub fn piece(placed: Piece) -> Text {
