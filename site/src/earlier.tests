@@ -1,9 +1,13 @@
+import json
 import test_tabs { BrowserTab, css, open_tab }
 import ./helpers {
-  choose_earlier, drag, open_with, earlier_candies, make_the_v, measures, open_example, open_new,
-  saved_in,
+  choose_earlier, flavor_at, drag, open_with, earlier_candies, make_the_v, measures, open_example,
+  open_new, saved_in,
 }
+import ./rules/drawing { Cell, Drawing, Rope }
 import ./rules/examples { Example }
+import ./rules/face { Jacket }
+import ./rules/flavor { Flavor }
 import ./rules/recipe { Recipe }
 
 with test_tabs
@@ -89,4 +93,138 @@ test "each time that the browser won't store a candy, the page goes on and warns
   expect tab.count(css(".toast"), showing: warning) == 2
   choose_earlier(tab, 0)
   expect saved_in(tab) == the_v
+}
+
+fn dots(count: Int) -> Recipe {
+  ropes = List.filled_by(count, i => {
+    Rope { flavor: :cherry, thickness: :fine, path: [Cell { x: 50 + 14 * i, y: 199 }] }
+  })
+
+  Recipe { drawing: Drawing { ropes } }
+}
+
+fn ropes_from(most: Int, least: Int) -> List<Text> {
+  List.filled_by(most - least + 1, i => "{(most - i).with_noun("rope", "ropes")}, 0 steps")
+}
+
+test "the newest twenty are kept, after a reload and in every tab" {
+  set_time_limit(480s)
+  tab = open_new()
+  other = open_tab("/")
+  other.set_frame_rate(5)
+  other.hide()
+  tab.click("Start blank")
+  var two_dots = Recipe {}
+  for count in 1..=21 {
+    for dot in 0..count { drag(tab, "#pad", [(10.0 + 4.0 * F64(dot), 50.0)]) }
+    if count == 2 { two_dots = saved_in(tab) }
+    tab.click("Start blank")
+  }
+
+  tab.reload()
+  other.show()
+  expect earlier_candies(tab) == ropes_from(21, 2) and earlier_candies(other) == ropes_from(21, 2)
+
+  // The chosen one is opened, even though the one that it replaces pushes it off the list.
+  other.click("Earlier candies")
+  tab.store(:local, "recipe", json.encode(dots(22)))
+  choose_earlier(tab, 19)
+  expect saved_in(tab) == two_dots and other.texts(css(".candies button")) == ropes_from(22, 3)
+}
+
+// These are written out by hand, so that a change to how entries are stored is noticed.
+fn file_name(number: Int) -> Text { "earlier/{number.zero_pad(10)}-test" }
+
+fn file_text(count: Int) -> Text {
+  `{"recipe":` + json.encode(dots(count)) + `,"thumbnail":"` + "c".repeat(128 * 128) + `"}`
+}
+
+fn open_with_twenty() -> BrowserTab {
+  tab = open_with(dots(21))
+  for count in 1..=20 { tab.store_file(file_name(count), file_text(count).bytes) }
+  tab
+}
+
+test "the oldest is erased only once the candy that takes its place has been stored" {
+  set_time_limit(240s)
+  tab = open_with_twenty()
+  tab.set_storage_full(true)
+  tab.click("Start blank")
+  expect tab.has_text(css(".toast"), warning) and earlier_candies(tab) == ropes_from(20, 1)
+  tab.set_storage_full(false)
+  tab.reload()
+  expect earlier_candies(tab) == ropes_from(20, 1)
+  tab.click("Start blank")
+  expect earlier_candies(tab) == ropes_from(21, 2) and tab.stored_file(file_name(1)) is none
+}
+
+test "a damaged entry is counted and left alone, and costs no other its place" {
+  set_time_limit(240s)
+  tab = open_with_twenty()
+  whole = file_text(22)
+  damaged: List<List<u8>> = [
+    whole.bytes[..whole.size / 2],
+    whole.replace("cherry", "durian").bytes,
+    whole.replace(`c"}`, `"}`).bytes,
+    [0xff, 0xfe],
+  ]
+  for i, bytes in damaged { tab.store_file(file_name(20 + i), bytes) }
+  tab.reload()
+  expect earlier_candies(tab) == ropes_from(19, 1)
+  tab.click("Start blank")
+  expect earlier_candies(tab) == ropes_from(21, 21) + ropes_from(19, 1)
+  tab.click("Earlier candies")
+  expect tab.is_visible("4 earlier candies couldn't be read.")
+  expect tab.stored_file(file_name(20))?.body == damaged[0]
+}
+
+// The flavors at an entry's center, at its right edge and in its corner.
+fn picture_of(tab: BrowserTab, position: Int) -> List<Flavor?> {
+  [(50.0, 50.0), (97.0, 50.0), (4.0, 4.0)].map(((x, y)) => {
+    flavor_at(tab, ".candies li:nth-child({position + 1}) canvas", x, y)
+  })
+}
+
+test "each entry shows its own cut face, whatever is done afterward" {
+  set_time_limit(120s)
+  dot = Rope { flavor: :cherry, thickness: :jumbo, path: [Cell { x: 199, y: 199 }] }
+  tab = open_with(Recipe {})
+
+  // This tab hasn't heard of the candy that it replaces.
+  wrapped = Recipe {
+    drawing: Drawing { ropes: [dot], filler: :lemon },
+    steps: [:wrap(Jacket { flavor: :mint, stripe: :mint })],
+  }
+
+  tab.store(:local, "recipe", json.encode(wrapped), is_heard: false)
+  tab.click("Start blank")
+  choose_earlier(tab, 0)
+  expect saved_in(tab) == wrapped
+  tab.click("Go back to step 1")
+  tab.click("Filler: Grape")
+  tab.click("Clear the pad")
+  tab.click("Earlier candies")
+  expect picture_of(tab, 0) == [some(Flavor.cherry), :grape, none]
+  expect picture_of(tab, 1) == [some(Flavor.cherry), :mint, none]
+}
+
+test "the keyboard alone can open an earlier candy" {
+  set_time_limit(120s)
+  tab = open_with(Recipe {})
+  for count in 1..=3 { tab.store_file(file_name(count), file_text(count).bytes) }
+  tab.focus("Examples")
+  for key in ["tab", "enter", "tab", "tab", "enter"] { tab.press(key) }
+  expect saved_in(tab) == dots(2) and tab.is_focused("Earlier candies")
+}
+
+test "a full list fits a phone, and a finger can reach its last entry" {
+  set_time_limit(240s)
+  tab = open_with_twenty()
+  tab.resize(320, 568)
+  tab.tap("Earlier candies")
+  box = tab.bounding_box(css(".earlier"))
+  expect box.x >= 0.0 and box.x + box.width <= 320.0 and box.y + box.height <= 568.0
+  expect not tab.overflows_horizontally(css("html, .earlier"))
+  tab.tap("1 rope, 0 steps")
+  expect saved_in(tab) == dots(1)
 }
