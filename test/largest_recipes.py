@@ -1,7 +1,5 @@
 #!/usr/bin/env -S python3 -B
 """Nothing may freeze the page for long, even with the fullest pad or the longest recipe."""
-import json
-
 from lib.chromium import open_site
 
 # This is the page's processor time, which doesn't depend on what else is running. It leaves room
@@ -44,14 +42,9 @@ def draw_slowly():
 
 
 def open_with(recipe):
-    tab.run(f"localStorage.recipe = {json.dumps(json.dumps(recipe))}")
+    tab.save_recipe(recipe)
     tab.visit(address)
     tab.call("Performance.enable", timeDomain="threadTicks")
-
-
-def click(label):
-    buttons = "[...document.querySelectorAll('button')]"
-    tab.run(f"{buttons}.find(it => (it.ariaLabel ?? it.textContent) == {json.dumps(label)}).click()")
 
 
 with open_site() as (tab, address):
@@ -64,7 +57,7 @@ with open_site() as (tab, address):
 
     open_with({"drawing": {"ropes": [scribble(i) for i in range(149)]}})
     expect_to_be_quick("A stroke on a full pad", draw_slowly, ropes=150)
-    expect_to_be_quick("Undo", lambda: click("Undo"), ropes=149)
-    expect_to_be_quick("A new filler", lambda: click("Filler: Lime"), ropes=149)
-    click("Lift a rope")
+    expect_to_be_quick("Undo", lambda: tab.click("Undo"), ropes=149)
+    expect_to_be_quick("A new filler", lambda: tab.click("Filler: Lime"), ropes=149)
+    tab.click("Lift a rope")
     expect_to_be_quick("Lifting a rope", press_middle, ropes=148)

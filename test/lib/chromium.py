@@ -24,8 +24,10 @@ class Tab:
 
     def __init__(self, browser):
         self.browser, self.session, self.last_id, self.unread = browser, None, 0, b""
+        self.dialogs = []
         target = self.call("Target.createTarget", url="about:blank")["targetId"]
         self.session = self.call("Target.attachToTarget", targetId=target, flatten=True)["sessionId"]
+        self.call("Page.enable")
 
     def send(self, method, **params):
         self.last_id += 1
@@ -37,6 +39,7 @@ class Tab:
 
     def call(self, method, **params):
         self.send(method, **params)
+        wanted = self.last_id
         while True:
             while b"\0" not in self.unread:
                 more = self.browser.stdout.read1()
@@ -44,8 +47,11 @@ class Tab:
                 self.unread += more
             text, self.unread = self.unread.split(b"\0", 1)
             reply = json.loads(text)
-            if reply.get("id") == self.last_id:
+            if reply.get("id") == wanted:
                 return reply["result"]
+            if reply.get("method") == "Page.javascriptDialogOpening":
+                self.dialogs.append(reply["params"]["type"])
+                self.send("Page.handleJavaScriptDialog", accept=True)
 
     def run(self, script):
         reply = self.call("Runtime.evaluate", expression=script, returnByValue=True, awaitPromise=True)
@@ -54,8 +60,7 @@ class Tab:
 
     def visit(self, address):
         self.call("Page.navigate", url=address)
-        while not self.run("document.querySelector('#pad') !== null"):
-            time.sleep(0.05)
+        self.wait_until("document.querySelector('#pad') !== null")
         self.wait_for_paint()
         self.pad = self.run("document.querySelector('#pad').getBoundingClientRect().toJSON()")
 
@@ -74,8 +79,24 @@ class Tab:
             clickCount=1,
         )
 
+    def click(self, label):
+        self.run(f"{button(label)}.click()")
+
+    def wait_until(self, script):
+        while not self.run(script):
+            time.sleep(0.05)
+
+    def save_recipe(self, recipe):
+        self.run(f"localStorage.recipe = {json.dumps(json.dumps(recipe))}")
+
     def saved_ropes(self):
         return json.loads(self.run("localStorage.recipe"))["drawing"]["ropes"]
+
+
+def button(label):
+    """A script that finds the button."""
+    buttons = "[...document.querySelectorAll('button')]"
+    return f"{buttons}.find(it => (it.ariaLabel ?? it.textContent) == {json.dumps(label)})"
 
 
 def find_chromium():
