@@ -5,6 +5,7 @@
 // The list is what comes of putting them all on a shelf in that order.
 import json
 import page
+import router
 import storage
 import widgets/toasts
 import ./rules/shelf { Candy, Entry, Shelf }
@@ -15,22 +16,37 @@ const folder = "earlier/"
 pub var listed: Shelf? = none
 pub var damaged_count = 0
 
+// A file takes a moment to store, and a reload may come first. So candies wait here, oldest first.
+live waiting = storage.slot("waiting", List<Candy>(), area: :session, shows_notice: false)
+
 live other_tabs = storage.watch(folder, on.outside_change: refresh())
 
 task read_at_start { refresh() }
 
-pub action keep(candy: Candy) {
-  queue if running
+pub fn keep(candy: Candy) { @waiting.change(it => it.push(candy)) }
 
-  if not await store(candy) {
-    toasts.show(
-      "This browser wouldn't keep the candy that you replaced. Only Undo can bring it back.",
-      kind: :warning,
-      duration: 0s,
-    )
+task store_waiting {
+  run while not @waiting.value.is_empty()
+
+  while (copy @waiting.value.first()) is some(candy) {
+    if not await store(candy) {
+      toasts.show(
+        "This browser wouldn't keep the candy that you replaced. Only Undo can bring it back.",
+        kind: :warning,
+        duration: 0s,
+      )
+    }
+
+    refresh()
+    @waiting.change(it => _ = it.remove(0))
   }
+}
 
-  refresh()
+// What's waiting doesn't outlast the tab.
+task ask_before_closing {
+  run while not @waiting.value.is_empty()
+
+  await router.ask_before_leaving("Your earlier candy is still being saved. Leave anyway?")
 }
 
 fn store(candy: Candy) -> Bool {

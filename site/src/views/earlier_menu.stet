@@ -60,7 +60,9 @@ fn paint(canvas: HTMLCanvasElement, picture: Thumbnail) {
   image.data.update(pixels => {
     for i, pixel in flavors_in(picture) {
       taste = pixel else continue
-      for channel, level in [taste.red, taste.green, taste.blue, 255] { pixels[4 * i + channel] = level }
+      for channel, level in [taste.red, taste.green, taste.blue, 255] {
+        pixels[4 * i + channel] = level
+      }
     }
   })
 
