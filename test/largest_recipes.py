@@ -6,10 +6,18 @@ from lib.chromium import open_site
 # for a slower machine.
 MOST_SECONDS = 20
 
+ENTRIES = "document.querySelectorAll('.candies button')"
+
 
 def scribble(number):
     path = [{"x": 40 + abs(i * 8 % 640 - 320), "y": 50 + (i // 2 + number) % 300} for i in range(600)]
     return {"flavor": ["cherry", "mint", "grape"][number % 3], "thickness": "jumbo", "path": path}
+
+
+def tangle(number):
+    """It takes as much room as a rope can, but is quick to lay out."""
+    path = [{"x": 100 + i % 2, "y": 100 + number} for i in range(600)]
+    return {"flavor": "bubblegum", "thickness": "fine", "path": path}
 
 
 def busy_seconds():
@@ -23,7 +31,7 @@ def expect_to_be_quick(name, act, ropes):
     tab.wait_for_paint()
     seconds = busy_seconds() - start
     print(f"{name}: {seconds:.1f} s")
-    assert seconds < MOST_SECONDS, f"{name} took {seconds:.0f} s"
+    assert 0 <= seconds < MOST_SECONDS, f"{name} took {seconds:.0f} s"
     assert len(tab.saved_ropes()) == ropes
 
 
@@ -47,6 +55,16 @@ def open_with(recipe):
     tab.call("Performance.enable", timeDomain="threadTicks")
 
 
+def replace_and_wait(entries):
+    tab.click("Start blank")
+    tab.wait_until(f"{ENTRIES}.length == {entries}")
+
+
+def open_full_list():
+    tab.click("Earlier candies")
+    tab.wait_until(f"{ENTRIES}.length == 20")
+
+
 with open_site() as (tab, address):
     steps = [{"roll": 5000}]
     for flavor in ["cherry", "mint", "grape", "lime", "lemon", "orange", "licorice"] * 2:
@@ -61,3 +79,13 @@ with open_site() as (tab, address):
     expect_to_be_quick("A new filler", lambda: tab.click("Filler: Lime"), ropes=149)
     tab.click("Lift a rope")
     expect_to_be_quick("Lifting a rope", press_middle, ropes=148)
+
+    # Together, these are several times what a browser keeps as text.
+    tab.click("Earlier candies")
+    for number in range(20):
+        tab.save_recipe({"drawing": {"ropes": [tangle(number)] * 150}})
+        expect_to_be_quick(f"Keeping candy {number + 1}", lambda: replace_and_wait(number + 1), ropes=0)
+    tab.visit(address)
+    expect_to_be_quick("Opening a full list after a reload", open_full_list, ropes=0)
+    expect_to_be_quick("Choosing the oldest", lambda: tab.run(f"{ENTRIES}[19].click()"), ropes=150)
+    assert tab.saved_ropes() == [tangle(0)] * 150
