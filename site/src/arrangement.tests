@@ -1,6 +1,6 @@
 import math { tau }
 import test_tabs { BrowserTab, css }
-import ./helpers { color_at, flavor_at, flavor_under_gloss, measures, open_with, settle }
+import ./helpers { color_at, flavor_at, flavor_under_gloss, measures, open_new, open_with, settle }
 import ./rules/drawing { Cell, Drawing, Rope }
 import ./rules/flavor { Flavor }
 import ./rules/recipe { Recipe }
@@ -44,12 +44,26 @@ test "a bundle of copies alone is shorter and thicker, and weighs the same" {
   expect measures(tab) == "84 mm across, 12 cm long, 1,000 g"
 }
 
+const too_thick = "That would be too thick to handle. Roll the rod thinner first."
+
 test "a rod that hasn't been rolled is too thick to bundle, and is left as it was" {
   tab = open_with(Recipe {})
   tab.click("Bundle")
   tab.click("Squeeze together")
-  expect tab.is_visible("That would be too thick to handle. Roll the rod thinner first.")
+  expect tab.has_text(css(".toast"), too_thick)
   expect tab.is_disabled("Undo")
+}
+
+test "the tool says beforehand why a bundle would be refused, or else how large it would be" {
+  set_time_limit(120s)
+  tab = open_new()
+  tab.click("Start blank")
+  tab.click("Bundle")
+  expect tab.texts(css(".squeeze p")) == [too_thick]
+  for button in ["Roll", "Twice as long", "Bundle"] { tab.click(button) }
+  expect tab.texts(css(".squeeze p")) == ["157 mm × 4 cm"]
+  tab.click("Squeeze together")
+  expect measures(tab) == "157 mm across, 4 cm long, 1,167 g"
 }
 
 test "a ring has from three pieces to twelve" {
