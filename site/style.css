@@ -123,6 +123,7 @@ main { display: grid; grid-template-columns: minmax(0, 27fr) minmax(0, 36fr) min
 .squeeze, .squeeze label { display: flex; flex-wrap: wrap; align-items: center; gap: 8px }
 .squeeze select { width: auto }
 .squeeze button { flex: 1 }
+.panel .squeeze p { flex-basis: 100%; color: var(--foreground); text-align: end }
 
 /* The tray */
 

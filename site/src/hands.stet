@@ -3,6 +3,7 @@ import widgets/toasts
 import ./kitchen
 import ./rules/batch { Step }
 import ./rules/rod { Refusal }
+import ./words
 
 // Rubbing from one end of the bench to the other makes the rod this many times as long.
 const stretch_a_pass = 2.0
@@ -24,6 +25,11 @@ pub fn stretched_by(factor: F64) -> Int {
 // If the step can't be taken, this tells the user why.
 pub fn work(step: Step) {
   kitchen.take_step(step) catch refusal { toasts.show(refusal.message) }
+}
+
+// What `work` would do: the size of the rod that it would leave, or why it would refuse.
+pub fn forecast(step: Step) -> Text {
+  words.size(kitchen.try_step(step).rod) catch refusal { Text(refusal.message) }
 }
 
 pub fn roll_to(wanted: Int) {

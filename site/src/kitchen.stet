@@ -8,7 +8,7 @@ import ./rules/drawing { Cell, Rope, max_ropes }
 import ./rules/examples { Example }
 import ./rules/flavor { Flavor }
 import ./rules/picture { Picture }
-import ./rules/recipe { Recipe }
+import ./rules/recipe { Outcome, Recipe }
 import ./rules/shelf { Candy }
 import ./rules/thumbnail
 
@@ -86,16 +86,10 @@ pub fn clear_pad() { replace_candy(it => it.drawing.ropes.clear()) }
 
 pub fn set_filler(filler: Flavor) { change(it => it.drawing.filler = filler) }
 
-// Fails with the reason if the step can't be taken.
-pub fn take_step(step: Step) {
-  change(it => {
-    var trial = copy @current
-    trial.apply(step)
-    var taken = @stages.map(stage => stage.step)
-    recipe.add_step(edit taken, step)
-    it.steps = taken
-  })
-}
+// These two fail with the reason if the step can't be taken.
+pub fn try_step(step: Step) -> Outcome { recipe.try_step(@start, @stages, step) }
+
+pub fn take_step(step: Step) { change(it => it.steps = try_step(step).steps) }
 
 // Drops all but the first `count` steps.
 pub fn keep_steps(count: Int) {

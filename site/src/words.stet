@@ -3,6 +3,7 @@ import ./rules/batch { Batch }
 import ./rules/bundle { Bundle, Piece }
 import ./rules/drawing { Drawing }
 import ./rules/recipe { Recipe, Stage }
+import ./rules/rod { Rod }
 
 pub data Caption { title: Text, detail: Text }
 
@@ -15,6 +16,8 @@ pub fn length(millimeters: Int) -> Text {
     "{millimeters / 10}.{millimeters % 10} cm"
   }
 }
+
+pub fn size(made: Rod) -> Text { "{width(made.width())} × {length(made.length)}" }
 
 pub fn weight(milligrams: Int) -> Text { "{((milligrams + 500) / 1000).with_commas()} g" }
 

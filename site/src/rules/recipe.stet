@@ -2,9 +2,10 @@
 // out from this, which is how a new stroke can show up in slices that have already been cut.
 import json { Json }
 import ./batch { Batch, Step }
+import ./bundle { Bundle }
 import ./drawing { Drawing }
 import ./picture { Picture }
-import ./rod { Refusal }
+import ./rod { Refusal, Rod }
 import ./rulebook { Gauge }
 
 pub const max_steps = 30
@@ -57,6 +58,30 @@ pub proof fn any_drawing_will_do(one: Picture, other: Picture, steps: [Step]) {
         and last_gauge(start, stages) == last_gauge(other_start, other_stages)
     }
   }
+}
+
+// The steps to save, and the rod that they'll leave.
+pub data Outcome { steps: List<Step>, rod: Rod }
+
+// What would come of one more step. Fails with the reason if it can't be taken.
+pub fn try_step(start: Batch, stages: [Stage], step: Step) -> Outcome {
+  var trial = copy (stages.last()?.after else start)
+  trial.apply(step)
+  var steps = stages.map(stage => stage.step)
+  add_step(edit steps, step)
+  Outcome { steps, rod: trial.rod }
+}
+
+// Once a bundle's steps have been saved and followed, the rod is the size that was foretold.
+pub proof fn bundles_as_foretold(start: Batch, steps: [Step], placed: Bundle) {
+  claim if follow(start, steps) returns stages
+    and try_step(start, stages, :bundle(placed)) returns foretold
+    and follow(start, foretold.steps) returns later {
+    made = last_gauge(start, later)
+    made.length == foretold.rod.length and made.weight == foretold.rod.sugar.weight()
+  }
+
+  rulebook.taken_steps_stand(start.gauge(), steps)
 }
 
 // Rolling twice running is one roll, and likewise for slicing.

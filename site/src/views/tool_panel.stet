@@ -70,7 +70,11 @@ view RollTool() {
         <span>
           {stretch.label}
           <small>
-            "{words.width(kitchen.current.rod.width_at(F64(length)))} × {words.length(length)}"
+            if length > kitchen.current.rod.length {
+              {hands.forecast(:roll(length))}
+            } else {
+              {words.size(kitchen.current.rod)}
+            }
           </small>
         </span>
       </button>
