@@ -1,0 +1,85 @@
+#!/usr/bin/env -S python3 -B
+"""Reads the lines of text on the page and in the saved picture, which a page test can't see."""
+import re
+
+from lib.chromium import open_site
+
+# The picture's figures, in its own pixels. There are six to a row.
+LEFT, TOP, COLUMN_WIDTH, ROW_HEIGHT = 100, 1900, 300, 470
+
+RECORD_WRITING = """{
+    window.written = []
+    const { fillText } = CanvasRenderingContext2D.prototype
+    CanvasRenderingContext2D.prototype.fillText = function (text, x, y, most = Infinity) {
+        const size = this.measureText(text), half = Math.min(size.width, most) / 2
+        const at = (x, y) => this.getTransform().transformPoint({ x, y })
+        const from = at(x - half, y - size.actualBoundingBoxAscent)
+        const to = at(x + half, y + size.actualBoundingBoxDescent)
+        if (this.canvas.id == 'poster') written.push({ text, box: [from.x, from.y, to.x, to.y] })
+        return fillText.apply(this, arguments)
+    }
+}"""
+
+# Each block of text, as the browser has broken it into lines.
+READ_LINES = """[...document.querySelectorAll('main :is(p, small, .measures li)')].flatMap(block => {
+    const lines = [], range = new Range(), nodes = document.createTreeWalker(block, NodeFilter.SHOW_TEXT)
+    for (let node, bottom = -Infinity; node = nodes.nextNode(); ) {
+        for (let i = 0; i < node.length; i++) {
+            range.setStart(node, i), range.setEnd(node, i + 1)
+            const box = range.getClientRects()[0]
+            if (!box) continue
+            if (box.top + box.height / 2 > bottom) lines.push(''), bottom = box.bottom
+            lines[lines.length - 1] += node.data[i]
+        }
+    }
+    return lines
+})"""
+
+
+def open_with(recipe):
+    tab.save_recipe(recipe)
+    tab.visit(address)
+
+
+def resize(width):
+    tab.call("Emulation.setDeviceMetricsOverride", width=width, height=900, deviceScaleFactor=1, mobile=False)
+
+
+def saved_captions():
+    """For each figure of the saved picture, the lines that begin below it."""
+    tab.run(RECORD_WRITING)
+    tab.click("Save picture")
+    tab.wait_until("written.length > 0")
+    captions = {}
+    for line in tab.run("written"):
+        left, top, right, _ = line["box"]
+        row, down = divmod(top - TOP, ROW_HEIGHT)
+        is_badge = line["text"].isdigit()
+        if row >= 0 and not is_badge:
+            column = ((left + right) / 2 - LEFT) // COLUMN_WIDTH
+            captions.setdefault(int(6 * row + column), []).append(line)
+    return captions
+
+
+def expect_whole_measures(lines, where):
+    assert any(re.search(r"\d\s[mc]m\b", line) for line in lines), f"{where} has no measures"
+    for line in lines:
+        assert not re.match(r"\s*(mm|cm|g)\b", line), f"{where}, a line begins with a unit: {line!r}"
+
+
+def expect_whole_measures_in(captions):
+    expect_whole_measures([line["text"] for lines in captions.values() for line in lines], "In the picture")
+
+
+with open_site() as (tab, address):
+    tab.call("Browser.setDownloadBehavior", behavior="deny")
+    resize(1280)
+    tab.click("Examples")
+    tab.click("Kaleidoscope")
+    tab.wait_for_paint()
+    expect_whole_measures(tab.run(READ_LINES), "On the page")
+
+    path = [{"x": 120, "y": 120}, {"x": 199, "y": 280}, {"x": 280, "y": 120}]
+    stroke = {"flavor": "blueberry", "thickness": "medium", "path": path}
+    open_with({"drawing": {"ropes": [stroke]}, "steps": [{"roll": 240}, {"slice": 6}]})
+    expect_whole_measures_in(saved_captions())
