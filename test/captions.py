@@ -5,7 +5,7 @@ import re
 from lib.chromium import open_site
 
 # The picture's figures, in its own pixels. There are six to a row.
-LEFT, TOP, COLUMN_WIDTH, ROW_HEIGHT = 100, 1900, 300, 470
+LEFT, TOP, FIGURE_SIZE, COLUMN_WIDTH, ROW_HEIGHT = 100, 1900, 280, 300, 470
 
 RECORD_WRITING = """{
     window.written = []
@@ -34,6 +34,10 @@ READ_LINES = """[...document.querySelectorAll('main :is(p, small, .measures li)'
     }
     return lines
 })"""
+
+CAPTIONS_FIT = """[...document.querySelectorAll('.diagram :is(b, small)')].every(
+    it => it.scrollWidth <= it.clientWidth && it.scrollHeight <= it.clientHeight + 1
+)"""
 
 
 def open_with(recipe):
@@ -71,6 +75,25 @@ def expect_whole_measures_in(captions):
     expect_whole_measures([line["text"] for lines in captions.values() for line in lines], "In the picture")
 
 
+def expect_to_fit(captions):
+    for figure, lines in captions.items():
+        x, y = LEFT + figure % 6 * COLUMN_WIDTH, TOP + figure // 6 * ROW_HEIGHT
+        for line in lines:
+            left, top, right, bottom = line["box"]
+            assert x <= left and right <= x + FIGURE_SIZE, f"{line} runs sideways"
+            assert y + FIGURE_SIZE <= top and bottom <= y + ROW_HEIGHT, f"{line} runs up or down"
+
+
+def wordy_steps():
+    """Every kind of step, with the longest words and with measures of each length."""
+    rope = {"plain": "bubblegum"}
+    ring = [{"cut": "upside_down"}] + [rope] * 11
+    steps = [{"roll": 125}, {"slice": 1}, {"roll": 4995}, {"slice": 100}, {"pinch": "triangle"}]
+    steps += [{"bundle": {"ring": ring, "center": rope}}, {"pack": "bubblegum"}]
+    steps += [{"wrap": {"flavor": "bubblegum", "stripe": "blueberry"}}, {"roll": 5000}, {"slice": 10}]
+    return steps + [{"pinch": "star"}, {"pinch": "round"}]
+
+
 with open_site() as (tab, address):
     tab.call("Browser.setDownloadBehavior", behavior="deny")
     resize(1280)
@@ -83,3 +106,16 @@ with open_site() as (tab, address):
     stroke = {"flavor": "blueberry", "thickness": "medium", "path": path}
     open_with({"drawing": {"ropes": [stroke]}, "steps": [{"roll": 240}, {"slice": 6}]})
     expect_whole_measures_in(saved_captions())
+
+    open_with({"steps": wordy_steps()})
+    assert tab.run("document.querySelectorAll('.diagram li').length") == 13
+    for tool in ["Slice", "Roll", "Bundle"]:
+        tab.click(tool)
+        for width in range(320, 1500, 12):
+            resize(width)
+            expect_whole_measures(tab.run(READ_LINES), f"With {tool} open, at {width} pixels")
+            assert tab.run(CAPTIONS_FIT), f"at {width} pixels, a caption spills out of its figure"
+
+    captions = saved_captions()
+    expect_whole_measures_in(captions)
+    expect_to_fit(captions)
