@@ -7,19 +7,19 @@ import ./rules/rod { Rod }
 
 pub data Caption { title: Text, detail: Text }
 
-pub fn width(millimeters: F64) -> Text { "{millimeters.to_fixed(0)} mm" }
+// A line never breaks at this space, on the page or in the saved picture.
+fn measure(number: Str, unit: Str) -> Text { "{number}\u{a0}{unit}" }
+
+pub fn width(millimeters: F64) -> Text { measure(millimeters.to_fixed(0), "mm") }
 
 pub fn length(millimeters: Int) -> Text {
-  if millimeters % 10 == 0 {
-    "{millimeters / 10} cm"
-  } else {
-    "{millimeters / 10}.{millimeters % 10} cm"
-  }
+  tenths = if millimeters % 10 == 0 { "" } else { ".{millimeters % 10}" }
+  measure("{millimeters / 10}{tenths}", "cm")
 }
 
 pub fn size(made: Rod) -> Text { "{width(made.width())} × {length(made.length)}" }
 
-pub fn weight(milligrams: Int) -> Text { "{((milligrams + 500) / 1000).with_commas()} g" }
+pub fn weight(milligrams: Int) -> Text { measure(((milligrams + 500) / 1000).with_commas(), "g") }
 
 pub fn tray_of(made: Batch) -> Text {
   "{made.slice_count().with_noun("sweet", "sweets")}, {weight(made.tray.sum(cut => cut.sugar.total()))}"
@@ -82,5 +82,5 @@ pub fn caption(stage: Stage?, design: Drawing) -> Caption {
   }
 }
 
-expect length(120) == "12 cm" and length(1205) == "120.5 cm"
-expect weight(1_200_500) == "1,201 g"
+expect length(120) == "12\u{a0}cm" and length(1205) == "120.5\u{a0}cm"
+expect weight(1_200_500) == "1,201\u{a0}g"

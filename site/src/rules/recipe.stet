@@ -75,8 +75,8 @@ pub fn try_step(start: Batch, stages: [Stage], step: Step) -> Outcome {
 // Once a bundle's steps have been saved and followed, the rod is the size that was foretold.
 pub proof fn bundles_as_foretold(start: Batch, steps: [Step], placed: Bundle) {
   claim if follow(start, steps) returns stages
-    and try_step(start, stages, :bundle(placed)) returns foretold
-    and follow(start, foretold.steps) returns later {
+      and try_step(start, stages, :bundle(placed)) returns foretold
+      and follow(start, foretold.steps) returns later {
     made = last_gauge(start, later)
     made.length == foretold.rod.length and made.weight == foretold.rod.sugar.weight()
   }

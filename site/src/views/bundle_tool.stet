@@ -45,7 +45,11 @@ pub view BundleTool() {
         for choice in Center.all { <option value={choice.name}>{choice.label}</option> }
       </select>
     </label>
-    <button class="primary" aria-describedby="forecast" on.click={hands.work(:bundle(arrangement.placed))}>
+    <button
+      class="primary"
+      aria-describedby="forecast"
+      on.click={hands.work(:bundle(arrangement.placed))}
+    >
       "Squeeze together"
     </button>
     <p id="forecast" role="status">{hands.forecast(:bundle(arrangement.placed))}</p>

@@ -128,7 +128,7 @@ view SliceTool() {
   live most = kitchen.current.most_slices()
 
   <p>
-    "Each slice takes {slice_length} mm of the rod. Cut a few, work the rest some more, and cut again for an assortment."
+    "Each slice takes {words.width(F64(slice_length))} of the rod. Cut a few, work the rest some more, and cut again for an assortment."
   </p>
   <div class="choices large">
     <button on.click={hands.work(:slice(1))}><Drops count={1}/>"Cut one"</button>

@@ -1,4 +1,3 @@
-import json
 import random
 import test_tabs { BrowserTab, css }
 import ../helpers { open_with, saved_in }
