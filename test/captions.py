@@ -84,6 +84,18 @@ def expect_to_fit(captions):
             assert y + FIGURE_SIZE <= top and bottom <= y + ROW_HEIGHT, f"{line} runs up or down"
 
 
+def words_in(captions):
+    """Each figure's heading and the words below it."""
+    texts = [[line["text"] for line in captions[figure]] for figure in range(len(captions))]
+    return [(lines[0], " ".join(" ".join(lines[1:]).split())) for lines in texts]
+
+
+def words_on_page():
+    figures = tab.run("[...document.querySelectorAll('.diagram li')].map(it => it.innerText)")
+    texts = [text.split() for text in figures]
+    return [(f"{i + 1}. {words[0]}", " ".join(words[1:])) for i, words in enumerate(texts)]
+
+
 def wordy_steps():
     """Every kind of step, with the longest words and with measures of each length."""
     rope = {"plain": "bubblegum"}
@@ -105,7 +117,13 @@ with open_site() as (tab, address):
     path = [{"x": 120, "y": 120}, {"x": 199, "y": 280}, {"x": 280, "y": 120}]
     stroke = {"flavor": "blueberry", "thickness": "medium", "path": path}
     open_with({"drawing": {"ropes": [stroke]}, "steps": [{"roll": 240}, {"slice": 6}]})
-    expect_whole_measures_in(saved_captions())
+    captions = saved_captions()
+    expect_whole_measures_in(captions)
+    assert words_in(captions) == [
+        ("1. Draw", "1 rope, packed in vanilla"),
+        ("2. Roll", "from 84 mm to 59 mm, and 24 cm long"),
+        ("3. Slice", "6 sweets, 59 mm across"),
+    ], words_in(captions)
 
     open_with({"steps": wordy_steps()})
     assert tab.run("document.querySelectorAll('.diagram li').length") == 13
@@ -119,3 +137,4 @@ with open_site() as (tab, address):
     captions = saved_captions()
     expect_whole_measures_in(captions)
     expect_to_fit(captions)
+    assert words_in(captions) == words_on_page(), words_in(captions)

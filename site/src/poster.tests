@@ -1,4 +1,4 @@
-import test_tabs { BrowserTab, TestColor, wait }
+import test_tabs { BrowserTab, TestColor, css, wait }
 import ./helpers { flavor_under_gloss, open_with }
 import ./png_reader { Image, read_png }
 import ./rules/batch { Step }
@@ -72,4 +72,22 @@ test "the saved picture has the sweet and every step, with the drawing as it is 
   for figure in 0..3 {
     expect flavor_under_gloss(in_figure(again, figure, 50.0, 50.0)) == :lemon
   }
+}
+
+// The pixels of the words below a figure's heading. test/captions.py reads the words themselves.
+fn detail_of(saved: Image, figure: Int) -> List<Bool> {
+  (left, top) = corner_of(figure)
+  List.filled_by(280 * 140, i => saved.color_at(left + i % 280, top + 328 + i / 280).r < 170)
+}
+
+test "two figures of the saved picture have the same words just when they do on the page" {
+  set_time_limit(240s)
+  tab = open_with(Recipe {
+    steps: [:roll(240), :slice(6), :pinch(:star), :pinch(:heart), :pinch(:star), :slice(6)],
+  })
+
+  on_page = tab.texts(css(".diagram small"))
+  saved = save_picture(tab)
+  in_picture = List.filled_by(on_page.size, figure => detail_of(saved, figure))
+  expect on_page.map(words => on_page.find(words)) == in_picture.map(it => in_picture.find(it))
 }
