@@ -29,6 +29,14 @@ pub live skipped_count = @steps.size - @stages.size
 pub live can_undo = @history.can_undo()
 pub live can_redo = @history.can_redo()
 
+// What the tools say beforehand has to be about the recipe that they'll act on.
+task catch_up_when_shown {
+  loop {
+    await Window.wait_for(["visibilitychange"])
+    @saved.read_again()
+  }
+}
+
 // A tab that was frozen may have missed another's save. So this catches up first, and whatever
 // depends on the recipe has to be worked out inside `make_change`.
 fn change<E>(make_change: fn(edit Recipe) fails E) fails E {
