@@ -15,6 +15,7 @@ const folder = "earlier/"
 // It's none until the files have been read.
 pub var listed: Shelf? = none
 pub var damaged_count = 0
+pub var is_refused = false
 
 // A file takes a moment to store, and a reload may come first. So candies wait here, oldest first.
 live waiting = storage.slot("waiting", List<Candy>(), area: :session, shows_notice: false)
@@ -63,7 +64,9 @@ fn number_of(name: Str) -> Int? { name[folder.size..].cut('-').0.to_int() }
 pub action refresh() {
   queue if running
 
-  files = await Storage.files(folder) else []
+  found = await Storage.files(folder)
+  @is_refused = found is none
+  files = found else return
   var fresh = Shelf(), readable = List<Text>()
   for (name, file) in files {
     fresh.put(await read_entry(name, file) else continue)

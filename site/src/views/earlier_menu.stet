@@ -26,6 +26,9 @@ view Candies() {
   }
 
   match earlier.listed {
+    none if earlier.is_refused => <p class="warning">
+      "This browser won't let the page read the list."
+    </p>
     none => <p>"Loading…"</p>
     some(listed) if listed.entries.is_empty() => <p>
       "When an example, Start blank, Clear the pad or Fresh rod replaces a candy of yours, it's kept here."
