@@ -93,9 +93,9 @@ class Tab:
         return json.loads(self.run("localStorage.recipe"))["drawing"]["ropes"]
 
 
-def button(label):
+def button(label, window="window"):
     """A script that finds the button."""
-    buttons = "[...document.querySelectorAll('button')]"
+    buttons = f"[...{window}.document.querySelectorAll('button')]"
     return f"{buttons}.find(it => (it.ariaLabel ?? it.textContent) == {json.dumps(label)})"
 
 
