@@ -116,7 +116,9 @@ test "the newest twenty are kept, after a reload and in every tab" {
   tab.click("Start blank")
   var two_dots = Recipe {}
   for count in 1..=21 {
-    for dot in 0..count { drag(tab, "#pad", [(10.0 + 4.0 * F64(dot), 50.0)]) }
+    // Drawing all 231 dots takes minutes, so only each candy's last is drawn.
+    tab.store(:local, "recipe", json.encode(dots(count - 1)))
+    drag(tab, "#pad", [(50.0, 30.0)])
     if count == 2 { two_dots = saved_in(tab) }
     tab.click("Start blank")
   }
