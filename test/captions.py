@@ -45,10 +45,6 @@ def open_with(recipe):
     tab.visit(address)
 
 
-def resize(width):
-    tab.call("Emulation.setDeviceMetricsOverride", width=width, height=900, deviceScaleFactor=1, mobile=False)
-
-
 def saved_captions():
     """For each figure of the saved picture, the lines that begin below it."""
     tab.run(RECORD_WRITING)
@@ -108,7 +104,7 @@ def wordy_steps():
 
 with open_site() as (tab, address):
     tab.call("Browser.setDownloadBehavior", behavior="deny")
-    resize(1280)
+    tab.resize(1280)
     tab.click("Examples")
     tab.click("Kaleidoscope")
     tab.wait_for_paint()
@@ -130,7 +126,7 @@ with open_site() as (tab, address):
     for tool in ["Slice", "Roll", "Bundle"]:
         tab.click(tool)
         for width in range(320, 1500, 12):
-            resize(width)
+            tab.resize(width)
             expect_whole_measures(tab.run(READ_LINES), f"With {tool} open, at {width} pixels")
             assert tab.run(CAPTIONS_FIT), f"at {width} pixels, a caption spills out of its figure"
 

@@ -64,6 +64,9 @@ class Tab:
         self.wait_for_paint()
         self.pad = self.run("document.querySelector('#pad').getBoundingClientRect().toJSON()")
 
+    def resize(self, width):
+        self.call("Emulation.setDeviceMetricsOverride", width=width, height=900, deviceScaleFactor=1, mobile=False)
+
     def wait_for_paint(self):
         self.run("new Promise(done => requestAnimationFrame(() => requestAnimationFrame(done)))")
 

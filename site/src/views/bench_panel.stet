@@ -8,7 +8,13 @@ import ../paint/prints
 import ../words
 
 pub view BenchPanel() {
+  var pixels = bench.width
   live shown = kitchen.current.rod
+
+  fn follow_width(canvas: HTMLCanvasElement) {
+    ResizeObserver(_ => if canvas.client_width > 0 { @pixels = F64(canvas.client_width) })
+      .observe(canvas)
+  }
 
   task paint_face {
     restart on @shown.face, prints.edition
@@ -19,11 +25,11 @@ pub view BenchPanel() {
   }
 
   task paint_rod {
-    restart on @shown, hands.length, prints.rested_edition
+    restart on @shown, hands.length, @pixels, prints.rested_edition
 
     await next_draw()
     pen = fresh_pen(document.element("canvas#rod"), bench.width) else return
-    bench.paint(pen, @shown, F64(hands.length))
+    bench.paint(pen, @shown, F64(hands.length), @pixels)
   }
 
   <section class="panel bench-panel" aria-labelledby="bench-title">
@@ -49,6 +55,7 @@ pub view BenchPanel() {
         height="500"
         role="img"
         aria-label="The rod on the bench"
+        on.mount={follow_width(element)}
         on.pointerdown={if event.button == 0 { hands.press(event.id, event.x / event.width) }}
         on.pointermove={hands.move(event.id, event.x / event.width)}
         on.pointerup={hands.release(event.id)}
