@@ -18,25 +18,25 @@ pub live length = stretched_by(stretch_a_pass.pow(@rub?.passes else 0.0))
 
 // The rod's length if it were rolled this many times as long, or as far as it goes.
 pub fn stretched_by(factor: F64) -> Int {
-  now = kitchen.current.rod
+  now = kitchen.rod
   (F64(now.length) * factor).round().to_int_clamped(now.length, max(now.length, now.longest()))
 }
 
 // If the step can't be taken, this tells the user why.
 pub fn work(step: Step) {
-  kitchen.take_step(step) catch refusal { toasts.show(refusal.message) }
+  kitchen.take_step(step) catch refusal { toasts.show(refusal.message()) }
 }
 
 // What `work` would do: the size of the rod that it would leave, or why it would refuse.
 pub fn forecast(step: Step) -> Text {
-  words.size(kitchen.try_step(step).rod) catch refusal { Text(refusal.message) }
+  words.size(kitchen.try_step(step).batch.rod(kitchen.chosen)) catch refusal { refusal.message() }
 }
 
 pub fn roll_to(wanted: Int) {
-  if wanted > kitchen.current.rod.length {
+  if wanted > kitchen.rod.length {
     work(:roll(wanted))
   } else {
-    toasts.show(Refusal.too_thin.message)
+    toasts.show(Refusal.too_thin.message())
   }
 }
 

@@ -3,10 +3,11 @@
 import storage
 import extra/undo
 import ./earlier
-import ./rules/batch { Batch, Step }
+import ./rules/batch { Batch, Move, Step }
 import ./rules/drawing { Cell, Rope, max_ropes }
 import ./rules/examples { Example }
 import ./rules/flavor { Flavor }
+import ./rules/letter { Letter }
 import ./rules/picture { Picture }
 import ./rules/recipe { Outcome, Recipe }
 import ./rules/shelf { Candy }
@@ -20,10 +21,13 @@ live saved =
 
 pub live design = @saved.value.drawing
 pub live steps = @saved.value.steps
-pub live art = Picture(@design)
-pub live start = Batch(@art.weigh())
-pub live stages = recipe.follow(@start, @steps)
+pub live arts: List<Picture> = [Picture(@design)]
+pub live start = Batch(@arts.map(art => art.weigh()))
+pub live stages = recipe.follow(@start, @steps.map(step => Move { rod: :a, step }))
 pub live current = @stages.last()?.after else @start
+pub live chosen = Letter.a
+pub live rod = @current.rod(@chosen)
+pub live face = @current.face(@chosen)
 pub live is_save_damaged = @saved.is_unreadable
 pub live skipped_count = @steps.size - @stages.size
 pub live can_undo = @history.can_undo()
@@ -54,7 +58,7 @@ fn replace_candy(make_change: fn(edit Recipe)) {
   change(it => {
     make_change(edit it)
     if it != @saved.value and shelf.is_worth_keeping(@saved.value) {
-      replaced = Candy { recipe: @saved.value, thumbnail: thumbnail.of(@current.rod.face, @art) }
+      replaced = Candy { recipe: @saved.value, thumbnail: thumbnail.of(@face, @arts) }
     }
   })
 
@@ -95,14 +99,18 @@ pub fn clear_pad() { replace_candy(it => it.drawing.ropes.clear()) }
 pub fn set_filler(filler: Flavor) { change(it => it.drawing.filler = filler) }
 
 // These two fail with the reason if the step can't be taken.
-pub fn try_step(step: Step) -> Outcome { recipe.try_step(@start, @stages, step) }
+pub fn try_step(step: Step) -> Outcome {
+  recipe.try_move(@start, @stages, Move { rod: @chosen, step })
+}
 
-pub fn take_step(step: Step) { change(it => it.steps = try_step(step).steps) }
+pub fn take_step(step: Step) {
+  change(it => it.steps = try_step(step).moves.map(move => move.step))
+}
 
 // Drops all but the first `count` steps.
 pub fn keep_steps(count: Int) {
   change(it => {
-    var kept = @stages.map(stage => stage.step)
+    var kept = @stages.map(stage => stage.move.step)
     kept.truncate(count)
     it.steps = kept
   })

@@ -60,8 +60,9 @@ pub fn caption(stage: Stage?, design: Drawing) -> Caption {
     detail: "{design.ropes.size.with_noun("rope", "ropes")}, packed in {design.filler.name}",
   }
 
-  (was, now) = (width(done.before.rod.width()), width(done.after.rod.width()))
-  match done.step {
+  (was, now) =
+    (width(done.before.rod(done.move.rod).width()), width(done.after.rod(done.move.rod).width()))
+  match done.move.step {
     :roll(long) => Caption { title: "Roll", detail: "from {was} to {now}, and {length(long)} long" }
     :pinch(:round) => Caption { title: "Pinch", detail: "round again" }
     :pinch(form) => Caption { title: "Pinch", detail: "into a {form.name}" }

@@ -1,5 +1,6 @@
 // The rod on the bench, to scale, with a ruler below it.
 import browser
+import ../rules/face { Face }
 import ../rules/rod { Rod }
 import ../shapes/coil { Coil }
 import ../shapes/point { Point }
@@ -15,10 +16,10 @@ const ruler_color = "#3f6660"
 
 // `length` is the rod's own, except while it's being rolled. `pixels` is the bench's width on the
 // screen. On a narrow one, the ruler's numbers don't shrink with the rest.
-pub fn paint(pen: Pen, shown: Rod, length: F64, pixels: F64) {
+pub fn paint(pen: Pen, shown: Rod, cut: Face, length: F64, pixels: F64) {
   zoom = max(width / pixels, 1.0)
   ruler_height = below_numbers + number_size * zoom
-  print = prints.print_of(shown.face, size: prints.large)
+  print = prints.print_of(cut, size: prints.large)
   across = shown.width_at(length)
   path = Coil(length, across * print.radius, Point { x: width, y: height - ruler_height })
   points = List.filled_by(path.length.ceil().to_int_clamped(low: 1), i => path.point_at(F64(i)))

@@ -21,8 +21,8 @@ const pencil = "#b0808f"
 // With no stage, this shows the drawing.
 pub fn paint(pen: Pen, stage: Stage?, design: Drawing) {
   done = stage else return paint_drawing(pen, design)
-  cut = done.after.rod.face
-  match done.step {
+  cut = done.face()
+  match done.move.step {
     :roll(_) | :pinch(_) => paint_squeeze(pen, done)
     :bundle(placed) => paint_bundle(pen, cut, placed.ring.size)
     :wrap(_) | :pack(_) => paint_face(pen, cut)
@@ -40,11 +40,12 @@ fn paint_drawing(pen: Pen, design: Drawing) {
 
 // The new face, and to the same scale, a dashed line where the old one was.
 fn paint_squeeze(pen: Pen, done: Stage) {
-  earlier = done.before.rod.face.shape.outline().scaled(done.before.rod.width() / 2.0)
-  print = prints.print_of(done.after.rod.face)
-  scale = span / max(2.0 * earlier.radius(), done.after.rod.width() * print.radius)
+  (was, now) = (done.before.rod(done.move.rod), done.after.rod(done.move.rod))
+  earlier = was.shape.outline().scaled(was.width() / 2.0)
+  print = prints.print_of(done.face())
+  scale = span / max(2.0 * earlier.radius(), now.width() * print.radius)
   paint_dashes(pen, earlier.scaled(scale))
-  print.paint_slice(pen, center, done.after.rod.width() * scale, depth)
+  print.paint_slice(pen, center, now.width() * scale, depth)
 }
 
 fn paint_dashes(pen: Pen, shape: Outline) {

@@ -29,12 +29,15 @@ pub var rested_edition = 0
 // The one that was used longest ago comes first.
 var kept = List<Kept>()
 
+live finished_inks = Inks(kitchen.arts)
 live inks = mix_inks()
 
 fn mix_inks() -> Inks {
-  var art = copy kitchen.art
+  if pad.fresh_ropes.is_empty() { return @finished_inks }
+  var art = copy kitchen.arts[Int(kitchen.chosen)], mixed = copy @finished_inks
   for rope in pad.fresh_ropes { art.lay(rope) }
-  Inks(art)
+  mixed.set_picture(kitchen.chosen, art)
+  mixed
 }
 
 task count_editions {
@@ -67,7 +70,7 @@ fn trace_face(cut: Face, size: Int) -> Kept {
   Kept {
     face: cut,
     size,
-    stencil: Stencil(edge, Tracer(cut.layers), size),
+    stencil: Stencil(edge, Tracer(cut), size),
     print: Print(edge, size),
     edition: -1,
   }

@@ -3,20 +3,34 @@
 // Tracing a face is slow, but doesn't depend on the drawing. So a stencil remembers where each
 // pixel's sugar came from, and is filled in afresh as often as the drawing changes.
 import ../rules/flavor { Flavor }
+import ../rules/letter { Letter }
 import ../rules/picture { Picture, cell_count }
 import ../rules/tracer { Tracer }
 import ../shapes/outline { Outline, Spot }
 import ../shapes/point { Point }
 
-// The color of each cell of the picture, and then of each flavor. A color has ten bits for each of
-// red, green and blue, so that four can be added up at once.
+// The color of each flavor, and then of each cell of each rod's picture. A color has ten bits for
+// each of red, green and blue, so that four can be added up at once.
 pub type Inks { colors: List<i32> }
 
-pub fn Inks.new(art: Picture) -> Inks {
-  plain =
-    Flavor.all.map(taste => (i32(taste.red) << 20) | (i32(taste.green) << 10) | i32(taste.blue))
-  Inks { colors: List.filled_by(cell_count, cell => plain[Int(art.flavor_at(cell))]) + plain }
+pub fn Inks.new(arts: [Picture]) -> Inks {
+  var inks = Inks {
+    colors: Flavor.all.map(taste => {
+      (i32(taste.red) << 20) | (i32(taste.green) << 10) | i32(taste.blue)
+    }),
+  }
+
+  inks.colors.grow_by(arts.size * cell_count, 0)
+  for i, art in arts { inks.set_picture(Letter.all[i], art) }
+  inks
 }
+
+pub fn Inks.set_picture(edit self, rod: Letter, art: Picture) {
+  first = first_cell_of(rod)
+  for cell in 0..cell_count { @colors[first + cell] = @colors[Int(art.flavor_at(cell))] }
+}
+
+fn first_cell_of(rod: Letter) -> Int { Flavor.all.size + Int(rod) * cell_count }
 
 // A square that just holds the face. `samples` has positions in the inks, two by two for each
 // pixel.
@@ -37,8 +51,8 @@ pub fn Stencil.new(edge: Outline, layers: Tracer, size: Int) -> Stencil {
         turn: spot.turn,
         reach: if spot.reach <= 1.0 { spot.reach } else { 0.995 },
       }) {
-        :drawn(cell) => i32(cell)
-        :added(taste) => i32(cell_count + Int(taste))
+        :drawn(rod, cell) => i32(first_cell_of(rod) + cell)
+        :added(taste) => i32(Int(taste))
       }
     }
   }

@@ -6,7 +6,7 @@ import ./prints
 
 fn pixels_of(cut: Face, art: Picture, size: Int) -> List<u8> {
   var pixels = List.filled(4 * size * size, u8(0))
-  Stencil(cut.shape.outline(), Tracer(cut.layers), size).fill(edit pixels, Inks(art))
+  Stencil(cut.shape.outline(), Tracer(cut), size).fill(edit pixels, Inks([art]))
   pixels
 }
 
@@ -27,7 +27,7 @@ fn licorice_share(pixels: [u8], size: Int) -> F64 {
 
 test "each flavor is printed in its own color, whether it was drawn or added" {
   taste = each(Flavor.all)
-  cut = Face { layers: [:wrapped(Jacket { flavor: taste, stripe: taste })] }
+  cut = Face { layers: [(:a, :wrapped(Jacket { flavor: taste, stripe: taste }))] }
   pixels = pixels_of(cut, Picture(Drawing { filler: taste }), prints.small)
   expect pixels.chunks(4).all(pixel => pixel == [taste.red, taste.green, taste.blue, 255])
 }
@@ -48,10 +48,10 @@ test "a fine dot has its share of the ink, in both sizes of print" {
     [:wrap(Jacket { flavor: :vanilla, stripe: :vanilla })],
     [:roll(2000), :bundle(flower), :pack(:vanilla)],
   )
-  var batch = Batch(art.weigh())
-  for step in steps { batch.apply(step) }
+  var batch = Batch([art.weigh()])
+  for step in steps { batch.apply(:a, step) }
 
-  printed = licorice_share(pixels_of(batch.rod.face, art, size), size)
-  weighed = F64(batch.rod.sugar.amount(:licorice)) / F64(batch.rod.sugar.total())
+  printed = licorice_share(pixels_of(batch.face(:a), art, size), size)
+  weighed = F64(batch.rod(:a).sugar.amount(:licorice)) / F64(batch.rod(:a).sugar.total())
   expect (printed / weighed - 1.0).abs() < tolerance
 }

@@ -1,10 +1,11 @@
-// All the sugar in the kitchen: the rod, the slices on the tray, and the account of what went in.
+// All the sugar in the kitchen: the rods, the slices on the tray, and the account of what went in.
 import ../shapes/mold { Mold }
 import ./bundle { Bundle }
-import ./face { Face, Jacket }
+import ./face { Face, Jacket, Layer }
 import ./flavor { Flavor }
+import ./letter { Letter }
 import ./rod { Length, Refusal, Rod }
-import ./rulebook { Gauge }
+import ./rulebook { Gauge, RodGauge }
 import ./sugar { Sugar }
 
 pub const tray_capacity = 120
@@ -19,73 +20,107 @@ pub type Step =
   | pack(Flavor)
   | slice(SliceCount)
 
+// A step, and the rod that it's taken on.
+pub data Move { rod: Letter, step: Step }
+
 // Slices that were cut in one go. `sugar` is what they have between them.
 pub data Cutting { count: SliceCount, face: Face, width: F64, sugar: Sugar }
 
 pub type Batch {
-  pub readonly rod: Rod,
+  pub readonly rods: List<Rod>,
+  // What has been added to the rods' faces, oldest first.
+  pub readonly layers: List<(Letter, Layer)>,
   pub readonly tray: List<Cutting>,
   pub readonly put_in: Sugar,
 }
-  // Every milligram of each flavor that was put in is either in the rod or on the tray.
+  // Every milligram of each flavor that was put in is either in a rod or on the tray.
   claim every flavor: Flavor {
-    @put_in.amount(flavor) == @rod.sugar.amount(flavor) + @tray.sum(cut => cut.sugar.amount(flavor))
+    @put_in.amount(flavor)
+      == @rods.sum(it => it.sugar.amount(flavor)) + @tray.sum(cut => cut.sugar.amount(flavor))
   }
   claim @tray.sum(cut => Int(cut.count)) <= tray_capacity
+  claim @rods.size <= Letter.all.size
 
-pub fn Batch.new(drawn: Sugar) -> Batch {
-  claim result.put_in == drawn
-  claim result.gauge()
-    == Gauge { weight: drawn.weight(), length: 120, layers: [], shape: :pinched(:round), sweets: 0 }
+// `drawn` has the sugar of each rod.
+pub fn Batch.new(drawn: [Sugar]) -> Batch {
+  require drawn.size <= Letter.all.size
+  claim result.rods.map(it => it.sugar) == drawn
+  claim result.gauge() == Gauge {
+    rods: drawn.map(it => RodGauge { weight: it.weight(), length: 120, shape: :pinched(:round) }),
+    layers: [],
+    sweets: 0,
+  }
 
-  Batch { rod: Rod(drawn), tray: [], put_in: drawn }
+  Batch { rods: drawn.map(it => Rod(it)), layers: [], tray: [], put_in: sugar.sum_of(drawn) }
+}
+
+pub fn Batch.rod(self, named: Letter) -> read Rod { @rods[Int(named)] }
+
+pub fn Batch.face(self, named: Letter) -> Face {
+  end = (@layers.find_last_where(it => it.0 == named) else -1) + 1
+  Face { rod: named, layers: @layers[..end], shape: @rod(named).shape }
+}
+
+// The face that a bundle would have, whatever its size.
+pub fn Batch.face_of_bundle(self, chosen: Letter, placed: Bundle) -> Face {
+  shape = @rod(chosen).shape
+  Face {
+    rod: chosen,
+    layers: (copy @layers) + [(chosen, :bundled(shape.tip(), placed))],
+    shape: shape.bundled(placed),
+  }
 }
 
 pub fn Batch.slice_count(self) -> Int { @tray.sum(cut => Int(cut.count)) }
 
-pub fn Batch.most_slices(self) -> Int { min(@rod.most_slices(), tray_capacity - @slice_count()) }
+pub fn Batch.most_slices(self, chosen: Letter) -> Int {
+  min(@rod(chosen).most_slices(), tray_capacity - @slice_count())
+}
 
 pub spec fn Batch.gauge(self) -> Gauge {
   Gauge {
-    weight: @rod.sugar.weight(),
-    length: @rod.length,
-    layers: @rod.face.layers,
-    shape: @rod.face.shape,
+    rods: @rods.map(it => RodGauge {
+      weight: it.sugar.weight(),
+      length: it.length,
+      shape: it.shape,
+    }),
+    layers: @layers,
     sweets: @tray.sum(cut => Int(cut.count)),
   }
 }
 
-pub fn Batch.apply(edit self, step: Step) {
+pub fn Batch.apply(edit self, chosen: Letter, step: Step) {
   claim if fails { identical(self, old self) }
 
   // A step is taken just when the rulebook allows it, and then does just what that says.
   spec was = (old self).gauge()
-  claim succeeds == was.allows(step)
-  claim if succeeds { @gauge() == was.after(step) }
+  claim succeeds == was.allows(chosen, step)
+  claim if succeeds { @gauge() == was.after(chosen, step) }
   claim if succeeds {
     every flavor: Flavor {
-      @put_in.amount(flavor) == old @put_in.amount(flavor) + was.needs(step, flavor)
+      @put_in.amount(flavor) == old @put_in.amount(flavor) + was.needs(chosen, step, flavor)
     }
   }
 
-  // No step strips or rearranges what's already in the face, or touches a sweet that has been cut.
-  claim @rod.face.layers.starts_with(old @rod.face.layers)
+  // No step strips or rearranges what's already in a face, or touches a sweet that has been cut.
+  claim @layers.starts_with(old @layers)
   claim @tray.size >= old @tray.size and identical(@tray[..old @tray.size], old @tray[..])
 
   // Only slicing adds to the tray, and its sweets have the rod's face.
   claim if succeeds and step is :slice(count) {
     @tray.size == old @tray.size + 1
       and @tray[old @tray.size].count == count
-      and @tray[old @tray.size].face == old @rod.face
+      and @tray[old @tray.size].face == (old self).face(chosen)
   } else {
     @tray.size == old @tray.size
   }
 
   // Those sweets have their share of each of the rod's flavors, to less than a milligram.
   claim if succeeds and step is :slice(count) {
+    whole = (old @rods)[Int(chosen)]
     every flavor: Flavor {
       in_sweets = @tray[old @tray.size].sugar.amount(flavor)
-      (in_sweets * was.length - old @rod.sugar.amount(flavor) * 8 * count).abs() < was.length
+      (in_sweets * whole.length - whole.sugar.amount(flavor) * 8 * count).abs() < whole.length
     }
   }
 
@@ -97,21 +132,36 @@ pub fn Batch.apply(edit self, step: Step) {
   }
 
   // Whatever the step is, a rod with less sugar in each millimeter is a longer one.
-  claim if @rod.sugar.weight() * old @rod.length < was.weight * @rod.length {
-    @rod.length > old @rod.length
+  claim @rods.size == old @rods.size and every i, now in @rods {
+    earlier = (old @rods)[i]
+    if now.sugar.weight() * earlier.length < earlier.sugar.weight() * now.length {
+      now.length > earlier.length
+    }
   }
 
+  if Int(chosen) >= @rods.size { fail Refusal.gone(chosen) }
+  at = Int(chosen)
+  shape = copy @rods[at].shape
   match step {
-    :roll(length) => @rod.roll(length)
-    :pinch(form) => @rod.pinch(form)
-    :bundle(placed) => @put_in.add_all(@rod.bundle(placed))
-    :wrap(jacket) => @put_in.add_all(@rod.wrap(jacket))
-    :pack(filler) => @put_in.add_all(@rod.pack(filler))
+    :roll(length) => @rods[at].roll(length)
+    :pinch(form) => @rods[at].pinch(form)
+    :bundle(placed) => {
+      @put_in.add_all(@rods[at].bundle(placed))
+      @layers.push((chosen, :bundled(shape.tip(), placed)))
+    }
+    :wrap(jacket) => {
+      @put_in.add_all(@rods[at].wrap(jacket))
+      @layers.push((chosen, :wrapped(jacket)))
+    }
+    :pack(filler) => {
+      @put_in.add_all(@rods[at].pack(filler))
+      @layers.push((chosen, :packed(shape, filler)))
+    }
     :slice(count) => {
       if @slice_count() + count > tray_capacity { fail Refusal.tray_full }
-      width = @rod.width()
-      taken = @rod.slice(count)
-      @tray.push(Cutting { count, face: @rod.face, width, sugar: taken })
+      (cut, width) = (@face(chosen), @rods[at].width())
+      taken = @rods[at].slice(count)
+      @tray.push(Cutting { count, face: cut, width, sugar: taken })
     }
   }
 }

@@ -8,13 +8,12 @@ import ./drawing { Drawing, is_on_pad, pad_center, pad_size }
 import ./examples { Example }
 import ./face { Face, Jacket }
 import ./picture { Picture, cell_count }
-import ./rod { Rod }
 import ./sugar { Sugar }
 import ./tracer { Tracer }
 
 // The share of the face that shows each cell of the pad, found from about this many specks.
 fn shares_of(cut: Face, specks: F64) -> List<F64> {
-  (edge, tracer) = (cut.shape.outline(), Tracer(cut.layers))
+  (edge, tracer) = (cut.shape.outline(), Tracer(cut))
   spacing = (edge.area() / specks).sqrt()
   last = (edge.radius() / spacing).ceil().to_int_clamped()
   var hits = List.filled(cell_count, 0), inside = 0
@@ -23,7 +22,7 @@ fn shares_of(cut: Face, specks: F64) -> List<F64> {
       spot = edge.spot_at((Point { x: F64(column), y: F64(row) } * spacing).rotated(0.1))
       if spot.reach > 1.0 { continue }
       inside += 1
-      if tracer.source_of(spot) is :drawn(cell) { hits[cell] += 1 }
+      if tracer.source_of(spot) is :drawn(_, cell) { hits[cell] += 1 }
     }
   }
 
@@ -47,17 +46,18 @@ fn dot_at(x: Int, y: Int) -> List<Int> {
 // The drawing is all licorice, which no step adds, so the rod's licorice is what was drawn.
 fn drawn_sugar() -> Sugar { Picture(Drawing { filler: :licorice }).weigh() }
 
-fn rod_after(steps: [Step]) -> Rod {
-  var batch = Batch(drawn_sugar())
-  for step in steps { batch.apply(step) }
-  batch.rod
+fn batch_after(steps: [Step]) -> Batch {
+  var batch = Batch([drawn_sugar()])
+  for step in steps { batch.apply(:a, step) }
+  batch
 }
 
 // The dots overlap, and between them cover the pad.
-fn expect_every_dot_to_keep_its_share(rod: Rod) {
+fn expect_every_dot_to_keep_its_share(made: Batch) {
+  rod = made.rod(:a)
   drawn = F64(rod.sugar.amount(:licorice)) / F64(rod.sugar.total())
   share_a_cell = drawn / F64(drawn_sugar().total() / 8)
-  shares = shares_of(rod.face, 4.0 / share_a_cell)
+  shares = shares_of(made.face(:a), 4.0 / share_a_cell)
   for y in 7..pad_size by 8 {
     for x in 7..pad_size by 8 {
       if not is_on_pad(x, y) { continue }
@@ -75,7 +75,7 @@ const jacket = Step.wrap(Jacket { flavor: :lime, stripe: :mint })
 test "a fine dot keeps its share through a pinch, and then a jacket or a packing" {
   set_time_limit(120s)
   finish: List<Step> = each([], [jacket], [:pack(:lime)], [jacket, :pack(:lime), jacket])
-  expect_every_dot_to_keep_its_share(rod_after([Step.pinch(each(Mold.all[1..]))] + finish))
+  expect_every_dot_to_keep_its_share(batch_after([Step.pinch(each(Mold.all[1..]))] + finish))
 }
 
 test "a fine dot keeps its share in every size and shape of bundle" {
@@ -83,7 +83,7 @@ test "a fine dot keeps its share in every size and shape of bundle" {
   form = each(Mold.all)
   pinch: List<Step> = if form == :round { [] } else { [:pinch(form)] }
   placed = Bundle { ring: copies(each(3..=12)), center: each(none, some(Piece.plain(:lime))) }
-  expect_every_dot_to_keep_its_share(rod_after(pinch + [:roll(3000), :bundle(placed)]))
+  expect_every_dot_to_keep_its_share(batch_after(pinch + [:roll(3000), :bundle(placed)]))
 }
 
 test "a fine dot keeps its share in a bundle's only copy, whichever seat that has" {
@@ -91,7 +91,7 @@ test "a fine dot keeps its share in a bundle's only copy, whichever seat that ha
   var pieces = List.filled(6, Piece.plain(:lime))
   pieces[each(0..6)] = :cut(each(Pose.all))
   placed = Bundle { ring: pieces[..5], center: pieces[5] }
-  expect_every_dot_to_keep_its_share(rod_after([:roll(3000), :bundle(placed)]))
+  expect_every_dot_to_keep_its_share(batch_after([:roll(3000), :bundle(placed)]))
 }
 
 test "a fine dot keeps its share when a bundle is pinched, wrapped, packed or bundled again" {
@@ -106,19 +106,19 @@ test "a fine dot keeps its share when a bundle is pinched, wrapped, packed or bu
     [second],
     [:pack(:lime), :pinch(:heart), second, :pack(:mint)],
   )
-  expect_every_dot_to_keep_its_share(rod_after([Step.roll(5000), first] + finish))
+  expect_every_dot_to_keep_its_share(batch_after([Step.roll(5000), first] + finish))
 }
 
 test "a fine dot keeps its share through the steps of each example" {
   set_time_limit(120s)
-  expect_every_dot_to_keep_its_share(rod_after(each(Example.all).recipe().steps))
+  expect_every_dot_to_keep_its_share(batch_after(each(Example.all).recipe().steps))
 }
 
 test "the face shows every cell that's weighed, and no other" {
   set_time_limit(120s)
   flower = Step.bundle(Bundle { ring: copies(3) })
   steps: List<Step> = each([], [:pinch(:star)], [jacket], [:roll(3000), flower])
-  for cell, share in shares_of(rod_after(steps).face, 2_000_000.0) {
+  for cell, share in shares_of(batch_after(steps).face(:a), 2_000_000.0) {
     (x, y) = (cell % pad_size, cell / pad_size)
     expect (x, y, share > 0.0) == (x, y, is_on_pad(x, y))
   }

@@ -4,6 +4,7 @@ import ../shapes/outline { Outline }
 import ../shapes/rosette { Rosette }
 import ./bundle { Bundle }
 import ./flavor { Flavor }
+import ./letter { Letter }
 
 pub type Shape = pinched(Mold) | flower(tip: Mold, petals: Int)
 
@@ -13,13 +14,15 @@ pub data Jacket { flavor: Flavor, stripe: Flavor }
 // A layer remembers the shape that the rod had before it, if that shows in the result.
 pub type Layer = wrapped(Jacket) | packed(Shape, Flavor) | bundled(Mold, Bundle)
 
-// The layers go from the inside out.
-pub data Face { layers: List<Layer> = [], shape: Shape = :pinched(:round) }
-
-pub fn Face.bundled(self, placed: Bundle) -> Face {
-  tip = @shape.tip()
-  Face { layers: (copy @layers) + [:bundled(tip, placed)], shape: :flower(tip, placed.ring.size) }
+// `layers` has what was added to every rod, oldest first, up to this rod's own latest. So a piece
+// of a bundle has the layers of its rod that come before the bundle, and needs no copy of them.
+pub data Face {
+  rod: Letter = :a,
+  layers: List<(Letter, Layer)> = [],
+  shape: Shape = :pinched(:round),
 }
+
+pub fn Shape.bundled(self, placed: Bundle) -> Shape { :flower(@tip(), placed.ring.size) }
 
 pub fn Shape.outline(self) -> Outline {
   match self {

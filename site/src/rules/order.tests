@@ -29,11 +29,11 @@ fn ring_of(poses: [Pose?]) -> List<Piece> {
 }
 
 fn face_after(form: Mold, steps: [Step]) -> Face {
-  var batch = Batch(Picture(Drawing {}).weigh())
-  batch.apply(:roll(5000))
-  if form != :round { batch.apply(:pinch(form)) }
-  for step in steps { batch.apply(step) }
-  batch.rod.face
+  var batch = Batch([Picture(Drawing {}).weigh()])
+  batch.apply(:a, :roll(5000))
+  if form != :round { batch.apply(:a, :pinch(form)) }
+  for step in steps { batch.apply(:a, step) }
+  batch.face(:a)
 }
 
 // Only the strips on each side of the drawing's middle column have names, since a walk may go
@@ -41,7 +41,7 @@ fn face_after(form: Mold, steps: [Step]) -> Face {
 fn name_of(source: Source) -> Text {
   match source {
     :added(flavor) => flavor.name
-    :drawn(cell) => {
+    :drawn(_, cell) => {
       (x, y) = (cell % pad_size - 199, cell / pad_size - 199)
       if x == 0 or x.abs() > 40 { return "" }
       "{if y < 0 { "top" } else { "bottom" }} {if x < 0 { "left" } else { "right" }}"
@@ -62,7 +62,7 @@ fn walk(start: F64, name_toward: fn(Point) -> Text) -> List<Text> {
 
 // This keeps nine tenths of the way out to the bundle's edge, which may be inside other layers.
 fn walk_near_edge(cut: Face) -> List<Text> {
-  (edge, tracer) = (cut.shape.outline(), Tracer(cut.layers))
+  (edge, tracer) = (cut.shape.outline(), Tracer(cut))
   walk(0.0, direction => {
     var inside = 0.0, outside = 1.0 / edge.spot_at(direction).reach
     for _ in 0..12 {
@@ -132,7 +132,7 @@ test "any ring is met in the order that it was placed" (poses: Seating, form: Mo
 
 // This goes closely around one point, where a copy's sugar is all from the bottom of the drawing.
 fn walk_around(center: Point, start: F64, cut: Face) -> List<Text> {
-  (edge, tracer) = (cut.shape.outline(), Tracer(cut.layers))
+  (edge, tracer) = (cut.shape.outline(), Tracer(cut))
   walk(start, direction => name_of(tracer.source_of(edge.spot_at(center + direction * 0.04))))
 }
 

@@ -1,23 +1,38 @@
 import ./picture { Picture }
 
-test "only steps that come together are merged" {
-  var steps = List<Step>()
-  for step in [Step.roll(200), :roll(300), :slice(2), :slice(3), :roll(400)] {
-    add_step(edit steps, step)
-  }
+pub fn moves_on(named: Letter, steps: [Step]) -> List<Move> {
+  steps.map(step => Move { rod: named, step })
+}
 
-  expect steps == [:roll(300), :slice(5), :roll(400)]
+fn merged(moves: [Move]) -> List<Move> {
+  var kept = List<Move>()
+  for move in moves { add_move(edit kept, move) }
+  kept
+}
+
+test "only steps that come together are merged" {
+  expect merged(moves_on(:a, [:roll(200), :roll(300), :slice(2), :slice(3), :roll(400)]))
+    == moves_on(:a, [:roll(300), :slice(5), :roll(400)])
+}
+
+test "steps on different rods aren't merged" {
+  moves = moves_on(:a, [:roll(200)])
+    + moves_on(:b, [:roll(300), :slice(2)])
+    + moves_on(:a, [:slice(3), :roll(400)])
+  expect merged(moves) == moves
 }
 
 test "a full recipe takes no new step, though its last can go on" {
-  var steps = List.filled(max_steps - 1, Step.pinch(:star)) + [:slice(1)]
-  add_step(edit steps, :slice(1))
-  expect add_step(edit steps, :roll(500)) fails Refusal.too_cold
-  expect steps.last() == :slice(2)
+  var moves = moves_on(:a, List.filled(max_steps - 1, Step.pinch(:star)) + [:slice(1)])
+  add_move(edit moves, Move { rod: :a, step: :slice(1) })
+  expect add_move(edit moves, Move { rod: :a, step: :roll(500) }) fails Refusal.too_cold
+  expect add_move(edit moves, Move { rod: :b, step: :slice(1) }) fails Refusal.too_cold
+  expect moves.last()?.step == :slice(2)
 }
 
 test "a step that can't be taken is skipped" {
-  stages = follow(Batch(Picture(Drawing {}).weigh()), [:roll(500), :roll(200), :slice(1)])
-  expect stages.map(stage => (stage.before.rod.length, stage.after.rod.length))
+  moves = moves_on(:b, [:slice(1)]) + moves_on(:a, [:roll(500), :roll(200), :slice(1)])
+  stages = follow(Batch([Picture(Drawing {}).weigh()]), moves)
+  expect stages.map(stage => (stage.before.rod(:a).length, stage.after.rod(:a).length))
     == [(120, 500), (500, 492)]
 }

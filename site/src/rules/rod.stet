@@ -5,8 +5,9 @@
 import math { pi }
 import ../shapes/mold { Mold }
 import ./bundle { Bundle }
-import ./face { Face, Jacket }
+import ./face { Jacket, Shape }
 import ./flavor { Flavor }
+import ./letter { Letter }
 import ./sugar { Sugar }
 
 // Lengths are in millimeters.
@@ -24,25 +25,40 @@ const milligrams_a_cubic_millimeter = 1.5
 
 pub type Length = Int where min_length <= it <= max_length
 
-pub table Refusal | message: Str {
-  not_longer      | "Rolling can only make the rod longer."
-  too_thin        | "The rod won't stretch any further. Bundle it, or slice it."
-  too_thick       | "That would be too thick to handle. Roll the rod thinner first."
-  too_short       | "The rod is too short for that. Roll it longer first."
-  same_shape      | "The rod already has that shape."
-  no_gaps         | "A round rod has no gaps to pack. Pinch it or bundle it first."
-  no_copies       | "A bundle needs at least one copy of the rod."
-  tray_full       | "There isn't room on the tray for that many."
-  too_cold        | "The sugar has set. Undo a step, or start a fresh rod."
+pub type Refusal =
+  | not_longer
+  | too_thin
+  | too_thick
+  | too_short
+  | same_shape
+  | no_gaps
+  | no_copies
+  | tray_full
+  | too_cold
+  | gone(Letter)
+
+pub fn Refusal.message(self) -> Text {
+  match self {
+    :not_longer => "Rolling can only make the rod longer."
+    :too_thin => "The rod won't stretch any further. Bundle it, or slice it."
+    :too_thick => "That would be too thick to handle. Roll the rod thinner first."
+    :too_short => "The rod is too short for that. Roll it longer first."
+    :same_shape => "The rod already has that shape."
+    :no_gaps => "A round rod has no gaps to pack. Pinch it or bundle it first."
+    :no_copies => "A bundle needs at least one copy of the rod."
+    :tray_full => "There isn't room on the tray for that many."
+    :too_cold => "The sugar has set. Undo a step, or start a fresh rod."
+    :gone(named) => "Rod {named.label} is gone from this recipe."
+  }
 }
 
-pub type Rod { pub readonly sugar: Sugar, pub readonly length: Length, pub readonly face: Face }
+pub type Rod { pub readonly sugar: Sugar, pub readonly length: Length, pub readonly shape: Shape }
   claim min_thickness * @length <= @sugar.weight() <= max_thickness * @length
 
 pub fn Rod.new(take sugar: Sugar) -> Rod {
   require min_thickness * first_length <= sugar.total() <= max_thickness * first_length
 
-  Rod { sugar, length: first_length, face: Face {} }
+  Rod { sugar, length: first_length, shape: :pinched(:round) }
 }
 
 // How many millimeters across it is, or would be if it were round.
@@ -71,17 +87,14 @@ pub fn Rod.roll(edit self, length: Length) {
 }
 
 pub fn Rod.pinch(edit self, form: Mold) {
-  if @face.shape == :pinched(form) { fail Refusal.same_shape }
-  @face.shape = :pinched(form)
+  if @shape == :pinched(form) { fail Refusal.same_shape }
+  @shape = :pinched(form)
 }
 
 // Cuts the whole rod into as many lengths as the bundle has copies, and squeezes them together.
 // This and the next two return the fresh sugar that they took.
 pub fn Rod.bundle(edit self, placed: Bundle) -> Sugar {
-  claim if succeeds {
-    @face.layers == old @face.layers + [:bundled(old @face.shape.tip(), placed)]
-      and @length == old @length / placed.copy_count()
-  }
+  claim if succeeds { @length == old @length / placed.copy_count() }
 
   spec ropes = placed.pieces().count(piece => piece is :plain(_))
   spec cuts = max(placed.copy_count(), 1)
@@ -97,7 +110,7 @@ pub fn Rod.bundle(edit self, placed: Bundle) -> Sugar {
   length = Length.of(@length / copies) else fail Refusal.too_short
   fresh = plain_ropes(placed, @sugar.total() / copies)
   @thicken(fresh, length)
-  @face = @face.bundled(placed)
+  @shape = @shape.bundled(placed)
   fresh
 }
 
@@ -121,18 +134,16 @@ pub fn Rod.wrap(edit self, jacket: Jacket) -> Sugar {
   fresh.add(jacket.flavor, @sugar.total() / 10)
   fresh.add(jacket.stripe, @sugar.total() / 10)
   @thicken(fresh, @length)
-  @face.layers.push(:wrapped(jacket))
   fresh
 }
 
 // Fills the hollows around a shaped rod, which makes it round again without squashing that shape.
 pub fn Rod.pack(edit self, filler: Flavor) -> Sugar {
-  if @face.shape == :pinched(:round) { fail Refusal.no_gaps }
+  if @shape == :pinched(:round) { fail Refusal.no_gaps }
   var fresh = Sugar()
-  fresh.add(filler, @sugar.total() * @face.shape.gaps_a_thousand() / 1000)
+  fresh.add(filler, @sugar.total() * @shape.gaps_a_thousand() / 1000)
   @thicken(fresh, @length)
-  @face.layers.push(:packed(@face.shape, filler))
-  @face.shape = :pinched(:round)
+  @shape = :pinched(:round)
   fresh
 }
 

@@ -52,14 +52,3 @@ test "slices take their share, and leave an end that can't be rolled under 10 mm
   rod.roll(1694)
   expect rod.width().to_fixed(1) == "10.0"
 }
-
-test "a pinch shapes the next bundle's petals, and a flower's own petals are pressed round" {
-  var rod = kilogram()
-  placed = Bundle { ring: copies(3) }
-  rod.roll(1000)
-  rod.pinch(:heart)
-  _ = rod.bundle(placed)
-  expect rod.face.shape == :flower(:heart, 3)
-  _ = rod.bundle(placed)
-  expect rod.face.layers == [:bundled(:heart, placed), :bundled(:round, placed)]
-}

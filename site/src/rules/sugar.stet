@@ -40,6 +40,18 @@ pub fn Sugar.add_all(edit self, more: Sugar) {
   for i, weight in more.amounts { @amounts[i] += weight }
 }
 
+pub fn sum_of(heaps: [Sugar]) -> Sugar {
+  claim every flavor: Flavor {
+    result.amount(flavor) == heaps.sum(heap => heap.amount(flavor))
+  }
+
+  claim result.weight() == heaps.sum(heap => heap.weight())
+
+  var all = Sugar()
+  for heap in heaps { all.add_all(heap) }
+  all
+}
+
 // Takes away `part / whole` of each flavor, and returns it. What's rounded off one flavor is
 // carried to the next, so the weight that's taken doesn't depend on the mix of flavors.
 pub fn Sugar.split_off(edit self, part: Int, whole: Int) -> Sugar {

@@ -25,8 +25,8 @@ table letter_of(flavor: Flavor?) -> u8 {
   some(:licorice)  => 'l'
 }
 
-pub fn of(cut: Face, art: Picture) -> Thumbnail {
-  (edge, layers) = (cut.shape.outline(), Tracer(cut.layers))
+pub fn of(cut: Face, arts: [Picture]) -> Thumbnail {
+  (edge, layers) = (cut.shape.outline(), Tracer(cut))
   spacing = 2.0 * edge.radius() / F64(side)
   var letters = ""
   for row in 0..side {
@@ -35,7 +35,7 @@ pub fn of(cut: Face, art: Picture) -> Thumbnail {
         Point { x: F64(column - side / 2) + 0.5, y: F64(row - side / 2) + 0.5 } * spacing
       )
       flavor: Flavor? = if spot.reach <= 1.0 {
-        flavor_of(layers.source_of(spot), art)
+        flavor_of(layers.source_of(spot), arts)
       } else {
         none
       }
@@ -47,9 +47,9 @@ pub fn of(cut: Face, art: Picture) -> Thumbnail {
   letters
 }
 
-fn flavor_of(source: Source, art: Picture) -> Flavor {
+fn flavor_of(source: Source, arts: [Picture]) -> Flavor {
   match source {
-    :drawn(cell) => art.flavor_at(cell)
+    :drawn(rod, cell) => arts[Int(rod)].flavor_at(cell)
     :added(flavor) => flavor
   }
 }

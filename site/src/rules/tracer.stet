@@ -4,15 +4,16 @@ import ../shapes/outline { Outline, Spot }
 import ../shapes/rosette { Rosette }
 import ./bundle { Bundle, Piece, Pose, ticks_around }
 import ./drawing { pad_size }
-import ./face { Jacket, Layer }
+import ./face { Face, Jacket, Layer }
 import ./flavor { Flavor }
+import ./letter { Letter }
 
 // A jacket adds a fifth to the rod, so what's inside it reaches the square root of 5/6.
 const reach_inside_jacket = (5.0 / 6.0).sqrt()
 const stripes_a_side = 12.0
 
-// A cell of the picture, or sugar that was added at a later step.
-pub type Source = drawn(cell: Int) | added(Flavor)
+// A cell of a rod's picture, or sugar that was added at a later step.
+pub type Source = drawn(rod: Letter, cell: Int) | added(Flavor)
 
 // A layer, with its outlines worked out ahead.
 type Shell = wrapped(Jacket) | packed(inside: Outline, filler: Flavor) | bundled(Rosette, Bundle)
@@ -20,11 +21,12 @@ type Shell = wrapped(Jacket) | packed(inside: Outline, filler: Flavor) | bundled
 // Where a spot was before a layer was made, unless its sugar came with that layer.
 type Origin = inside(Spot) | added(Flavor)
 
-// The shells go from the outside in.
-pub type Tracer { shells: List<Shell>, circle: Outline }
+// The shells are those of every rod, newest first.
+pub type Tracer { rod: Letter, shells: List<(Letter, Shell)>, circle: Outline }
 
-pub fn Tracer.new(layers: [Layer]) -> Tracer {
-  Tracer { shells: layers.reversed().map(shell_of), circle: Mold.round.outline() }
+pub fn Tracer.new(cut: Face) -> Tracer {
+  shells = cut.layers.reversed().map(((owner, layer)) => (owner, shell_of(layer)))
+  Tracer { rod: cut.rod, shells, circle: Mold.round.outline() }
 }
 
 fn shell_of(layer: Layer) -> Shell {
@@ -44,7 +46,8 @@ pub fn rosette_of(tip: Mold, placed: Bundle) -> Rosette {
 
 pub fn Tracer.source_of(self, start: Spot) -> Source {
   var spot = start
-  for shell in @shells {
+  for (owner, shell) in @shells {
+    if owner != @rod { continue }
     match @origin_of(spot, shell) {
       :inside(earlier) => spot = earlier
       :added(flavor) => return :added(flavor)
@@ -54,7 +57,7 @@ pub fn Tracer.source_of(self, start: Spot) -> Source {
   // A petal's outline trims its corners a little, so a spot in one can reach just past the edge.
   cell =
     drawing.cell_in_circle(@circle.point_at(Spot { turn: spot.turn, reach: min(spot.reach, 1.0) }))
-  :drawn(cell.y * pad_size + cell.x)
+  :drawn(@rod, cell.y * pad_size + cell.x)
 }
 
 fn Tracer.origin_of(self, spot: Spot, shell: Shell) -> Origin {

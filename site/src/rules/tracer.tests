@@ -5,12 +5,12 @@ import ./face { Face }
 import ./picture { Picture }
 
 fn flower_of(placed: Bundle, tip: Mold) -> Face {
-  Face { layers: [:bundled(tip, placed)], shape: :flower(tip, placed.ring.size) }
+  Face { layers: [(:a, :bundled(tip, placed))], shape: :flower(tip, placed.ring.size) }
 }
 
 // The flavor at each point of a grid that's inside the face.
-pub fn specks(cut: Face, art: Picture) -> List<(Point, Flavor)> {
-  (edge, tracer) = (cut.shape.outline(), Tracer(cut.layers))
+pub fn specks(cut: Face, arts: [Picture]) -> List<(Point, Flavor)> {
+  (edge, tracer) = (cut.shape.outline(), Tracer(cut))
   var found = List<(Point, Flavor)>()
   for row in -120..120 {
     for column in -120..120 {
@@ -19,7 +19,7 @@ pub fn specks(cut: Face, art: Picture) -> List<(Point, Flavor)> {
       spot = edge.spot_at(point)
       if spot.reach > 1.0 { continue }
       match tracer.source_of(spot) {
-        :drawn(cell) => found.push((point, art.flavor_at(cell)))
+        :drawn(rod, cell) => found.push((point, arts[Int(rod)].flavor_at(cell)))
         :added(flavor) => found.push((point, flavor))
       }
     }
@@ -35,7 +35,7 @@ fn middle_of(points: [Point]) -> Point {
 test "going around a bundle meets its pieces in the order that they were placed" {
   flavors = Flavor.all[..each(3..=10)].reversed()
   cut = flower_of(Bundle { ring: flavors.map(flavor => Piece.plain(flavor)) }, each(Mold.all))
-  (edge, tracer) = (cut.shape.outline(), Tracer(cut.layers))
+  (edge, tracer) = (cut.shape.outline(), Tracer(cut))
   var met = List<Source>()
   for degree in 0..360 {
     source = tracer.source_of(edge.spot_at(Point.toward(F64(degree).to_radians()) * 0.5))
@@ -50,7 +50,7 @@ test "each copy shows the drawing once, in the pose that it was placed in" {
   top_right = Rope { flavor: :cherry, thickness: :jumbo, path: [Cell { x: 290, y: 110 }] }
   ring: List<Piece> = [:cut(:upright), :cut(:mirrored), :plain(:lime), :cut(:upside_down)]
   cut = flower_of(Bundle { ring }, :round)
-  found = specks(cut, Picture(Drawing { ropes: [top_right] }))
+  found = specks(cut, [Picture(Drawing { ropes: [top_right] })])
   petal_center = Rosette(:round, 4, false).petal_center
 
   for seat, expected in ["right, outward", "left, outward", "none", "left, inward"] {
@@ -76,13 +76,14 @@ test "a copy in the center is the right way up" {
   ring = List.filled(each(3..=12), Piece.plain(:lime))
   cut = flower_of(Bundle { ring, center: :cut(:upright) }, :round)
   bottom_left = Rope { flavor: :cherry, thickness: :jumbo, path: [Cell { x: 110, y: 290 }] }
-  dot = specks(cut, Picture(Drawing { ropes: [bottom_left] })).filter(speck => speck.1 == :cherry)
+  dot = specks(cut, [Picture(Drawing { ropes: [bottom_left] })]).filter(speck => speck.1 == :cherry)
   expect not dot.is_empty() and dot.all(speck => speck.0.x < 0.0 and speck.0.y > 0.0)
 }
 
 test "packing a shape leaves all of it showing, and fills only what's outside it" {
   form = each(Mold.all)
-  (bare, packed) = (Tracer([]), Tracer([:packed(:pinched(form), :lemon)]))
+  (bare, packed) =
+    (Tracer(Face {}), Tracer(Face { layers: [(:a, :packed(:pinched(form), :lemon))] }))
   edge = form.outline().scaled(1.0 / form.outline().radius())
   for step in -49..50 {
     for reach in [0.313, 0.991] {

@@ -9,7 +9,7 @@ import ../words
 
 pub view BenchPanel() {
   var pixels = bench.width
-  live shown = kitchen.current.rod
+  live shown = kitchen.rod
 
   fn follow_width(canvas: HTMLCanvasElement) {
     ResizeObserver(_ => if canvas.client_width > 0 { @pixels = F64(canvas.client_width) })
@@ -17,19 +17,19 @@ pub view BenchPanel() {
   }
 
   task paint_face {
-    restart on @shown.face, prints.edition
+    restart on kitchen.face, prints.edition
 
     await next_draw()
     pen = fresh_pen(document.element("canvas#face"), closeup.size) else return
-    closeup.paint(pen, @shown.face)
+    closeup.paint(pen, kitchen.face)
   }
 
   task paint_rod {
-    restart on @shown, hands.length, @pixels, prints.rested_edition
+    restart on @shown, kitchen.face, hands.length, @pixels, prints.rested_edition
 
     await next_draw()
     pen = fresh_pen(document.element("canvas#rod"), bench.width) else return
-    bench.paint(pen, @shown, F64(hands.length), @pixels)
+    bench.paint(pen, @shown, kitchen.face, F64(hands.length), @pixels)
   }
 
   <section class="panel bench-panel" aria-labelledby="bench-title">

@@ -57,7 +57,7 @@ pub view BundleTool() {
 }
 
 view Preview() {
-  live cut = kitchen.current.rod.face.bundled(arrangement.placed)
+  live cut = kitchen.current.face_of_bundle(kitchen.chosen, arrangement.placed)
 
   task paint {
     restart on @cut, prints.rested_edition

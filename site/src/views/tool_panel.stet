@@ -70,10 +70,10 @@ view RollTool() {
         <span>
           {stretch.label}
           <small>
-            if length > kitchen.current.rod.length {
+            if length > kitchen.rod.length {
               {hands.forecast(:roll(length))}
             } else {
-              {words.size(kitchen.current.rod)}
+              {words.size(kitchen.rod)}
             }
           </small>
         </span>
@@ -89,7 +89,7 @@ view PinchTool() {
   <div class="choices molds">
     for form in Mold.all {
       <button
-        aria-pressed={kitchen.current.rod.face.shape == :pinched(form)}
+        aria-pressed={kitchen.rod.shape == :pinched(form)}
         on.click={hands.work(:pinch(form))}
       >
         <svg viewBox="-1.7 -1.7 3.4 3.4" aria-hidden="true">
@@ -125,7 +125,7 @@ view WrapTool() {
 }
 
 view SliceTool() {
-  live most = kitchen.current.most_slices()
+  live most = kitchen.current.most_slices(kitchen.chosen)
 
   <p>
     "Each slice takes {words.width(F64(slice_length))} of the rod. Cut a few, work the rest some more, and cut again for an assortment."
