@@ -75,7 +75,7 @@ view Masthead() {
       <button
         class="ghost"
         data-tip="Keep the drawing, and drop the steps"
-        disabled={kitchen.steps.is_empty()}
+        disabled={kitchen.moves.is_empty()}
         on.click={kitchen.start_fresh_rod()}
       >
         "Fresh rod"

@@ -1,6 +1,6 @@
 import test_tabs { css, wait }
 import ./helpers { measures, open_with }
-import ./rules/recipe { Recipe }
+import ./rules/recipe { Recipe, one_rod }
 
 with test_tabs
 
@@ -22,7 +22,7 @@ test "the canvases that are only for painting on don't show" {
 }
 
 test "the page fits a phone" {
-  tab = open_with(Recipe { steps: [:roll(500), :slice(3)] })
+  tab = open_with(one_rod(steps: [:roll(500), :slice(3)]))
   tab.resize(360, 800)
   for tool in ["Roll", "Pinch", "Bundle", "Wrap", "Slice"] {
     tab.click(tool)
@@ -32,7 +32,7 @@ test "the page fits a phone" {
 
 test "the tray and the diagram can be saved as a picture" {
   set_time_limit(120s)
-  tab = open_with(Recipe { steps: [:roll(500), :slice(3)] })
+  tab = open_with(one_rod(steps: [:roll(500), :slice(3)]))
   tab.click("Save picture")
 
   // The browser encodes it in real time, which the page's simulated clock outruns. So the deadline

@@ -11,7 +11,7 @@ pub table Center | label: Str {
 
 pub data Seat { key id: Int, piece: Piece }
 
-pub var seats = List.filled_by(6, id => Seat { id, piece: :cut(:upright) })
+pub var seats = List.filled_by(6, id => Seat { id, piece: :cut(:a, :upright) })
 pub var center = Center.rope
 pub var rope_flavor = Flavor.lemon
 
@@ -22,7 +22,7 @@ pub live placed = Bundle {
   ring: @seats.map(seat => seat.piece),
   center: match @center {
     :rope => :plain(@rope_flavor)
-    :cut => :cut(:upright)
+    :cut => :cut(:a, :upright)
     :nothing => none
   },
 }

@@ -3,7 +3,7 @@ import test_tabs { BrowserTab, css }
 import ./helpers { color_at, flavor_at, flavor_under_gloss, measures, open_new, open_with, settle }
 import ./rules/drawing { Cell, Drawing, Rope }
 import ./rules/flavor { Flavor }
-import ./rules/recipe { Recipe }
+import ./rules/recipe { Recipe, one_rod }
 import ./shapes/point { Point }
 
 with test_tabs
@@ -17,7 +17,7 @@ fn compass(tab: BrowserTab, canvas: Str) -> Text {
 
 test "the preview and the rod both have the pieces that were placed, in their order" {
   set_time_limit(120s)
-  tab = open_with(Recipe { steps: [:roll(1000)] })
+  tab = open_with(one_rod(steps: [:roll(1000)]))
   tab.click("Bundle")
   for name in ["Cherry", "Mint", "Grape"] {
     tab.click("Plain rope: {name}")
@@ -37,7 +37,7 @@ test "the preview and the rod both have the pieces that were placed, in their or
 }
 
 test "a bundle of copies alone is shorter and thicker, and weighs the same" {
-  tab = open_with(Recipe { steps: [:roll(840)] })
+  tab = open_with(one_rod(steps: [:roll(840)]))
   tab.click("Bundle")
   tab.type("Center", "A copy")
   tab.click("Squeeze together")
@@ -102,7 +102,7 @@ fn petal_ends(tab: BrowserTab, canvas: Str, middle: Point, radius: F64) -> List<
 
 test "a mirrored or upturned copy is that way round in the preview, the rod and the sweet" {
   set_time_limit(120s)
-  tab = open_with(Recipe { drawing: quarters(), steps: [:roll(1000)] })
+  tab = open_with(one_rod(drawing: quarters(), steps: [:roll(1000)]))
   tab.click("Bundle")
   tab.click("Plain rope: Blueberry")
   for piece in ["Mirrored", "Upturned", "Blueberry"] { tab.click("Add: {piece}") }
@@ -120,7 +120,7 @@ test "a mirrored or upturned copy is that way round in the preview, the rod and 
 }
 
 test "a copy that's chosen for the center is upright there" {
-  tab = open_with(Recipe { drawing: quarters(), steps: [:roll(1000)] })
+  tab = open_with(one_rod(drawing: quarters(), steps: [:roll(1000)]))
   tab.click("Bundle")
   tab.type("Center", "A copy")
   tab.click("Squeeze together")

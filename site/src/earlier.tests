@@ -8,7 +8,7 @@ import ./rules/drawing { Cell, Drawing, Rope }
 import ./rules/examples { Example }
 import ./rules/face { Jacket }
 import ./rules/flavor { Flavor }
-import ./rules/recipe { Recipe }
+import ./rules/recipe { Recipe, one_rod }
 
 with test_tabs
 
@@ -100,7 +100,7 @@ fn dots(count: Int) -> Recipe {
     Rope { flavor: :cherry, thickness: :fine, path: [Cell { x: 50 + 14 * i, y: 199 }] }
   })
 
-  Recipe { drawing: Drawing { ropes } }
+  one_rod(drawing: Drawing { ropes })
 }
 
 fn ropes_from(most: Int, least: Int) -> List<Text> {
@@ -193,10 +193,9 @@ test "each entry shows its own cut face, whatever is done afterward" {
   tab = open_with(Recipe {})
 
   // This tab hasn't heard of the candy that it replaces.
-  wrapped = Recipe {
-    drawing: Drawing { ropes: [dot], filler: :lemon },
-    steps: [:wrap(Jacket { flavor: :mint, stripe: :mint })],
-  }
+  wrapped = one_rod(drawing: Drawing { ropes: [dot], filler: :lemon }, steps: [
+    :wrap(Jacket { flavor: :mint, stripe: :mint }),
+  ])
 
   tab.store(:local, "recipe", json.encode(wrapped), is_heard: false)
   tab.click("Start blank")

@@ -19,17 +19,18 @@ var history = undo.History<Recipe>.new(max_steps: 100)
 live saved =
   storage.slot("recipe", Example.strawberry.recipe(), on.outside_change: @history.clear())
 
-pub live design = @saved.value.drawing
-pub live steps = @saved.value.steps
-pub live arts: List<Picture> = [Picture(@design)]
+pub live drawings = @saved.value.drawings
+pub live moves = @saved.value.moves
+pub live arts = @drawings.map(it => Picture(it))
 pub live start = Batch(@arts.map(art => art.weigh()))
-pub live stages = recipe.follow(@start, @steps.map(step => Move { rod: :a, step }))
+pub live stages = recipe.follow(@start, @moves)
 pub live current = @stages.last()?.after else @start
 pub live chosen = Letter.a
+pub live design = @drawings[Int(@chosen)]
 pub live rod = @current.rod(@chosen)
 pub live face = @current.face(@chosen)
 pub live is_save_damaged = @saved.is_unreadable
-pub live skipped_count = @steps.size - @stages.size
+pub live skipped_count = @moves.size - @stages.size
 pub live can_undo = @history.can_undo()
 pub live can_redo = @history.can_redo()
 
@@ -81,8 +82,8 @@ pub fn redo_change() {
 pub fn lay_ropes(ropes: [Rope]) -> Bool {
   var has_room = false
   change(it => {
-    has_room = it.drawing.ropes.size + ropes.size <= max_ropes
-    if has_room { it.drawing.ropes.extend(ropes) }
+    has_room = it.rope_count() + ropes.size <= max_ropes
+    if has_room { it.drawings[0].ropes.extend(ropes) }
   })
 
   has_room
@@ -90,32 +91,30 @@ pub fn lay_ropes(ropes: [Rope]) -> Bool {
 
 pub fn lift_rope(cell: Cell) {
   change(it => {
-    if it.drawing.rope_at(cell) is some(position) { _ = it.drawing.ropes.remove(position) }
+    if it.drawings[0].rope_at(cell) is some(position) { _ = it.drawings[0].ropes.remove(position) }
   })
 }
 
-pub fn clear_pad() { replace_candy(it => it.drawing.ropes.clear()) }
+pub fn clear_pad() { replace_candy(it => it.drawings[0].ropes.clear()) }
 
-pub fn set_filler(filler: Flavor) { change(it => it.drawing.filler = filler) }
+pub fn set_filler(filler: Flavor) { change(it => it.drawings[0].filler = filler) }
 
 // These two fail with the reason if the step can't be taken.
 pub fn try_step(step: Step) -> Outcome {
   recipe.try_move(@start, @stages, Move { rod: @chosen, step })
 }
 
-pub fn take_step(step: Step) {
-  change(it => it.steps = try_step(step).moves.map(move => move.step))
-}
+pub fn take_step(step: Step) { change(it => it.moves = try_step(step).moves) }
 
 // Drops all but the first `count` steps.
 pub fn keep_steps(count: Int) {
   change(it => {
-    var kept = @stages.map(stage => stage.move.step)
+    var kept = @stages.map(stage => stage.move)
     kept.truncate(count)
-    it.steps = kept
+    it.moves = kept
   })
 }
 
-pub fn start_fresh_rod() { replace_candy(it => it.steps.clear()) }
+pub fn start_fresh_rod() { replace_candy(it => it.moves.clear()) }
 
 pub fn open(chosen: Recipe) { replace_candy(it => it = chosen) }

@@ -3,6 +3,7 @@ import random
 import test_tabs { BrowserTab, css, open_blank_tab }
 import ./helpers { drag, measures, open_with, saved_in }
 import ./rules/drawing { Drawing }
+import ./rules/recipe { one_rod }
 
 with test_tabs
 
@@ -16,14 +17,16 @@ fn open_behind() -> BrowserTab {
   tab = open_with(Recipe {})
   tab.click("Jumbo")
   drag(tab, "#pad", [(50.0, 50.0)])
-  ropes = [dot(:cherry, 80)] + saved_in(tab).drawing.ropes
-  newer = Recipe { drawing: Drawing { ropes }, steps: [:roll(480)] }
+  ropes = [dot(:cherry, 80)] + saved_in(tab).drawings[0].ropes
+  newer = one_rod(drawing: Drawing { ropes }, steps: [:roll(480)])
   tab.store(:local, "recipe", json.encode(newer), is_heard: false)
   tab
 }
 
+fn steps_in(tab: BrowserTab) -> List<Step> { saved_in(tab).moves.map(move => move.step) }
+
 fn summary(tab: BrowserTab) -> (List<Flavor>, List<Step>) {
-  (saved_in(tab).drawing.ropes.map(rope => rope.flavor), saved_in(tab).steps)
+  (saved_in(tab).drawings[0].ropes.map(rope => rope.flavor), steps_in(tab))
 }
 
 test "a stroke is added to what another tab has saved, even if that wasn't heard" {
@@ -100,12 +103,12 @@ test "a damaged save gives way to the first example with a warning, and is put a
 }
 
 test "a saved step that can't be taken is left out with a warning, and the others are kept" {
-  tab = open_with(Recipe { steps: [:slice(14), :roll(480), :pack(:lime), :slice(2), :roll(200)] })
+  tab = open_with(one_rod(steps: [:slice(14), :roll(480), :pack(:lime), :slice(2), :roll(200)]))
   expect tab.texts(css(".diagram b")) == ["Draw", "Roll", "Slice"]
   expect measures(tab) == "42 mm across, 46.4 cm long, 967 g"
   expect warnings(tab) == ["The diagram leaves out 3 saved steps that can't be taken."]
   tab.click("Go back to step 2")
-  expect saved_in(tab).steps == [:roll(480)] and warnings(tab) == []
+  expect steps_in(tab) == [:roll(480)] and warnings(tab) == []
 }
 
 test "whatever another tab saves, each of its steps is in the diagram or counted in the warning" {
@@ -115,7 +118,7 @@ test "whatever another tab saves, each of its steps is in the diagram or counted
   tab = open_with(Recipe {})
   for size in 1..=10 {
     saved_steps = List.filled_by(size, _ => choices[dice.below(choices.size)])
-    tab.store(:local, "recipe", json.encode(Recipe { steps: saved_steps }))
+    tab.store(:local, "recipe", json.encode(one_rod(steps: saved_steps)))
     counted = warnings(tab).flat_map(text => text.words().list().filter_map(word => word.to_int()))
     expect tab.count(css(".diagram li")) - 1 + counted.sum() == size
   }
@@ -124,8 +127,8 @@ test "whatever another tab saves, each of its steps is in the diagram or counted
 test "a recipe of thirty steps takes no more, and says why" {
   set_time_limit(120s)
   pinches = List.filled_by(30, i => Step.pinch(if i % 2 == 0 { :star } else { :heart }))
-  tab = open_with(Recipe { steps: pinches })
+  tab = open_with(one_rod(steps: pinches))
   tab.click("A little")
   expect tab.is_visible("The sugar has set. Undo a step, or start a fresh rod.")
-  expect saved_in(tab).steps == pinches and tab.count(css(".diagram li")) == 31
+  expect steps_in(tab) == pinches and tab.count(css(".diagram li")) == 31
 }

@@ -3,7 +3,7 @@ import test_tabs { BrowserTab, css, open_tab }
 import ./helpers { color_at, drag, flavor_at, flavor_under_gloss, open_with, point, saved_in }
 import ./rules/drawing { Drawing, max_ropes }
 import ./rules/picture { Picture }
-import ./rules/recipe { Recipe }
+import ./rules/recipe { Recipe, one_rod }
 import ./shapes/point as plane { Point }
 
 with test_tabs
@@ -59,7 +59,7 @@ test "a second finger draws nothing, and an interrupted stroke leaves nothing" {
 
 test "a full pad says so" {
   dot = Rope { flavor: :lime, thickness: :fine, path: [Cell { x: 99, y: 99 }] }
-  tab = open_with(Recipe { drawing: Drawing { ropes: List.filled(max_ropes - 1, dot) } })
+  tab = open_with(one_rod(drawing: Drawing { ropes: List.filled(max_ropes - 1, dot) }))
   drag(tab, "#pad", [(50.0, 50.0)])
   drag(tab, "#pad", [(60.0, 60.0)])
   expect ropes_on(tab) == "150 ropes"
@@ -100,7 +100,7 @@ fn is_one_flavor_around(art: Picture, x: Int, y: Int, reach: Int) -> Bool {
 test "the pad and the cut face both show the sugar that's weighed, close up to every edge" {
   set_time_limit(120s)
   art = Picture(tangle())
-  tab = open_with(Recipe { drawing: tangle() })
+  tab = open_with(one_rod(drawing: tangle()))
   var seen = Set<Flavor>()
   for y in 10..390 by 7 {
     for x in 10..390 by 7 {
@@ -136,7 +136,7 @@ test "a very long stroke carries on in a second rope, with no gap between them" 
   tab.finger_move(css("#pad"), 0.8 * side, 0.6 * side)
   tab.finger_move(css("#pad"), 0.8 * side, 0.4 * side)
   tab.finger_up()
-  [first, second] = saved_in(tab).drawing.ropes else panic("there should be two ropes")
+  [first, second] = saved_in(tab).drawings[0].ropes else panic("there should be two ropes")
   expect (first.path.size, second.path.size) == (max_bends, 10)
   expect first.path.last() == second.path[0]
   expect (second.flavor, second.thickness) == (:blueberry, :fine)
@@ -179,7 +179,7 @@ test "wherever the pointer goes, there's rope within its reach and nowhere else"
       path = [(40.0, 60.0)]
         + List.filled_by(5, _ => (170.0 * dice.float() - 35.0, 170.0 * dice.float() - 30.0))
       drag(tab, "#pad", path)
-      art = Picture(saved_in(tab).drawing)
+      art = Picture(saved_in(tab).drawings[0])
       bends = path.map(((x, y)) => Point { x: 3.99 * x - 0.5, y: 3.99 * y - 0.5 })
       for y in 0..399 by 2 {
         for x in 0..399 by 2 {

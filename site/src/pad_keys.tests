@@ -17,7 +17,7 @@ fn open_at_pad() -> BrowserTab {
 }
 
 fn paths(tab: BrowserTab) -> List<List<(Int, Int)>> {
-  saved_in(tab).drawing.ropes.map(rope => rope.path.map(cell => (Int(cell.x), Int(cell.y))))
+  saved_in(tab).drawings[0].ropes.map(rope => rope.path.map(cell => (Int(cell.x), Int(cell.y))))
 }
 
 test "a rope can be drawn and lifted off with only a keyboard" {
@@ -66,7 +66,7 @@ test "the keyboard alone makes the same recipe as the mouse, with every tool" {
   }
 
   expect saved_in(keys) == saved_in(mouse)
-  expect (saved_in(keys).drawing.ropes.size, saved_in(keys).steps.size) == (2, 5)
+  expect (saved_in(keys).drawings[0].ropes.size, saved_in(keys).moves.size) == (2, 5)
 }
 
 test "Escape drops a rope, and leaving the pad or pressing on it keeps one" {

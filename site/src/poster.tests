@@ -5,7 +5,7 @@ import ./rules/batch { Step }
 import ./rules/drawing { Cell, Drawing, Rope }
 import ./rules/face { Jacket }
 import ./rules/flavor { Flavor }
-import ./rules/recipe { Recipe }
+import ./rules/recipe { Recipe, one_rod }
 
 with test_tabs
 
@@ -39,10 +39,12 @@ test "the saved picture has the sweet and every step, with the drawing as it is 
   set_time_limit(240s)
   dot = Rope { flavor: :cherry, thickness: :jumbo, path: [Cell { x: 199, y: 199 }] }
   jackets: List<Flavor> = [:mint, :grape, :orange, :blueberry, :licorice, :lime]
-  tab = open_with(Recipe {
-    drawing: Drawing { ropes: [dot], filler: :lemon },
-    steps: jackets.map(flavor => Step.wrap(Jacket { flavor, stripe: flavor })) + [:slice(1)],
-  })
+  tab = open_with(
+    one_rod(
+      drawing: Drawing { ropes: [dot], filler: :lemon },
+      steps: jackets.map(flavor => Step.wrap(Jacket { flavor, stripe: flavor })) + [:slice(1)],
+    )
+  )
 
   saved = save_picture(tab)
   expect (saved.width, saved.height) == (2000, 2880)
@@ -82,9 +84,9 @@ fn detail_of(saved: Image, figure: Int) -> List<Bool> {
 
 test "two figures of the saved picture have the same words just when they do on the page" {
   set_time_limit(240s)
-  tab = open_with(Recipe {
-    steps: [:roll(240), :slice(6), :pinch(:star), :pinch(:heart), :pinch(:star), :slice(6)],
-  })
+  tab = open_with(one_rod(steps: [
+    :roll(240), :slice(6), :pinch(:star), :pinch(:heart), :pinch(:star), :slice(6),
+  ]))
 
   on_page = tab.texts(css(".diagram small"))
   saved = save_picture(tab)

@@ -15,7 +15,7 @@ test "clicking, typing and reloading at random never breaks the page" {
   set_time_limit(480s)
   tab = open_with(each(Recipe {}, Example.kaleidoscope.recipe()))
   tab.run_random_steps(60)
-  expect tab.count(css(".diagram li")) == saved_in(tab).steps.size + 1
+  expect tab.count(css(".diagram li")) == saved_in(tab).moves.size + 1
 }
 
 fn use_tool(tab: BrowserTab, tool: Str, button: Str) {
@@ -71,7 +71,7 @@ test "after any session, the page looks as it does when its recipe is opened afr
 
     // No step that the page recorded has been skipped.
     figures = tab.count(css(".diagram li"))
-    expect figures == saved_in(tab).steps.size + 1
+    expect figures == saved_in(tab).moves.size + 1
 
     for canvas in ["#pad", "#face", "#rod", "#tray"].map(id => Text(id))
         + List.filled_by(figures, i => ".diagram li:nth-child({i + 1}) canvas") {
@@ -123,13 +123,13 @@ test "in any session, in either of two tabs, each candy that's replaced can be h
     for _ in 0..dice.below(4) { work_on_candy(tab, edit dice) }
     was = saved_in(tab)
     replace_candy(tab, earlier, edit dice)
-    is_blank = was.drawing.ropes.is_empty() and was.steps.is_empty()
+    is_blank = was.drawings[0].ropes.is_empty() and was.moves.is_empty()
     if saved_in(tab) != was and not is_blank and was != Example.panda.recipe() {
       earlier = [was] + earlier.filter(other => other != was)
     }
 
     expect earlier_candies(tabs[dice.below(2)]) == earlier.map(it => {
-      "{it.drawing.ropes.size.with_noun("rope", "ropes")}, {it.steps.size.with_noun("step", "steps")}"
+      "{it.drawings[0].ropes.size.with_noun("rope", "ropes")}, {it.moves.size.with_noun("step", "steps")}"
     })
   }
 

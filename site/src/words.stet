@@ -26,20 +26,20 @@ pub fn tray_of(made: Batch) -> Text {
 }
 
 pub fn contents(made: Recipe) -> Text {
-  "{made.drawing.ropes.size.with_noun("rope", "ropes")}, {made.steps.size.with_noun("step", "steps")}"
+  "{made.rope_count().with_noun("rope", "ropes")}, {made.moves.size.with_noun("step", "steps")}"
 }
 
 pub fn piece(placed: Piece) -> Text {
   match placed {
-    :cut(:upright) => "Copy"
-    :cut(:mirrored) => "Mirrored"
-    :cut(:upside_down) => "Upturned"
+    :cut(_, :upright) => "Copy"
+    :cut(_, :mirrored) => "Mirrored"
+    :cut(_, :upside_down) => "Upturned"
     :plain(taste) => taste.label
   }
 }
 
 pub fn ring(placed: Bundle) -> Text {
-  is_uniform = placed.ring.all(it => it == :cut(:upright))
+  is_uniform = placed.ring.all(it => it is :cut(_, :upright))
   around = if is_uniform {
     "{placed.ring.size} copies"
   } else {
@@ -47,7 +47,7 @@ pub fn ring(placed: Bundle) -> Text {
   }
 
   match placed.center {
-    some(:cut(_)) => "{around}, around a copy"
+    some(:cut(_, _)) => "{around}, around a copy"
     some(:plain(taste)) => "{around}, around {taste.name}"
     none => around
   }

@@ -93,7 +93,8 @@ class Tab:
         self.run(f"localStorage.recipe = {json.dumps(json.dumps(recipe))}")
 
     def saved_ropes(self):
-        return json.loads(self.run("localStorage.recipe"))["drawing"]["ropes"]
+        drawings = json.loads(self.run("localStorage.recipe"))["drawings"]
+        return [rope for drawing in drawings for rope in drawing["ropes"]]
 
 
 def button(label, window="window"):

@@ -6,18 +6,21 @@ import ../helpers { drag, flavor_at, open_with, saved_in }
 import ../rules/bundle { Bundle, Piece }
 import ../rules/drawing { Cell, Drawing, Rope }
 import ../rules/flavor { Flavor }
-import ../rules/recipe { Recipe }
+import ../rules/recipe { Recipe, one_rod }
 
 with test_tabs
 
 // The bundle has a copy in its center, so every picture has the middle of the pad in its own.
 fn dotted() -> Recipe {
   dot = Rope { flavor: :cherry, thickness: :jumbo, path: [Cell { x: 199, y: 199 }] }
-  placed = Bundle { ring: List.filled(3, Piece.cut(:upright)), center: :cut(:upright) }
-  Recipe {
-    drawing: Drawing { ropes: [dot], filler: :lemon },
-    steps: [:roll(480), :slice(1), :pinch(:square), :bundle(placed), :pack(:lime)],
-  }
+  placed = Bundle { ring: List.filled(3, Piece.cut(:a, :upright)), center: :cut(:a, :upright) }
+  one_rod(drawing: Drawing { ropes: [dot], filler: :lemon }, steps: [
+    :roll(480),
+    :slice(1),
+    :pinch(:square),
+    :bundle(placed),
+    :pack(:lime),
+  ])
 }
 
 fn open_dotted() -> BrowserTab {
@@ -38,7 +41,7 @@ fn expect_in_every_middle(tab: BrowserTab, taste: Flavor) {
   }
 
   // The drawing never changes the steps, the rod's size or the sweets.
-  expect saved_in(tab).steps == dotted().steps
+  expect saved_in(tab).moves == dotted().moves
   expect tab.texts(css(".tray-panel p")) == ["1 sweet, 17 g"]
 }
 
@@ -95,7 +98,7 @@ test "a face that comes back has the drawing as it is now" {
   tab = open_dotted()
   tab.click("Fresh rod")
   tab.click("Clear the pad")
-  tab.store(:local, "recipe", json.encode(Recipe { ..saved_in(tab), steps: dotted().steps }))
+  tab.store(:local, "recipe", json.encode(Recipe { ..saved_in(tab), moves: dotted().moves }))
   expect_in_every_middle(tab, :lemon)
 }
 

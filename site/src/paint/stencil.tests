@@ -41,7 +41,7 @@ test "a fine dot has its share of the ink, in both sizes of print" {
   (x, y) = each((199, 199), (199, 8), (390, 199), (70, 330), (260, 150))
   dot = Rope { flavor: :licorice, thickness: :fine, path: [Cell { x, y }] }
   art = Picture(Drawing { ropes: [dot] })
-  flower = Bundle { ring: List.filled(7, Piece.cut(:upright)), center: :plain(:vanilla) }
+  flower = Bundle { ring: List.filled(7, Piece.cut(:a, :upright)), center: :plain(:vanilla) }
   steps: List<Step> = each(
     [],
     [:pinch(:star), :pack(:vanilla)],

@@ -34,7 +34,8 @@ test "each color's share of the face is its share of the sugar, after each kind 
   art = sampler()
   var batch = Batch([art.weigh()])
   ring: List<Piece> = [
-    :cut(:upright), :plain(:grape), :cut(:mirrored), :cut(:upside_down), :cut(:upright),
+    :cut(:a, :upright), :plain(:grape), :cut(:a, :mirrored), :cut(:a, :upside_down),
+    :cut(:a, :upright),
   ]
   steps: List<Step> = [
     :roll(2000),
@@ -43,7 +44,7 @@ test "each color's share of the face is its share of the sugar, after each kind 
     :slice(7),
     :bundle(Bundle { ring, center: :plain(:lemon) }),
     :pack(:blueberry),
-    :bundle(Bundle { ring: ring[..3], center: :cut(:mirrored) }),
+    :bundle(Bundle { ring: ring[..3], center: :cut(:a, :mirrored) }),
   ]
   for step in steps {
     batch.apply(:a, step)
@@ -86,13 +87,13 @@ test "a jacket that would make the rod a hair over 200 mm across is refused" {
   var batch = Batch([sampler().weigh()])
   batch.apply(:a, :roll(235))
   batch.apply(:a, :slice(4))
-  batch.apply(:a, :bundle(Bundle { ring: List.filled(9, Piece.cut(:upright)) }))
+  batch.apply(:a, :bundle(Bundle { ring: List.filled(9, Piece.cut(:a, :upright)) }))
   expect batch.apply(:a, :wrap(Jacket { flavor: :lime, stripe: :lime })) fails Refusal.too_thick
 }
 
 test "a pinch shapes the next bundle's petals, and a flower's own petals are pressed round" {
   var batch = Batch([sampler().weigh()])
-  placed = Bundle { ring: List.filled(3, Piece.cut(:upright)) }
+  placed = Bundle { ring: List.filled(3, Piece.cut(:a, :upright)) }
   for step in [Step.roll(1000), :pinch(:heart), :bundle(placed)] { batch.apply(:a, step) }
   expect batch.face(:a).shape == :flower(:heart, 3)
   batch.apply(:a, :bundle(placed))

@@ -1,5 +1,6 @@
 // The pieces of a bundle, and which of them is where.
 import ./flavor { Flavor }
+import ./letter { Letter }
 
 pub const min_ring = 3
 pub const max_ring = 12
@@ -12,13 +13,13 @@ pub type Tick = Int where 0 <= it < ticks_around
 // An upright copy has its top away from the bundle's center.
 pub type Pose = upright | mirrored | upside_down
 
-// A piece is a length cut from the rod, or else a plain rope of the same size.
-pub type Piece = cut(Pose) | plain(Flavor)
+// A piece is a length cut from a rod, or else a plain rope of the same size.
+pub type Piece = cut(Letter, Pose) | plain(Flavor)
 
 // The ring goes clockwise from the top.
 pub data Bundle { ring: List<Piece>, center: Piece? = none } where min_ring <= ring.size <= max_ring
 
-pub fn Piece.is_copy(self) -> Bool { self is :cut(_) }
+pub fn Piece.is_copy(self) -> Bool { self is :cut(_, _) }
 
 pub fn Bundle.pieces(self) -> List<Piece> {
   claim result.starts_with(@ring) and result.get(@ring.size) == @center
@@ -30,7 +31,7 @@ pub fn Bundle.pieces(self) -> List<Piece> {
 // How many lengths the rod has to be cut into.
 pub fn Bundle.copy_count(self) -> Int {
   claim result
-    == @ring.count(piece => piece.is_copy()) + (if @center is some(:cut(_)) { 1 } else { 0 })
+    == @ring.count(piece => piece.is_copy()) + (if @center is some(:cut(_, _)) { 1 } else { 0 })
 
   @pieces().count(piece => piece.is_copy())
 }

@@ -68,7 +68,7 @@ fn expect_every_dot_to_keep_its_share(made: Batch) {
   }
 }
 
-fn copies(count: Size) -> List<Piece> { List.filled_by(count, i => Piece.cut(Pose.all[i % 3])) }
+fn copies(count: Size) -> List<Piece> { List.filled_by(count, i => Piece.cut(:a, Pose.all[i % 3])) }
 
 const jacket = Step.wrap(Jacket { flavor: :lime, stripe: :mint })
 
@@ -89,7 +89,7 @@ test "a fine dot keeps its share in every size and shape of bundle" {
 test "a fine dot keeps its share in a bundle's only copy, whichever seat that has" {
   set_time_limit(120s)
   var pieces = List.filled(6, Piece.plain(:lime))
-  pieces[each(0..6)] = :cut(each(Pose.all))
+  pieces[each(0..6)] = :cut(:a, each(Pose.all))
   placed = Bundle { ring: pieces[..5], center: pieces[5] }
   expect_every_dot_to_keep_its_share(batch_after([:roll(3000), :bundle(placed)]))
 }
@@ -97,7 +97,7 @@ test "a fine dot keeps its share in a bundle's only copy, whichever seat that ha
 test "a fine dot keeps its share when a bundle is pinched, wrapped, packed or bundled again" {
   set_time_limit(120s)
   first = Step.bundle(Bundle { ring: copies(each(3, 8, 12)), center: :plain(:lemon) })
-  second = Step.bundle(Bundle { ring: copies(4), center: :cut(:upright) })
+  second = Step.bundle(Bundle { ring: copies(4), center: :cut(:a, :upright) })
   finish: List<Step> = each(
     [:pinch(:star)],
     [:pinch(:round)],
@@ -111,7 +111,9 @@ test "a fine dot keeps its share when a bundle is pinched, wrapped, packed or bu
 
 test "a fine dot keeps its share through the steps of each example" {
   set_time_limit(120s)
-  expect_every_dot_to_keep_its_share(batch_after(each(Example.all).recipe().steps))
+  expect_every_dot_to_keep_its_share(
+    batch_after(each(Example.all).recipe().moves.map(move => move.step))
+  )
 }
 
 test "the face shows every cell that's weighed, and no other" {

@@ -4,7 +4,7 @@ import ./bundle { Bundle, Piece }
 import ./drawing { Cell, Drawing, Rope, Thickness, nearest_cell, pad_center }
 import ./face { Jacket }
 import ./flavor { Flavor }
-import ./recipe { Recipe }
+import ./recipe { Recipe, one_rod }
 
 pub table Example | label: Str {
   strawberry      | "Strawberry blossom"
@@ -35,21 +35,18 @@ fn strawberry() -> Recipe {
     (128, 186), (176, 198), (222, 198), (270, 186), (150, 240), (199, 248), (248, 240), (176, 292),
     (222, 292),
   ].map(((x, y)) => line(:lemon, :fine, [(x, y), (x, y + 10)]))
-  Recipe {
-    drawing: Drawing { ropes: [berry, leaves] + seeds },
-    steps: [
-      :wrap(Jacket { flavor: :bubblegum, stripe: :bubblegum }),
-      :roll(900),
-      :slice(14),
-      :pinch(:heart),
-      :bundle(Bundle { ring: copies(5), center: :plain(:lemon) }),
-      :slice(3),
-      :pack(:mint),
-      :wrap(Jacket { flavor: :lime, stripe: :vanilla }),
-      :roll(800),
-      :slice(9),
-    ],
-  }
+  one_rod(drawing: Drawing { ropes: [berry, leaves] + seeds }, steps: [
+    :wrap(Jacket { flavor: :bubblegum, stripe: :bubblegum }),
+    :roll(900),
+    :slice(14),
+    :pinch(:heart),
+    :bundle(Bundle { ring: copies(5), center: :plain(:lemon) }),
+    :slice(3),
+    :pack(:mint),
+    :wrap(Jacket { flavor: :lime, stripe: :vanilla }),
+    :roll(800),
+    :slice(9),
+  ])
 }
 
 fn citrus() -> Recipe {
@@ -58,21 +55,18 @@ fn citrus() -> Recipe {
     ((x + pad_center) / 2, y + 120),
   ]))
   pip = line(:vanilla, :medium, [(199, 260), (199, 296)])
-  Recipe {
-    drawing: Drawing { ropes: pulp + [pip], filler: :orange },
-    steps: [
-      :wrap(Jacket { flavor: :vanilla, stripe: :vanilla }),
-      :roll(1200),
-      :pinch(:triangle),
-      :bundle(Bundle { ring: copies(9) }),
-      :pack(:vanilla),
-      :wrap(Jacket { flavor: :orange, stripe: :orange }),
-      :roll(500),
-      :slice(7),
-      :roll(1500),
-      :slice(20),
-    ],
-  }
+  one_rod(drawing: Drawing { ropes: pulp + [pip], filler: :orange }, steps: [
+    :wrap(Jacket { flavor: :vanilla, stripe: :vanilla }),
+    :roll(1200),
+    :pinch(:triangle),
+    :bundle(Bundle { ring: copies(9) }),
+    :pack(:vanilla),
+    :wrap(Jacket { flavor: :orange, stripe: :orange }),
+    :roll(500),
+    :slice(7),
+    :roll(1500),
+    :slice(20),
+  ])
 }
 
 fn kaleidoscope() -> Recipe {
@@ -85,22 +79,19 @@ fn kaleidoscope() -> Recipe {
     line(:lemon, :thick, [(320, 80)]),
     line(:cherry, :thick, [(40, 150)]),
   ]
-  pair: List<Piece> = [:cut(:upright), :cut(:mirrored)]
-  Recipe {
-    drawing: Drawing { ropes, filler: :grape },
-    steps: [
-      :roll(1200),
-      :pinch(:triangle),
-      :bundle(Bundle { ring: pair + pair + pair }),
-      :roll(700),
-      :slice(12),
-      :pinch(:leaf),
-      :bundle(Bundle { ring: copies(6), center: :cut(:upright) }),
-      :wrap(Jacket { flavor: :vanilla, stripe: :vanilla }),
-      :roll(240),
-      :slice(5),
-    ],
-  }
+  pair: List<Piece> = [:cut(:a, :upright), :cut(:a, :mirrored)]
+  one_rod(drawing: Drawing { ropes, filler: :grape }, steps: [
+    :roll(1200),
+    :pinch(:triangle),
+    :bundle(Bundle { ring: pair + pair + pair }),
+    :roll(700),
+    :slice(12),
+    :pinch(:leaf),
+    :bundle(Bundle { ring: copies(6), center: :cut(:a, :upright) }),
+    :wrap(Jacket { flavor: :vanilla, stripe: :vanilla }),
+    :roll(240),
+    :slice(5),
+  ])
 }
 
 fn panda() -> Recipe {
@@ -118,7 +109,7 @@ fn panda() -> Recipe {
     line(:licorice, :medium, [(193, 246)]),
     arc(:licorice, :fine, (180, 268), 19, 80, 240),
   ]
-  Recipe {
+  one_rod(
     drawing: Drawing { ropes: both_sides(left_side) + both_sides(features), filler: :lime },
     steps: [
       :wrap(Jacket { flavor: :mint, stripe: :vanilla }),
@@ -131,10 +122,10 @@ fn panda() -> Recipe {
       :roll(900),
       :slice(10),
     ],
-  }
+  )
 }
 
-fn copies(count: Size) -> List<Piece> { List.filled(count, Piece.cut(:upright)) }
+fn copies(count: Size) -> List<Piece> { List.filled(count, Piece.cut(:a, :upright)) }
 
 fn both_sides(ropes: [Rope]) -> List<Rope> { ropes.flat_map(rope => [rope, rope.mirrored()]) }
 

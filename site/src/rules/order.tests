@@ -24,7 +24,7 @@ const jacket = Step.wrap(Jacket { flavor: :vanilla, stripe: :vanilla })
 // A seat with no pose has a plain rope.
 fn ring_of(poses: [Pose?]) -> List<Piece> {
   List.filled_by(poses.size, seat => {
-    if poses[seat] is some(pose) { Piece.cut(pose) } else { :plain(seat_flavors[seat]) }
+    if poses[seat] is some(pose) { Piece.cut(:a, pose) } else { :plain(seat_flavors[seat]) }
   })
 }
 
@@ -77,10 +77,10 @@ fn walk_near_edge(cut: Face) -> List<Text> {
 
 // The outer end of a piece, from left to right.
 table outer_end(piece: Piece) -> (Text, Text) {
-  :cut(:upright)     => ("top left", "top right")
-  :cut(:mirrored)    => ("top right", "top left")
-  :cut(:upside_down) => ("bottom right", "bottom left")
-  :plain(flavor)     => (flavor.name, flavor.name)
+  :cut(_, :upright)     => ("top left", "top right")
+  :cut(_, :mirrored)    => ("top right", "top left")
+  :cut(_, :upside_down) => ("bottom right", "bottom left")
+  :plain(flavor)        => (flavor.name, flavor.name)
 }
 
 // The walk starts in the middle of the first piece, and so ends there too.
@@ -102,7 +102,7 @@ const mixed_poses: List<Pose?> = [
 test "every size and shape of ring has its copies in order, each the way round that it was placed" {
   set_time_limit(120s)
   ring = ring_of(mixed_poses[..each(3..=12)])
-  center = each(none, some(Piece.plain(:lime)), some(Piece.cut(:upright)))
+  center = each(none, some(Piece.plain(:lime)), some(Piece.cut(:a, :upright)))
   cut = face_after(each(Mold.all), [:bundle(Bundle { ring, center })])
   expect walk_near_edge(cut) == expected_walk(ring)
 }
@@ -126,7 +126,7 @@ type Seating = List<Pose?> where 3 <= it.size <= 12
 test "any ring is met in the order that it was placed" (poses: Seating, form: Mold, last: Mold) {
   set_time_limit(120s)
   ring = ring_of(poses)
-  cut = face_after(form, [:bundle(Bundle { ring, center: :cut(:upright) }), :pinch(last)])
+  cut = face_after(form, [:bundle(Bundle { ring, center: :cut(:a, :upright) }), :pinch(last)])
   expect walk_near_edge(cut) == expected_walk(ring)
 }
 
@@ -142,7 +142,7 @@ test "in a bundle of bundles, each copy has the whole inner ring, in order" {
   inner =
     ring_of(List.filled_by(inner_size, seat => if seat == 1 { some(Pose.upright) } else { none }))
   outer = ring_of(mixed_poses[..each(4, 11, 12)])
-  placed = Bundle { ring: outer, center: :cut(:upright) }
+  placed = Bundle { ring: outer, center: :cut(:a, :upright) }
   cut = face_after(:round, [:bundle(Bundle { ring: inner }), :bundle(placed)])
   rest = seat_flavors[2..inner_size].map(flavor => Text(flavor.name))
   in_order = ["bubblegum", "bottom left", "bottom right"] + rest + ["bubblegum"]
@@ -153,9 +153,9 @@ test "in a bundle of bundles, each copy has the whole inner ring, in order" {
     outward = tau * F64(seat) / F64(outer.size)
     around = petal_center.rotated(outward)
     match piece {
-      :cut(:upright) => expect walk_around(around, outward, cut) == in_order
-      :cut(:mirrored) => expect walk_around(around, outward, cut) == in_order.reversed()
-      :cut(:upside_down) => expect walk_around(around, outward + tau / 2.0, cut) == in_order
+      :cut(_, :upright) => expect walk_around(around, outward, cut) == in_order
+      :cut(_, :mirrored) => expect walk_around(around, outward, cut) == in_order.reversed()
+      :cut(_, :upside_down) => expect walk_around(around, outward + tau / 2.0, cut) == in_order
       :plain(flavor) => expect walk_around(around, outward, cut) == [flavor.name]
     }
   }

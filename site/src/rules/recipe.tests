@@ -1,9 +1,5 @@
 import ./picture { Picture }
 
-pub fn moves_on(named: Letter, steps: [Step]) -> List<Move> {
-  steps.map(step => Move { rod: named, step })
-}
-
 fn merged(moves: [Move]) -> List<Move> {
   var kept = List<Move>()
   for move in moves { add_move(edit kept, move) }

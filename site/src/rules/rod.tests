@@ -7,7 +7,7 @@ fn kilogram() -> Rod {
   Rod(mix)
 }
 
-fn copies(count: Size) -> List<Piece> { List.filled(count, Piece.cut(:upright)) }
+fn copies(count: Size) -> List<Piece> { List.filled(count, Piece.cut(:a, :upright)) }
 
 test "a rod that's four times as long is half as wide" {
   var rod = kilogram()
@@ -29,7 +29,7 @@ test "a bundle is refused if it has no copies, or would be too thick or too shor
   var rod = kilogram()
   expect rod.bundle(Bundle { ring: List.filled(3, Piece.plain(:lime)) }) fails Refusal.no_copies
   expect rod.bundle(Bundle { ring: copies(6) }) fails Refusal.too_thick
-  expect rod.bundle(Bundle { ring: copies(12), center: :cut(:upright) }) fails Refusal.too_short
+  expect rod.bundle(Bundle { ring: copies(12), center: :cut(:a, :upright) }) fails Refusal.too_short
   expect rod == kilogram()
 }
 

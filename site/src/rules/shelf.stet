@@ -50,6 +50,6 @@ spec fn Shelf.has(self, wanted: Recipe) -> Bool {
 
 // Whether it has any work of the user's own in it.
 pub fn is_worth_keeping(made: Recipe) -> Bool {
-  is_blank = made.drawing.ropes.is_empty() and made.steps.is_empty()
+  is_blank = made.rope_count() == 0 and made.moves.is_empty()
   not is_blank and not Example.all.any(example => example.recipe() == made)
 }

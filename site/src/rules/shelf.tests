@@ -2,7 +2,7 @@ import ./drawing { Drawing }
 
 fn entry(name: Str, length: Int) -> Entry {
   candy = Candy {
-    recipe: Recipe { steps: [:roll(200 + length)] },
+    recipe: recipe.one_rod(steps: [:roll(200 + length)]),
     thumbnail: ".".repeat(thumbnail.side * thumbnail.side),
   }
 
@@ -20,9 +20,12 @@ test "a full shelf drops its oldest for a new candy, but not for one that it has
 test "an example isn't worth keeping until something in it has been changed" {
   made = each(Example.all).recipe()
   expect not is_worth_keeping(made)
-  expect is_worth_keeping(Recipe { ..made, steps: [] })
-  expect is_worth_keeping(Recipe { ..made, drawing: Drawing { ..made.drawing, ropes: [] } })
-  expect is_worth_keeping(Recipe { ..made, drawing: Drawing { ..made.drawing, filler: :cherry } })
+  expect is_worth_keeping(Recipe { ..made, moves: [] })
+  expect is_worth_keeping(Recipe { ..made, drawings: [Drawing { ..made.drawings[0], ropes: [] }] })
+  expect is_worth_keeping(Recipe {
+    ..made,
+    drawings: [Drawing { ..made.drawings[0], filler: :cherry }],
+  })
 }
 
-expect not is_worth_keeping(Recipe { drawing: Drawing { filler: :mint } })
+expect not is_worth_keeping(recipe.one_rod(drawing: Drawing { filler: :mint }))

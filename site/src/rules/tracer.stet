@@ -102,7 +102,7 @@ fn origin_in_bundle(spot: Spot, petals: Rosette, placed: Bundle) -> Origin {
 
 fn origin_in_piece(spot: Spot, piece: Piece) -> Origin {
   match piece {
-    :cut(pose) => :inside(posed(spot, pose))
+    :cut(_, pose) => :inside(posed(spot, pose))
     :plain(flavor) => :added(flavor)
   }
 }

@@ -48,7 +48,9 @@ test "going around a bundle meets its pieces in the order that they were placed"
 
 test "each copy shows the drawing once, in the pose that it was placed in" {
   top_right = Rope { flavor: :cherry, thickness: :jumbo, path: [Cell { x: 290, y: 110 }] }
-  ring: List<Piece> = [:cut(:upright), :cut(:mirrored), :plain(:lime), :cut(:upside_down)]
+  ring: List<Piece> = [
+    :cut(:a, :upright), :cut(:a, :mirrored), :plain(:lime), :cut(:a, :upside_down),
+  ]
   cut = flower_of(Bundle { ring }, :round)
   found = specks(cut, [Picture(Drawing { ropes: [top_right] })])
   petal_center = Rosette(:round, 4, false).petal_center
@@ -74,7 +76,7 @@ test "each copy shows the drawing once, in the pose that it was placed in" {
 
 test "a copy in the center is the right way up" {
   ring = List.filled(each(3..=12), Piece.plain(:lime))
-  cut = flower_of(Bundle { ring, center: :cut(:upright) }, :round)
+  cut = flower_of(Bundle { ring, center: :cut(:a, :upright) }, :round)
   bottom_left = Rope { flavor: :cherry, thickness: :jumbo, path: [Cell { x: 110, y: 290 }] }
   dot = specks(cut, [Picture(Drawing { ropes: [bottom_left] })]).filter(speck => speck.1 == :cherry)
   expect not dot.is_empty() and dot.all(speck => speck.0.x < 0.0 and speck.0.y > 0.0)

@@ -30,7 +30,7 @@ pub view BundleTool() {
     </div>
   </div>
   <div class="choices pieces" role="group" aria-label="Add a piece">
-    for pose in Pose.all { <AddButton piece={:cut(pose)}/> }
+    for pose in Pose.all { <AddButton piece={:cut(:a, pose)}/> }
     <AddButton piece={:plain(arrangement.rope_flavor)}/>
   </div>
   <Swatches
@@ -108,7 +108,7 @@ view AddButton(piece: Piece) {
 // A flag has no symmetry, so it shows which way round a copy is.
 view Symbol(piece: Piece) {
   match piece {
-    :cut(pose) => <span class="symbol pose-{pose.name}">
+    :cut(_, pose) => <span class="symbol pose-{pose.name}">
       <Icon name={icons.flag_triangle_right}/>
     </span>
     :plain(taste) => <span class="symbol"><Drop taste={taste}/></span>

@@ -2,24 +2,22 @@ import test_tabs { css }
 import ../helpers { flavor_at, measures, open_with }
 import ../rules/bundle { Bundle }
 import ../rules/face { Jacket }
-import ../rules/recipe { Recipe }
+import ../rules/recipe { Recipe, one_rod }
 
 with test_tabs
 
 fn one_of_each() -> Recipe {
-  Recipe {
-    steps: [
-      :roll(1920),
-      :pinch(:heart),
-      :bundle(Bundle {
-        ring: [:cut(:upright), :plain(:grape), :cut(:mirrored)],
-        center: :plain(:lemon),
-      }),
-      :wrap(Jacket { flavor: :cherry, stripe: :mint }),
-      :slice(2),
-      :pack(:lime),
-    ],
-  }
+  one_rod(steps: [
+    :roll(1920),
+    :pinch(:heart),
+    :bundle(Bundle {
+      ring: [:cut(:a, :upright), :plain(:grape), :cut(:a, :mirrored)],
+      center: :plain(:lemon),
+    }),
+    :wrap(Jacket { flavor: :cherry, stripe: :mint }),
+    :slice(2),
+    :pack(:lime),
+  ])
 }
 
 test "the diagram has every step in order, each with the face that it left" {

@@ -2,7 +2,7 @@ import random
 import test_tabs { BrowserTab, css }
 import ../helpers { open_with, saved_in }
 import ../rules/batch { Step }
-import ../rules/recipe { Recipe }
+import ../rules/recipe { Recipe, one_rod }
 
 with test_tabs
 
@@ -36,7 +36,7 @@ test "whatever the rod and the pieces, squeezing does what the Bundle tool said"
   set_time_limit(480s)
   steps = any_steps()
   var dice = random.new(u64(steps.size))
-  tab = open_with(Recipe { steps })
+  tab = open_with(one_rod(steps: steps))
   tab.click("Bundle")
   for round in 0..6 {
     // By the last round, every copy has given way to a plain rope.
@@ -54,7 +54,7 @@ test "whatever the rod and the pieces, squeezing does what the Bundle tool said"
 
 test "whatever the rod, a Roll button that would stretch it does what it said" {
   set_time_limit(480s)
-  tab = open_with(Recipe { steps: any_steps() })
+  tab = open_with(one_rod(steps: any_steps()))
   for i, button in ["A little", "Twice as long", "Half as wide"] {
     said = tab.texts(css(".sizes small"))[i]
     expect said == outcome_of(tab, button)

@@ -1,6 +1,6 @@
 import test_tabs { css }
 import ../helpers { drag, flavor_at, measures, open_with, settle }
-import ../rules/recipe { Recipe }
+import ../rules/recipe { Recipe, one_rod }
 
 with test_tabs
 
@@ -18,7 +18,7 @@ test "what the tray gains, the rod loses, until only its end is left" {
 }
 
 test "a long rod fills the tray and no more" {
-  tab = open_with(Recipe { steps: [:roll(1920)] })
+  tab = open_with(one_rod(steps: [:roll(1920)]))
   tab.click("Slice")
   tab.click("Cut all 120")
   tab.click("Cut one")
@@ -27,7 +27,7 @@ test "a long rod fills the tray and no more" {
 }
 
 test "a slice is drawn to scale, and shows a stroke that's made after it was cut" {
-  tab = open_with(Recipe { steps: [:roll(480), :slice(1), :pinch(:star), :pack(:mint)] })
+  tab = open_with(one_rod(steps: [:roll(480), :slice(1), :pinch(:star), :pack(:mint)]))
   tab.click("Jumbo")
   drag(tab, "#pad", [(50.0, 50.0)])
   expect flavor_at(tab, "#tray", 50.0, 49.0) == :blueberry
