@@ -1,4 +1,5 @@
-// All the sugar in the kitchen: the rods, the slices on the tray, and the account of what went in.
+// All the sugar in the kitchen: the rods, the slices on the tray, the offcuts, and the account of
+// what went in.
 import ../shapes/mold { Mold }
 import ./bundle { Bundle }
 import ./face { Face, Jacket, Layer }
@@ -6,6 +7,7 @@ import ./flavor { Flavor }
 import ./letter { Letter }
 import ./rod { Length, Refusal, Rod }
 import ./rulebook { Gauge, RodGauge }
+import ./squeeze { check_usable, squeeze }
 import ./sugar { Sugar }
 
 pub const tray_capacity = 120
@@ -31,12 +33,15 @@ pub type Batch {
   // What has been added to the rods' faces, oldest first.
   pub readonly layers: List<(Letter, Layer)>,
   pub readonly tray: List<Cutting>,
+  pub readonly offcuts: Sugar,
   pub readonly put_in: Sugar,
 }
-  // Every milligram of each flavor that was put in is either in a rod or on the tray.
+  // Every milligram of each flavor that was put in is in a rod, on the tray or in the offcuts.
   claim every flavor: Flavor {
     @put_in.amount(flavor)
-      == @rods.sum(it => it.sugar.amount(flavor)) + @tray.sum(cut => cut.sugar.amount(flavor))
+      == @rods.sum(it => it.sugar.amount(flavor))
+        + @tray.sum(cut => cut.sugar.amount(flavor))
+        + @offcuts.amount(flavor)
   }
   claim @tray.sum(cut => Int(cut.count)) <= tray_capacity
   claim @rods.size <= Letter.all.size
@@ -51,7 +56,13 @@ pub fn Batch.new(drawn: [Sugar]) -> Batch {
     sweets: 0,
   }
 
-  Batch { rods: drawn.map(it => Rod(it)), layers: [], tray: [], put_in: sugar.sum_of(drawn) }
+  Batch {
+    rods: drawn.map(it => Rod(it)),
+    layers: [],
+    tray: [],
+    offcuts: Sugar(),
+    put_in: sugar.sum_of(drawn),
+  }
 }
 
 pub fn Batch.rod(self, named: Letter) -> read Rod { @rods[Int(named)] }
@@ -139,14 +150,17 @@ pub fn Batch.apply(edit self, chosen: Letter, step: Step) {
     }
   }
 
-  if Int(chosen) >= @rods.size { fail Refusal.gone(chosen) }
+  check_usable(@rods, chosen)
   at = Int(chosen)
   shape = copy @rods[at].shape
   match step {
     :roll(length) => @rods[at].roll(length)
     :pinch(form) => @rods[at].pinch(form)
     :bundle(placed) => {
-      @put_in.add_all(@rods[at].bundle(placed))
+      squeezed = squeeze(@rods, chosen, placed)
+      @rods = squeezed.rods
+      @put_in.add_all(squeezed.fresh)
+      @offcuts.add_all(squeezed.offcuts)
       @layers.push((chosen, :bundled(shape.tip(), placed)))
     }
     :wrap(jacket) => {

@@ -1,6 +1,7 @@
 import ./bundle { Piece }
 import ./drawing { Cell, Drawing, Rope }
 import ./picture { Picture }
+import ./squeeze { bundle_of }
 import ./tracer { specks }
 
 // This is lopsided, and touches both the center and the edge, so that uneven squeezing would show.
@@ -110,4 +111,29 @@ test "each rod is worked by itself, and they share one tray" {
   expect batch.apply(:a, :slice(11)) fails Refusal.tray_full
   expect batch.apply(:c, :slice(1)) fails Refusal.gone(:c)
   for named in [Letter.a, :b] { expect_face_to_match_sugar(batch, named, arts) }
+}
+
+test "through bundles of each other's bundles, every rod's face matches its sugar" {
+  arts: List<Picture> = [
+    sampler(),
+    Picture(Drawing { filler: :grape }),
+    Picture(Drawing { filler: :lemon }),
+  ]
+  var batch = Batch(arts.map(art => art.weigh()))
+  moves: List<(Letter, Step)> = [
+    (:a, :roll(2000)),
+    (:b, :pinch(:heart)),
+    (:b, :pack(:orange)),
+    (:a, bundle_of("AABAAC")),
+    (:b, :wrap(Jacket { flavor: :lime, stripe: :lime })),
+    (:c, :roll(900)),
+    (:c, bundle_of("CCACC", center: :cut(:b, :upright))),
+    (:a, :wrap(Jacket { flavor: :licorice, stripe: :licorice })),
+    (:b, :roll(900)),
+    (:b, bundle_of("BCBAB")),
+  ]
+  for (chosen, step) in moves {
+    batch.apply(chosen, step)
+    for named in Letter.all[..3] { expect_face_to_match_sugar(batch, named, arts) }
+  }
 }

@@ -19,7 +19,7 @@ pub type Piece = cut(Letter, Pose) | plain(Flavor)
 // The ring goes clockwise from the top.
 pub data Bundle { ring: List<Piece>, center: Piece? = none } where min_ring <= ring.size <= max_ring
 
-pub fn Piece.is_copy(self) -> Bool { self is :cut(_, _) }
+pub fn Piece.is_from(self, named: Letter) -> Bool { self is :cut(source, _) and source == named }
 
 pub fn Bundle.pieces(self) -> List<Piece> {
   claim result.starts_with(@ring) and result.get(@ring.size) == @center
@@ -28,12 +28,13 @@ pub fn Bundle.pieces(self) -> List<Piece> {
   if @center is some(center) { @ring + [center] } else { @ring }
 }
 
-// How many lengths the rod has to be cut into.
-pub fn Bundle.copy_count(self) -> Int {
+// How many of its pieces are cut from this rod.
+pub fn Bundle.count_of(self, named: Letter) -> Int {
   claim result
-    == @ring.count(piece => piece.is_copy()) + (if @center is some(:cut(_, _)) { 1 } else { 0 })
+    == @ring.count(piece => piece is :cut(source, _) and source == named)
+      + (if @center is some(:cut(source, _)) and source == named { 1 } else { 0 })
 
-  @pieces().count(piece => piece.is_copy())
+  @pieces().count(piece => piece.is_from(named))
 }
 
 pub fn Bundle.ticks_a_seat(self) -> Int {

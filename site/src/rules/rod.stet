@@ -4,11 +4,10 @@
 // to make one thinner except to make it longer.
 import math { pi }
 import ../shapes/mold { Mold }
-import ./bundle { Bundle }
 import ./face { Jacket, Shape }
 import ./flavor { Flavor }
 import ./letter { Letter }
-import ./sugar { Sugar }
+import ./sugar { Sugar, grains_a_milligram }
 
 // Lengths are in millimeters.
 pub const first_length = 120
@@ -36,6 +35,8 @@ pub type Refusal =
   | tray_full
   | too_cold
   | gone(Letter)
+  | used_up(Letter)
+  | left_too_thick(Letter)
 
 pub fn Refusal.message(self) -> Text {
   match self {
@@ -45,14 +46,19 @@ pub fn Refusal.message(self) -> Text {
     :too_short => "The rod is too short for that. Roll it longer first."
     :same_shape => "The rod already has that shape."
     :no_gaps => "A round rod has no gaps to pack. Pinch it or bundle it first."
-    :no_copies => "A bundle needs at least one copy of the rod."
+    :no_copies => "A bundle needs at least one copy of the chosen rod."
     :tray_full => "There isn't room on the tray for that many."
     :too_cold => "The sugar has set. Undo a step, or start a fresh rod."
     :gone(named) => "Rod {named.label} is gone from this recipe."
+    :used_up(named) => "Rod {named.label} is used up. You can still draw on it."
+    :left_too_thick(named) =>
+      "That would leave rod {named.label} too thick to handle. Roll it thinner first."
   }
 }
 
-pub type Rod { pub readonly sugar: Sugar, pub readonly length: Length, pub readonly shape: Shape }
+// One that's used up has no sugar and no length.
+pub type Rod { pub readonly sugar: Sugar, pub readonly length: Int, pub readonly shape: Shape }
+  claim @length == 0 or min_length <= @length <= max_length
   claim min_thickness * @length <= @sugar.weight() <= max_thickness * @length
 
 pub fn Rod.new(take sugar: Sugar) -> Rod {
@@ -61,8 +67,11 @@ pub fn Rod.new(take sugar: Sugar) -> Rod {
   Rod { sugar, length: first_length, shape: :pinched(:round) }
 }
 
+pub fn Rod.is_used_up(self) -> Bool { @length == 0 }
+
 // How many millimeters across it is, or would be if it were round.
 pub fn Rod.width(self) -> F64 {
+  require not @is_used_up()
   claim 10.0 <= result <= 200.0
 
   // A round rod that's a millimeter across and a millimeter long weighs 1.178 mg.
@@ -91,49 +100,45 @@ pub fn Rod.pinch(edit self, form: Mold) {
   @shape = :pinched(form)
 }
 
-// Cuts the whole rod into as many lengths as the bundle has copies, and squeezes them together.
-// This and the next two return the fresh sugar that they took.
-pub fn Rod.bundle(edit self, placed: Bundle) -> Sugar {
-  claim if succeeds { @length == old @length / placed.copy_count() }
+pub fn Rod.squeezed(take sugar: Sugar, length: Int, shape: Shape) -> Rod {
+  proved require length <= max_length and min_thickness * length <= sugar.weight()
 
-  spec ropes = placed.pieces().count(piece => piece is :plain(_))
-  spec cuts = max(placed.copy_count(), 1)
-  spec weight = old @sugar.weight() + old @sugar.weight() / cuts * ropes
-  claim succeeds
-    == (placed.copy_count() > 0
-      and old @length / cuts >= min_length
-      and weight <= max_thickness * (old @length / cuts))
-  claim if succeeds { @sugar.weight() == weight }
-
-  copies = placed.copy_count()
-  if copies == 0 { fail Refusal.no_copies }
-  length = Length.of(@length / copies) else fail Refusal.too_short
-  fresh = plain_ropes(placed, @sugar.total() / copies)
-  @thicken(fresh, length)
-  @shape = @shape.bundled(placed)
-  fresh
+  if length < min_length { fail Refusal.too_short }
+  if sugar.total() > max_thickness * length { fail Refusal.too_thick }
+  Rod { sugar, length, shape }
 }
 
-fn plain_ropes(placed: Bundle, weight: sugar.Milligrams) -> Sugar {
-  claim every flavor: Flavor {
-    result.amount(flavor) == weight * placed.pieces().count(piece => piece == :plain(flavor))
+pub fn Rod.grains(self) -> Int { @sugar.total() * grains_a_milligram }
+
+// How long this much of the rod is.
+pub fn Rod.length_of(self, grains: Int) -> Int { @length * grains / @grains() }
+
+// What a bundle makes of one rod's sugar.
+pub data Parts { given: Sugar, offcut: Sugar, rest: Rod }
+
+// Takes this much for a bundle. The rest is an offcut, unless it's kept and is long enough to hold.
+pub fn Rod.divide(self, named: Letter, grains: Int, keeps_rest: Bool) -> Parts {
+  require 0 <= grains <= @grains()
+
+  if grains == 0 { return Parts { given: Sugar(), offcut: Sugar(), rest: self } }
+  var left = copy @sugar
+  given = left.split_off(grains / grains_a_milligram, @sugar.total())
+  length = @length_of(@grains() - grains)
+  if length < min_length or not keeps_rest {
+    return Parts { given, offcut: left, rest: Rod { sugar: Sugar(), length: 0, shape: @shape } }
   }
 
-  claim result.weight() == weight * placed.pieces().count(piece => piece is :plain(_))
-
-  var fresh = Sugar()
-  for piece in placed.pieces() {
-    if piece is :plain(flavor) { fresh.add(flavor, weight) }
-  }
-
-  fresh
+  // Rounding its length down leaves it a little thicker.
+  if left.total() > max_thickness * length { fail Refusal.left_too_thick(named) }
+  Parts { given, offcut: Sugar(), rest: Rod { sugar: left, length, shape: @shape } }
 }
 
+// This and the next return the fresh sugar that they took.
 pub fn Rod.wrap(edit self, jacket: Jacket) -> Sugar {
   var fresh = Sugar()
   fresh.add(jacket.flavor, @sugar.total() / 10)
   fresh.add(jacket.stripe, @sugar.total() / 10)
-  @thicken(fresh, @length)
+  @thicken(fresh)
   fresh
 }
 
@@ -142,24 +147,22 @@ pub fn Rod.pack(edit self, filler: Flavor) -> Sugar {
   if @shape == :pinched(:round) { fail Refusal.no_gaps }
   var fresh = Sugar()
   fresh.add(filler, @sugar.total() * @shape.gaps_a_thousand() / 1000)
-  @thicken(fresh, @length)
+  @thicken(fresh)
   @shape = :pinched(:round)
   fresh
 }
 
-fn Rod.thicken(edit self, fresh: Sugar, length: Length) {
-  proved require length <= @length
-
-  if @sugar.total() + fresh.total() > max_thickness * length { fail Refusal.too_thick }
+fn Rod.thicken(edit self, fresh: Sugar) {
+  if @sugar.total() + fresh.total() > max_thickness * @length { fail Refusal.too_thick }
   @sugar.add_all(fresh)
-  @length = length
 }
 
 // There's always an end left to hold.
-pub fn Rod.most_slices(self) -> Int { (@length - min_length) / slice_length }
+pub fn Rod.most_slices(self) -> Int { max(@length - min_length, 0) / slice_length }
 
 // Returns the sugar that's in the slices.
 pub fn Rod.slice(edit self, count: Size) -> Sugar {
+  require not @is_used_up()
   claim succeeds == (old @length - count * slice_length >= min_length)
   claim @sugar.weight() * old @length >= old @sugar.weight() * @length
 

@@ -1,5 +1,3 @@
-import ./bundle { Piece }
-
 fn kilogram() -> Rod {
   var mix = Sugar()
   mix.add(:cherry, 300_000)
@@ -7,30 +5,12 @@ fn kilogram() -> Rod {
   Rod(mix)
 }
 
-fn copies(count: Size) -> List<Piece> { List.filled(count, Piece.cut(:a, :upright)) }
-
 test "a rod that's four times as long is half as wide" {
   var rod = kilogram()
   expect rod.width().to_fixed(1) == "84.1"
   rod.roll(480)
   expect rod.width().to_fixed(1) == "42.1"
   expect rod.roll(479) fails Refusal.not_longer
-}
-
-test "a plain rope in a bundle weighs as much as one copy" {
-  var rod = kilogram()
-  rod.roll(1000)
-  fresh = rod.bundle(Bundle { ring: copies(4) + [:plain(:lime)], center: :plain(:lime) })
-  expect (fresh.amount(:lime), fresh.total()) == (500_000, 500_000)
-  expect (rod.length, rod.sugar.total(), rod.sugar.amount(:cherry)) == (250, 1_500_000, 300_000)
-}
-
-test "a bundle is refused if it has no copies, or would be too thick or too short" {
-  var rod = kilogram()
-  expect rod.bundle(Bundle { ring: List.filled(3, Piece.plain(:lime)) }) fails Refusal.no_copies
-  expect rod.bundle(Bundle { ring: copies(6) }) fails Refusal.too_thick
-  expect rod.bundle(Bundle { ring: copies(12), center: :cut(:a, :upright) }) fails Refusal.too_short
-  expect rod == kilogram()
 }
 
 test "packing a square takes about half as much sugar again, and a round rod has no gaps" {

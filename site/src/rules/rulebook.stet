@@ -10,17 +10,19 @@ import ./letter { Letter }
 pub spec data Gauge { rods: [RodGauge], layers: [(Letter, Layer)], sweets: Int }
 pub spec data RodGauge { weight: Int, length: Int, shape: Shape }
 
-// A rod that isn't there has no length.
+// A rod that isn't there has no length, like one that's used up.
 pub spec fn Gauge.rod(self, named: Letter) -> RodGauge {
   @rods.get(Int(named)) else RodGauge { weight: 0, length: 0, shape: :pinched(:round) }
 }
 
 pub spec fn Gauge.allows(self, chosen: Letter, step: Step) -> Bool {
   was = @rod(chosen)
-  was.length > 0 and @after(chosen, step).fits() and match step {
+  next = @after(chosen, step)
+  was.length > 0 and next.rod(chosen).length > 0 and next.fits() and match step {
     :roll(length) => length > was.length
     :pinch(form) => was.shape != :pinched(form)
-    :bundle(placed) => placed.copy_count() > 0
+    :bundle(placed) => placed.count_of(chosen) > 0
+      and every named: Letter { placed.count_of(named) == 0 or @rod(named).length > 0 }
     :pack(_) => was.shape != :pinched(:round)
     :wrap(_) | :slice(_) => true
   }
@@ -30,7 +32,7 @@ pub spec fn Gauge.fits(self) -> Bool { @rods.all(it => it.fits()) and 0 <= @swee
 
 // A millimeter of rod weighs 118 mg if it's 10 mm across, and 47,123 mg if it's 200.
 spec fn RodGauge.fits(self) -> Bool {
-  10 <= @length <= 5000 and 118 * @length <= @weight <= 47_123 * @length
+  (@length == 0 or 10 <= @length <= 5000) and 118 * @length <= @weight <= 47_123 * @length
 }
 
 pub spec fn Gauge.after(self, chosen: Letter, step: Step) -> Gauge {
@@ -38,12 +40,12 @@ pub spec fn Gauge.after(self, chosen: Letter, step: Step) -> Gauge {
   match step {
     :roll(length) => @with_rod(chosen, RodGauge { ..was, length })
     :pinch(form) => @with_rod(chosen, RodGauge { ..was, shape: :pinched(form) })
-    :bundle(placed) => @with_rod(chosen, RodGauge {
-      weight: was.weight
-        + was.piece_weight(placed) * placed.pieces().count(piece => piece is :plain(_)),
-      length: was.length / max(placed.copy_count(), 1),
-      shape: :flower(was.shape.tip(), placed.ring.size),
-    }).with_layer(chosen, :bundled(was.shape.tip(), placed))
+    :bundle(placed) => Gauge {
+      ..self,
+      rods: range_list(0, @rods.size).map(i => {
+        if i == Int(chosen) { @bundled(was, placed) } else { @rods[i].less(@share(i, placed)) }
+      }),
+    }.with_layer(chosen, :bundled(was.shape.tip(), placed))
     :wrap(jacket) => @with_rod(chosen, RodGauge {
       ..was,
       weight: was.weight + 2 * (was.weight / 10),
@@ -77,7 +79,7 @@ spec fn Gauge.with_layer(self, named: Letter, added: Layer) -> Gauge {
 pub spec fn Gauge.needs(self, chosen: Letter, step: Step, flavor: Flavor) -> Int {
   was = @rod(chosen)
   match step {
-    :bundle(placed) => was.piece_weight(placed) * placed.pieces().count(it => it == :plain(flavor))
+    :bundle(placed) => @piece(placed) / 360_360 * placed.pieces().count(it => it == :plain(flavor))
     :wrap(jacket) => (if flavor == jacket.flavor { was.weight / 10 } else { 0 })
       + (if flavor == jacket.stripe { was.weight / 10 } else { 0 })
     :pack(filler) => if flavor == filler { was.gaps() } else { 0 }
@@ -85,7 +87,40 @@ pub spec fn Gauge.needs(self, chosen: Letter, step: Step, flavor: Flavor) -> Int
   }
 }
 
-spec fn RodGauge.piece_weight(self, placed: Bundle) -> Int { @weight / max(placed.copy_count(), 1) }
+// A piece's weight. Here and below, that's in grains, of which a milligram has 360,360.
+pub spec fn Gauge.piece(self, placed: Bundle) -> Int {
+  Letter.all
+      .filter(named => placed.count_of(named) > 0)
+      .map(named => @rod(named).weight * 360_360 / max(placed.count_of(named), 1))
+      .min()
+    else 0
+}
+
+// What the pieces of the rod at this position weigh together.
+pub spec fn Gauge.share(self, position: Int, placed: Bundle) -> Int {
+  named = Letter.all.get(position) else return 0
+  placed.count_of(named) * @piece(placed)
+}
+
+pub spec fn Gauge.bundled(self, chosen: RodGauge, placed: Bundle) -> RodGauge {
+  RodGauge {
+    weight: range_list(0, @rods.size).sum(i => @share(i, placed) / 360_360)
+      + @piece(placed) / 360_360 * placed.pieces().count(piece => piece is :plain(_)),
+    length: chosen.length_of(@piece(placed)),
+    shape: :flower(chosen.shape.tip(), placed.ring.size),
+  }
+}
+
+// What's left of a rod that has given this much to another's bundle.
+pub spec fn RodGauge.less(self, grains: Int) -> RodGauge {
+  length = @length_of(@weight * 360_360 - grains)
+  if length < 10 { return RodGauge { ..self, weight: 0, length: 0 } }
+  RodGauge { ..self, weight: @weight - grains / 360_360, length }
+}
+
+spec fn RodGauge.length_of(self, grains: Int) -> Int {
+  @length * grains / max(@weight * 360_360, 1)
+}
 
 spec fn RodGauge.gaps(self) -> Int { @weight * @shape.gaps_a_thousand() / 1000 }
 

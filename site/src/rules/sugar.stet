@@ -3,6 +3,12 @@ import ./flavor { Flavor }
 
 pub type Milligrams = Int where it >= 0
 
+// A piece of a bundle is weighed in grains until the end. Every count of pieces divides this
+// number, so sharing a rod among them rounds nothing off.
+pub const grains_a_milligram = 360_360
+
+claim every count in 1..=13 { grains_a_milligram % count == 0 }
+
 // How much there is of each flavor, in the order of `Flavor.all`.
 pub type Sugar { amounts: List<Milligrams> }
   claim @amounts.size == Flavor.all.size

@@ -18,8 +18,9 @@ pub type Source = drawn(rod: Letter, cell: Int) | added(Flavor)
 // A layer, with its outlines worked out ahead.
 type Shell = wrapped(Jacket) | packed(inside: Outline, filler: Flavor) | bundled(Rosette, Bundle)
 
-// Where a spot was before a layer was made, unless its sugar came with that layer.
-type Origin = inside(Spot) | added(Flavor)
+// Which rod a spot was in before a layer was made, and where, unless its sugar came with that
+// layer.
+type Origin = inside(Letter, Spot) | added(Flavor)
 
 // The shells are those of every rod, newest first.
 pub type Tracer { rod: Letter, shells: List<(Letter, Shell)>, circle: Outline }
@@ -45,11 +46,11 @@ pub fn rosette_of(tip: Mold, placed: Bundle) -> Rosette {
 }
 
 pub fn Tracer.source_of(self, start: Spot) -> Source {
-  var spot = start
+  var rod = @rod, spot = start
   for (owner, shell) in @shells {
-    if owner != @rod { continue }
-    match @origin_of(spot, shell) {
-      :inside(earlier) => spot = earlier
+    if owner != rod { continue }
+    match @origin_of(rod, spot, shell) {
+      :inside(source, earlier) => (rod, spot) = (source, earlier)
       :added(flavor) => return :added(flavor)
     }
   }
@@ -57,23 +58,23 @@ pub fn Tracer.source_of(self, start: Spot) -> Source {
   // A petal's outline trims its corners a little, so a spot in one can reach just past the edge.
   cell =
     drawing.cell_in_circle(@circle.point_at(Spot { turn: spot.turn, reach: min(spot.reach, 1.0) }))
-  :drawn(@rod, cell.y * pad_size + cell.x)
+  :drawn(rod, cell.y * pad_size + cell.x)
 }
 
-fn Tracer.origin_of(self, spot: Spot, shell: Shell) -> Origin {
+fn Tracer.origin_of(self, rod: Letter, spot: Spot, shell: Shell) -> Origin {
   match shell {
-    :wrapped(jacket) => origin_in_jacket(spot, jacket)
+    :wrapped(jacket) => origin_in_jacket(rod, spot, jacket)
     :packed(inside, filler) => {
       earlier = inside.spot_at(@circle.point_at(spot))
-      if earlier.reach <= 1.0 { :inside(earlier) } else { :added(filler) }
+      if earlier.reach <= 1.0 { :inside(rod, earlier) } else { :added(filler) }
     }
     :bundled(petals, placed) => origin_in_bundle(spot, petals, placed)
   }
 }
 
-fn origin_in_jacket(spot: Spot, jacket: Jacket) -> Origin {
+fn origin_in_jacket(rod: Letter, spot: Spot, jacket: Jacket) -> Origin {
   if spot.reach <= reach_inside_jacket {
-    return :inside(Spot { turn: spot.turn, reach: spot.reach / reach_inside_jacket })
+    return :inside(rod, Spot { turn: spot.turn, reach: spot.reach / reach_inside_jacket })
   }
 
   stripe = (spot.turn.abs() * stripes_a_side + 0.5).floor().to_int_clamped()
@@ -102,7 +103,7 @@ fn origin_in_bundle(spot: Spot, petals: Rosette, placed: Bundle) -> Origin {
 
 fn origin_in_piece(spot: Spot, piece: Piece) -> Origin {
   match piece {
-    :cut(_, pose) => :inside(posed(spot, pose))
+    :cut(source, pose) => :inside(source, posed(spot, pose))
     :plain(flavor) => :added(flavor)
   }
 }
