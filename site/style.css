@@ -77,11 +77,20 @@ main { display: grid; grid-template-columns: minmax(0, 27fr) minmax(0, 36fr) min
 /* The bench */
 
 .bench-panel { grid-column: span 2 }
-.bench { display: grid; grid-template-columns: minmax(0, 250fr) minmax(0, 620fr); border-radius: 12px; background: linear-gradient(115deg, #c5e6dd, #d9f0e9 30%, #c2e3db 55%, #d3ede6 75%, #bfe1d9) }
+.bench-panel > header { align-items: center; gap: 4px 10px }
+.bench { position: relative; display: grid; margin: 0; padding: 0; grid-template-columns: minmax(0, 250fr) minmax(0, 620fr); border-radius: 12px; background: linear-gradient(115deg, #c5e6dd, #d9f0e9 30%, #c2e3db 55%, #d3ede6 75%, #bfe1d9) }
 .measures { display: flex; gap: 14px; margin: 0 0 0 auto; padding: 0; list-style: none; color: var(--muted-foreground); font-size: 0.88rem; font-variant-numeric: tabular-nums }
 .measures li { margin: 0 }
 .measures b { color: var(--foreground) }
+.panel .bench p { position: absolute; right: 0; bottom: 45%; width: 70%; color: #3f6660; font: italic 1.15rem var(--font-heading); text-align: center; pointer-events: none }
 #rod { cursor: ew-resize; touch-action: pan-y }
+
+.rods { display: flex; flex-wrap: wrap; align-items: center; gap: 4px }
+.rods [role="tablist"] { flex-wrap: wrap; gap: 4px; margin: 0; overflow: visible; border: 0; box-shadow: none }
+.rods [role="tab"] { position: relative; gap: 2px; height: auto; margin: 0; padding: 2px 6px 2px 2px; border: 0; border-radius: var(--radius); background: var(--wafer); font-weight: 700 }
+.rods [role="tab"][aria-selected="true"] { box-shadow: inset 0 0 0 1.5px var(--primary); background: var(--blush) }
+.panel .rods canvas { width: 38px }
+.rods .used-up { opacity: 0.45 }
 
 /* The tools */
 
@@ -160,4 +169,7 @@ main { display: grid; grid-template-columns: minmax(0, 27fr) minmax(0, 36fr) min
   .bench-panel { order: 0 }
   .bench { grid-template-columns: minmax(0, 1fr) }
   #face { width: 60%; margin: 0 auto }
+  .panel .bench p { bottom: 15%; width: 100% }
+  .rods { order: 1; width: 100% }
+  .rods [role="tab"] { flex-direction: column; gap: 0; padding: 2px 3px }
 }

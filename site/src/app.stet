@@ -74,7 +74,7 @@ view Masthead() {
       <EarlierMenu/>
       <button
         class="ghost"
-        data-tip="Keep the drawing, and drop the steps"
+        data-tip="Keep the {if kitchen.has_several { "drawings" } else { "drawing" }}, and drop the steps"
         disabled={kitchen.moves.is_empty()}
         on.click={kitchen.start_fresh_rod()}
       >

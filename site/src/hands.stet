@@ -1,7 +1,7 @@
 // Working the rod: taking a step, or rolling it by rubbing the bench.
 import widgets/toasts
 import ./kitchen
-import ./rules/batch { Step }
+import ./rules/batch { Move, Step }
 import ./rules/rod { Refusal }
 import ./words
 
@@ -29,12 +29,18 @@ pub fn work(step: Step) {
 
 // What `work` would do: the size of the rod that it would leave, or why it would refuse.
 pub fn forecast(step: Step) -> Text {
-  words.size(kitchen.try_step(step).batch.rod(kitchen.chosen)) catch refusal { refusal.message() }
+  outcome = kitchen.try_move(Move { rod: kitchen.chosen, step }) catch refusal {
+    return refusal.message()
+  }
+
+  words.size(outcome.batch.rod(kitchen.chosen))
 }
 
 pub fn roll_to(wanted: Int) {
   if wanted > kitchen.rod.length {
     work(:roll(wanted))
+  } else if kitchen.rod.is_used_up() {
+    toasts.show(Refusal.used_up(kitchen.chosen).message())
   } else {
     toasts.show(Refusal.too_thin.message())
   }

@@ -94,3 +94,17 @@ pub fn choose_earlier(tab: BrowserTab, position: Int) {
   tab.click("Earlier candies")
   tab.click(css(".candies li:nth-child({position + 1}) button"))
 }
+
+// Rod A has cherry filler and rod B mint, and A is chosen.
+pub fn make_the_pair(tab: BrowserTab) {
+  for button in ["Start blank", "Filler: Cherry", "Add a rod", "Filler: Mint", "Rod A"] {
+    tab.click(button)
+  }
+}
+
+pub fn chosen_rod(tab: BrowserTab) -> Text { tab.name_of(css(`.rods [aria-selected="true"]`)) }
+
+pub fn use_tool(tab: BrowserTab, tool: Str, button: Str) {
+  tab.click(tool)
+  tab.click(button)
+}

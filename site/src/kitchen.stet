@@ -4,12 +4,13 @@ import storage
 import extra/undo
 import ./earlier
 import ./rules/batch { Batch, Move, Step }
-import ./rules/drawing { Cell, Rope, max_ropes }
+import ./rules/drawing { Cell, Drawing, Rope, max_ropes }
 import ./rules/examples { Example }
 import ./rules/flavor { Flavor }
 import ./rules/letter { Letter }
 import ./rules/picture { Picture }
 import ./rules/recipe { Outcome, Recipe }
+import ./rules/rod { Refusal }
 import ./rules/shelf { Candy }
 import ./rules/thumbnail
 
@@ -25,14 +26,23 @@ pub live arts = @drawings.map(it => Picture(it))
 pub live start = Batch(@arts.map(art => art.weigh()))
 pub live stages = recipe.follow(@start, @moves)
 pub live current = @stages.last()?.after else @start
-pub live chosen = Letter.a
-pub live design = @drawings[Int(@chosen)]
-pub live rod = @current.rod(@chosen)
-pub live face = @current.face(@chosen)
+pub live letters = Letter.all[..@drawings.size]
+pub live has_several = @drawings.size > 1
+pub live can_add_rod = @drawings.size < Letter.all.size
 pub live is_save_damaged = @saved.is_unreadable
 pub live skipped_count = @moves.size - @stages.size
 pub live can_undo = @history.can_undo()
 pub live can_redo = @history.can_redo()
+
+var picked = recipe.last_rod(@stages)
+
+// The rod that the pad and the tools act on. If the one that was picked is gone, it's the last.
+pub live chosen = Letter.all[min(Int(@picked), @drawings.size - 1)]
+pub live design = @drawings[Int(@chosen)]
+pub live rod = @current.rod(@chosen)
+pub live face = @current.face(@chosen)
+
+pub fn choose(named: Letter) { @picked = named }
 
 // What the tools say beforehand has to be about the recipe that they'll act on.
 task catch_up_when_shown {
@@ -43,7 +53,8 @@ task catch_up_when_shown {
 }
 
 // A tab that was frozen may have missed another's save. So this catches up first, and whatever
-// depends on the recipe has to be worked out inside `make_change`.
+// depends on the recipe has to be worked out inside `make_change`. The exception is which rod the
+// user meant, since catching up may choose another.
 fn change<E>(make_change: fn(edit Recipe) fails E) fails E {
   @saved.read_again()
   var changed = copy @saved.value
@@ -59,7 +70,8 @@ fn replace_candy(make_change: fn(edit Recipe)) {
   change(it => {
     make_change(edit it)
     if it != @saved.value and shelf.is_worth_keeping(@saved.value) {
-      replaced = Candy { recipe: @saved.value, thumbnail: thumbnail.of(@face, @arts) }
+      pictured = @current.face(recipe.last_rod(@stages))
+      replaced = Candy { recipe: @saved.value, thumbnail: thumbnail.of(pictured, @arts) }
     }
   })
 
@@ -78,35 +90,49 @@ pub fn redo_change() {
   if @history.redo(edit later) { @saved.set(later) }
 }
 
-// Returns false if the pad has no room for them.
-pub fn lay_ropes(ropes: [Rope]) -> Bool {
+pub fn add_rod() {
+  change(it => if @can_add_rod { it.drawings.push(Drawing {}) })
+  @picked = Letter.all[@drawings.size - 1]
+}
+
+// Returns false if the recipe has no room for them, and fails if their rod is gone.
+pub fn lay_ropes(named: Letter, ropes: [Rope]) -> Bool {
   var has_room = false
   change(it => {
+    if Int(named) >= it.drawings.size { fail Refusal.gone(named) }
     has_room = it.rope_count() + ropes.size <= max_ropes
-    if has_room { it.drawings[0].ropes.extend(ropes) }
+    if has_room { it.drawings[Int(named)].ropes.extend(ropes) }
   })
 
   has_room
 }
 
 pub fn lift_rope(cell: Cell) {
-  change(it => {
-    if it.drawings[0].rope_at(cell) is some(position) { _ = it.drawings[0].ropes.remove(position) }
-  })
+  meant = copy @chosen
+  change(it => it.redraw(meant, drawn => {
+    if drawn.rope_at(cell) is some(position) { _ = drawn.ropes.remove(position) }
+  }))
 }
 
-pub fn clear_pad() { replace_candy(it => it.drawings[0].ropes.clear()) }
+pub fn clear_pad() {
+  meant = copy @chosen
+  replace_candy(it => it.redraw(meant, drawn => drawn.ropes.clear()))
+}
 
-pub fn set_filler(filler: Flavor) { change(it => it.drawings[0].filler = filler) }
+pub fn set_filler(filler: Flavor) {
+  meant = copy @chosen
+  change(it => it.redraw(meant, drawn => drawn.filler = filler))
+}
 
 // These two fail with the reason if the step can't be taken.
-pub fn try_step(step: Step) -> Outcome {
-  recipe.try_move(@start, @stages, Move { rod: @chosen, step })
+pub fn try_move(move: Move) -> Outcome { recipe.try_move(@start, @stages, move) }
+
+pub fn take_step(step: Step) {
+  move = Move { rod: @chosen, step }
+  change(it => it.moves = try_move(move).moves)
 }
 
-pub fn take_step(step: Step) { change(it => it.moves = try_step(step).moves) }
-
-// Drops all but the first `count` steps.
+// Drops all but the first `count` steps, whichever rods they're on.
 pub fn keep_steps(count: Int) {
   change(it => {
     var kept = @stages.map(stage => stage.move)
@@ -117,4 +143,7 @@ pub fn keep_steps(count: Int) {
 
 pub fn start_fresh_rod() { replace_candy(it => it.moves.clear()) }
 
-pub fn open(chosen: Recipe) { replace_candy(it => it = chosen) }
+pub fn open(wanted: Recipe) {
+  replace_candy(it => it = wanted)
+  @picked = recipe.last_rod(@stages)
+}

@@ -3,6 +3,7 @@ import widgets/toasts
 import ./kitchen
 import ./rules/drawing { Cell, Rope, Thickness, bends_between, is_on_pad, max_bends, nearest_cell }
 import ./rules/flavor { Flavor }
+import ./rules/letter { Letter }
 import ./shapes/point { Point }
 
 // A move of fewer cells than this is just a shaky hand.
@@ -11,7 +12,7 @@ pub const least_move = 4.0
 pub type Tool = lay | lift
 
 // Here and below, a position is in cells, and may be far off the pad.
-data Stroke { pointer: Int, position: Point, rope: Rope }
+data Stroke { pointer: Int, rod: Letter, position: Point, rope: Rope }
 
 pub var tool = Tool.lay
 pub var rope_flavor = Flavor.blueberry
@@ -20,8 +21,9 @@ pub var is_mirrored = false
 
 var stroke: Stroke? = none
 
-// What the unfinished stroke would add to the drawing.
-pub live fresh_ropes: List<Rope> = if @stroke is some(held) {
+// What the unfinished stroke would add to the chosen rod's drawing. It stays with the rod that it
+// was begun on.
+pub live fresh_ropes: List<Rope> = if @stroke is some(held) and held.rod == kitchen.chosen {
   with_mirror_image(held.rope)
 } else {
   []
@@ -53,6 +55,7 @@ pub fn press(pointer: Int, position: Point) {
   match @tool {
     :lay => @stroke = Stroke {
       pointer,
+      rod: kitchen.chosen,
       position,
       rope: Rope { flavor: @rope_flavor, thickness: @thickness, path: [cell] },
     }
@@ -70,7 +73,7 @@ pub fn move(pointer: Int, position: Point) {
 
     // A very long stroke carries on in a new rope.
     if held.rope.path.size == max_bends {
-      lay(held.rope)
+      lay(held)
       held.rope.path = [last]
     }
 
@@ -83,14 +86,19 @@ pub fn move(pointer: Int, position: Point) {
 
 pub fn release(pointer: Int) {
   if @stroke is some(held) and held.pointer == pointer {
-    lay(held.rope)
+    lay(held)
     @stroke = none
   }
 }
 
-fn lay(rope: Rope) {
-  if not kitchen.lay_ropes(with_mirror_image(rope)) {
-    toasts.show("The pad is full. Lift some ropes off to make room.")
+fn lay(held: Stroke) {
+  has_room = kitchen.lay_ropes(held.rod, with_mirror_image(held.rope)) catch refusal {
+    return toasts.show(refusal.message())
+  }
+
+  if not has_room {
+    full = if kitchen.has_several { "Between them, the pads are full" } else { "The pad is full" }
+    toasts.show("{full}. Lift some ropes off to make room.")
   }
 }
 

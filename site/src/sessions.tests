@@ -2,7 +2,7 @@
 import random
 import test_tabs { BrowserTab, TestColor, css, open_tab }
 import ./helpers {
-  choose_earlier, drag, earlier_candies, measures, open_example, open_with, saved_in,
+  choose_earlier, drag, earlier_candies, measures, open_example, open_with, saved_in, use_tool,
 }
 import ./rules/examples { Example }
 import ./rules/flavor { Flavor }
@@ -16,11 +16,6 @@ test "clicking, typing and reloading at random never breaks the page" {
   tab = open_with(each(Recipe {}, Example.kaleidoscope.recipe()))
   tab.run_random_steps(60)
   expect tab.count(css(".diagram li")) == saved_in(tab).moves.size + 1
-}
-
-fn use_tool(tab: BrowserTab, tool: Str, button: Str) {
-  tab.click(tool)
-  tab.click(button)
 }
 
 // Random clicks don't draw, and seldom get far with a rod, so these are a candy maker's moves.

@@ -11,15 +11,15 @@ import ./stencil { Inks, Stencil }
 pub const small = 200
 pub const large = 360
 
-// This is enough for every step and every slice of the longest recipe.
-const most_kept = 40
+// This is enough for every rod, step and slice of the longest recipe.
+const most_kept = 48
 
 data Kept { face: Face, size: Int, stencil: Stencil, print: Print, edition: Int }
 
 // A hand that has been still for this long is resting.
 const rest = 150ms
 
-// This goes up whenever the drawing changes. Whatever shows a print has to be painted again then.
+// This goes up whenever a drawing changes. Whatever shows a print has to be painted again then.
 pub var edition = 0
 
 // Painting everything at every move would make a stroke lag. So most pictures follow this instead,
@@ -41,7 +41,7 @@ fn mix_inks() -> Inks {
 }
 
 task count_editions {
-  restart on kitchen.design, pad.fresh_ropes
+  restart on kitchen.drawings, pad.fresh_ropes
 
   @edition += 1
   if not pad.fresh_ropes.is_empty() { await sleep(rest) }

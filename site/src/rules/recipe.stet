@@ -36,6 +36,11 @@ pub fn moves_on(named: Letter, steps: [Step]) -> List<Move> {
 
 pub fn Recipe.rope_count(self) -> Int { @drawings.sum(it => it.ropes.size) }
 
+// Does nothing if that rod is gone.
+pub fn Recipe.redraw(edit self, named: Letter, make_change: fn(edit Drawing)) {
+  if Int(named) < @drawings.size { make_change(edit @drawings[Int(named)]) }
+}
+
 // A move, and how things stood on each side of it.
 pub data Stage { move: Move, before: Batch, after: Batch }
 
@@ -62,6 +67,9 @@ pub fn follow(start: Batch, moves: [Move]) -> List<Stage> {
 
   stages
 }
+
+// The rod of the last step, or else A.
+pub fn last_rod(stages: [Stage]) -> Letter { stages.last()?.move.rod else :a }
 
 spec fn last_gauge(start: Batch, stages: [Stage]) -> Gauge {
   (stages.last()?.after else start).gauge()

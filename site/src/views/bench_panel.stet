@@ -1,11 +1,14 @@
 import browser
+import widgets/tabs
 import ../hands
 import ../kitchen
 import ../paint/bench
 import ../paint/brush { fresh_pen }
 import ../paint/closeup
 import ../paint/prints
+import ../rules/rod { Refusal }
 import ../words
+import ./rod_picker { RodPicker }
 
 pub view BenchPanel() {
   var pixels = bench.width
@@ -21,7 +24,7 @@ pub view BenchPanel() {
 
     await next_draw()
     pen = fresh_pen(document.element("canvas#face"), closeup.size) else return
-    closeup.paint(pen, kitchen.face)
+    closeup.paint(pen, kitchen.face, prints.large)
   }
 
   task paint_rod {
@@ -29,19 +32,25 @@ pub view BenchPanel() {
 
     await next_draw()
     pen = fresh_pen(document.element("canvas#rod"), bench.width) else return
+    if @shown.is_used_up() { return }
     bench.paint(pen, @shown, kitchen.face, F64(hands.length), @pixels)
   }
 
   <section class="panel bench-panel" aria-labelledby="bench-title">
     <header>
-      <h2 id="bench-title">"The rod"</h2>
+      <h2 id="bench-title">if kitchen.has_several { "Rod {kitchen.chosen.label}" } else { "The rod" }</h2>
+      <RodPicker/>
       <ul class="measures">
-        <li><b>{words.width(@shown.width_at(F64(hands.length)))}</b>" across"</li>
-        <li><b>{words.length(hands.length)}</b>" long"</li>
-        <li><b>{words.weight(@shown.sugar.total())}</b></li>
+        if @shown.is_used_up() {
+          <li><b>"Used up"</b></li>
+        } else {
+          <li><b>{words.width(@shown.width_at(F64(hands.length)))}</b>" across"</li>
+          <li><b>{words.length(hands.length)}</b>" long"</li>
+          <li><b>{words.weight(@shown.sugar.total())}</b></li>
+        }
       </ul>
     </header>
-    <div class="bench">
+    <tabs.Panel id="rods" class="bench">
       <canvas
         id="face"
         width="500"
@@ -61,6 +70,7 @@ pub view BenchPanel() {
         on.pointerup={hands.release(event.id)}
         on.pointercancel={hands.cancel(event.id)}
       ></canvas>
-    </div>
+      if @shown.is_used_up() { <p>{Refusal.used_up(kitchen.chosen).message()}</p> }
+    </tabs.Panel>
   </section>
 }

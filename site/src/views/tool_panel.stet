@@ -72,6 +72,8 @@ view RollTool() {
           <small>
             if length > kitchen.rod.length {
               {hands.forecast(:roll(length))}
+            } else if kitchen.rod.is_used_up() {
+              "Used up"
             } else {
               {words.size(kitchen.rod)}
             }

@@ -1,0 +1,44 @@
+import browser
+import icons { Icon }
+import widgets/tabs
+import ../kitchen
+import ../paint/brush { fresh_pen }
+import ../paint/closeup
+import ../paint/prints
+import ../rules/face { Face }
+
+pub view RodPicker() {
+  <div class="rods">
+    <tabs.Tabs
+      id="rods"
+      aria-label="Rods"
+      items={kitchen.letters}
+      selected={kitchen.chosen}
+      on.select={kitchen.choose(value)}
+    >
+      view label(named) {
+        is_used_up = (kitchen.current.rods.get(Int(named)) else return).is_used_up()
+        <SmallFace cut={kitchen.current.face(named)} class.used-up={is_used_up}/>
+        <span aria-hidden="true">{named.label}</span>
+        <span class="sr-only">"Rod {named.label}{if is_used_up { ", used up" } else { "" }}"</span>
+      }
+    </tabs.Tabs>
+    <button class="ghost small" disabled={not kitchen.can_add_rod} on.click={kitchen.add_rod()}>
+      <Icon name={icons.plus}/>"Add a rod"
+    </button>
+  </div>
+}
+
+view SmallFace(cut: Face, ...canvas) {
+  var shown: HTMLCanvasElement? = none
+
+  task paint {
+    restart on cut, prints.rested_edition
+
+    await next_draw()
+    pen = fresh_pen(@shown else return, closeup.size) else return
+    closeup.paint(pen, cut, prints.small)
+  }
+
+  <canvas width="120" height="120" aria-hidden="true" on.mount={@shown = element} ...></canvas>
+}

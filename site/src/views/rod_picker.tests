@@ -1,0 +1,129 @@
+import json
+import test_tabs { BrowserTab, css }
+import ../helpers {
+  choose_earlier, chosen_rod, drag, earlier_candies, flavor_at, make_the_pair, measures, open_with,
+  point, saved_in, use_tool,
+}
+import ../rules/drawing { Cell, Drawing, Rope }
+import ../rules/flavor { Flavor }
+import ../rules/recipe { Recipe, moves_on }
+import ../rules/squeeze { bundle_of }
+
+with test_tabs
+
+fn in_picker(tab: BrowserTab) -> List<Flavor?> {
+  List.filled_by(tab.count(css(".rods canvas")), i => {
+    flavor_at(tab, `.rods [role="tab"]:nth-child(` + "{i + 1}) canvas", 50.0, 50.0)
+  })
+}
+
+fn rope_counts(tab: BrowserTab) -> List<Int> { saved_in(tab).drawings.map(it => it.ropes.size) }
+
+const pair: List<Drawing> = [Drawing { filler: :cherry }, Drawing { filler: :mint }]
+
+test "the pad and the tools act on the chosen rod, and each rod's small picture keeps up" {
+  set_time_limit(120s)
+  tab = open_with(Recipe {})
+  make_the_pair(tab)
+  expect in_picker(tab) == [some(Flavor.cherry), :mint]
+  for button in ["Twice as long", "Rod B", "Jumbo"] { tab.click(button) }
+  expect measures(tab) == "84 mm across, 12 cm long, 1,000 g"
+  drag(tab, "#pad", [(50.0, 50.0)])
+  expect in_picker(tab) == [some(Flavor.cherry), :blueberry]
+  tab.click("Rod A")
+  expect measures(tab) == "59 mm across, 24 cm long, 1,000 g"
+  expect ["#pad", "#face"].all(canvas => flavor_at(tab, canvas, 50.0, 50.0) == :cherry)
+  drag(tab, "#pad", [(50.0, 50.0)])
+  tab.click("Clear the pad")
+  expect rope_counts(tab) == [0, 1] and earlier_candies(tab) == ["2 ropes, 1 step"]
+}
+
+test "adding a rod chooses it and is a change for Undo, and a seventh can't be added" {
+  set_time_limit(120s)
+  tab = open_with(Recipe {})
+  for button in ["Add a rod", "Rod A", "Rod B", "Undo"] { tab.click(button) }
+  expect chosen_rod(tab) == "Rod A" and saved_in(tab) == Recipe {} and tab.is_disabled("Undo")
+  for _ in 0..5 { tab.click("Add a rod") }
+  expect chosen_rod(tab) == "Rod F" and tab.is_disabled("Add a rod")
+  expect saved_in(tab) == Recipe { drawings: List.filled(6, Drawing {}) }
+}
+
+test "a rod can be chosen by the keyboard, and by a finger on a phone" {
+  set_time_limit(120s)
+  tab = open_with(Recipe { drawings: List.filled(6, Drawing {}) })
+  tab.press_in("Rod A", "right")
+  expect chosen_rod(tab) == "Rod B"
+  tab.resize(320, 568)
+  tab.tap("Rod F")
+  expect chosen_rod(tab) == "Rod F" and tab.bounding_box("Rod F").width >= 40.0
+  expect not tab.overflows_horizontally(css("html"))
+}
+
+test "the rod of the last step is chosen when a recipe opens, and pictured among the earlier ones" {
+  set_time_limit(120s)
+  made = Recipe { drawings: pair + [Drawing {}], moves: moves_on(:b, [:roll(240)]) }
+  tab = open_with(made)
+  expect chosen_rod(tab) == "Rod B"
+  for button in ["Rod C", "Start blank", "Earlier candies"] { tab.click(button) }
+  expect flavor_at(tab, ".candies canvas", 50.0, 50.0) == :mint
+  tab.press("escape")
+  choose_earlier(tab, 0)
+  expect saved_in(tab) == made and chosen_rod(tab) == "Rod B"
+  tab.click("Fresh rod")
+  tab.reload()
+  expect saved_in(tab) == Recipe { ..made, moves: [] } and chosen_rod(tab) == "Rod A"
+}
+
+test "every tool says why a used-up rod can't be worked" {
+  set_time_limit(120s)
+  made = Recipe { drawings: pair, moves: moves_on(:a, [:roll(480), bundle_of("ABAB")]) }
+  tab = open_with(made)
+  tab.click("Rod B, used up")
+  expect measures(tab) == "Used up" and tab.texts(css(".sizes small")).all(it => it == "Used up")
+  drag(tab, "#rod", [(20.0, 80.0), (80.0, 80.0)])
+  for (tool, button) in [("Pinch", "Star"), ("Wrap", "Plain jacket"), ("Slice", "Cut one")] {
+    expect tab.count(css(".toast"), showing: "Rod B is used up.") == 1
+    tab.click(css(".toast button"))
+    use_tool(tab, tool, button)
+  }
+
+  expect tab.has_text(css(".toast"), "Rod B is used up.") and tab.is_disabled("Cut the rest")
+  expect saved_in(tab) == made
+}
+
+test "the 150 ropes are shared by all the rods" {
+  dot = Rope { flavor: :lime, thickness: :fine, path: [Cell { x: 99, y: 99 }] }
+  tab = open_with(Recipe { drawings: [Drawing {}, Drawing { ropes: List.filled(149, dot) }] })
+  for x in [40.0, 60.0] { drag(tab, "#pad", [(x, 50.0)]) }
+  expect rope_counts(tab) == [1, 149]
+  expect tab.is_visible("Between them, the pads are full. Lift some ropes off to make room.")
+}
+
+test "what's meant for a rod that another tab has taken away isn't done to a different one" {
+  set_time_limit(120s)
+  dot = Rope { flavor: :lime, thickness: :jumbo, path: [Cell { x: 199, y: 199 }] }
+  drawn = Drawing { ropes: [dot] }
+  tab = open_with(Recipe { drawings: [drawn, drawn] })
+  tab.click("Rod B")
+  tab.store(:local, "recipe", json.encode(Recipe { drawings: [drawn] }), is_heard: false)
+  match each("Filler: Grape", "Clear the pad", "Twice as long", "Fine", "Lift a rope") {
+    "Fine" => drag(tab, "#pad", [(50.0, 50.0)])
+    "Lift a rope" => {
+      tab.click("Lift a rope")
+      drag(tab, "#pad", [(50.0, 50.0)])
+    }
+    button => tab.click(button)
+  }
+
+  expect saved_in(tab) == Recipe { drawings: [drawn] } and chosen_rod(tab) == "Rod A"
+}
+
+test "a stroke stays with the rod that it was begun on" {
+  tab = open_with(Recipe { drawings: pair })
+  point(tab, "#pad", 50.0, 50.0)
+  tab.pointer_down()
+  tab.press_in("Rod A", "right")
+  expect flavor_at(tab, "#face", 50.0, 49.0) == :mint
+  tab.pointer_up()
+  expect rope_counts(tab) == [1, 0]
+}
