@@ -147,6 +147,7 @@ main { display: grid; grid-template-columns: minmax(0, 27fr) minmax(0, 36fr) min
 .diagram { display: grid; grid-template-columns: repeat(auto-fill, minmax(clamp(84px, 10vw, 124px), 1fr)); gap: 16px 22px; margin: 0; padding: 0 12px 0 0; list-style: none; outline: none; counter-reset: step }
 .diagram li { position: relative; margin: 0; text-align: center; counter-increment: step; container-type: inline-size }
 .diagram li:not(:last-child)::after { content: "→" / ""; position: absolute; top: 50cqw; left: 100%; width: 22px; translate: 0 -50%; color: #b0808f }
+.diagram li:has(+ .drawn)::after { content: "+" / "" }
 .diagram b { display: block; font-family: var(--font-heading) }
 .diagram b::before { content: counter(step) ". "; color: var(--primary-text) }
 .diagram small { display: block; color: var(--muted-foreground); font-size: 0.76rem; line-height: 1.3 }

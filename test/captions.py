@@ -88,8 +88,8 @@ def words_in(captions):
 
 def words_on_page():
     figures = tab.run("[...document.querySelectorAll('.diagram li')].map(it => it.innerText)")
-    texts = [text.split() for text in figures]
-    return [(f"{i + 1}. {words[0]}", " ".join(words[1:])) for i, words in enumerate(texts)]
+    texts = [text.split("\n", 1) for text in figures]
+    return [(f"{i + 1}. {title}", " ".join(detail.split())) for i, (title, detail) in enumerate(texts)]
 
 
 def wordy_steps():
@@ -100,6 +100,13 @@ def wordy_steps():
     steps += [{"bundle": {"ring": ring, "center": rope}}, {"pack": "bubblegum"}]
     steps += [{"wrap": {"flavor": "bubblegum", "stripe": "blueberry"}}, {"roll": 5000}, {"slice": 10}]
     return steps + [{"pinch": "star"}, {"pinch": "round"}]
+
+
+def wordy_rods():
+    """Six rods, and a bundle whose every piece has the longest name."""
+    ring = [{"cut": [letter, "upside_down"]} for letter in "abcdef" * 2]
+    steps = [{"roll": 5000}, {"bundle": {"ring": ring, "center": {"plain": "bubblegum"}}}, {"slice": 1}]
+    return {"stet_version": 2, "drawings": [{}] * 6, "moves": [{"rod": "d", "step": it} for it in steps]}
 
 
 with open_site() as (tab, address):
@@ -121,16 +128,17 @@ with open_site() as (tab, address):
         ("3. Slice", "6 sweets, 59 mm across"),
     ], words_in(captions)
 
-    open_with({"steps": wordy_steps()})
-    assert tab.run("document.querySelectorAll('.diagram li').length") == 13
-    for tool in ["Slice", "Roll", "Bundle"]:
-        tab.click(tool)
-        for width in range(320, 1500, 12):
-            tab.resize(width)
-            expect_whole_measures(tab.run(READ_LINES), f"With {tool} open, at {width} pixels")
-            assert tab.run(CAPTIONS_FIT), f"at {width} pixels, a caption spills out of its figure"
+    for recipe, figures in [({"steps": wordy_steps()}, 13), (wordy_rods(), 9)]:
+        open_with(recipe)
+        assert tab.run("document.querySelectorAll('.diagram li').length") == figures
+        for tool in ["Slice", "Roll", "Bundle"]:
+            tab.click(tool)
+            for width in range(320, 1500, 12):
+                tab.resize(width)
+                expect_whole_measures(tab.run(READ_LINES), f"With {tool} open, at {width} pixels")
+                assert tab.run(CAPTIONS_FIT), f"at {width} pixels, a caption spills out of its figure"
 
-    captions = saved_captions()
-    expect_whole_measures_in(captions)
-    expect_to_fit(captions)
-    assert words_in(captions) == words_on_page(), words_in(captions)
+        captions = saved_captions()
+        expect_whole_measures_in(captions)
+        expect_to_fit(captions)
+        assert words_in(captions) == words_on_page(), words_in(captions)

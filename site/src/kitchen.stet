@@ -26,6 +26,7 @@ pub live arts = @drawings.map(it => Picture(it))
 pub live start = Batch(@arts.map(art => art.weigh()))
 pub live stages = recipe.follow(@start, @moves)
 pub live current = @stages.last()?.after else @start
+pub live figures = recipe.figures(@drawings, @stages)
 pub live letters = Letter.all[..@drawings.size]
 pub live has_several = @drawings.size > 1
 pub live can_add_rod = @drawings.size < Letter.all.size

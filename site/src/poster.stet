@@ -5,7 +5,7 @@ import ./kitchen
 import ./paint/brush { Pen, fresh_pen }
 import ./paint/diagram
 import ./paint/tray
-import ./rules/recipe { Stage }
+import ./rules/recipe { Figure }
 import ./words
 
 const width = 1000
@@ -22,7 +22,7 @@ pub action save() {
 
   canvas = document.element("canvas#poster")
   canvas.width = 2 * width
-  canvas.height = 2 * (diagram_top + (kitchen.stages.size + 1).ceil_div(columns) * row_height + 20)
+  canvas.height = 2 * (diagram_top + kitchen.figures.size.ceil_div(columns) * row_height + 20)
   paint(fresh_pen(canvas, F64(width)) else return)
   blob = await canvas.blob("image/png") else return toasts.show("The picture couldn't be made.")
   bytes = (await blob.array_buffer()).list()
@@ -43,18 +43,17 @@ fn paint(pen: Pen) {
   tray.paint(pen, kitchen.current.tray, tray.lay_out(kitchen.current.tray))
   pen.restore()
 
-  paint_figure(pen, 0, none)
-  for i, stage in kitchen.stages { paint_figure(pen, i + 1, stage) }
+  for position, shown in kitchen.figures { paint_figure(pen, position, shown) }
 }
 
-fn paint_figure(pen: Pen, position: Int, stage: Stage?) {
-  caption = words.caption(stage, kitchen.design)
+fn paint_figure(pen: Pen, position: Int, shown: Figure) {
+  caption = words.caption(shown, kitchen.has_several)
   pen.save()
   pen.translate(
     margin + position % columns * column_width,
     diagram_top + position / columns * row_height,
   )
-  diagram.paint(pen, stage, kitchen.design)
+  diagram.paint(pen, shown)
   pen.fill_style = "#5a2a3c"
   pen.font = "bold 16px Georgia, serif"
   pen.fill_text("{position + 1}. {caption.title}", diagram.size / 2.0, 158)

@@ -5,7 +5,8 @@ import ./rules/batch { Step }
 import ./rules/drawing { Cell, Drawing, Rope }
 import ./rules/face { Jacket }
 import ./rules/flavor { Flavor }
-import ./rules/recipe { Recipe, one_rod }
+import ./rules/recipe { Recipe, moves_on, one_rod }
+import ./rules/squeeze { bundle_of }
 
 with test_tabs
 
@@ -92,4 +93,18 @@ test "two figures of the saved picture have the same words just when they do on 
   saved = save_picture(tab)
   in_picture = List.filled_by(on_page.size, figure => detail_of(saved, figure))
   expect on_page.map(words => on_page.find(words)) == in_picture.map(it => in_picture.find(it))
+}
+
+test "the saved picture has each rod's drawing, and then each step with its own rod's face" {
+  set_time_limit(240s)
+  fillers: List<Flavor> = [:cherry, :mint, :grape, :lemon, :lime]
+  saved = save_picture(open_with(Recipe {
+    drawings: fillers.map(filler => Drawing { filler }),
+    moves: moves_on(:b, [:roll(480), bundle_of("BBB", center: :cut(:c, :upright)), :slice(1)]),
+  }))
+
+  expect saved.height == 2880 and flavor_under_gloss(in_tray(saved, 50.0, 49.0)) == :grape
+  for figure, middle in fillers + [:mint, :grape, :grape] {
+    expect flavor_under_gloss(in_figure(saved, figure, 50.0, 50.0)) == middle
+  }
 }

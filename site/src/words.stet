@@ -1,8 +1,7 @@
 // How the page says things.
 import ./rules/batch { Batch }
 import ./rules/bundle { Bundle, Piece }
-import ./rules/drawing { Drawing }
-import ./rules/recipe { Recipe, Stage }
+import ./rules/recipe { Figure, Recipe, Stage }
 import ./rules/rod { Rod }
 
 pub data Caption { title: Text, detail: Text }
@@ -29,8 +28,12 @@ pub fn contents(made: Recipe) -> Text {
   "{made.rope_count().with_noun("rope", "ropes")}, {made.moves.size.with_noun("step", "steps")}"
 }
 
-pub fn piece(placed: Piece) -> Text {
+// Here and below, rods are named only if there's more than one to tell apart.
+pub fn piece(placed: Piece, names_rods: Bool) -> Text {
   match placed {
+    :cut(named, :upright) if names_rods => named.label
+    :cut(named, :mirrored) if names_rods => "{named.label}\u{a0}mirrored"
+    :cut(named, :upside_down) if names_rods => "{named.label}\u{a0}upturned"
     :cut(_, :upright) => "Copy"
     :cut(_, :mirrored) => "Mirrored"
     :cut(_, :upside_down) => "Upturned"
@@ -38,35 +41,46 @@ pub fn piece(placed: Piece) -> Text {
   }
 }
 
-pub fn ring(placed: Bundle) -> Text {
-  is_uniform = placed.ring.all(it => it is :cut(_, :upright))
-  around = if is_uniform {
-    "{placed.ring.size} copies"
+fn piece_in_list(placed: Piece, names_rods: Bool) -> Text {
+  name = piece(placed, names_rods)
+  if names_rods and placed is :cut(_, _) { name } else { name.lower_ascii() }
+}
+
+pub fn ring(placed: Bundle, names_rods: Bool) -> Text {
+  first = placed.ring[0]
+  around = if first is :cut(named, :upright) and placed.ring.all(it => it == first) {
+    if names_rods { "{placed.ring.size} of {named.label}" } else { "{placed.ring.size} copies" }
   } else {
-    placed.ring.map(piece).join(", ").lower_ascii()
+    placed.ring.map(it => piece_in_list(it, names_rods)).join(", ")
   }
 
   match placed.center {
-    some(:cut(_, _)) => "{around}, around a copy"
-    some(:plain(taste)) => "{around}, around {taste.name}"
+    some(:cut(_, _)) if not names_rods => "{around}, around a copy"
+    some(center) => "{around}, around {piece_in_list(center, names_rods)}"
     none => around
   }
 }
 
-// With no stage, this describes the drawing.
-pub fn caption(stage: Stage?, design: Drawing) -> Caption {
-  done = stage else return Caption {
-    title: "Draw",
-    detail: "{design.ropes.size.with_noun("rope", "ropes")}, packed in {design.filler.name}",
+pub fn caption(shown: Figure, names_rods: Bool) -> Caption {
+  (named, bare) = match shown {
+    :drawn(owner, design) => (owner, Caption {
+      title: "Draw",
+      detail: "{design.ropes.size.with_noun("rope", "ropes")}, packed in {design.filler.name}",
+    })
+    :worked(done) => (done.move.rod, stage_caption(done, names_rods))
   }
 
+  if names_rods { Caption { ..bare, title: "{bare.title}\u{a0}{named.label}" } } else { bare }
+}
+
+fn stage_caption(done: Stage, names_rods: Bool) -> Caption {
   (was, now) =
     (width(done.before.rod(done.move.rod).width()), width(done.after.rod(done.move.rod).width()))
   match done.move.step {
     :roll(long) => Caption { title: "Roll", detail: "from {was} to {now}, and {length(long)} long" }
     :pinch(:round) => Caption { title: "Pinch", detail: "round again" }
     :pinch(form) => Caption { title: "Pinch", detail: "into a {form.name}" }
-    :bundle(placed) => Caption { title: "Bundle", detail: ring(placed) }
+    :bundle(placed) => Caption { title: "Bundle", detail: ring(placed, names_rods) }
     :wrap(jacket) if jacket.flavor == jacket.stripe => Caption {
       title: "Wrap",
       detail: "in {jacket.flavor.name}",

@@ -3,7 +3,7 @@ import browser
 import math { tau }
 import ../rules/drawing { Drawing }
 import ../rules/face { Face }
-import ../rules/recipe { Stage }
+import ../rules/recipe { Figure, Stage }
 import ../shapes/outline { Outline }
 import ../shapes/point { Point }
 import ./brush { Pen, trace_circle, trace_line }
@@ -18,9 +18,14 @@ const depth = 4.0
 const ink = "#5a2a3c"
 const pencil = "#b0808f"
 
-// With no stage, this shows the drawing.
-pub fn paint(pen: Pen, stage: Stage?, design: Drawing) {
-  done = stage else return paint_drawing(pen, design)
+pub fn paint(pen: Pen, shown: Figure) {
+  match shown {
+    :drawn(_, design) => paint_drawing(pen, design)
+    :worked(done) => paint_stage(pen, done)
+  }
+}
+
+fn paint_stage(pen: Pen, done: Stage) {
   cut = done.face()
   match done.move.step {
     :roll(_) | :pinch(_) => paint_squeeze(pen, done)

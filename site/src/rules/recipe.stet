@@ -68,6 +68,14 @@ pub fn follow(start: Batch, moves: [Move]) -> List<Stage> {
   stages
 }
 
+// What one figure of the diagram is of.
+pub type Figure = drawn(Letter, Drawing) | worked(Stage)
+
+pub fn figures(drawings: [Drawing], stages: [Stage]) -> List<Figure> {
+  List.filled_by(drawings.size, i => Figure.drawn(Letter.all[i], drawings[i]))
+    + stages.map(stage => Figure.worked(stage))
+}
+
 // The rod of the last step, or else A.
 pub fn last_rod(stages: [Stage]) -> Letter { stages.last()?.move.rod else :a }
 

@@ -19,7 +19,7 @@ pub view BundleTool() {
       <Sortable
         items={arrangement.seats}
         id={seat => seat.id}
-        name={seat => words.piece(seat.piece)}
+        name={seat => words.piece(seat.piece, kitchen.has_several)}
         label="The bundle's pieces"
         flow={:across}
         class="seats"
@@ -72,7 +72,7 @@ view Preview() {
     width="280"
     height="280"
     role="img"
-    aria-label="A preview of {words.ring(arrangement.placed)}"
+    aria-label="A preview of {words.ring(arrangement.placed, kitchen.has_several)}"
   ></canvas>
 }
 
@@ -95,13 +95,13 @@ view Chip(seat: Seat) {
 
 view AddButton(piece: Piece) {
   <button
-    aria-label="Add: {words.piece(piece)}"
+    aria-label="Add: {words.piece(piece, kitchen.has_several)}"
     disabled={not arrangement.can_add}
     on.click={arrangement.add(piece)}
   >
     "+"
     <Symbol piece={piece}/>
-    {words.piece(piece)}
+    {words.piece(piece, kitchen.has_several)}
   </button>
 }
 
