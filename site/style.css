@@ -123,12 +123,16 @@ main { display: grid; grid-template-columns: minmax(0, 27fr) minmax(0, 36fr) min
 .ring .seats button { display: grid; place-items: center; width: 20px; min-width: 0; height: 28px; min-height: 0; margin: 0; padding: 0 }
 .seat { display: flex; align-items: center; gap: 2px; font-size: 0.8rem }
 .seat b { width: 15px; text-align: center }
+.seat i { font-style: normal }
 .symbol { display: grid; flex: none; width: 16px; color: var(--primary-text) }
 .symbol svg { width: 16px; height: 16px; fill: currentColor }
 .pose-mirrored { scale: -1 1 }
 .pose-upside_down { rotate: 180deg }
 .pieces { flex-wrap: wrap }
 .pieces button { flex: auto; flex-direction: row; padding-inline: 6px }
+.pose { display: flex; flex-basis: 100%; align-items: center; gap: 4px; min-width: 0 }
+.pose .caption { flex: none; width: 3.6rem }
+.pose button { flex: 1; gap: 0; padding: 4px 0 }
 .squeeze, .squeeze label { display: flex; flex-wrap: wrap; align-items: center; gap: 8px }
 .squeeze select { width: auto }
 .squeeze button { flex: 1 }
@@ -172,5 +176,5 @@ main { display: grid; grid-template-columns: minmax(0, 27fr) minmax(0, 36fr) min
   #face { width: 60%; margin: 0 auto }
   .panel .bench p { bottom: 15%; width: 100% }
   .rods { order: 1; width: 100% }
-  .rods [role="tab"] { flex-direction: column; gap: 0; padding: 2px 3px }
+  .rods [role="tab"] { flex-direction: column; gap: 0; padding: 2px }
 }

@@ -1,9 +1,12 @@
 import math { tau }
 import test_tabs { BrowserTab, css }
-import ./helpers { color_at, flavor_at, flavor_under_gloss, measures, open_new, open_with, settle }
+import ./helpers {
+  arrange, color_at, flavor_at, flavor_under_gloss, forecast, measures, open_new, open_with,
+  saved_in, settle,
+}
 import ./rules/drawing { Cell, Drawing, Rope }
 import ./rules/flavor { Flavor }
-import ./rules/recipe { Recipe, one_rod }
+import ./rules/recipe { Recipe, moves_on, one_rod }
 import ./shapes/point { Point }
 
 with test_tabs
@@ -127,4 +130,66 @@ test "a copy that's chosen for the center is upright there" {
   expect [(45.0, 44.0), (55.0, 44.0), (45.0, 54.0), (55.0, 54.0)].map(
     ((x, y)) => flavor_at(tab, "#face", x, y)
   ) == [some(Flavor.cherry), :mint, :grape, :lemon]
+}
+
+test "each piece shows its own rod, the way round that it was placed, whichever rod is chosen" {
+  set_time_limit(120s)
+  tab = open_with(Recipe {
+    drawings: [Drawing { filler: :blueberry }, quarters(), Drawing { filler: :orange }],
+    moves: moves_on(:a, [:roll(1000)]),
+  })
+
+  arrange(tab, "B mirrored, A, B upturned, B", "Rod C")
+  ends: List<Text> = ["mint cherry", "blueberry blueberry", "lemon grape", "cherry mint"]
+  for rod in ["Rod C", "Rod A"] {
+    tab.click(rod)
+    expect tab.texts(css(".seat i")) == ["B", "A", "B", "B"]
+    expect petal_ends(tab, "#preview", Point { x: 50.0, y: 50.0 }, 40.0) == ends
+  }
+
+  for button in ["Squeeze together", "Slice", "Cut one"] { tab.click(button) }
+  expect petal_ends(tab, "#face", Point { x: 50.0, y: 48.8 }, 44.0) == ends
+  expect petal_ends(tab, "#tray", Point { x: 50.0, y: 48.7 }, 24.0) == ends
+  expect flavor_at(tab, "#face", 50.0, 49.0) == :orange
+}
+
+test "until a rod is named for a piece, the copies are of the chosen rod" {
+  set_time_limit(120s)
+  tab = open_with(Recipe {})
+  tab.click("Bundle")
+  tab.type("Center", "A copy")
+  tab.click("Add a rod")
+  expect tab.name_of(css("#preview")) == "A preview of 6 of B, around B"
+  for button in ["Add: A", "Rod A"] { tab.click(button) }
+  expect tab.name_of(css("#preview")) == "A preview of B, B, B, B, B, B, A, around B"
+}
+
+test "a piece of a rod that's gone is named, and refused" {
+  set_time_limit(120s)
+  tab = open_with(one_rod(steps: [:roll(480)]))
+  for button in ["Add a rod", "Rod A"] { tab.click(button) }
+  (pieces, inside) = each(("A, B, A", "Nothing"), ("A, A, A", "Rod B"))
+  arrange(tab, pieces, inside)
+  tab.click("Undo")
+  expect forecast(tab) == "Rod B is gone from this recipe."
+  expect tab.texts(css(".seat i")).join(", ") == pieces and tab.value("Center") == inside
+  tab.click("Squeeze together")
+  expect tab.has_text(css(".toast"), forecast(tab)) and saved_in(tab).moves.size == 1
+  tab.click("Redo")
+  expect forecast(tab).contains("×")
+}
+
+test "the tool names each rod that would be used up, and fits a phone with six rods" {
+  set_time_limit(120s)
+  tab = open_with(Recipe {
+    drawings: List.filled(6, Drawing {}),
+    moves: moves_on(:a, [:roll(480)]),
+  })
+
+  arrange(tab, "A, B, B, C, D, D, F, F", "Nothing")
+  expect forecast(tab) == "119 mm × 24 cm, with 500 g of offcuts. Rods B, D and F would be used up."
+  tab.resize(320, 568)
+  expect not tab.overflows_horizontally(css("html, .pose"))
+  tab.click("Squeeze together")
+  expect forecast(tab) == "Rod B is used up. You can still draw on it."
 }

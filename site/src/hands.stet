@@ -27,13 +27,13 @@ pub fn work(step: Step) {
   kitchen.take_step(step) catch refusal { toasts.show(refusal.message()) }
 }
 
-// What `work` would do: the size of the rod that it would leave, or why it would refuse.
+// What `work` would do: what it would leave, or why it would refuse.
 pub fn forecast(step: Step) -> Text {
   outcome = kitchen.try_move(Move { rod: kitchen.chosen, step }) catch refusal {
     return refusal.message()
   }
 
-  words.size(outcome.batch.rod(kitchen.chosen))
+  words.outcome(kitchen.current, outcome.batch, kitchen.chosen)
 }
 
 pub fn roll_to(wanted: Int) {

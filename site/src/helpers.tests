@@ -108,3 +108,22 @@ pub fn use_tool(tab: BrowserTab, tool: Str, button: Str) {
   tab.click(tool)
   tab.click(button)
 }
+
+// Opens the Bundle tool, and puts these pieces in place of those in its ring.
+pub fn arrange(tab: BrowserTab, ring: Str, center: Str) {
+  tab.click("Bundle")
+  var stale = tab.count(css(".seat"))
+  for piece in ring.split_text(", ") {
+    if stale > 0 and tab.is_enabled("Remove piece 1") {
+      tab.click("Remove piece 1")
+      stale -= 1
+    }
+
+    tab.click("Add: {piece}")
+  }
+
+  for _ in 0..stale { tab.click("Remove piece 1") }
+  tab.type("Center", center)
+}
+
+pub fn forecast(tab: BrowserTab) -> Text { tab.texts(css(".squeeze p")).join(" ") }

@@ -1,6 +1,7 @@
 // How the page says things.
 import ./rules/batch { Batch }
 import ./rules/bundle { Bundle, Piece }
+import ./rules/letter { Letter }
 import ./rules/recipe { Figure, Recipe, Stage }
 import ./rules/rod { Rod }
 
@@ -18,7 +19,24 @@ pub fn length(millimeters: Int) -> Text {
 
 pub fn size(made: Rod) -> Text { "{width(made.width())} × {length(made.length)}" }
 
-pub fn weight(milligrams: Int) -> Text { measure(((milligrams + 500) / 1000).with_commas(), "g") }
+pub fn weight(milligrams: Int) -> Text {
+  is_crumb = 0 < milligrams < 500
+  measure(if is_crumb { "<1" } else { ((milligrams + 500) / 1000).with_commas() }, "g")
+}
+
+// The size that a step would give the chosen rod, with any offcuts and any rods that it would use
+// up.
+pub fn outcome(before: Batch, after: Batch, chosen: Letter) -> Text {
+  var said = size(after.rod(chosen))
+  offcuts = after.offcuts.total() - before.offcuts.total()
+  if offcuts > 0 { said.add(", with {weight(offcuts)} of offcuts") }
+  var spent = Letter.all[..after.rods.size]
+    .filter(it => after.rod(it).is_used_up() and not before.rod(it).is_used_up())
+    .map(it => Text(it.label))
+  last = spent.pop() else return said
+  rods = if spent.is_empty() { "Rod {last}" } else { "Rods {spent.join(", ")} and {last}" }
+  "{said}. {rods} would be used up."
+}
 
 pub fn tray_of(made: Batch) -> Text {
   "{made.slice_count().with_noun("sweet", "sweets")}, {weight(made.tray.sum(cut => cut.sugar.total()))}"
@@ -32,8 +50,8 @@ pub fn contents(made: Recipe) -> Text {
 pub fn piece(placed: Piece, names_rods: Bool) -> Text {
   match placed {
     :cut(named, :upright) if names_rods => named.label
-    :cut(named, :mirrored) if names_rods => "{named.label}\u{a0}mirrored"
-    :cut(named, :upside_down) if names_rods => "{named.label}\u{a0}upturned"
+    :cut(named, :mirrored) if names_rods => "{named.label} mirrored"
+    :cut(named, :upside_down) if names_rods => "{named.label} upturned"
     :cut(_, :upright) => "Copy"
     :cut(_, :mirrored) => "Mirrored"
     :cut(_, :upside_down) => "Upturned"
@@ -43,7 +61,7 @@ pub fn piece(placed: Piece, names_rods: Bool) -> Text {
 
 fn piece_in_list(placed: Piece, names_rods: Bool) -> Text {
   name = piece(placed, names_rods)
-  if names_rods and placed is :cut(_, _) { name } else { name.lower_ascii() }
+  if names_rods and placed is :cut(_, _) { name.replace(" ", "\u{a0}") } else { name.lower_ascii() }
 }
 
 pub fn ring(placed: Bundle, names_rods: Bool) -> Text {
@@ -63,10 +81,13 @@ pub fn ring(placed: Bundle, names_rods: Bool) -> Text {
 
 pub fn caption(shown: Figure, names_rods: Bool) -> Caption {
   (named, bare) = match shown {
-    :drawn(owner, design) => (owner, Caption {
-      title: "Draw",
-      detail: "{design.ropes.size.with_noun("rope", "ropes")}, packed in {design.filler.name}",
-    })
+    :drawn(owner, design) => (
+      owner,
+      Caption {
+        title: "Draw",
+        detail: "{design.ropes.size.with_noun("rope", "ropes")}, packed in {design.filler.name}",
+      },
+    )
     :worked(done) => (done.move.rod, stage_caption(done, names_rods))
   }
 
@@ -99,3 +120,4 @@ fn stage_caption(done: Stage, names_rods: Bool) -> Caption {
 
 expect length(120) == "12\u{a0}cm" and length(1205) == "120.5\u{a0}cm"
 expect weight(1_200_500) == "1,201\u{a0}g"
+expect [0, 1, 499, 500].map(weight) == ["0", "<1", "<1", "1"].map(it => measure(it, "g"))

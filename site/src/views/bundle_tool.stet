@@ -19,7 +19,7 @@ pub view BundleTool() {
       <Sortable
         items={arrangement.seats}
         id={seat => seat.id}
-        name={seat => words.piece(seat.piece, kitchen.has_several)}
+        name={seat => words.piece(seat.piece, arrangement.names_rods)}
         label="The bundle's pieces"
         flow={:across}
         class="seats"
@@ -30,7 +30,9 @@ pub view BundleTool() {
     </div>
   </div>
   <div class="choices pieces" role="group" aria-label="Add a piece">
-    for pose in Pose.all { <AddButton piece={:cut(:a, pose)}/> }
+    for pose in Pose.all {
+      if kitchen.has_several { <AddFromAnyRod pose={pose}/> } else { <AddButton piece={:cut(:a, pose)}/> }
+    }
     <AddButton piece={:plain(arrangement.rope_flavor)}/>
   </div>
   <Swatches
@@ -41,8 +43,8 @@ pub view BundleTool() {
   <div class="squeeze">
     <label>
       <span class="caption">"Center"</span>
-      <select value={arrangement.center} on.change={arrangement.choose_center(value)}>
-        for choice in Center.all { <option value={choice.name}>{choice.label}</option> }
+      <select value={label_of(arrangement.center)} on.change={choose_center(value)}>
+        for label in arrangement.centers.map(label_of) { <option value={label}>{label}</option> }
       </select>
     </label>
     <button
@@ -56,15 +58,28 @@ pub view BundleTool() {
   </div>
 }
 
+fn label_of(choice: Center) -> Text {
+  match choice {
+    :rope => "A plain rope"
+    :cut(named) => if arrangement.names_rods { "Rod {named.label}" } else { "A copy" }
+    :nothing => "Nothing"
+  }
+}
+
+fn choose_center(label: Str) {
+  choice = copy arrangement.centers.first_where(it => label_of(it) == label) else return
+  arrangement.choose_center(choice)
+}
+
 view Preview() {
   live cut = kitchen.current.face_of_bundle(kitchen.chosen, arrangement.placed)
 
   task paint {
-    restart on @cut, prints.rested_edition
+    restart on @cut, arrangement.has_gone_rod, prints.rested_edition
 
     await next_draw()
     pen = fresh_pen(document.element("canvas#preview"), diagram.size) else return
-    diagram.paint_bundle(pen, @cut, arrangement.seats.size)
+    if not arrangement.has_gone_rod { diagram.paint_bundle(pen, @cut, arrangement.seats.size) }
   }
 
   <canvas
@@ -72,7 +87,7 @@ view Preview() {
     width="280"
     height="280"
     role="img"
-    aria-label="A preview of {words.ring(arrangement.placed, kitchen.has_several)}"
+    aria-label="A preview of {words.ring(arrangement.placed, arrangement.names_rods)}"
   ></canvas>
 }
 
@@ -82,6 +97,7 @@ view Chip(seat: Seat) {
   <span class="seat">
     <b>"{@number}"</b>
     <Symbol piece={seat.piece}/>
+    if arrangement.names_rods and seat.piece is :cut(named, _) { <i>{named.label}</i> }
     <button
       class="plain"
       aria-label="Remove piece {@number}"
@@ -93,6 +109,13 @@ view Chip(seat: Seat) {
   </span>
 }
 
+view AddFromAnyRod(pose: Pose) {
+  <div class="pose">
+    <span class="caption">{words.piece(:cut(:a, pose), false)}</span>
+    for named in kitchen.letters { <AddButton piece={:cut(named, pose)}/> }
+  </div>
+}
+
 view AddButton(piece: Piece) {
   <button
     aria-label="Add: {words.piece(piece, kitchen.has_several)}"
@@ -101,7 +124,11 @@ view AddButton(piece: Piece) {
   >
     "+"
     <Symbol piece={piece}/>
-    {words.piece(piece, kitchen.has_several)}
+    if kitchen.has_several and piece is :cut(named, _) {
+      {named.label}
+    } else {
+      {words.piece(piece, false)}
+    }
   </button>
 }
 

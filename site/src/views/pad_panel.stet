@@ -16,6 +16,8 @@ pub view PadPanel() {
       <p>
         if pad.tool == :lift {
           "Press a rope to lift it off."
+        } else if kitchen.has_several {
+          "Each stroke follows its sugar."
         } else {
           "Each stroke runs through every sweet."
         }
