@@ -158,6 +158,13 @@ main { display: grid; grid-template-columns: minmax(0, 27fr) minmax(0, 36fr) min
 .diagram button { position: absolute; top: -8px; right: -14px; opacity: 0.55 }
 .diagram li:is(:hover, :focus-within) button { opacity: 1 }
 
+/* Where the sugar is */
+
+.sugar-panel { grid-column: 1 / -1 }
+.sugar-panel table { --row-background: var(--paper) }
+.flavor { display: flex; align-items: center; gap: 8px }
+.flavor .drop { width: 16px }
+
 /* Smaller screens */
 
 @media (width < 1100px) {

@@ -12,6 +12,7 @@ import ./views/bench_panel { BenchPanel }
 import ./views/diagram_panel { DiagramPanel }
 import ./views/earlier_menu { EarlierMenu }
 import ./views/pad_panel { PadPanel }
+import ./views/sugar_panel { SugarPanel }
 import ./views/tool_panel { ToolPanel }
 import ./views/tray_panel { TrayPanel }
 
@@ -42,6 +43,7 @@ view Page() {
       <ToolPanel/>
       <TrayPanel/>
       <DiagramPanel/>
+      <SugarPanel/>
     </main>
     <canvas id="poster" hidden></canvas>
     <toasts.ToastList/>

@@ -127,3 +127,5 @@ pub fn arrange(tab: BrowserTab, ring: Str, center: Str) {
 }
 
 pub fn forecast(tab: BrowserTab) -> Text { tab.texts(css(".squeeze p")).join(" ") }
+
+pub fn sugar_table(tab: BrowserTab) -> List<Text> { tab.texts(css(".sugar-panel tr")) }
