@@ -3,7 +3,7 @@
 import storage
 import extra/undo
 import ./earlier
-import ./rules/batch { Batch, Move, Step }
+import ./rules/batch { Move, Step }
 import ./rules/drawing { Cell, Drawing, Rope, max_ropes }
 import ./rules/examples { Example }
 import ./rules/flavor { Flavor }
@@ -23,7 +23,8 @@ live saved =
 pub live drawings = @saved.value.drawings
 pub live moves = @saved.value.moves
 pub live arts = @drawings.map(it => Picture(it))
-pub live start = Batch(@arts.map(art => art.weigh()))
+live pads = @arts.map(art => art.weigh())
+pub live start = recipe.start_of(@pads, @moves)
 pub live stages = recipe.follow(@start, @moves)
 pub live current = @stages.last()?.after else @start
 pub live figures = recipe.figures(@drawings, @stages)

@@ -45,6 +45,7 @@ test "an old save, an old earlier candy and one that was waiting all open" with 
   tab.store(:session, "waiting", "[{old_candy(`{"pinch":"star"}`)}]", is_heard: false)
   tab.reload()
   expect measures(tab) == "59 mm across, 19.2 cm long, 800 g"
+  expect tab.count(css(".rods canvas")) == 1
   expect tab.texts(css(".tray-panel p")) == ["6 sweets, 200 g"]
   expect tab.texts(css(".diagram li")) == [
     "Draw 1 rope, packed in mint",

@@ -10,8 +10,11 @@ import ./one_rod_save { RecipeV1, move_of }
 import ./picture { Picture }
 import ./rod { Refusal }
 import ./rulebook { Gauge, RodGauge }
+import ./sugar { Sugar }
 
 pub const max_steps = 30
+
+const kilogram = 1_000_000
 
 pub data Recipe { drawings: List<Drawing> = [Drawing {}], moves: List<Move> = [] }
   where 1 <= drawings.size <= Letter.all.size
@@ -67,6 +70,27 @@ pub fn follow(start: Batch, moves: [Move]) -> List<Stage> {
 
   stages
 }
+
+// The rods before any move, given what their pads weigh.
+//
+// A pad is 136 mg over a kilogram, which a rod by itself keeps. Several are weighed out exactly, so
+// that their shares of a bundle come out even. But that mustn't cost a step, as it could if a rod
+// was rolled as far as it would go before another was added.
+pub fn start_of(pads: [Sugar], moves: [Move]) -> Batch {
+  whole = Batch(pads)
+  if pads.size == 1 { return whole }
+  exact = Batch(pads.map(one_kilogram_of))
+  if not takes_all(exact, moves) and takes_all(whole, moves) { whole } else { exact }
+}
+
+fn one_kilogram_of(pad: Sugar) -> Sugar {
+  claim result.weight() == 1_000_000
+
+  var all = copy pad
+  all.split_off(kilogram, pad.total())
+}
+
+fn takes_all(start: Batch, moves: [Move]) -> Bool { follow(start, moves).size == moves.size }
 
 // What one figure of the diagram is of.
 pub type Figure = drawn(Letter, Drawing) | worked(Stage)

@@ -32,3 +32,22 @@ test "a step that can't be taken is skipped" {
   expect stages.map(stage => (stage.before.rod(:a).length, stage.after.rod(:a).length))
     == [(120, 500), (500, 492)]
 }
+
+fn first_weights(rods: Size, moves: [Move]) -> List<Int> {
+  start_of(List.filled(rods, Picture(Drawing {}).weigh()), moves).rods.map(it => it.sugar.total())
+}
+
+test "one rod is a whole pad, and each of several is exactly a kilogram" {
+  expect first_weights(1, []) == [1_000_136]
+  expect first_weights(2, []) == [1_000_000, 1_000_000]
+  expect first_weights(2, moves_on(:a, [:slice(14)])) == [1_000_000, 1_000_000]
+}
+
+test "adding a rod drops no step, even after a roll to the very limit" {
+  pad = Picture(Drawing {}).weigh()
+  for count in 1..=13 {
+    cut = follow(Batch([pad]), moves_on(:a, [:slice(count)]))[0].after.rod(:a)
+    moves = moves_on(:a, [:slice(count), :roll(cut.longest()), :slice(3)])
+    expect follow(start_of([pad, pad], moves), moves).size == 3
+  }
+}
