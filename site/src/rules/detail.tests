@@ -7,12 +7,13 @@ import ./bundle { Bundle, Piece, Pose }
 import ./drawing { Drawing, is_on_pad, pad_center, pad_size }
 import ./examples { Example }
 import ./face { Face, Jacket }
+import ./letter { Letter }
 import ./picture { Picture, cell_count }
 import ./sugar { Sugar }
 import ./tracer { Tracer }
 
-// The share of the face that shows each cell of the pad, found from about this many specks.
-fn shares_of(cut: Face, specks: F64) -> List<F64> {
+// The share of the face that shows each cell of a rod's pad, found from about this many specks.
+fn shares_of(cut: Face, drawn_on: Letter, specks: F64) -> List<F64> {
   (edge, tracer) = (cut.shape.outline(), Tracer(cut))
   spacing = (edge.area() / specks).sqrt()
   last = (edge.radius() / spacing).ceil().to_int_clamped()
@@ -22,7 +23,7 @@ fn shares_of(cut: Face, specks: F64) -> List<F64> {
       spot = edge.spot_at((Point { x: F64(column), y: F64(row) } * spacing).rotated(0.1))
       if spot.reach > 1.0 { continue }
       inside += 1
-      if tracer.source_of(spot) is :drawn(_, cell) { hits[cell] += 1 }
+      if tracer.source_of(spot) is :drawn(rod, cell) and rod == drawn_on { hits[cell] += 1 }
     }
   }
 
@@ -53,11 +54,11 @@ fn batch_after(steps: [Step]) -> Batch {
 }
 
 // The dots overlap, and between them cover the pad.
-fn expect_every_dot_to_keep_its_share(made: Batch) {
+fn expect_every_dot_to_keep_its_share(made: Batch, drawn_on: Letter = :a) {
   rod = made.rod(:a)
   drawn = F64(rod.sugar.amount(:licorice)) / F64(rod.sugar.total())
   share_a_cell = drawn / F64(drawn_sugar().total() / 8)
-  shares = shares_of(made.face(:a), 4.0 / share_a_cell)
+  shares = shares_of(made.face(:a), drawn_on, 4.0 / share_a_cell)
   for y in 7..pad_size by 8 {
     for x in 7..pad_size by 8 {
       if not is_on_pad(x, y) { continue }
@@ -109,18 +110,23 @@ test "a fine dot keeps its share when a bundle is pinched, wrapped, packed or bu
   expect_every_dot_to_keep_its_share(batch_after([Step.roll(5000), first] + finish))
 }
 
-test "a fine dot keeps its share through the steps of each example" {
-  set_time_limit(120s)
-  expect_every_dot_to_keep_its_share(
-    batch_after(each(Example.all).recipe().moves.map(move => move.step))
-  )
+test "a fine dot on any rod keeps its share through the steps of each example" {
+  set_time_limit(240s)
+  made = each(Example.all).recipe()
+  for i in 0..made.drawings.size {
+    var pads = List.filled(made.drawings.size, Picture(Drawing {}).weigh())
+    pads[i] = drawn_sugar()
+    var batch = Batch(pads)
+    for move in made.moves { batch.apply(move.rod, move.step) }
+    expect_every_dot_to_keep_its_share(batch, drawn_on: Letter.all[i])
+  }
 }
 
 test "the face shows every cell that's weighed, and no other" {
   set_time_limit(120s)
   flower = Step.bundle(Bundle { ring: copies(3) })
   steps: List<Step> = each([], [:pinch(:star)], [jacket], [:roll(3000), flower])
-  for cell, share in shares_of(batch_after(steps).face(:a), 2_000_000.0) {
+  for cell, share in shares_of(batch_after(steps).face(:a), :a, 2_000_000.0) {
     (x, y) = (cell % pad_size, cell / pad_size)
     expect (x, y, share > 0.0) == (x, y, is_on_pad(x, y))
   }

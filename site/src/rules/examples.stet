@@ -4,13 +4,14 @@ import ./bundle { Bundle, Piece }
 import ./drawing { Cell, Drawing, Rope, Thickness, nearest_cell, pad_center }
 import ./face { Jacket }
 import ./flavor { Flavor }
-import ./recipe { Recipe, one_rod }
+import ./recipe { Recipe, moves_on, one_rod }
 
 pub table Example | label: Str {
   strawberry      | "Strawberry blossom"
   citrus          | "Orange wheel"
   kaleidoscope    | "Kaleidoscope"
   panda           | "Panda"
+  flower          | "Smiling flower"
 }
 
 pub fn Example.recipe(self) -> Recipe {
@@ -19,6 +20,7 @@ pub fn Example.recipe(self) -> Recipe {
     :citrus => citrus()
     :kaleidoscope => kaleidoscope()
     :panda => panda()
+    :flower => flower()
   }
 }
 
@@ -123,6 +125,44 @@ fn panda() -> Recipe {
       :slice(10),
     ],
   )
+}
+
+// Rod A is a petal, B a leaf and C the face that they go around.
+fn flower() -> Recipe {
+  edges = [(Flavor.vanilla, Thickness.jumbo), (:cherry, :thick)].flat_map(((flavor, width)) => [
+    arc(flavor, width, (143, 160), 48, -130, 70),
+    line(flavor, width, [(106, 191), (199, 290)]),
+  ])
+  heart = both_sides(edges) + both_sides([line(:cherry, :jumbo, [(143, 160), (195, 225)])])
+  veins = [line(:mint, :medium, [(199, 398), (199, 40)])]
+    + both_sides([150, 235, 320].map(y => line(:mint, :medium, [(199, y), (50 + y / 8, y - 105)])))
+  smile = [arc(:licorice, :medium, (199, 205), 95, 120, 240)] + both_sides([
+    line(:bubblegum, :thick, [(62, 218), (76, 218)]),
+    line(:licorice, :thick, [(134, 128), (134, 152)]),
+    line(:vanilla, :fine, [(140, 124)]),
+  ])
+  pair: List<Piece> = [:cut(:a, :upright), :cut(:b, :upright)]
+  Recipe {
+    drawings: [
+      Drawing { ropes: heart, filler: :bubblegum },
+      Drawing { ropes: veins, filler: :lime },
+      Drawing { ropes: smile, filler: :lemon },
+    ],
+    moves: moves_on(:c, [:wrap(Jacket { flavor: :orange, stripe: :orange }), :roll(700), :slice(6)])
+      + moves_on(:b, [:wrap(Jacket { flavor: :vanilla, stripe: :vanilla }), :pinch(:leaf)])
+      + moves_on(:b, [:roll(1000), :slice(6)])
+      + moves_on(:a, [
+        :wrap(Jacket { flavor: :vanilla, stripe: :vanilla }),
+        :roll(1000),
+        :slice(6),
+        :bundle(Bundle { ring: pair + pair + pair, center: :cut(:c, :upright) }),
+        :slice(3),
+        :pack(:blueberry),
+        :wrap(Jacket { flavor: :grape, stripe: :vanilla }),
+        :roll(800),
+        :slice(5),
+      ]),
+  }
 }
 
 fn copies(count: Size) -> List<Piece> { List.filled(count, Piece.cut(:a, :upright)) }

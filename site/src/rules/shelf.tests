@@ -21,10 +21,15 @@ test "an example isn't worth keeping until something in it has been changed" {
   made = each(Example.all).recipe()
   expect not is_worth_keeping(made)
   expect is_worth_keeping(Recipe { ..made, moves: [] })
-  expect is_worth_keeping(Recipe { ..made, drawings: [Drawing { ..made.drawings[0], ropes: [] }] })
+  expect is_worth_keeping(Recipe { ..made, drawings: made.drawings + [Drawing {}] })
   expect is_worth_keeping(Recipe {
     ..made,
-    drawings: [Drawing { ..made.drawings[0], filler: :cherry }],
+    drawings: [Drawing { ..made.drawings[0], ropes: [] }] + made.drawings[1..],
+  })
+
+  expect is_worth_keeping(Recipe {
+    ..made,
+    drawings: [Drawing { ..made.drawings[0], filler: :cherry }] + made.drawings[1..],
   })
 }
 

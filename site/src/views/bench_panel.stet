@@ -38,7 +38,9 @@ pub view BenchPanel() {
 
   <section class="panel bench-panel" aria-labelledby="bench-title">
     <header>
-      <h2 id="bench-title">if kitchen.has_several { "Rod {kitchen.chosen.label}" } else { "The rod" }</h2>
+      <h2 id="bench-title">
+        if kitchen.has_several { "Rod {kitchen.chosen.label}" } else { "The rod" }
+      </h2>
       <RodPicker/>
       <ul class="measures">
         if @shown.is_used_up() {

@@ -31,7 +31,11 @@ pub view BundleTool() {
   </div>
   <div class="choices pieces" role="group" aria-label="Add a piece">
     for pose in Pose.all {
-      if kitchen.has_several { <AddFromAnyRod pose={pose}/> } else { <AddButton piece={:cut(:a, pose)}/> }
+      if kitchen.has_several {
+        <AddFromAnyRod pose={pose}/>
+      } else {
+        <AddButton piece={:cut(:a, pose)}/>
+      }
     }
     <AddButton piece={:plain(arrangement.rope_flavor)}/>
   </div>

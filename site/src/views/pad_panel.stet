@@ -12,7 +12,9 @@ import ./swatches { Swatches }
 pub view PadPanel() {
   <section class="panel pad-panel" aria-labelledby="pad-title">
     <header>
-      <h2 id="pad-title">if kitchen.has_several { "Draw on rod {kitchen.chosen.label}" } else { "Draw" }</h2>
+      <h2 id="pad-title">
+        if kitchen.has_several { "Draw on rod {kitchen.chosen.label}" } else { "Draw" }
+      </h2>
       <p>
         if pad.tool == :lift {
           "Press a rope to lift it off."
