@@ -20,6 +20,24 @@ def tangle(number):
     return {"flavor": "bubblegum", "thickness": "fine", "path": path}
 
 
+# Each is a rod, and then a length to roll it to or a ring to bundle. Written out as a tree, the
+# deepest face would have 70,000 parts.
+NESTED_MOVES = """
+    a5000 c5000 e5000 f5000 fffffffdba aaaaace eeeefdb bbbbdf ddddab d5000 ddddbfa ccccbed
+    aaaaaaadce fffffdae ddddddaf ddddfca a5000 aaaacdf ccccad eeeeefca f4668 ffffed aaaaaafde
+    ffffda d5000 dddddddcfe dddddddfac ccccfde ffffdce e5000
+"""
+
+
+def nested_rods(ropes):
+    moves = []
+    for word in NESTED_MOVES.split():
+        rod, rest = word[0], word[1:]
+        ring = [{"cut": [letter, "mirrored"]} for letter in rest]
+        moves.append({"rod": rod, "step": {"roll": int(rest)} if rest.isdigit() else {"bundle": {"ring": ring}}})
+    return {"stet_version": 2, "drawings": [{"ropes": ropes}] * 6, "moves": moves}
+
+
 def busy_seconds():
     metrics = tab.call("Performance.getMetrics")["metrics"]
     return next(metric["value"] for metric in metrics if metric["name"] == "ThreadTime")
@@ -79,6 +97,12 @@ with open_site() as (tab, address):
     expect_to_be_quick("A new filler", lambda: tab.click("Filler: Lime"), ropes=149)
     tab.click("Lift a rope")
     expect_to_be_quick("Lifting a rope", press_middle, ropes=148)
+
+    open_with(nested_rods([tangle(0)] * 24))
+    assert tab.run("document.querySelectorAll('.diagram li').length") == 36
+    expect_to_be_quick("A stroke through six nested rods", draw_slowly, ropes=145)
+    choose_a = "document.querySelector('.rods [role=tab]').click()"
+    expect_to_be_quick("Choosing another of them", lambda: tab.run(choose_a), ropes=145)
 
     # Together, these are several times what a browser keeps as text.
     tab.click("Earlier candies")

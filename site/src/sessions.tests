@@ -2,20 +2,24 @@
 import random
 import test_tabs { BrowserTab, TestColor, css, open_tab }
 import ./helpers {
-  choose_earlier, drag, earlier_candies, measures, open_example, open_with, saved_in, use_tool,
+  choose_earlier, chosen_rod, drag, earlier_candies, measures, open_example, open_with, saved_in,
+  sugar_table, use_tool,
 }
 import ./rules/examples { Example }
 import ./rules/flavor { Flavor }
+import ./rules/letter { Letter }
 import ./rules/recipe { Recipe }
 import ./shapes/mold { Mold }
 
 with test_tabs
 
+fn figure_count(made: Recipe) -> Int { made.drawings.size + made.moves.size }
+
 test "clicking, typing and reloading at random never breaks the page" {
   set_time_limit(480s)
-  tab = open_with(each(Recipe {}, Example.kaleidoscope.recipe()))
+  tab = open_with(each(Recipe {}, Example.kaleidoscope.recipe(), Example.flower.recipe()))
   tab.run_random_steps(60)
-  expect tab.count(css(".diagram li")) == saved_in(tab).moves.size + 1
+  expect tab.count(css(".diagram li")) == figure_count(saved_in(tab))
 }
 
 // Random clicks don't draw, and seldom get far with a rod, so these are a candy maker's moves.
@@ -52,6 +56,25 @@ fn glance_at(tab: BrowserTab, canvas: Str) -> List<TestColor> {
   })
 }
 
+fn expect_to_look_as_if_opened_afresh(tab: BrowserTab, browser: Str) {
+  fresh = open_with(saved_in(tab), browser: browser)
+  fresh.click(chosen_rod(tab))
+  expect tab.texts(css(".diagram li")) == fresh.texts(css(".diagram li"))
+  expect tab.texts(css(".tray-panel p")) == fresh.texts(css(".tray-panel p"))
+  expect measures(tab) == measures(fresh) and sugar_table(tab) == sugar_table(fresh)
+
+  // No step that the page recorded has been skipped.
+  figures = tab.count(css(".diagram li"))
+  expect figures == figure_count(saved_in(tab))
+
+  for canvas in ["#pad", "#face", "#rod", "#tray"].map(id => Text(id))
+      + List.filled_by(figures, i => ".diagram li:nth-child({i + 1}) canvas") {
+    expect (canvas, glance_at(tab, canvas)) == (canvas, glance_at(fresh, canvas))
+  }
+
+  fresh.close()
+}
+
 test "after any session, the page looks as it does when its recipe is opened afresh" {
   set_time_limit(480s)
   var dice = random.new(each(1..=4))
@@ -59,22 +82,27 @@ test "after any session, the page looks as it does when its recipe is opened afr
   tab.click("Thick")
   for round in 0..2 {
     for _ in 0..15 { make_a_move(tab, edit dice) }
-    fresh = open_with(saved_in(tab), browser: "fresh {round}")
-    expect tab.texts(css(".diagram li")) == fresh.texts(css(".diagram li"))
-    expect tab.texts(css(".tray-panel p")) == fresh.texts(css(".tray-panel p"))
-    expect measures(tab) == measures(fresh)
-
-    // No step that the page recorded has been skipped.
-    figures = tab.count(css(".diagram li"))
-    expect figures == saved_in(tab).moves.size + 1
-
-    for canvas in ["#pad", "#face", "#rod", "#tray"].map(id => Text(id))
-        + List.filled_by(figures, i => ".diagram li:nth-child({i + 1}) canvas") {
-      expect (canvas, glance_at(tab, canvas)) == (canvas, glance_at(fresh, canvas))
-    }
-
-    fresh.close()
+    expect_to_look_as_if_opened_afresh(tab, "fresh {round}")
   }
+}
+
+test "so it does after a session that goes back and forth among several rods" {
+  set_time_limit(480s)
+  var dice = random.new(each(1..=2))
+  tab = open_with(Recipe {})
+  for button in ["Thick", "Add a rod", "Add a rod"] { tab.click(button) }
+  for _ in 0..5 {
+    letters = Letter.all[..saved_in(tab).drawings.size]
+    tab.click(css(".rods [role=tab]:nth-child({dice.below(letters.size) + 1})"))
+    for button in ["Roll", "Half as wide", "Bundle", "Remove piece 1"] { tab.click(button) }
+    tab.click("Add: {letters[dice.below(letters.size)].label} mirrored")
+    tab.type("Center", chosen_rod(tab).cut(',').0)
+    tab.click("Squeeze together")
+    for _ in 0..2 { make_a_move(tab, edit dice) }
+  }
+
+  expect saved_in(tab).moves.count(move => move.step is :bundle(_)) >= 2
+  expect_to_look_as_if_opened_afresh(tab, "fresh")
 }
 
 fn click_if_enabled(tab: BrowserTab, button: Str) {

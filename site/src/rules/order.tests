@@ -9,6 +9,7 @@ import ./bundle { Bundle, Piece, Pose }
 import ./drawing { Drawing, pad_size }
 import ./face { Face, Jacket }
 import ./flavor { Flavor }
+import ./letter { Letter }
 import ./picture { Picture }
 import ./tracer { Source, Tracer }
 
@@ -159,4 +160,26 @@ test "in a bundle of bundles, each copy has the whole inner ring, in order" {
       :plain(flavor) => expect walk_around(around, outward, cut) == [flavor.name]
     }
   }
+}
+
+test "a ring of any size has each piece from the rod that was placed there, the way round chosen" {
+  set_time_limit(120s)
+  (size, chosen) = (each(3..=12), each(Letter.c, :e))
+  sources: List<Letter> = [:e, :c, :a, :f, :b, :c, :d, :a, :e, :b, :f, :d]
+  ring = List.filled_by(size, seat => Piece.cut(sources[seat], Pose.all[seat * seat / 2 % 3]))
+  var batch = Batch(List.filled(6, Picture(Drawing {}).weigh()))
+  batch.apply(chosen, :roll(5000))
+  batch.apply(chosen, :bundle(Bundle { ring, center: :cut(:d, :upright) }))
+  cut = batch.face(chosen)
+  expect walk_near_edge(cut) == expected_walk(ring)
+
+  (edge, tracer) = (cut.shape.outline(), Tracer(cut))
+  rods = walk(0.0, direction => match tracer.source_of(edge.spot_at(direction * 0.7)) {
+    :drawn(rod, _) => Text(rod.label)
+    :added(flavor) => Text(flavor.name)
+  })
+
+  in_order = sources[..size].map(it => Text(it.label))
+  expect rods == in_order + (if in_order.last() == "E" { [] } else { ["E"] })
+  expect tracer.source_of(edge.spot_at(Point {})) is :drawn(:d, _)
 }
