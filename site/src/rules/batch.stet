@@ -6,7 +6,7 @@ import ./face { Face, Jacket, Layer }
 import ./flavor { Flavor }
 import ./letter { Letter }
 import ./rod { Length, Refusal, Rod }
-import ./rulebook { Gauge, RodGauge }
+import ./rulebook { Gauge }
 import ./squeeze { check_usable, squeeze }
 import ./sugar { Sugar }
 
@@ -50,11 +50,7 @@ pub type Batch {
 pub fn Batch.new(drawn: [Sugar]) -> Batch {
   require drawn.size <= Letter.all.size
   claim result.rods.map(it => it.sugar) == drawn
-  claim result.gauge() == Gauge {
-    rods: drawn.map(it => RodGauge { weight: it.weight(), length: 120, shape: :pinched(:round) }),
-    layers: [],
-    sweets: 0,
-  }
+  claim result.gauge() == rulebook.fresh(drawn.map(it => it.weight()))
 
   Batch {
     rods: drawn.map(it => Rod(it)),
@@ -68,6 +64,11 @@ pub fn Batch.new(drawn: [Sugar]) -> Batch {
 pub fn Batch.rod(self, named: Letter) -> read Rod { @rods[Int(named)] }
 
 pub fn Batch.face(self, named: Letter) -> Face {
+  // It has all of this rod's layers, and nothing that has happened since the last of them.
+  claim result.rod == named and @layers.starts_with(result.layers)
+  claim every i in result.layers.size..@layers.size { @layers[i].0 != named }
+  claim if result.layers.last() is some((owner, _)) { owner == named }
+
   end = (@layers.find_last_where(it => it.0 == named) else -1) + 1
   Face { rod: named, layers: @layers[..end], shape: @rod(named).shape }
 }
@@ -90,11 +91,7 @@ pub fn Batch.most_slices(self, chosen: Letter) -> Int {
 
 pub spec fn Batch.gauge(self) -> Gauge {
   Gauge {
-    rods: @rods.map(it => RodGauge {
-      weight: it.sugar.weight(),
-      length: it.length,
-      shape: it.shape,
-    }),
+    rods: @rods.map(it => it.gauge()),
     layers: @layers,
     sweets: @tray.sum(cut => Int(cut.count)),
   }
@@ -116,6 +113,20 @@ pub fn Batch.apply(edit self, chosen: Letter, step: Step) {
   // No step strips or rearranges what's already in a face, or touches a sweet that has been cut.
   claim @layers.starts_with(old @layers)
   claim @tray.size >= old @tray.size and identical(@tray[..old @tray.size], old @tray[..])
+
+  // Another rod keeps its face and gains no sugar, and isn't touched unless a bundle has a piece of
+  // it. Only a bundle makes offcuts.
+  claim @rods.size == old @rods.size and every i, now in @rods {
+    (named, earlier) = (Letter.all[i], (old @rods)[i])
+    if named != chosen {
+      now.shape == earlier.shape
+        and (now == earlier or (step is :bundle(placed) and placed.count_of(named) > 0))
+        and every flavor: Flavor { now.sugar.amount(flavor) <= earlier.sugar.amount(flavor) }
+    }
+  }
+
+  claim every i in old @layers.size..@layers.size { @layers[i].0 == chosen }
+  claim step is :bundle(_) or @offcuts == old @offcuts
 
   // Only slicing adds to the tray, and its sweets have the rod's face.
   claim if succeeds and step is :slice(count) {

@@ -77,10 +77,19 @@ pub fn follow(start: Batch, moves: [Move]) -> List<Stage> {
 // that their shares of a bundle come out even. But that mustn't cost a step, as it could if a rod
 // was rolled as far as it would go before another was added.
 pub fn start_of(pads: [Sugar], moves: [Move]) -> Batch {
+  claim result.gauge() == first_gauge(pads.map(it => it.weight()), moves)
+
   whole = Batch(pads)
   if pads.size == 1 { return whole }
   exact = Batch(pads.map(one_kilogram_of))
   if not takes_all(exact, moves) and takes_all(whole, moves) { whole } else { exact }
+}
+
+spec fn first_gauge(weights: [Int], moves: [Move]) -> Gauge {
+  (whole, exact) = (rulebook.fresh(weights), rulebook.fresh(weights.map(_ => 1_000_000)))
+  would_cost_a_step =
+    exact.takes(moves).size != moves.size and whole.takes(moves).size == moves.size
+  if weights.size == 1 or would_cost_a_step { whole } else { exact }
 }
 
 fn one_kilogram_of(pad: Sugar) -> Sugar {
@@ -90,7 +99,11 @@ fn one_kilogram_of(pad: Sugar) -> Sugar {
   all.split_off(kilogram, pad.total())
 }
 
-fn takes_all(start: Batch, moves: [Move]) -> Bool { follow(start, moves).size == moves.size }
+fn takes_all(start: Batch, moves: [Move]) -> Bool {
+  claim result == (start.gauge().takes(moves).size == moves.size)
+
+  follow(start, moves).size == moves.size
+}
 
 // What one figure of the diagram is of.
 pub type Figure = drawn(Letter, Drawing) | worked(Stage)
@@ -114,9 +127,11 @@ spec fn is_unbroken(start: Batch, stages: [Stage]) -> Bool {
   }
 }
 
-// Changing the drawing never drops a step or a sweet, or changes the rod's size.
-pub proof fn any_drawing_will_do(one: Picture, other: Picture, moves: [Move]) {
-  claim if Batch([one.weigh()]) returns start and Batch([other.weigh()]) returns other_start {
+// Changing the drawings never drops a step or a sweet, or changes a rod's size. Picture.weigh has
+// the claim that every pad weighs the same.
+pub proof fn any_drawing_will_do(pads: [Sugar], others: [Sugar], moves: [Move]) {
+  require pads.map(it => it.weight()) == others.map(it => it.weight())
+  claim if start_of(pads, moves) returns start and start_of(others, moves) returns other_start {
     if follow(start, moves) returns stages and follow(other_start, moves) returns other_stages {
       stages.map(stage => stage.move) == other_stages.map(stage => stage.move)
         and last_gauge(start, stages) == last_gauge(other_start, other_stages)

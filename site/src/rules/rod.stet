@@ -7,6 +7,7 @@ import ../shapes/mold { Mold }
 import ./face { Jacket, Shape }
 import ./flavor { Flavor }
 import ./letter { Letter }
+import ./rulebook { RodGauge }
 import ./sugar { Sugar, grains_a_milligram }
 
 // Lengths are in millimeters.
@@ -67,6 +68,10 @@ pub fn Rod.new(take sugar: Sugar) -> Rod {
   Rod { sugar, length: first_length, shape: :pinched(:round) }
 }
 
+pub spec fn Rod.gauge(self) -> RodGauge {
+  RodGauge { weight: @sugar.weight(), length: @length, shape: @shape }
+}
+
 pub fn Rod.is_used_up(self) -> Bool { @length == 0 }
 
 // How many millimeters across it is, or would be if it were round.
@@ -111,19 +116,62 @@ pub fn Rod.squeezed(take sugar: Sugar, length: Int, shape: Shape) -> Rod {
 pub fn Rod.grains(self) -> Int { @sugar.total() * grains_a_milligram }
 
 // How long this much of the rod is.
-pub fn Rod.length_of(self, grains: Int) -> Int { @length * grains / @grains() }
+pub fn Rod.length_of(self, grains: Int) -> Int {
+  proved require 0 <= grains <= @sugar.weight() * grains_a_milligram and not @is_used_up()
+  claim result == @gauge().length_of(grains)
+  claim 0 <= result <= @length
+
+  // It's rounded down, so that much rod weighs no more than was asked for.
+  claim result * @sugar.weight() * grains_a_milligram <= @length * grains
+
+  @length * grains / @grains()
+}
 
 // What a bundle makes of one rod's sugar.
 pub data Parts { given: Sugar, offcut: Sugar, rest: Rod }
 
 // Takes this much for a bundle. The rest is an offcut, unless it's kept and is long enough to hold.
 pub fn Rod.divide(self, named: Letter, grains: Int, keeps_rest: Bool) -> Parts {
-  require 0 <= grains <= @grains()
+  proved require 0 <= grains <= @sugar.weight() * grains_a_milligram
+  claim succeeds == (not keeps_rest or @gauge().less(grains).fits())
+  claim if succeeds { result.given.weight() == grains / grains_a_milligram }
+  claim if succeeds and keeps_rest { result.rest.gauge() == @gauge().less(grains) }
+  claim if succeeds and grains == 0 { result.rest == self }
+  claim if succeeds and grains > 0 and not keeps_rest {
+    every flavor: Flavor { result.rest.sugar.amount(flavor) == 0 }
+  }
+
+  // What's left is no thinner.
+  claim if succeeds {
+    result.rest.sugar.weight() * @length >= @sugar.weight() * result.rest.length
+  }
+
+  claim if succeeds {
+    every flavor: Flavor {
+      result.given.amount(flavor) + result.offcut.amount(flavor) + result.rest.sugar.amount(flavor)
+        == @sugar.amount(flavor)
+    }
+  }
+
+  // What it gives has its flavors in proportion, to less than a milligram.
+  claim if succeeds and grains > 0 {
+    every flavor: Flavor {
+      fair = @sugar.amount(flavor) * (grains / grains_a_milligram)
+      (result.given.amount(flavor) * @sugar.weight() - fair).abs() < @sugar.weight()
+    }
+  }
 
   if grains == 0 { return Parts { given: Sugar(), offcut: Sugar(), rest: self } }
   var left = copy @sugar
   given = left.split_off(grains / grains_a_milligram, @sugar.total())
   length = @length_of(@grains() - grains)
+  proof is_no_thinner(
+    @sugar.weight(),
+    @length,
+    @sugar.weight() * grains_a_milligram - grains,
+    left.weight(),
+    length,
+  )
   if length < min_length or not keeps_rest {
     return Parts { given, offcut: left, rest: Rod { sugar: Sugar(), length: 0, shape: @shape } }
   }
@@ -131,6 +179,19 @@ pub fn Rod.divide(self, named: Letter, grains: Int, keeps_rest: Bool) -> Parts {
   // Rounding its length down leaves it a little thicker.
   if left.total() > max_thickness * length { fail Refusal.left_too_thick(named) }
   Parts { given, offcut: Sugar(), rest: Rod { sugar: left, length, shape: @shape } }
+}
+
+// A length that's rounded down is no thinner than the rod that it's from.
+pub proof fn is_no_thinner(
+  weight: Int,
+  length: Int,
+  grains: Int,
+  new_weight: Int,
+  new_length: Int,
+) {
+  require length > 0 and new_length >= 0 and weight >= 118 * length
+  require new_length * weight * 360_360 <= length * grains and grains <= new_weight * 360_360
+  claim new_weight * length >= weight * new_length and new_weight >= 118 * new_length
 }
 
 // This and the next return the fresh sugar that they took.
@@ -164,6 +225,13 @@ pub fn Rod.most_slices(self) -> Int { max(@length - min_length, 0) / slice_lengt
 pub fn Rod.slice(edit self, count: Size) -> Sugar {
   require not @is_used_up()
   claim succeeds == (old @length - count * slice_length >= min_length)
+  claim if succeeds {
+    every flavor: Flavor {
+      (result.amount(flavor) * old @length - old @sugar.amount(flavor) * 8 * count).abs()
+        < old @length
+    }
+  }
+
   claim @sugar.weight() * old @length >= old @sugar.weight() * @length
 
   if count > @most_slices() { fail Refusal.too_short }

@@ -10,6 +10,12 @@ import ./letter { Letter }
 pub spec data Gauge { rods: [RodGauge], layers: [(Letter, Layer)], sweets: Int }
 pub spec data RodGauge { weight: Int, length: Int, shape: Shape }
 
+// Before any step, with rods of these weights.
+pub spec fn fresh(weights: [Int]) -> Gauge {
+  rods = weights.map(weight => RodGauge { weight, length: 120, shape: :pinched(:round) })
+  Gauge { rods, layers: [], sweets: 0 }
+}
+
 // A rod that isn't there has no length, like one that's used up.
 pub spec fn Gauge.rod(self, named: Letter) -> RodGauge {
   @rods.get(Int(named)) else RodGauge { weight: 0, length: 0, shape: :pinched(:round) }
@@ -21,8 +27,7 @@ pub spec fn Gauge.allows(self, chosen: Letter, step: Step) -> Bool {
   was.length > 0 and next.rod(chosen).length > 0 and next.fits() and match step {
     :roll(length) => length > was.length
     :pinch(form) => was.shape != :pinched(form)
-    :bundle(placed) => placed.count_of(chosen) > 0
-      and every named: Letter { placed.count_of(named) == 0 or @rod(named).length > 0 }
+    :bundle(placed) => has_pieces(@rods, chosen, placed)
     :pack(_) => was.shape != :pinched(:round)
     :wrap(_) | :slice(_) => true
   }
@@ -31,7 +36,7 @@ pub spec fn Gauge.allows(self, chosen: Letter, step: Step) -> Bool {
 pub spec fn Gauge.fits(self) -> Bool { @rods.all(it => it.fits()) and 0 <= @sweets <= 120 }
 
 // A millimeter of rod weighs 118 mg if it's 10 mm across, and 47,123 mg if it's 200.
-spec fn RodGauge.fits(self) -> Bool {
+pub spec fn RodGauge.fits(self) -> Bool {
   (@length == 0 or 10 <= @length <= 5000) and 118 * @length <= @weight <= 47_123 * @length
 }
 
@@ -40,12 +45,10 @@ pub spec fn Gauge.after(self, chosen: Letter, step: Step) -> Gauge {
   match step {
     :roll(length) => @with_rod(chosen, RodGauge { ..was, length })
     :pinch(form) => @with_rod(chosen, RodGauge { ..was, shape: :pinched(form) })
-    :bundle(placed) => Gauge {
-      ..self,
-      rods: range_list(0, @rods.size).map(i => {
-        if i == Int(chosen) { @bundled(was, placed) } else { @rods[i].less(@share(i, placed)) }
-      }),
-    }.with_layer(chosen, :bundled(was.shape.tip(), placed))
+    :bundle(placed) => Gauge { ..self, rods: after_bundle(@rods, chosen, placed) }.with_layer(
+      chosen,
+      :bundled(was.shape.tip(), placed),
+    )
     :wrap(jacket) => @with_rod(chosen, RodGauge {
       ..was,
       weight: was.weight + 2 * (was.weight / 10),
@@ -79,7 +82,8 @@ spec fn Gauge.with_layer(self, named: Letter, added: Layer) -> Gauge {
 pub spec fn Gauge.needs(self, chosen: Letter, step: Step, flavor: Flavor) -> Int {
   was = @rod(chosen)
   match step {
-    :bundle(placed) => @piece(placed) / 360_360 * placed.pieces().count(it => it == :plain(flavor))
+    :bundle(placed) =>
+      piece_weight(@rods, placed) / 360_360 * placed.pieces().count(it => it == :plain(flavor))
     :wrap(jacket) => (if flavor == jacket.flavor { was.weight / 10 } else { 0 })
       + (if flavor == jacket.stripe { was.weight / 10 } else { 0 })
     :pack(filler) => if flavor == filler { was.gaps() } else { 0 }
@@ -87,38 +91,70 @@ pub spec fn Gauge.needs(self, chosen: Letter, step: Step, flavor: Flavor) -> Int
   }
 }
 
-// A piece's weight. Here and below, that's in grains, of which a milligram has 360,360.
-pub spec fn Gauge.piece(self, placed: Bundle) -> Int {
-  Letter.all
-      .filter(named => placed.count_of(named) > 0)
-      .map(named => @rod(named).weight * 360_360 / max(placed.count_of(named), 1))
-      .min()
-    else 0
-}
-
-// What the pieces of the rod at this position weigh together.
-pub spec fn Gauge.share(self, position: Int, placed: Bundle) -> Int {
-  named = Letter.all.get(position) else return 0
-  placed.count_of(named) * @piece(placed)
-}
-
-pub spec fn Gauge.bundled(self, chosen: RodGauge, placed: Bundle) -> RodGauge {
-  RodGauge {
-    weight: range_list(0, @rods.size).sum(i => @share(i, placed) / 360_360)
-      + @piece(placed) / 360_360 * placed.pieces().count(piece => piece is :plain(_)),
-    length: chosen.length_of(@piece(placed)),
-    shape: :flower(chosen.shape.tip(), placed.ring.size),
+// The chosen rod is in the bundle, and no piece is of a rod that's gone or used up.
+pub spec fn has_pieces(rods: [RodGauge], chosen: Letter, placed: Bundle) -> Bool {
+  placed.count_of(chosen) > 0 and every named: Letter {
+    placed.count_of(named) == 0 or (Int(named) < rods.size and rods[Int(named)].length > 0)
   }
+}
+
+// How many pieces are of the rod at this position.
+pub spec fn count_at(placed: Bundle, position: Int) -> Int {
+  claim 0 <= result <= 13
+
+  named = Letter.all.get(position) else return 0
+  placed.count_of(named)
+}
+
+// The least that any of these rods has for each of its pieces. Here and below, that's in grains, of
+// which a milligram has 360,360.
+pub spec fn least_a_piece(rods: [RodGauge], placed: Bundle) -> Int? {
+  claim every i, rod in rods {
+    count_at(placed, i) == 0
+      or (result is some(least) and least <= rod.weight * 360_360 / max(count_at(placed, i), 1))
+  }
+
+  last = rods.last() else return none
+  earlier = least_a_piece(rods[..rods.size - 1], placed)
+  count = count_at(placed, rods.size - 1)
+  if count == 0 { return earlier }
+  min(last.weight * 360_360 / count, earlier else last.weight * 360_360 / count)
+}
+
+pub spec fn piece_weight(rods: [RodGauge], placed: Bundle) -> Int {
+  least_a_piece(rods, placed) else 0
+}
+
+pub spec fn after_bundle(rods: [RodGauge], chosen: Letter, placed: Bundle) -> [RodGauge] {
+  piece = piece_weight(rods, placed)
+  range_list(0, rods.size).map(i => {
+    was = rods.get(i) else RodGauge { weight: 0, length: 0, shape: :pinched(:round) }
+    if i == Int(chosen) {
+      RodGauge {
+        weight: bundle_weight(rods.size, placed, piece),
+        length: was.length_of(piece),
+        shape: :flower(was.shape.tip(), placed.ring.size),
+      }
+    } else {
+      was.less(count_at(placed, i) * piece)
+    }
+  })
+}
+
+pub spec fn bundle_weight(rod_count: Int, placed: Bundle, piece: Int) -> Int {
+  range_list(0, rod_count).sum(i => count_at(placed, i) * piece / 360_360)
+    + piece / 360_360 * placed.pieces().count(it => it is :plain(_))
 }
 
 // What's left of a rod that has given this much to another's bundle.
 pub spec fn RodGauge.less(self, grains: Int) -> RodGauge {
+  if grains == 0 { return self }
   length = @length_of(@weight * 360_360 - grains)
   if length < 10 { return RodGauge { ..self, weight: 0, length: 0 } }
   RodGauge { ..self, weight: @weight - grains / 360_360, length }
 }
 
-spec fn RodGauge.length_of(self, grains: Int) -> Int {
+pub spec fn RodGauge.length_of(self, grains: Int) -> Int {
   @length * grains / max(@weight * 360_360, 1)
 }
 

@@ -1,9 +1,10 @@
 // Squeezing a bundle, which is the only way that sugar moves from one rod to another.
-import ./bundle { Bundle }
+import ./bundle { Bundle, Piece }
 import ./flavor { Flavor }
 import ./letter { Letter }
 import ./rod { Refusal, Rod }
-import ./sugar { Milligrams, Sugar, grains_a_milligram, sum_of }
+import ./rulebook { RodGauge, after_bundle, count_at, has_pieces, least_a_piece, piece_weight }
+import ./sugar { Milligrams, Sugar, grains_a_milligram }
 
 // `fresh` is the sugar of the plain ropes.
 pub data Squeezed { rods: List<Rod>, fresh: Sugar, offcuts: Sugar }
@@ -14,34 +15,183 @@ pub fn check_usable(rods: [Rod], named: Letter) {
   if found.is_used_up() { fail Refusal.used_up(named) }
 }
 
+spec fn gauges(rods: [Rod]) -> [RodGauge] { rods.map(it => it.gauge()) }
+
 // The bundle takes the place of the chosen rod.
 pub fn squeeze(rods: [Rod], chosen: Letter, placed: Bundle) -> Squeezed {
+  require rods.size <= Letter.all.size
+
+  // It does what the rulebook says.
+  spec due = after_bundle(gauges(rods), chosen, placed)
+  claim succeeds
+    == (has_pieces(gauges(rods), chosen, placed)
+      and due.all(it => it.fits())
+      and (due.get(Int(chosen))?.length else 0) > 0)
+  claim if succeeds { gauges(result.rods) == due }
+  claim if succeeds {
+    every flavor: Flavor {
+      result.fresh.amount(flavor)
+        == piece_weight(gauges(rods), placed) / 360_360
+          * placed.pieces().count(it => it == :plain(flavor))
+    }
+  }
+
+  // No sugar is made, lost or used twice.
+  claim if succeeds {
+    every flavor: Flavor {
+      result.rods.sum(it => it.sugar.amount(flavor)) + result.offcuts.amount(flavor)
+        == rods.sum(it => it.sugar.amount(flavor)) + result.fresh.amount(flavor)
+    }
+  }
+
+  // No rod is left thinner, and the others only give.
+  claim if succeeds {
+    result.rods.size == rods.size and every i, now in result.rods {
+      now.sugar.weight() * rods[i].length >= rods[i].sugar.weight() * now.length
+        and (i == Int(chosen) or has_only_given(rods[i], now, count_at(placed, i)))
+    }
+  }
+
   for named in Letter.all {
     if placed.count_of(named) > 0 { check_usable(rods, named) }
   }
 
   if placed.count_of(chosen) == 0 { fail Refusal.no_copies }
-  piece = grains_a_piece(rods, placed)
-  parts = List.filled_by(rods.size, i => {
-    named = Letter.all[i]
-    rods[i].divide(named, placed.count_of(named) * piece, named != chosen)
-  })
+  prove has_pieces(gauges(rods), chosen, placed)
+  piece = grains_a_piece(rods, placed) else panic("the chosen rod is in the bundle")
+  prove every i, it in rods {
+    i == Int(chosen) or due[i] == it.gauge().less(count_at(placed, i) * piece)
+  }
 
+  var divided = divide_all(rods, chosen, placed, piece)
   fresh = plain_ropes(placed, piece / grains_a_milligram)
-  var gathered = sum_of(parts.map(it => it.given)), left = parts.map(it => it.rest)
-  gathered.add_all(fresh)
+  divided.given.add_all(fresh)
+  prove divided.given.weight() == rulebook.bundle_weight(rods.size, placed, piece)
+  proof weighs_more_than_a_piece(rods.size, placed, piece)
   own = rods[Int(chosen)]
-  left[Int(chosen)] = Rod.squeezed(gathered, own.length_of(piece), own.shape.bundled(placed))
-  Squeezed { rods: left, fresh, offcuts: sum_of(parts.map(it => it.offcut)) }
+  length = own.length_of(piece)
+  proof rod.is_no_thinner(own.sugar.weight(), own.length, piece, divided.given.weight(), length)
+  prove due[Int(chosen)]
+    == RodGauge { weight: divided.given.weight(), length, shape: own.shape.bundled(placed) }
+  prove every i, it in divided.rests { i == Int(chosen) or due[i] == it.gauge() }
+  divided.rests[Int(chosen)] = Rod.squeezed(divided.given, length, own.shape.bundled(placed))
+  Squeezed { rods: divided.rests, fresh, offcuts: divided.offcuts }
+}
+
+spec fn has_only_given(earlier: Rod, now: Rod, count: Int) -> Bool {
+  now.shape == earlier.shape
+    and (count > 0 or now == earlier)
+    and every flavor: Flavor { now.sugar.amount(flavor) <= earlier.sugar.amount(flavor) }
 }
 
 // All pieces weigh the same, so the rod that has the least to spare for each decides.
-fn grains_a_piece(rods: [Rod], placed: Bundle) -> Int {
-  Letter.all
-      .filter(named => placed.count_of(named) > 0)
-      .map(named => rods[Int(named)].grains() / placed.count_of(named))
-      .min()
-    else panic("the chosen rod is in the bundle")
+fn grains_a_piece(rods: [Rod], placed: Bundle) -> Int? {
+  require rods.size <= Letter.all.size
+  proved require every i, it in rods { count_at(placed, i) == 0 or it.length > 0 }
+  claim result == least_a_piece(gauges(rods), placed)
+  claim if result is some(piece) { piece >= grains_a_milligram }
+
+  var least: Int? = none
+  for i, source in rods {
+    invariant least == least_a_piece(gauges(rods)[..i], placed)
+    invariant if least is some(piece) { piece >= grains_a_milligram }
+
+    count = placed.count_of(Letter.all[i])
+    if count == 0 { continue }
+    offered = source.grains() / count
+    least = min(offered, least else offered)
+  }
+
+  least
+}
+
+// What's left of each rod, what they give between them, and their offcuts.
+data Divided { rests: List<Rod>, given: Sugar, offcuts: Sugar }
+
+fn divide_all(rods: [Rod], chosen: Letter, placed: Bundle, piece: Int) -> Divided {
+  require rods.size <= Letter.all.size
+  proved require piece > 0 and placed.count_of(chosen) > 0
+  proved require every i, it in rods { count_at(placed, i) * piece <= it.sugar.weight() * 360_360 }
+  claim succeeds == every i, it in rods {
+    i == Int(chosen) or it.gauge().less(count_at(placed, i) * piece).fits()
+  }
+
+  claim if succeeds { are_divided(rods, result, chosen, placed, piece) }
+
+  var divided = Divided { rests: [], given: Sugar(), offcuts: Sugar() }
+  for at, source in rods {
+    invariant are_divided(rods[..at], divided, chosen, placed, piece)
+
+    named = Letter.all[at]
+    parts = source.divide(named, placed.count_of(named) * piece, named != chosen)
+    divided.rests.push(parts.rest)
+    divided.given.add_all(parts.given)
+    divided.offcuts.add_all(parts.offcut)
+  }
+
+  divided
+}
+
+spec fn are_divided(
+  rods: [Rod],
+  divided: Divided,
+  chosen: Letter,
+  placed: Bundle,
+  piece: Int,
+) -> Bool {
+  divided.rests.size == rods.size
+    and divided.given.weight()
+      == range_list(0, rods.size).sum(i => count_at(placed, i) * piece / 360_360)
+    and (every i, rest in divided.rests {
+      is_rest_of(rods[i], rest, count_at(placed, i), piece, i != Int(chosen))
+    })
+    and every flavor: Flavor {
+      rods.sum(it => it.sugar.amount(flavor))
+        == divided.rests.sum(it => it.sugar.amount(flavor))
+          + divided.given.amount(flavor)
+          + divided.offcuts.amount(flavor)
+    }
+}
+
+spec fn is_rest_of(whole: Rod, rest: Rod, count: Int, piece: Int, is_kept: Bool) -> Bool {
+  if is_kept {
+    rest.gauge() == whole.gauge().less(count * piece)
+      and has_only_given(whole, rest, count)
+      and rest.sugar.weight() * whole.length >= whole.sugar.weight() * rest.length
+  } else {
+    every flavor: Flavor { rest.sugar.amount(flavor) == 0 }
+  }
+}
+
+proof fn weighs_more_than_a_piece(rod_count: Int, placed: Bundle, piece: Int) {
+  require 0 <= rod_count <= 6 and piece >= 360_360
+  require every named: Letter { placed.count_of(named) == 0 or Int(named) < rod_count }
+  claim rulebook.bundle_weight(rod_count, placed, piece) * 360_360 >= piece
+
+  spec each = piece / 360_360
+  spec pieces = placed.pieces()
+  gives_enough(rod_count, placed, piece)
+  prove every it in pieces { it is :plain(_) or is_among_first(it, rod_count) }
+  prove pieces.count(it => is_among_first(it, rod_count)) + pieces.count(it => it is :plain(_)) >= 3
+  prove rulebook.bundle_weight(rod_count, placed, piece) >= 3 * each
+}
+
+spec fn is_among_first(piece: Piece, rod_count: Int) -> Bool {
+  piece is :cut(named, _) and Int(named) < rod_count
+}
+
+proof fn gives_enough(rod_count: Int, placed: Bundle, piece: Int) {
+  require 0 <= rod_count <= 6 and piece >= 0
+  claim range_list(0, rod_count).sum(i => count_at(placed, i) * piece / 360_360)
+    >= placed.pieces().count(it => is_among_first(it, rod_count)) * (piece / 360_360)
+
+  if rod_count > 0 {
+    spec last = rod_count - 1
+    gives_enough(last, placed, piece)
+    prove placed.pieces().count(it => is_among_first(it, rod_count))
+      == placed.pieces().count(it => is_among_first(it, last)) + count_at(placed, last)
+    prove count_at(placed, last) * piece / 360_360 >= count_at(placed, last) * (piece / 360_360)
+  }
 }
 
 fn plain_ropes(placed: Bundle, weight: Milligrams) -> Sugar {

@@ -2,6 +2,7 @@ import random
 import ./batch { Batch, Step }
 import ./bundle { Piece, Pose }
 import ./face { Jacket }
+import ./sugar { sum_of }
 
 fn heap(flavor: Flavor, weight: Int) -> Sugar {
   var made = Sugar()

@@ -67,6 +67,7 @@ pub fn Sugar.split_off(edit self, part: Int, whole: Int) -> Sugar {
   }
 
   claim @weight() == old @weight() - old @weight() * part / whole
+  claim result.weight() == old @weight() * part / whole
 
   // Each flavor gives up its fair share, to less than a milligram.
   claim every flavor: Flavor {
