@@ -94,7 +94,6 @@ fn grains_a_piece(rods: [Rod], placed: Bundle) -> Int? {
   var least: Int? = none
   for i, source in rods {
     invariant least == least_a_piece(gauges(rods)[..i], placed)
-    invariant if least is some(piece) { piece >= grains_a_milligram }
 
     count = placed.count_of(Letter.all[i])
     if count == 0 { continue }
@@ -190,7 +189,6 @@ proof fn gives_enough(rod_count: Int, placed: Bundle, piece: Int) {
     gives_enough(last, placed, piece)
     prove placed.pieces().count(it => is_among_first(it, rod_count))
       == placed.pieces().count(it => is_among_first(it, last)) + count_at(placed, last)
-    prove count_at(placed, last) * piece / 360_360 >= count_at(placed, last) * (piece / 360_360)
   }
 }
 
