@@ -50,6 +50,10 @@ pub type Batch {
 pub fn Batch.new(drawn: [Sugar]) -> Batch {
   require drawn.size <= Letter.all.size
   claim result.rods.map(it => it.sugar) == drawn
+  claim every flavor: Flavor {
+    result.put_in.amount(flavor) == drawn.sum(it => it.amount(flavor))
+  }
+
   claim result.gauge() == rulebook.fresh(drawn.map(it => it.weight()))
 
   Batch {
