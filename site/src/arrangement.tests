@@ -36,7 +36,7 @@ test "the preview and the rod both have the pieces that were placed, in their or
   tab.click("Squeeze together")
   settle()
   expect compass(tab, "#face") == "cherry mint vanilla grape lemon"
-  expect measures(tab) == "65 mm across, 100 cm long, 5,001 g"
+  expect measures(tab) == "65 mm across, 100 cm long, 5,000 g"
 }
 
 test "a bundle of copies alone is shorter and thicker, and weighs the same" {

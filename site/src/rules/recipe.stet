@@ -73,23 +73,30 @@ pub fn follow(start: Batch, moves: [Move]) -> List<Stage> {
 
 // The rods before any move, given what their pads weigh.
 //
-// A pad is 136 mg over a kilogram, which a rod by itself keeps. Several are weighed out exactly, so
-// that their shares of a bundle come out even. But that mustn't cost a step, as it could if a rod
-// was rolled as far as it would go before another was added.
+// A pad is 136 mg over a kilogram. Rods are weighed out exactly, so that their shares of a bundle
+// come out even. But that mustn't cost a step, as it could in a save from when a rod was a whole
+// pad, if that was rolled as far as it would go.
 pub fn start_of(pads: [Sugar], moves: [Move]) -> Batch {
   claim result.gauge() == first_gauge(pads.map(it => it.weight()), moves)
 
-  whole = Batch(pads)
-  if pads.size == 1 { return whole }
-  exact = Batch(pads.map(one_kilogram_of))
-  if not takes_all(exact, moves) and takes_all(whole, moves) { whole } else { exact }
+  (whole, exact) = (Batch(pads), Batch(pads.map(one_kilogram_of)))
+  taken = which_taken(exact, moves)
+  if taken.all(it => it) { return exact }
+  taken_whole = which_taken(whole, moves)
+  for i in 0..moves.size {
+    if taken_whole[i] and not taken[i] { return whole }
+  }
+
+  exact
 }
 
 spec fn first_gauge(weights: [Int], moves: [Move]) -> Gauge {
   (whole, exact) = (rulebook.fresh(weights), rulebook.fresh(weights.map(_ => 1_000_000)))
-  would_cost_a_step =
-    exact.takes(moves).size != moves.size and whole.takes(moves).size == moves.size
-  if weights.size == 1 or would_cost_a_step { whole } else { exact }
+  would_cost_a_step = any i in 0..moves.size {
+    whole.takes_at(moves, i) and not exact.takes_at(moves, i)
+  }
+
+  if would_cost_a_step { whole } else { exact }
 }
 
 fn one_kilogram_of(pad: Sugar) -> Sugar {
@@ -99,10 +106,20 @@ fn one_kilogram_of(pad: Sugar) -> Sugar {
   all.split_off(kilogram, pad.total())
 }
 
-fn takes_all(start: Batch, moves: [Move]) -> Bool {
-  claim result == (start.gauge().takes(moves).size == moves.size)
+// For each move, whether `follow` takes it.
+pub fn which_taken(start: Batch, moves: [Move]) -> List<Bool> {
+  claim result.size == moves.size
+  claim every i, is_taken in result { is_taken == start.gauge().takes_at(moves, i) }
 
-  follow(start, moves).size == moves.size
+  var taken = List<Bool>(), after = start
+  for i, move in moves {
+    invariant after.gauge() == start.gauge().after_all(moves[..i])
+
+    taken.push(true)
+    after.apply(move.rod, move.step) catch _ { taken[i] = false }
+  }
+
+  taken
 }
 
 // What one figure of the diagram is of.

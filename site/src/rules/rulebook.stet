@@ -177,6 +177,12 @@ pub spec fn Gauge.takes(self, moves: [Move]) -> [Move] {
   if is_allowed { @takes(earlier) + [last] } else { @takes(earlier) }
 }
 
+// Whether the move at this position is one of them.
+pub spec fn Gauge.takes_at(self, moves: [Move], position: Int) -> Bool {
+  move = moves.get(position) else return false
+  @after_all(moves[..position]).allows(move.rod, move.step)
+}
+
 pub spec fn Gauge.allows_all(self, moves: [Move]) -> Bool {
   claim if result { @takes(moves) == moves }
 

@@ -10,11 +10,11 @@ test "the table has just the flavors in use, and keeps up with the drawing" {
   tab = open_with(Recipe {})
   expect sugar_table(tab) == ["Flavor Put in Rod A Tray Offcuts", "Vanilla 1,000 g 1,000 g 0 g 0 g"]
 
-  // A jumbo dot has a radius of 44 cells, and a cell weighs 8 mg.
+  // A jumbo dot has a radius of 44 cells, which leaves 95.14% of the pad to the filler.
   tab.click("Jumbo")
   drag(tab, "#pad", [(50.0, 50.0)])
   tab.click("Filler: Lime")
-  expect sugar_table(tab)[1..] == ["Lime 952 g 952 g 0 g 0 g", "Blueberry 49 g 49 g 0 g 0 g"]
+  expect sugar_table(tab)[1..] == ["Lime 951 g 951 g 0 g 0 g", "Blueberry 49 g 49 g 0 g 0 g"]
 }
 
 test "the table follows each flavor into the rods, the tray and the offcuts, and fits a phone" {
