@@ -25,6 +25,11 @@ pub type Step =
 // A step, and the rod that it's taken on.
 pub data Move { rod: Letter, step: Step }
 
+// Whether it works that rod, or bundles a piece of it.
+pub fn Move.uses(self, named: Letter) -> Bool {
+  @rod == named or (@step is :bundle(placed) and placed.count_of(named) > 0)
+}
+
 // Slices that were cut in one go. `sugar` is what they have between them.
 pub data Cutting { count: SliceCount, face: Face, width: F64, sugar: Sugar }
 
