@@ -86,6 +86,7 @@ main { display: grid; grid-template-columns: minmax(0, 27fr) minmax(0, 36fr) min
 #rod { cursor: ew-resize; touch-action: pan-y }
 
 .rods { display: flex; flex-wrap: wrap; align-items: center; gap: 4px }
+.rods .row { --gap: 0px }
 .rods [role="tablist"] { flex-wrap: wrap; gap: 4px; margin: 0; overflow: visible; border: 0; box-shadow: none }
 .rods [role="tab"] { position: relative; gap: 2px; height: auto; margin: 0; padding: 2px 6px 2px 2px; border: 0; border-radius: var(--radius); background: var(--wafer); font-weight: 700 }
 .rods [role="tab"][aria-selected="true"] { box-shadow: inset 0 0 0 1.5px var(--primary); background: var(--blush) }

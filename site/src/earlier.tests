@@ -38,7 +38,7 @@ test "examples and blank recipes aren't listed, and the empty list says what it'
   tab.click("Earlier candies")
   expect tab.texts(css(".earlier p")) == [
     "This list holds the newest 20.",
-    "When an example, Start blank, Clear the pad or Fresh rod replaces a candy of yours, it's kept here.",
+    "When an example, Start blank, Clear the pad, Fresh rod or Remove this rod replaces a candy of yours, it's kept here.",
   ]
 }
 

@@ -102,6 +102,17 @@ pub fn make_the_pair(tab: BrowserTab) {
   }
 }
 
+// The pair, and rod C with grape filler, which is chosen.
+pub fn make_the_trio(tab: BrowserTab) {
+  make_the_pair(tab)
+  for button in ["Add a rod", "Filler: Grape"] { tab.click(button) }
+}
+
+pub fn remove_rod(tab: BrowserTab, rod: Str) {
+  tab.click(rod)
+  tab.click("Remove this rod")
+}
+
 pub fn chosen_rod(tab: BrowserTab) -> Text { tab.name_of(css(`.rods [aria-selected="true"]`)) }
 
 pub fn use_tool(tab: BrowserTab, tool: Str, button: Str) {

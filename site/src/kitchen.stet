@@ -10,6 +10,7 @@ import ./rules/flavor { Flavor }
 import ./rules/letter { Letter }
 import ./rules/picture { Picture }
 import ./rules/recipe { Outcome, Recipe }
+import ./rules/removal
 import ./rules/rod { Refusal }
 import ./rules/shelf { Candy }
 import ./rules/thumbnail
@@ -67,7 +68,7 @@ fn change<E>(make_change: fn(edit Recipe) fails E) fails E {
 }
 
 // A change that takes the place of the candy, which goes to the earlier ones.
-fn replace_candy(make_change: fn(edit Recipe)) {
+fn replace_candy<E>(make_change: fn(edit Recipe) fails E) fails E {
   var replaced: Candy? = none
   change(it => {
     make_change(edit it)
@@ -95,6 +96,17 @@ pub fn redo_change() {
 pub fn add_rod() {
   change(it => if @can_add_rod { it.drawings.push(Drawing {}) })
   @picked = Letter.all[@drawings.size - 1]
+}
+
+// Fails with the reason if it can't be removed.
+pub fn remove_rod() {
+  meant = copy @chosen
+  replace_candy(it => {
+    if Int(meant) >= it.drawings.size { fail Refusal.gone(meant) }
+    removal.remove_rod(edit it, @pads, meant)
+  })
+
+  @picked = meant
 }
 
 // Returns false if the recipe has no room for them, and fails if their rod is gone.

@@ -31,7 +31,7 @@ view Candies() {
     </p>
     none => <p>"Loading…"</p>
     some(listed) if listed.entries.is_empty() => <p>
-      "When an example, Start blank, Clear the pad or Fresh rod replaces a candy of yours, it's kept here."
+      "When an example, Start blank, Clear the pad, Fresh rod or Remove this rod replaces a candy of yours, it's kept here."
     </p>
     some(listed) => <ol class="candies">
       for entry in listed.entries { <li><Choice candy={entry.candy}/></li> }

@@ -1,11 +1,14 @@
 import browser
 import icons { Icon }
 import widgets/tabs
+import widgets/toasts
 import ../kitchen
 import ../paint/brush { fresh_pen }
 import ../paint/closeup
 import ../paint/prints
 import ../rules/face { Face }
+import ../rules/removal { Obstacle }
+import ../rules/rod { Refusal }
 
 pub view RodPicker() {
   <div class="rods">
@@ -23,10 +26,25 @@ pub view RodPicker() {
         <span class="sr-only">"Rod {named.label}{if is_used_up { ", used up" } else { "" }}"</span>
       }
     </tabs.Tabs>
-    <button class="ghost small" disabled={not kitchen.can_add_rod} on.click={kitchen.add_rod()}>
-      <Icon name={icons.plus}/>"Add a rod"
-    </button>
+    <div class="row">
+      <button class="ghost small" disabled={not kitchen.can_add_rod} on.click={kitchen.add_rod()}>
+        <Icon name={icons.plus}/>"Add a rod"
+      </button>
+      // It's never disabled, so that a finger or the keyboard can find out why a rod has to stay.
+      <button class="ghost small" on.click={remove_rod()}>
+        <Icon name={icons.minus}/>"Remove this rod"
+      </button>
+    </div>
   </div>
+}
+
+fn remove_rod() {
+  kitchen.remove_rod() catch reason {
+    toasts.show(match reason {
+      Obstacle(obstacle) => obstacle.message(kitchen.chosen)
+      Refusal(refusal) => refusal.message()
+    })
+  }
 }
 
 view SmallFace(cut: Face, ...canvas) {

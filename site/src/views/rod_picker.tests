@@ -4,6 +4,7 @@ import ../helpers {
   choose_earlier, chosen_rod, drag, earlier_candies, flavor_at, make_the_pair, measures, open_with,
   point, saved_in, use_tool,
 }
+import ../rules/batch { Step }
 import ../rules/drawing { Cell, Drawing, Rope }
 import ../rules/flavor { Flavor }
 import ../rules/recipe { Recipe, moves_on }
@@ -59,6 +60,31 @@ test "a rod can be chosen by the keyboard, and by a finger on a phone" {
   expect not tab.overflows_horizontally(css("html"))
 }
 
+test "a rod can be removed by the keyboard, and by a finger on a phone" {
+  set_time_limit(120s)
+  tab = open_with(Recipe { drawings: List.filled(6, Drawing {}) })
+  tab.press_in("Rod A", "tab")
+  for key in ["enter", "space"] { tab.press(key) }
+  expect rope_counts(tab).size == 4 and tab.is_focused("Remove this rod")
+  tab.resize(320, 568)
+  expect tab.bounding_box("Remove this rod").y == tab.bounding_box("Add a rod").y
+  tab.tap("Remove this rod")
+  expect rope_counts(tab).size == 3 and not tab.overflows_horizontally(css("html"))
+}
+
+test "a removed rod's ropes and steps no longer count toward the limits" {
+  set_time_limit(120s)
+  dot = Rope { flavor: :lime, thickness: :fine, path: [Cell { x: 99, y: 99 }] }
+  tab = open_with(Recipe {
+    drawings: [Drawing {}, Drawing { ropes: List.filled(150, dot) }],
+    moves: moves_on(:b, List.filled_by(30, i => Step.roll(130 + i))),
+  })
+
+  for button in ["Remove this rod", "Twice as long"] { tab.click(button) }
+  drag(tab, "#pad", [(50.0, 50.0)])
+  expect rope_counts(tab) == [1] and saved_in(tab).moves == moves_on(:a, [:roll(240)])
+}
+
 test "the rod of the last step is chosen when a recipe opens, and pictured among the earlier ones" {
   set_time_limit(120s)
   made = Recipe { drawings: pair + [Drawing {}], moves: moves_on(:b, [:roll(240)]) }
@@ -106,7 +132,14 @@ test "what's meant for a rod that another tab has taken away isn't done to a dif
   tab = open_with(Recipe { drawings: [drawn, drawn] })
   tab.click("Rod B")
   tab.store(:local, "recipe", json.encode(Recipe { drawings: [drawn] }), is_heard: false)
-  match each("Filler: Grape", "Clear the pad", "Twice as long", "Fine", "Lift a rope") {
+  match each(
+    "Filler: Grape",
+    "Clear the pad",
+    "Twice as long",
+    "Fine",
+    "Lift a rope",
+    "Remove this rod",
+  ) {
     "Fine" => drag(tab, "#pad", [(50.0, 50.0)])
     "Lift a rope" => {
       tab.click("Lift a rope")
