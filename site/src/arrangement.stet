@@ -1,15 +1,18 @@
 // The bundle that's being put together, before it's squeezed.
 import extra/sortable
 import ./kitchen
-import ./rules/bundle { Bundle, Piece, max_ring, min_ring }
+import ./rules/bundle { Bundle, Piece, Pose, max_ring, min_ring }
 import ./rules/flavor { Flavor }
 import ./rules/letter { Letter }
+import ./rules/lineup { Tag }
 
-pub type Center = rope | cut(Letter) | nothing
+// Rods are held by their tags, so that a piece keeps its rod when the letters move.
+pub type Center = rope | cut(Tag) | nothing
+pub type Filling = cut(Tag, Pose) | plain(Flavor)
 
-pub data Seat { key id: Int, piece: Piece }
+pub data Seat { key id: Int, filling: Filling }
 
-var ring = List.filled_by(6, id => Seat { id, piece: :cut(:a, :upright) })
+var ring = List.filled_by(6, id => Seat { id, filling: :cut(kitchen.chosen_tag, :upright) })
 var middle = Center.rope
 pub var rope_flavor = Flavor.lemon
 
@@ -18,15 +21,15 @@ pub var rope_flavor = Flavor.lemon
 var follows_choice = true
 
 pub live seats = @ring.map(seat => {
-  if @follows_choice and seat.piece is :cut(_, pose) {
-    Seat { ..seat, piece: :cut(kitchen.chosen, pose) }
+  if @follows_choice and seat.filling is :cut(_, pose) {
+    Seat { ..seat, filling: :cut(kitchen.chosen_tag, pose) }
   } else {
     seat
   }
 })
 
 pub live center: Center = if @follows_choice and @middle is :cut(_) {
-  :cut(kitchen.chosen)
+  :cut(kitchen.chosen_tag)
 } else {
   @middle
 }
@@ -34,26 +37,46 @@ pub live center: Center = if @follows_choice and @middle is :cut(_) {
 pub live can_add = @seats.size < max_ring
 pub live can_remove = @seats.size > min_ring
 
-pub live placed = Bundle {
-  ring: @seats.map(seat => seat.piece),
-  center: match @center {
-    :rope => :plain(@rope_flavor)
-    :cut(named) => :cut(named, :upright)
-    :nothing => none
-  },
+// It's none if the piece's rod has been removed.
+pub fn piece_in(seat: Seat) -> Piece? {
+  match seat.filling {
+    :cut(source, pose) => :cut(try kitchen.tags.letter(source), pose)
+    :plain(flavor) => :plain(flavor)
+  }
 }
 
-pub live has_gone_rod =
-  Letter.all.any(it => @placed.count_of(it) > 0 and not kitchen.letters.has(it))
+// So is this, if any piece's has.
+pub live placed = bundle_of_seats()
+
+fn bundle_of_seats() -> Bundle? {
+  pieces = @seats.filter_map(seat => piece_in(seat))
+  if pieces.size < @seats.size { return none }
+  Bundle {
+    ring: pieces,
+    center: match @center {
+      :rope => :plain(@rope_flavor)
+      :cut(source) => :cut(try kitchen.tags.letter(source), :upright)
+      :nothing => none
+    },
+  }
+}
+
+// Undo can take a rod away and leave its letter free, and then its pieces still have that letter.
+pub live has_gone_rod = @placed is some(placed)
+  and Letter.all.any(it => placed.count_of(it) > 0 and not kitchen.letters.has(it))
 
 pub live names_rods = kitchen.has_several or @has_gone_rod
 
+live rods = kitchen.letters.map(it => Center.cut(kitchen.tags.tag(it)))
+
 // The center is still listed if its rod is gone.
 pub live centers = [Center.rope]
-  + Letter.all
-    .filter(it => kitchen.letters.has(it) or @center == :cut(it))
-    .map(it => Center.cut(it))
-  + [Center.nothing]
+  + @rods
+  + (if @center is :cut(_) and not @rods.has(@center) {
+    [@center, :nothing]
+  } else {
+    [Center.nothing]
+  })
 
 fn stop_following() {
   if not kitchen.has_several { return }
@@ -64,7 +87,12 @@ fn stop_following() {
 pub fn add(piece: Piece) {
   if piece is :cut(_, _) { stop_following() }
   id = (@ring.map(seat => seat.id).max() else 0) + 1
-  if @can_add { @ring.push(Seat { id, piece }) }
+  filling: Filling = match piece {
+    :cut(named, pose) => :cut(kitchen.tags.tag(named), pose)
+    :plain(flavor) => :plain(flavor)
+  }
+
+  if @can_add { @ring.push(Seat { id, filling }) }
 }
 
 pub fn remove(id: Int) {

@@ -2,7 +2,7 @@ import math { tau }
 import test_tabs { BrowserTab, css }
 import ./helpers {
   arrange, color_at, flavor_at, flavor_under_gloss, forecast, measures, open_new, open_with,
-  saved_in, settle,
+  remove_rod, saved_in, settle,
 }
 import ./rules/drawing { Cell, Drawing, Rope }
 import ./rules/flavor { Flavor }
@@ -177,6 +177,58 @@ test "a piece of a rod that's gone is named, and refused" {
   expect tab.has_text(css(".toast"), forecast(tab)) and saved_in(tab).moves.size == 1
   tab.click("Redo")
   expect forecast(tab).contains("×")
+}
+
+fn open_trio() -> BrowserTab {
+  open_with(Recipe {
+    drawings: [Flavor.cherry, :mint, :grape].map(filler => Drawing { filler }),
+    moves: moves_on(:a, [:roll(480)]),
+  })
+}
+
+fn seat_letters(tab: BrowserTab) -> Text {
+  "{tab.texts(css(".seat i")).join(", ")}, around {tab.value("Center")}"
+}
+
+test "each piece keeps its rod when the letters move, and through Undo and Redo" {
+  set_time_limit(120s)
+  tab = open_trio()
+  arrange(tab, "A, C, A, C", "Rod C")
+  remove_rod(tab, "Rod B")
+  expect seat_letters(tab) == "A, B, A, B, around Rod B"
+  tab.click("Undo")
+  expect seat_letters(tab) == "A, C, A, C, around Rod C"
+  for button in ["Redo", "Rod A", "Squeeze together"] { tab.click(button) }
+  expect compass(tab, "#face") == "cherry grape cherry grape grape"
+}
+
+test "a piece of a removed rod isn't taken from the rod that has its letter now" {
+  set_time_limit(120s)
+  tab = open_trio()
+  (pieces, inside, shown) = each(
+    ("A, B, C, A", "Nothing", "A, Gone, B, A, around Nothing"),
+    ("A, A, A", "Rod B", "A, A, A, around A rod that's gone"),
+  )
+  arrange(tab, pieces, inside)
+  remove_rod(tab, "Rod B")
+  tab.click("Rod A")
+  expect seat_letters(tab) == shown
+  expect forecast(tab) == "A piece is from a rod that's gone. Take it out of the bundle first."
+  expect compass(tab, "#preview") == "none none none none none"
+  tab.click("Squeeze together")
+  expect tab.has_text(css(".toast"), forecast(tab)) and saved_in(tab).moves.size == 1
+  tab.click("Undo")
+  expect seat_letters(tab) == "{pieces}, around {inside}" and forecast(tab).contains("×")
+}
+
+test "with one rod left the tool names none, and works once the removed rod's pieces are out" {
+  set_time_limit(120s)
+  tab = open_trio()
+  arrange(tab, "A, B, A, A", "Rod A")
+  for _ in 0..2 { remove_rod(tab, "Rod B") }
+  expect seat_letters(tab) == "Gone, around A copy"
+  for button in ["Remove piece 2", "Squeeze together"] { tab.click(button) }
+  expect tab.is_visible("3 copies, around a copy")
 }
 
 test "the tool names each rod that would be used up, and fits a phone with six rods" {

@@ -2,6 +2,7 @@
 import widgets/toasts
 import ./kitchen
 import ./rules/batch { Move, Step }
+import ./rules/lineup { Tag }
 import ./rules/rod { Refusal }
 import ./words
 
@@ -9,7 +10,7 @@ import ./words
 const stretch_a_pass = 2.0
 
 // `passes` is how far the pointer has gone, in lengths of the bench.
-data Rub { pointer: Int, position: F64, passes: F64 = 0.0 }
+data Rub { pointer: Int, rod: Tag, position: F64, passes: F64 = 0.0 }
 
 var rub: Rub? = none
 
@@ -49,20 +50,22 @@ pub fn roll_to(wanted: Int) {
 // `position` goes from 0 at the left of the bench to 1 at its right.
 pub fn press(pointer: Int, position: F64) {
   if @rub is some(held) and held.pointer != pointer { return }
-  @rub = Rub { pointer, position }
+  @rub = Rub { pointer, rod: kitchen.chosen_tag, position }
 }
 
 pub fn move(pointer: Int, position: F64) {
   if @rub is some(held) and held.pointer == pointer {
-    @rub = Rub { pointer, position, passes: held.passes + (position - held.position).abs() }
+    @rub = Rub { ..held, position, passes: held.passes + (position - held.position).abs() }
   }
 }
 
 pub fn release(pointer: Int) {
-  if @rub?.pointer != pointer { return }
-  (wanted, has_rubbed) = (@length, (@rub?.passes else 0.0) > 0.08)
+  held = copy @rub else return
+  if held.pointer != pointer { return }
+  wanted = copy @length
   @rub = none
-  if has_rubbed { roll_to(wanted) }
+  _ = kitchen.letter_of(held.rod) catch refusal { return toasts.show(refusal.message()) }
+  if held.passes > 0.08 { roll_to(wanted) }
 }
 
 pub fn cancel(pointer: Int) {

@@ -8,6 +8,7 @@ import ./rules/drawing { Cell, Drawing, Rope, max_ropes }
 import ./rules/examples { Example }
 import ./rules/flavor { Flavor }
 import ./rules/letter { Letter }
+import ./rules/lineup { Lineup, Tag }
 import ./rules/picture { Picture }
 import ./rules/recipe { Outcome, Recipe }
 import ./rules/removal
@@ -15,7 +16,8 @@ import ./rules/rod { Refusal }
 import ./rules/shelf { Candy }
 import ./rules/thumbnail
 
-var history = undo.History<Recipe>.new(max_steps: 100)
+pub var tags = Lineup()
+var history = undo.History<(Recipe, Lineup)>.new(max_steps: 100)
 
 // Undo would erase what another tab has done, so its changes clear the history.
 live saved =
@@ -37,15 +39,27 @@ pub live skipped_count = @moves.size - @stages.size
 pub live can_undo = @history.can_undo()
 pub live can_redo = @history.can_redo()
 
-var picked = recipe.last_rod(@stages)
+// A rod, and the letter that it had when it was picked.
+data Pick { tag: Tag, letter: Letter }
 
-// The rod that the pad and the tools act on. If the one that was picked is gone, it's the last.
-pub live chosen = Letter.all[min(Int(@picked), @drawings.size - 1)]
+var picked = Pick { tag: @tags.tag(recipe.last_rod(@stages)), letter: recipe.last_rod(@stages) }
+
+// The rod that the pad and the tools act on. If the one that was picked is gone, it's the one that
+// took its letter, or else the last.
+pub live chosen = Letter.all[min(Int(@tags.letter(@picked.tag) else @picked.letter), @drawings.size - 1)]
+pub live chosen_tag = @tags.tag(@chosen)
 pub live design = @drawings[Int(@chosen)]
 pub live rod = @current.rod(@chosen)
 pub live face = @current.face(@chosen)
 
-pub fn choose(named: Letter) { @picked = named }
+pub fn choose(named: Letter) { @picked = Pick { tag: @tags.tag(named), letter: named } }
+
+// What that rod is called now. Fails if it's gone.
+pub fn letter_of(meant: Tag) -> Letter {
+  named = @tags.letter(meant) else fail Refusal.removed
+  if Int(named) >= @drawings.size { fail Refusal.gone(named) }
+  named
+}
 
 // What the tools say beforehand has to be about the recipe that they'll act on.
 task catch_up_when_shown {
@@ -63,7 +77,7 @@ fn change<E>(make_change: fn(edit Recipe) fails E) fails E {
   var changed = copy @saved.value
   make_change(edit changed)
   if changed == @saved.value { return }
-  @history.record(@saved.value)
+  @history.record((@saved.value, @tags))
   @saved.set(changed)
 }
 
@@ -83,37 +97,40 @@ fn replace_candy<E>(make_change: fn(edit Recipe) fails E) fails E {
 
 pub fn undo_change() {
   @saved.read_again()
-  var previous = copy @saved.value
-  if @history.undo(edit previous) { @saved.set(previous) }
+  var previous = (copy @saved.value, copy @tags)
+  if @history.undo(edit previous) { restore(previous.0, previous.1) }
 }
 
 pub fn redo_change() {
   @saved.read_again()
-  var later = copy @saved.value
-  if @history.redo(edit later) { @saved.set(later) }
+  var later = (copy @saved.value, copy @tags)
+  if @history.redo(edit later) { restore(later.0, later.1) }
+}
+
+fn restore(made: Recipe, its_tags: Lineup) {
+  @saved.set(made)
+  @tags = its_tags
 }
 
 pub fn add_rod() {
   change(it => if @can_add_rod { it.drawings.push(Drawing {}) })
-  @picked = Letter.all[@drawings.size - 1]
+  choose(Letter.all[@drawings.size - 1])
 }
 
 // Fails with the reason if it can't be removed.
 pub fn remove_rod() {
-  meant = copy @chosen
-  replace_candy(it => {
-    if Int(meant) >= it.drawings.size { fail Refusal.gone(meant) }
-    removal.remove_rod(edit it, @pads, meant)
-  })
-
-  @picked = meant
+  meant = copy @chosen_tag
+  replace_candy(it => removal.remove_rod(edit it, @pads, letter_of(meant)))
+  removed = @tags.letter(meant) else panic("it had a letter just now")
+  choose(removed)
+  @tags.remove(removed)
 }
 
 // Returns false if the recipe has no room for them, and fails if their rod is gone.
-pub fn lay_ropes(named: Letter, ropes: [Rope]) -> Bool {
+pub fn lay_ropes(meant: Tag, ropes: [Rope]) -> Bool {
   var has_room = false
   change(it => {
-    if Int(named) >= it.drawings.size { fail Refusal.gone(named) }
+    named = letter_of(meant)
     has_room = it.rope_count() + ropes.size <= max_ropes
     if has_room { it.drawings[Int(named)].ropes.extend(ropes) }
   })
@@ -159,5 +176,5 @@ pub fn start_fresh_rod() { replace_candy(it => it.moves.clear()) }
 
 pub fn open(wanted: Recipe) {
   replace_candy(it => it = wanted)
-  @picked = recipe.last_rod(@stages)
+  choose(recipe.last_rod(@stages))
 }

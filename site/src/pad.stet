@@ -3,7 +3,7 @@ import widgets/toasts
 import ./kitchen
 import ./rules/drawing { Cell, Rope, Thickness, bends_between, is_on_pad, max_bends, nearest_cell }
 import ./rules/flavor { Flavor }
-import ./rules/letter { Letter }
+import ./rules/lineup { Tag }
 import ./shapes/point { Point }
 
 // A move of fewer cells than this is just a shaky hand.
@@ -12,7 +12,7 @@ pub const least_move = 4.0
 pub type Tool = lay | lift
 
 // Here and below, a position is in cells, and may be far off the pad.
-data Stroke { pointer: Int, rod: Letter, position: Point, rope: Rope }
+data Stroke { pointer: Int, rod: Tag, position: Point, rope: Rope }
 
 pub var tool = Tool.lay
 pub var rope_flavor = Flavor.blueberry
@@ -23,7 +23,7 @@ var stroke: Stroke? = none
 
 // What the unfinished stroke would add to the chosen rod's drawing. It stays with the rod that it
 // was begun on.
-pub live fresh_ropes: List<Rope> = if @stroke is some(held) and held.rod == kitchen.chosen {
+pub live fresh_ropes: List<Rope> = if @stroke is some(held) and held.rod == kitchen.chosen_tag {
   with_mirror_image(held.rope)
 } else {
   []
@@ -55,7 +55,7 @@ pub fn press(pointer: Int, position: Point) {
   match @tool {
     :lay => @stroke = Stroke {
       pointer,
-      rod: kitchen.chosen,
+      rod: kitchen.chosen_tag,
       position,
       rope: Rope { flavor: @rope_flavor, thickness: @thickness, path: [cell] },
     }

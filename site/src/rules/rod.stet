@@ -36,6 +36,7 @@ pub type Refusal =
   | tray_full
   | too_cold
   | gone(Letter)
+  | removed
   | used_up(Letter)
   | left_too_thick(Letter)
 
@@ -51,6 +52,7 @@ pub fn Refusal.message(self) -> Text {
     :tray_full => "There isn't room on the tray for that many."
     :too_cold => "The sugar has set. Undo a step, or start a fresh rod."
     :gone(named) => "Rod {named.label} is gone from this recipe."
+    :removed => "That rod is gone from this recipe."
     :used_up(named) => "Rod {named.label} is used up. You can still draw on it."
     :left_too_thick(named) =>
       "That would leave rod {named.label} too thick to handle. Roll it thinner first."

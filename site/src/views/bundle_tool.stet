@@ -1,5 +1,6 @@
 import browser
 import icons { Icon }
+import widgets/toasts
 import extra/sortable { Sortable }
 import ../arrangement { Center, Seat }
 import ../hands
@@ -11,6 +12,8 @@ import ../rules/bundle { Piece, Pose }
 import ../words
 import ./swatches { Drop, Swatches }
 
+const removed_piece = "A piece is from a rod that's gone. Take it out of the bundle first."
+
 pub view BundleTool() {
   <div class="ring">
     <Preview/>
@@ -19,7 +22,7 @@ pub view BundleTool() {
       <Sortable
         items={arrangement.seats}
         id={seat => seat.id}
-        name={seat => words.piece(seat.piece, arrangement.names_rods)}
+        name={seat => name_of(seat)}
         label="The bundle's pieces"
         flow={:across}
         class="seats"
@@ -54,18 +57,31 @@ pub view BundleTool() {
     <button
       class="primary"
       aria-describedby="forecast"
-      on.click={hands.work(:bundle(arrangement.placed))}
+      on.click={squeeze()}
     >
       "Squeeze together"
     </button>
-    <p id="forecast" role="status">{hands.forecast(:bundle(arrangement.placed))}</p>
+    <p id="forecast" role="status">
+      if arrangement.placed is some(placed) { {hands.forecast(:bundle(placed))} } else { {removed_piece} }
+    </p>
   </div>
+}
+
+fn squeeze() {
+  hands.work(:bundle(arrangement.placed else return toasts.show(removed_piece)))
+}
+
+fn name_of(seat: Seat) -> Text {
+  words.piece(arrangement.piece_in(seat) else return "Gone", arrangement.names_rods)
 }
 
 fn label_of(choice: Center) -> Text {
   match choice {
     :rope => "A plain rope"
-    :cut(named) => if arrangement.names_rods { "Rod {named.label}" } else { "A copy" }
+    :cut(source) => {
+      named = kitchen.tags.letter(source) else return "A rod that's gone"
+      if arrangement.names_rods { "Rod {named.label}" } else { "A copy" }
+    }
     :nothing => "Nothing"
   }
 }
@@ -76,14 +92,16 @@ fn choose_center(label: Str) {
 }
 
 view Preview() {
-  live cut = kitchen.current.face_of_bundle(kitchen.chosen, arrangement.placed)
+  live cut = arrangement.placed.map(it => kitchen.current.face_of_bundle(kitchen.chosen, it))
 
   task paint {
     restart on @cut, arrangement.has_gone_rod, prints.rested_edition
 
     await next_draw()
     pen = fresh_pen(document.element("canvas#preview"), diagram.size) else return
-    if not arrangement.has_gone_rod { diagram.paint_bundle(pen, @cut, arrangement.seats.size) }
+    if @cut is some(cut) and not arrangement.has_gone_rod {
+      diagram.paint_bundle(pen, cut, arrangement.seats.size)
+    }
   }
 
   <canvas
@@ -91,7 +109,13 @@ view Preview() {
     width="280"
     height="280"
     role="img"
-    aria-label="A preview of {words.ring(arrangement.placed, arrangement.names_rods)}"
+    aria-label={
+      if arrangement.placed is some(placed) {
+        "A preview of {words.ring(placed, arrangement.names_rods)}"
+      } else {
+        "No preview"
+      }
+    }
   ></canvas>
 }
 
@@ -100,8 +124,12 @@ view Chip(seat: Seat) {
 
   <span class="seat">
     <b>"{@number}"</b>
-    <Symbol piece={seat.piece}/>
-    if arrangement.names_rods and seat.piece is :cut(named, _) { <i>{named.label}</i> }
+    if arrangement.piece_in(seat) is some(piece) {
+      <Symbol piece={piece}/>
+      if arrangement.names_rods and piece is :cut(named, _) { <i>{named.label}</i> }
+    } else {
+      <i>{name_of(seat)}</i>
+    }
     <button
       class="plain"
       aria-label="Remove piece {@number}"

@@ -160,3 +160,37 @@ test "a stroke stays with the rod that it was begun on" {
   tab.pointer_up()
   expect rope_counts(tab) == [1, 0]
 }
+
+const trio: List<Drawing> = pair + [Drawing { filler: :grape }]
+
+test "the chosen rod stays chosen when Undo or Redo moves its letter" {
+  set_time_limit(120s)
+  tab = open_with(Recipe { drawings: trio })
+  for button in ["Remove this rod", "Rod B", "Rod A", "Undo"] { tab.click(button) }
+  expect chosen_rod(tab) == "Rod B" and flavor_at(tab, "#face", 50.0, 50.0) == :mint
+  tab.click("Redo")
+  expect chosen_rod(tab) == "Rod A" and flavor_at(tab, "#face", 50.0, 50.0) == :mint
+}
+
+test "a stroke follows its rod to a new letter" {
+  tab = open_with(Recipe { drawings: trio })
+  for button in ["Remove this rod", "Rod B"] { tab.click(button) }
+  point(tab, "#pad", 50.0, 50.0)
+  tab.pointer_down()
+  tab.press("ctrl+z")
+  tab.pointer_up()
+  expect rope_counts(tab) == [0, 0, 1]
+}
+
+test "a stroke or a rub whose rod is removed isn't given to the rod that takes its letter" {
+  set_time_limit(120s)
+  tab = open_with(Recipe { drawings: trio })
+  canvas = each("#pad", "#rod")
+  point(tab, canvas, 30.0, 50.0)
+  tab.pointer_down()
+  point(tab, canvas, 70.0, 50.0)
+  tab.press_in("Remove this rod", "enter")
+  tab.pointer_up()
+  expect saved_in(tab) == Recipe { drawings: trio[1..] }
+  expect tab.has_text(css(".toast"), "That rod is gone from this recipe.")
+}
