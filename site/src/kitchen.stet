@@ -19,9 +19,23 @@ import ./rules/thumbnail
 pub var tags = Lineup()
 var history = undo.History<(Recipe, Lineup)>.new(max_steps: 100)
 
-// Undo would erase what another tab has done, so its changes clear the history.
 live saved =
-  storage.slot("recipe", Example.strawberry.recipe(), on.outside_change: @history.clear())
+  storage.slot("recipe", Example.strawberry.recipe(), on.outside_change: follow_other_tab())
+
+// The recipe that `tags` is about.
+var tagged = copy @saved.value
+
+// Undo would erase what another tab has done, so its changes clear the history.
+fn follow_other_tab() {
+  @history.clear()
+  @tags.catch_up(@tagged, @saved.value)
+  @tagged = copy @saved.value
+}
+
+fn save(made: Recipe) {
+  @saved.set(made)
+  @tagged = made
+}
 
 pub live drawings = @saved.value.drawings
 pub live moves = @saved.value.moves
@@ -46,7 +60,9 @@ var picked = Pick { tag: @tags.tag(recipe.last_rod(@stages)), letter: recipe.las
 
 // The rod that the pad and the tools act on. If the one that was picked is gone, it's the one that
 // took its letter, or else the last.
-pub live chosen = Letter.all[min(Int(@tags.letter(@picked.tag) else @picked.letter), @drawings.size - 1)]
+pub live chosen =
+  Letter.all[min(Int(@tags.letter(@picked.tag) else @picked.letter), @drawings.size - 1)]
+
 pub live chosen_tag = @tags.tag(@chosen)
 pub live design = @drawings[Int(@chosen)]
 pub live rod = @current.rod(@chosen)
@@ -78,7 +94,7 @@ fn change<E>(make_change: fn(edit Recipe) fails E) fails E {
   make_change(edit changed)
   if changed == @saved.value { return }
   @history.record((@saved.value, @tags))
-  @saved.set(changed)
+  save(changed)
 }
 
 // A change that takes the place of the candy, which goes to the earlier ones.
@@ -108,7 +124,7 @@ pub fn redo_change() {
 }
 
 fn restore(made: Recipe, its_tags: Lineup) {
-  @saved.set(made)
+  save(made)
   @tags = its_tags
 }
 
@@ -139,28 +155,34 @@ pub fn lay_ropes(meant: Tag, ropes: [Rope]) -> Bool {
 }
 
 pub fn lift_rope(cell: Cell) {
-  meant = copy @chosen
-  change(it => it.redraw(meant, drawn => {
+  meant = copy @chosen_tag
+  change(it => it.redraw(@tags.letter(meant) else return, drawn => {
     if drawn.rope_at(cell) is some(position) { _ = drawn.ropes.remove(position) }
   }))
 }
 
 pub fn clear_pad() {
-  meant = copy @chosen
-  replace_candy(it => it.redraw(meant, drawn => drawn.ropes.clear()))
+  meant = copy @chosen_tag
+  replace_candy(it => it.redraw(@tags.letter(meant) else return, drawn => drawn.ropes.clear()))
 }
 
 pub fn set_filler(filler: Flavor) {
-  meant = copy @chosen
-  change(it => it.redraw(meant, drawn => drawn.filler = filler))
+  meant = copy @chosen_tag
+  change(it => it.redraw(@tags.letter(meant) else return, drawn => drawn.filler = filler))
 }
 
 // These two fail with the reason if the step can't be taken.
 pub fn try_move(move: Move) -> Outcome { recipe.try_move(@start, @stages, move) }
 
 pub fn take_step(step: Step) {
-  move = Move { rod: @chosen, step }
-  change(it => it.moves = try_move(move).moves)
+  (move, seen) = (Move { rod: @chosen, step }, copy @tags)
+  change(it => {
+    if Letter.all.any(named => move.uses(named) and @tags.tag(named) != seen.tag(named)) {
+      fail Refusal.rods_changed
+    }
+
+    it.moves = try_move(move).moves
+  })
 }
 
 // Drops all but the first `count` steps, whichever rods they're on.

@@ -1,7 +1,10 @@
 // Which rod is which. Removing a rod moves the letters of those after it, so whatever has to stay
 // with a rod, such as a piece in the Bundle tool, holds its tag in place of its letter. Tags aren't
 // saved.
+import ./batch { Step }
+import ./drawing { Drawing }
 import ./letter { Letter }
+import ./recipe { Recipe }
 
 pub type Tag { number: Int }
 
@@ -21,4 +24,37 @@ pub fn Lineup.remove(edit self, removed: Letter) {
   _ = @numbers.remove(Int(removed))
   @numbers.push(@next)
   @next += 1
+}
+
+// Another tab doesn't say what it did, so this works it out from the recipes before and after. A
+// rod is known by its looks. If one has changed, it's taken to be the same rod only if there's no
+// sign that letters have moved.
+pub fn Lineup.catch_up(edit self, before: Recipe, after: Recipe) {
+  (was, now) = (looks_of(before), looks_of(after))
+  var displaced = List.filled_by(was.size, i => i).filter(i => now.get(i) != was[i])
+  var numbers = List.filled_by(Letter.all.size, i => @next + i), have_moved = now.size < was.size
+  for i, seen in now {
+    if was.get(i) == seen {
+      numbers[i] = @numbers[i]
+    } else if displaced.find_where(it => was[it] == seen) is some(found) {
+      numbers[i] = @numbers[displaced.remove(found)]
+      have_moved = true
+    }
+  }
+
+  if not have_moved { return }
+  @numbers = numbers
+  @next += Letter.all.size
+}
+
+// A bundle is none here, since the letters in it may have moved.
+data Looks { drawing: Drawing, steps: List<Step?> }
+
+fn looks_of(made: Recipe) -> List<Looks> {
+  List.filled_by(made.drawings.size, i => Looks {
+    drawing: made.drawings[i],
+    steps: made.moves
+      .filter(move => Int(move.rod) == i)
+      .map(move => if move.step is :bundle(_) { none } else { some(move.step) }),
+  })
 }

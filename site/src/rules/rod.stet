@@ -37,6 +37,7 @@ pub type Refusal =
   | too_cold
   | gone(Letter)
   | removed
+  | rods_changed
   | used_up(Letter)
   | left_too_thick(Letter)
 
@@ -53,6 +54,7 @@ pub fn Refusal.message(self) -> Text {
     :too_cold => "The sugar has set. Undo a step, or start a fresh rod."
     :gone(named) => "Rod {named.label} is gone from this recipe."
     :removed => "That rod is gone from this recipe."
+    :rods_changed => "Another tab has changed the rods. Check them, and try again."
     :used_up(named) => "Rod {named.label} is used up. You can still draw on it."
     :left_too_thick(named) =>
       "That would leave rod {named.label} too thick to handle. Roll it thinner first."

@@ -1,8 +1,8 @@
 import json
-import test_tabs { BrowserTab, css }
+import test_tabs { BrowserTab, css, open_tab }
 import ../helpers {
-  choose_earlier, chosen_rod, drag, earlier_candies, flavor_at, make_the_pair, measures, open_with,
-  point, saved_in, use_tool,
+  arrange, choose_earlier, chosen_rod, drag, earlier_candies, flavor_at, make_the_pair, measures,
+  open_with, point, saved_in, use_tool,
 }
 import ../rules/batch { Step }
 import ../rules/drawing { Cell, Drawing, Rope }
@@ -193,4 +193,77 @@ test "a stroke or a rub whose rod is removed isn't given to the rod that takes i
   tab.pointer_up()
   expect saved_in(tab) == Recipe { drawings: trio[1..] }
   expect tab.has_text(css(".toast"), "That rod is gone from this recipe.")
+}
+
+fn dotted(filler: Flavor) -> Drawing {
+  Drawing {
+    ropes: [Rope { flavor: :lime, thickness: :jumbo, path: [Cell { x: 199, y: 199 }] }],
+    filler,
+  }
+}
+
+// This tab has B chosen, and has missed the save in which another tab removed a rod.
+fn open_behind(fillers_left: [Flavor]) -> BrowserTab {
+  tab = open_with(Recipe { drawings: [Flavor.cherry, :mint, :grape].map(dotted) })
+  tab.click("Rod B")
+  tab.store(
+    :local,
+    "recipe",
+    json.encode(Recipe { drawings: fillers_left.map(dotted) }),
+    is_heard: false,
+  )
+  tab
+}
+
+test "what's meant for a rod that another tab has removed isn't done to the one with its letter" {
+  set_time_limit(120s)
+  tab = open_behind([:cherry, :grape])
+  match each(
+    "Filler: Lemon",
+    "Clear the pad",
+    "Twice as long",
+    "Remove this rod",
+    "Fine",
+    "Lift a rope",
+  ) {
+    "Fine" => drag(tab, "#pad", [(50.0, 50.0)])
+    "Lift a rope" => {
+      tab.click("Lift a rope")
+      drag(tab, "#pad", [(50.0, 50.0)])
+    }
+    button => tab.click(button)
+  }
+
+  expect saved_in(tab) == Recipe { drawings: [dotted(:cherry), dotted(:grape)] }
+}
+
+test "a tab that's behind removes the rod that it showed, whatever its letter is now" {
+  tab = open_behind([:mint, :grape])
+  tab.click("Remove this rod")
+  expect saved_in(tab) == Recipe { drawings: [dotted(:grape)] }
+}
+
+test "a tab that's behind refuses a bundle with a piece whose letter has moved, and says why" {
+  set_time_limit(120s)
+  tab = open_with(Recipe { drawings: [Flavor.cherry, :mint, :grape].map(dotted) })
+  newer = Recipe { drawings: [dotted(:cherry), dotted(:grape), Drawing {}] }
+  arrange(tab, "A, C, A", "Nothing")
+  tab.store(:local, "recipe", json.encode(newer), is_heard: false)
+  tab.click("Squeeze together")
+  expect tab.has_text(css(".toast"), "Another tab has changed the rods.") and saved_in(tab) == newer
+  tab.click("Squeeze together")
+  expect saved_in(tab).moves == moves_on(:a, [bundle_of("ABA")])
+}
+
+test "another tab's choice and pieces follow their rods through a removal and its Undo" {
+  set_time_limit(120s)
+  tab = open_with(Recipe { drawings: trio })
+  other = open_tab("/")
+  other.set_frame_rate(5)
+  other.click("Rod B")
+  arrange(other, "B, C, B", "Nothing")
+  tab.click("Remove this rod")
+  expect chosen_rod(other) == "Rod A" and other.texts(css(".seat i")) == ["A", "B", "A"]
+  tab.click("Undo")
+  expect chosen_rod(other) == "Rod B" and other.texts(css(".seat i")) == ["B", "C", "B"]
 }
