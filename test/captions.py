@@ -142,3 +142,13 @@ with open_site() as (tab, address):
         expect_whole_measures_in(captions)
         expect_to_fit(captions)
         assert words_in(captions) == words_on_page(), words_in(captions)
+
+    steps = [("a", 240, 6), ("b", 480, 6), ("c", 240, 1)]
+    moves = [{"rod": rod, "step": it} for rod, long, cut in steps for it in [{"roll": long}, {"slice": cut}]]
+    open_with({"stet_version": 2, "drawings": [{"filler": it} for it in ["cherry", "mint", "grape"]], "moves": moves})
+    tab.run("document.querySelectorAll('.rods [role=tab]')[1].click()")
+    tab.click("Remove this rod")
+    words = words_in(saved_captions())
+    titles = [" ".join(title.split()[1:]) for title, _ in words]
+    assert titles == ["Draw A", "Draw B", "Roll A", "Slice A", "Roll B", "Slice B"], words
+    assert words == words_on_page() and words[1][1] == "0 ropes, packed in grape", words

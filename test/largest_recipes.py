@@ -1,17 +1,9 @@
 #!/usr/bin/env -S python3 -B
 """Nothing may freeze the page for long, even with the fullest pad or the longest recipe."""
 from lib.chromium import open_site
-
-# This is the page's processor time, which doesn't depend on what else is running. It leaves room
-# for a slower machine.
-MOST_SECONDS = 20
+from lib.load import expect_to_be_quick, scribble
 
 ENTRIES = "document.querySelectorAll('.candies button')"
-
-
-def scribble(number):
-    path = [{"x": 40 + abs(i * 8 % 640 - 320), "y": 50 + (i // 2 + number) % 300} for i in range(600)]
-    return {"flavor": ["cherry", "mint", "grape"][number % 3], "thickness": "jumbo", "path": path}
 
 
 def tangle(number):
@@ -36,21 +28,6 @@ def nested_rods(ropes):
         ring = [{"cut": [letter, "mirrored"]} for letter in rest]
         moves.append({"rod": rod, "step": {"roll": int(rest)} if rest.isdigit() else {"bundle": {"ring": ring}}})
     return {"stet_version": 2, "drawings": [{"ropes": ropes}] * 6, "moves": moves}
-
-
-def busy_seconds():
-    metrics = tab.call("Performance.getMetrics")["metrics"]
-    return next(metric["value"] for metric in metrics if metric["name"] == "ThreadTime")
-
-
-def expect_to_be_quick(name, act, ropes):
-    start = busy_seconds()
-    act()
-    tab.wait_for_paint()
-    seconds = busy_seconds() - start
-    print(f"{name}: {seconds:.1f} s")
-    assert 0 <= seconds < MOST_SECONDS, f"{name} took {seconds:.0f} s"
-    assert len(tab.saved_ropes()) == ropes
 
 
 def press_middle():
@@ -89,27 +66,27 @@ with open_site() as (tab, address):
         steps += [{"wrap": {"flavor": flavor, "stripe": "vanilla"}}, {"slice": 8}]
     open_with({"steps": steps})
     assert tab.run("document.querySelectorAll('.diagram li').length") == 30
-    expect_to_be_quick("A stroke through 112 sweets", draw_slowly, ropes=1)
+    expect_to_be_quick(tab, "A stroke through 112 sweets", draw_slowly, ropes=1)
 
     open_with({"drawing": {"ropes": [scribble(i) for i in range(149)]}})
-    expect_to_be_quick("A stroke on a full pad", draw_slowly, ropes=150)
-    expect_to_be_quick("Undo", lambda: tab.click("Undo"), ropes=149)
-    expect_to_be_quick("A new filler", lambda: tab.click("Filler: Lime"), ropes=149)
+    expect_to_be_quick(tab, "A stroke on a full pad", draw_slowly, ropes=150)
+    expect_to_be_quick(tab, "Undo", lambda: tab.click("Undo"), ropes=149)
+    expect_to_be_quick(tab, "A new filler", lambda: tab.click("Filler: Lime"), ropes=149)
     tab.click("Lift a rope")
-    expect_to_be_quick("Lifting a rope", press_middle, ropes=148)
+    expect_to_be_quick(tab, "Lifting a rope", press_middle, ropes=148)
 
     open_with(nested_rods([tangle(0)] * 24))
     assert tab.run("document.querySelectorAll('.diagram li').length") == 36
-    expect_to_be_quick("A stroke through six nested rods", draw_slowly, ropes=145)
+    expect_to_be_quick(tab, "A stroke through six nested rods", draw_slowly, ropes=145)
     choose_a = "document.querySelector('.rods [role=tab]').click()"
-    expect_to_be_quick("Choosing another of them", lambda: tab.run(choose_a), ropes=145)
+    expect_to_be_quick(tab, "Choosing another of them", lambda: tab.run(choose_a), ropes=145)
 
     # Together, these are several times what a browser keeps as text.
     tab.click("Earlier candies")
     for number in range(20):
         tab.save_recipe({"drawing": {"ropes": [tangle(number)] * 150}})
-        expect_to_be_quick(f"Keeping candy {number + 1}", lambda: replace_and_wait(number + 1), ropes=0)
+        expect_to_be_quick(tab, f"Keeping candy {number + 1}", lambda: replace_and_wait(number + 1), ropes=0)
     tab.visit(address)
-    expect_to_be_quick("Opening a full list after a reload", open_full_list, ropes=0)
-    expect_to_be_quick("Choosing the oldest", lambda: tab.run(f"{ENTRIES}[19].click()"), ropes=150)
+    expect_to_be_quick(tab, "Opening a full list after a reload", open_full_list, ropes=0)
+    expect_to_be_quick(tab, "Choosing the oldest", lambda: tab.run(f"{ENTRIES}[19].click()"), ropes=150)
     assert tab.saved_ropes() == [tangle(0)] * 150

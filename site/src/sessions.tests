@@ -105,6 +105,38 @@ test "so it does after a session that goes back and forth among several rods" {
   expect_to_look_as_if_opened_afresh(tab, "fresh")
 }
 
+fn figures_shown(tab: BrowserTab) -> List<Text> {
+  tab.texts(css(".diagram li, .tray-panel p")) + sugar_table(tab)
+}
+
+test "in any session, a removal is refused and changes nothing, or else Undo takes it back exactly" {
+  set_time_limit(480s)
+  var dice = random.new(1), removed = 0, refused = 0
+  tab = open_with(Example.flower.recipe())
+  for round in 0..6 {
+    for button in ["Add a rod", "Roll", "Half as wide"] { click_if_enabled(tab, button) }
+    for _ in 0..2 { make_a_move(tab, edit dice) }
+    before = saved_in(tab)
+    tab.click(css(".rods [role=tab]:nth-child({(round + 1) % before.drawings.size + 1})"))
+    (shown, chosen, listed) = (figures_shown(tab), chosen_rod(tab), earlier_candies(tab))
+    tab.click("Remove this rod")
+    if saved_in(tab) == before {
+      refused += 1
+      expect tab.count(css(".toast"), showing: "can't be removed") > 0
+      expect (figures_shown(tab), chosen_rod(tab), earlier_candies(tab)) == (shown, chosen, listed)
+      continue
+    }
+
+    removed += 1
+    expect_to_look_as_if_opened_afresh(tab, "fresh {round}")
+    tab.click("Undo")
+    expect saved_in(tab) == before and (figures_shown(tab), chosen_rod(tab)) == (shown, chosen)
+    tab.click("Redo")
+  }
+
+  expect removed >= 2 and refused >= 1
+}
+
 fn click_if_enabled(tab: BrowserTab, button: Str) {
   if tab.is_enabled(button) { tab.click(button) }
 }
