@@ -10,6 +10,14 @@ pub type Tag { number: Int }
 
 // Every letter has a tag, even one that has no rod just now.
 pub type Lineup { numbers: List<Int>, next: Int }
+  claim @numbers.size == Letter.all.size and @numbers.all(it => it < @next)
+  claim are_distinct(@numbers)
+
+spec fn are_distinct(numbers: [Int]) -> Bool {
+  every later in 0..numbers.size {
+    every earlier in 0..later { numbers[earlier] != numbers[later] }
+  }
+}
 
 pub fn Lineup.new() -> Lineup {
   Lineup { numbers: List.filled_by(Letter.all.size, i => i), next: Letter.all.size }
@@ -21,6 +29,17 @@ pub fn Lineup.tag(self, named: Letter) -> Tag { Tag { number: @numbers[Int(named
 pub fn Lineup.letter(self, wanted: Tag) -> Letter? { Letter.all[try @numbers.find(wanted.number)] }
 
 pub fn Lineup.remove(edit self, removed: Letter) {
+  // Its tag goes to no other rod, and the others' tags move with them.
+  claim every named: Letter {
+    now = @letter((old self).tag(named))
+    if named == removed {
+      now is none
+    } else {
+      now is some(moved)
+        and Int(moved) == Int(named) - (if Int(named) > Int(removed) { 1 } else { 0 })
+    }
+  }
+
   _ = @numbers.remove(Int(removed))
   @numbers.push(@next)
   @next += 1
@@ -31,15 +50,19 @@ pub fn Lineup.remove(edit self, removed: Letter) {
 // sign that letters have moved.
 pub fn Lineup.catch_up(edit self, before: Recipe, after: Recipe) {
   (was, now) = (looks_of(before), looks_of(after))
-  var displaced = List.filled_by(was.size, i => i).filter(i => now.get(i) != was[i])
   var numbers = List.filled_by(Letter.all.size, i => @next + i), have_moved = now.size < was.size
   for i, seen in now {
-    if was.get(i) == seen {
-      numbers[i] = @numbers[i]
-    } else if displaced.find_where(it => was[it] == seen) is some(found) {
-      numbers[i] = @numbers[displaced.remove(found)]
-      have_moved = true
-    }
+    invariant numbers.size == Letter.all.size and are_distinct(numbers)
+    invariant numbers.all(it => it < @next + Letter.all.size)
+
+    // A rod that's still under its own letter hasn't moved to another, however alike they look.
+    source = List.filled_by(was.size, it => it).first_where(it => {
+      could_be = if was.get(i) == seen { it == i } else { now.get(it) != seen }
+      could_be and was[it] == seen and not numbers.has(@numbers[it])
+    }) else continue
+
+    numbers[i] = @numbers[source]
+    if source != i { have_moved = true }
   }
 
   if not have_moved { return }

@@ -37,3 +37,7 @@ test "rods with the same drawing are told apart by their steps" {
   before = rods("pp", moves: moves_on(:a, [first]) + moves_on(:b, [second, bundle_of("BBB")]))
   expect traced(before, rods("p", moves: moves_on(:a, [second, bundle_of("AAA")]))) == "-A"
 }
+
+test "drawing on one of two blank rods moves neither" {
+  expect traced(rods("pp"), rods("qp")) == "AB" and traced(rods("pp"), rods("pq")) == "AB"
+}

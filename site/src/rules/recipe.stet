@@ -79,6 +79,13 @@ pub fn follow(start: Batch, moves: [Move]) -> List<Stage> {
 pub fn start_of(pads: [Sugar], moves: [Move]) -> Batch {
   claim result.gauge() == first_gauge(pads.map(it => it.weight()), moves)
 
+  // No step that could be taken with whole pads is lost.
+  claim every i in 0..moves.size {
+    if rulebook.fresh(pads.map(it => it.weight())).takes_at(moves, i) {
+      result.gauge().takes_at(moves, i)
+    }
+  }
+
   (whole, exact) = (Batch(pads), Batch(pads.map(one_kilogram_of)))
   taken = which_taken(exact, moves)
   if taken.all(it => it) { return exact }
@@ -90,7 +97,7 @@ pub fn start_of(pads: [Sugar], moves: [Move]) -> Batch {
   exact
 }
 
-spec fn first_gauge(weights: [Int], moves: [Move]) -> Gauge {
+pub spec fn first_gauge(weights: [Int], moves: [Move]) -> Gauge {
   (whole, exact) = (rulebook.fresh(weights), rulebook.fresh(weights.map(_ => 1_000_000)))
   would_cost_a_step = any i in 0..moves.size {
     whole.takes_at(moves, i) and not exact.takes_at(moves, i)

@@ -2,7 +2,7 @@
 import ./batch { Move }
 import ./bundle { Bundle, Piece }
 import ./letter { Letter }
-import ./recipe { Recipe }
+import ./recipe { Recipe, first_gauge }
 import ./sugar { Sugar }
 
 // Why a rod can't be removed. `figure` is a step's number in the diagram, and `rod` is its rod.
@@ -25,6 +25,36 @@ pub fn Obstacle.message(self, removed: Letter) -> Text {
 // can't be taken, so none of them can come to life on a rod that it wasn't meant for.
 pub fn remove_rod(edit made: Recipe, pads: [Sugar], removed: Letter) {
   require pads.size == made.drawings.size and Int(removed) < pads.size
+  claim if fails { identical(made, old made) }
+
+  // The other rods keep their drawings and their steps, in order, and each step and piece stays
+  // with its own rod.
+  spec weights = pads.map(it => it.weight())
+  spec others =
+    first_gauge(weights, old made.moves).takes(old made.moves).filter(it => it.rod != removed)
+  claim if succeeds {
+    made.drawings.size == old made.drawings.size - 1
+      and every i, drawn in made.drawings { drawn == (old made.drawings)[was_at(i, removed)] }
+  }
+
+  claim if succeeds {
+    made.moves.size == others.size
+      and every i, move in made.moves { is_same_move(move, others[i], removed) }
+  }
+
+  // It's refused just if it's the only rod, or another's bundle has a piece of it, or one of those
+  // steps couldn't be taken without it.
+  spec due = others.map(it => relettered(it, removed))
+  spec left = weights[..Int(removed)] + weights[Int(removed) + 1..]
+  claim succeeds
+    == (pads.size > 1
+      and others.all(it => not it.uses(removed))
+      and every i in 0..due.size { first_gauge(left, due).takes_at(due, i) })
+
+  // No step is left in the recipe that can't be taken.
+  claim if succeeds {
+    every i in 0..made.moves.size { first_gauge(left, made.moves).takes_at(made.moves, i) }
+  }
 
   if pads.size == 1 { fail Obstacle.only_rod }
   taken = recipe.follow(recipe.start_of(pads, made.moves), made.moves).map(stage => stage.move)
@@ -33,7 +63,11 @@ pub fn remove_rod(edit made: Recipe, pads: [Sugar], removed: Letter) {
   }
 
   moves = taken.filter(move => move.rod != removed).map(move => relettered(move, removed))
-  start = recipe.start_of(without(pads, removed), moves)
+  prove moves == due
+  rest = without(pads, removed)
+  prove rest.map(it => it.weight()) == left
+  start = recipe.start_of(rest, moves)
+  prove start.gauge() == first_gauge(left, due)
   if recipe.which_taken(start, moves).find(false) is some(lost) {
     position = List.filled_by(taken.size, i => i).filter(i => taken[i].rod != removed)[lost]
     fail Obstacle.costs_a_step(pads.size + position + 1, taken[position].rod)
@@ -51,6 +85,8 @@ fn moved_up(named: Letter, removed: Letter) -> Letter {
 }
 
 fn relettered(move: Move, removed: Letter) -> Move {
+  claim move.uses(removed) or is_same_move(result, move, removed)
+
   rod = moved_up(move.rod, removed)
   :bundle(placed) = move.step else return Move { ..move, rod }
   ring = placed.ring.map(piece => relettered_piece(piece, removed))
@@ -60,4 +96,26 @@ fn relettered(move: Move, removed: Letter) -> Move {
 
 fn relettered_piece(piece: Piece, removed: Letter) -> Piece {
   if piece is :cut(source, pose) { :cut(moved_up(source, removed), pose) } else { piece }
+}
+
+// Where the rod that's now at this position was before the removal.
+spec fn was_at(position: Int, removed: Letter) -> Int {
+  if position < Int(removed) { position } else { position + 1 }
+}
+
+spec fn is_same_move(now: Move, was: Move, removed: Letter) -> Bool {
+  Int(was.rod) == was_at(Int(now.rod), removed) and match (now.step, was.step) {
+    (:bundle(placed), :bundle(earlier)) => placed.ring.size == earlier.ring.size
+      and is_same_piece(placed.center, earlier.center, removed)
+      and every i, piece in placed.ring { is_same_piece(piece, earlier.ring[i], removed) }
+    else => now.step == was.step
+  }
+}
+
+spec fn is_same_piece(now: Piece?, was: Piece?, removed: Letter) -> Bool {
+  match (now, was) {
+    (some(:cut(source, pose)), some(:cut(old_source, old_pose))) =>
+      Int(old_source) == was_at(Int(source), removed) and pose == old_pose
+    else => now == was
+  }
 }

@@ -1,7 +1,7 @@
 import browser
 import icons { Icon }
-import widgets/toasts
 import extra/sortable { Sortable }
+import widgets/toasts
 import ../arrangement { Center, Seat }
 import ../hands
 import ../kitchen
@@ -54,15 +54,15 @@ pub view BundleTool() {
         for label in arrangement.centers.map(label_of) { <option value={label}>{label}</option> }
       </select>
     </label>
-    <button
-      class="primary"
-      aria-describedby="forecast"
-      on.click={squeeze()}
-    >
+    <button class="primary" aria-describedby="forecast" on.click={squeeze()}>
       "Squeeze together"
     </button>
     <p id="forecast" role="status">
-      if arrangement.placed is some(placed) { {hands.forecast(:bundle(placed))} } else { {removed_piece} }
+      if arrangement.placed is some(placed) {
+        {hands.forecast(:bundle(placed))}
+      } else {
+        {removed_piece}
+      }
     </p>
   </div>
 }
