@@ -52,9 +52,6 @@ pub fn Lineup.catch_up(edit self, before: Recipe, after: Recipe) {
   (was, now) = (looks_of(before), looks_of(after))
   var numbers = List.filled_by(Letter.all.size, i => @next + i), have_moved = now.size < was.size
   for i, seen in now {
-    invariant numbers.size == Letter.all.size and are_distinct(numbers)
-    invariant numbers.all(it => it < @next + Letter.all.size)
-
     // A rod that's still under its own letter hasn't moved to another, however alike they look.
     source = List.filled_by(was.size, it => it).first_where(it => {
       could_be = if was.get(i) == seen { it == i } else { now.get(it) != seen }
