@@ -28,6 +28,7 @@ var tagged = copy @saved.value
 // Undo would erase what another tab has done, so its changes clear the history.
 fn follow_other_tab() {
   @history.clear()
+  choose(chosen_among(@tagged.drawings.size))
   @tags.catch_up(@tagged, @saved.value)
   @tagged = copy @saved.value
 }
@@ -60,13 +61,15 @@ var picked = Pick { tag: @tags.tag(recipe.last_rod(@stages)), letter: recipe.las
 
 // The rod that the pad and the tools act on. If the one that was picked is gone, it's the one that
 // took its letter, or else the last.
-pub live chosen =
-  Letter.all[min(Int(@tags.letter(@picked.tag) else @picked.letter), @drawings.size - 1)]
-
+pub live chosen = chosen_among(@drawings.size)
 pub live chosen_tag = @tags.tag(@chosen)
 pub live design = @drawings[Int(@chosen)]
 pub live rod = @current.rod(@chosen)
 pub live face = @current.face(@chosen)
+
+fn chosen_among(rods: Int) -> Letter {
+  Letter.all[min(Int(@tags.letter(@picked.tag) else @picked.letter), rods - 1)]
+}
 
 pub fn choose(named: Letter) { @picked = Pick { tag: @tags.tag(named), letter: named } }
 

@@ -267,3 +267,11 @@ test "another tab's choice and pieces follow their rods through a removal and it
   tab.click("Undo")
   expect chosen_rod(other) == "Rod B" and other.texts(css(".seat i")) == ["B", "C", "B"]
 }
+
+test "a rod that was chosen by taking a removed one's letter stays chosen when another tab moves it" {
+  set_time_limit(120s)
+  tab = open_with(Recipe { drawings: trio + [Drawing { filler: :lemon }] })
+  for button in ["Rod B", "Remove this rod"] { tab.click(button) }
+  tab.store(:local, "recipe", json.encode(Recipe { drawings: saved_in(tab).drawings[1..] }))
+  expect chosen_rod(tab) == "Rod A" and flavor_at(tab, "#face", 50.0, 50.0) == :grape
+}
