@@ -51,3 +51,38 @@ README.md gives the first four. The limits that you've already accepted aren't r
 5. **Should the pieces follow their rods when a removal is taken back from "Earlier candies"?** Arrange pieces of B (mint) and C (grape), remove B, and open the newest earlier candy. Mint is back, but its piece says "Gone", and the grape piece is now mint.
 6. **Should one rod have no name at all?** The ticket says that with one rod left, the page stops naming rods. The table's column still says "Rod A", and the rod's small picture says "A".
 7. **Should another tab's change empty this tab's Undo?** It does, even if it's just a new filler. Steps that were dropped by "Go back to here" are then lost, since they aren't in "Earlier candies". README.md doesn't say so.
+
+## 2027-01-09, a second review, of 90ca643
+
+Two more bugs, each in a single tab. Neither loses saved work. The code hasn't changed since the review above, and its findings aren't repeated.
+
+### What was tried
+
+The built page, in headless Chromium, mostly where the review above didn't look. Nothing was found in these:
+
+- The downloaded picture, of the first example, of 120 sweets, and of six rods with 34 figures, by eye.
+- The pixels of 238 cut faces, from random pinches, bundles, jackets and packings in two flavors, against the table. No share was out by more than 0.14% of the face.
+- Emulated touch on a phone's screen: a stroke, a rub, a second finger during a rub, dragging a piece, and removing a rod.
+- A browser that's killed just after a removal, one that blocks all storage, the site's data cleared under an open page, and Back to a page that missed another tab's changes.
+- About 2,800 random presses on the rods, the Bundle tool, Undo, Redo and the earlier candies. The page never broke, "Center" agreed with the preview's description, and the 39 bundles that were made were as foretold.
+- The warning about a candy that wasn't kept, under a flood of other messages, and whether "Remove this rod" slides under a pointer that has just pressed "Add a rod", at 21 widths.
+
+Not tried: other browsers, a real phone, a real GPU and a screen reader.
+
+### Bugs
+
+**1. After the browser's graphics restart, the page is blank, and "Save picture" saves sweets with nothing in them.**
+- Input: start Chromium with `--enable-gpu --use-gl=angle --use-angle=swiftshader --enable-unsafe-swiftshader --ignore-gpu-blocklist --enable-gpu-rasterization`, so that it draws canvases as it does with a GPU. Open the page on its first example, and send the DevTools command `Browser.crashGpuProcess`. That stands in for a reset of the graphics driver. Wait until the canvases have had `contextrestored`, and press "Save picture" and then "Twice as long".
+- Right: the pictures come back, and the saved one has the 26 strawberry sweets, as it does before the restart. README.md says that the page works everything out from the recipe, which is intact.
+- Seen: the pad, the cut face, the rod, the tray and the diagram are empty, and still are 20 seconds later. candy.png is downloaded with no warning, and has 26 clear outlines on the tray, and gray shapes for figures 2 to 11. The roll draws only the rod's shadow. A stroke on the pad brings everything back. Without those flags the page goes blank too, but the saved picture is right.
+
+**2. A piece of a rod that Undo took away is taken from the next rod that's added.**
+- Input: press "Start blank" and "Half as wide". Add B, with mint filler. Choose A, and add a piece of B in the Bundle tool. Press Undo twice, and the tool says "Rod B is gone from this recipe." Press "Add a rod", and give it grape filler. Choose A, and press "Squeeze together".
+- Right: the bundle is still refused. README.md says that "each piece keeps its rod", that a piece of a rod that's gone is refused, and that a change meant for such a rod "isn't made to another, even one that has taken its letter". It is refused if mint goes by "Remove this rod" in place of Undo.
+- Seen: the refusal goes away, and the bundle is made with 167 g of the grape rod, which was never placed in it.
+
+### For the owner to decide
+
+1. **Is a wait of over 20 seconds acceptable for the deepest recipes?** You accepted about 6 for ten nested bundles. On rod B, roll to 5 m and bundle three copies three times, and do all that four times. Roll to 5 m again, and then pinch and "Cut six" in each of six shapes. With no ropes at all, and no GPU, that took 23 seconds to open. Removing the blank rod A froze the page for 13, and Undo for 10.
+2. **Should Undo stop at 100 changes?** It does, and neither README.md nor the page says so. Steps that were dropped by "Go back to here" couldn't be had back after 101 changes of filler, and each stroke counts as a change too.
+3. **Should a rub stay with its rod, as a stroke does?** Make cherry, mint and grape rods, and remove B. Start rubbing the grape rod, press Ctrl+Z, and let go. The mint rod is rolled to 18.2 cm, and the grape one isn't.
