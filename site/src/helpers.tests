@@ -140,3 +140,17 @@ pub fn arrange(tab: BrowserTab, ring: Str, center: Str) {
 pub fn forecast(tab: BrowserTab) -> Text { tab.texts(css(".squeeze p")).join(" ") }
 
 pub fn sugar_table(tab: BrowserTab) -> List<Text> { tab.texts(css(".sugar-panel tr")) }
+
+pub fn press_each(tab: BrowserTab, buttons: Str) {
+  for button in buttons.split_text(", ") { tab.click(button) }
+}
+
+// The rod that each piece in the Bundle tool's ring names, if it names one.
+pub fn pieces(tab: BrowserTab) -> Text { tab.texts(css(".seat i")).join(", ") }
+
+// This dismisses them too, so that each is seen once.
+pub fn toasts_shown(tab: BrowserTab) -> List<Text> {
+  shown = tab.texts(css(".toast")).map(text => Text(text.replace("×", "").trim()))
+  for _ in shown { tab.press_in(css(".toast:first-child button"), "enter") }
+  shown
+}

@@ -1,0 +1,99 @@
+// Whole sessions in which one rod could be taken for another, whose figures were worked out by
+// hand.
+import test_tabs { BrowserTab, css }
+import ./helpers {
+  choose_earlier, drag, forecast, make_the_trio, measures, open_example, open_with, pieces,
+  press_each, remove_rod, toasts_shown,
+}
+import ./rules/examples { Example }
+import ./rules/recipe { Recipe }
+
+with test_tabs
+
+const six_of_a = "A preview of 6 of A, around lemon"
+const gone_piece = "A piece is from a rod that's gone. Take it out of the bundle first."
+const other_candy = "This is a different candy, so the Bundle tool has started over."
+
+fn preview(tab: BrowserTab) -> Text { tab.name_of(css("#preview")) }
+
+// Each rod's weight. It leaves the last rod chosen.
+fn weights(tab: BrowserTab) -> List<Text> {
+  List.filled_by(tab.count(css(".rods canvas")), i => {
+    tab.click(css(".rods [role=tab]:nth-child({i + 1})"))
+    tab.texts(css(".measures b"))[2]
+  })
+}
+
+// The seventh piece is of a mint rod, which Undo has taken away.
+fn open_with_undone_piece() -> BrowserTab {
+  tab = open_with(Recipe {})
+  press_each(tab, "Half as wide, Add a rod, Filler: Mint, Rod A, Bundle, Add: B, Undo, Undo")
+  tab
+}
+
+test "a piece of a rod that Undo took away isn't taken from the next rod that's added" {
+  set_time_limit(120s)
+  tab = open_with_undone_piece()
+  expect pieces(tab) == "Gone"
+  press_each(tab, "Add a rod, Filler: Grape, Rod A, Squeeze together")
+  expect pieces(tab) == "A, A, A, A, A, A, Gone" and forecast(tab) == gone_piece
+  expect toasts_shown(tab) == [gone_piece] and weights(tab) == ["1,000 g", "1,000 g"]
+  press_each(tab, "Rod A, Remove piece 7, Add: B, Squeeze together")
+  expect measures(tab) == "119 mm across, 8 cm long, 1,333 g"
+}
+
+test "that piece has its rod again after Redo" {
+  set_time_limit(120s)
+  tab = open_with_undone_piece()
+  press_each(tab, "Redo, Redo")
+  expect pieces(tab) == "A, A, A, A, A, A, B"
+  tab.click("Squeeze together")
+  expect weights(tab) == ["1,333 g", "833 g"]
+}
+
+fn open_with_pieces_of_the_trio() -> BrowserTab {
+  tab = open_with(Recipe {})
+  make_the_trio(tab)
+  press_each(tab, "Rod A, Half as wide, Bundle, Add: B, Add: C")
+  tab
+}
+
+test "opening an earlier candy starts the Bundle tool over, and says why" {
+  set_time_limit(120s)
+  tab = open_with_pieces_of_the_trio()
+  tab.click("Plain rope: Lime")
+  tab.type("Center", "Rod C")
+  remove_rod(tab, "Rod B")
+  choose_earlier(tab, 0)
+  expect preview(tab) == six_of_a and toasts_shown(tab) == [other_candy]
+  tab.click("Squeeze together")
+  expect measures(tab) == "111 mm across, 8 cm long, 1,167 g"
+  expect weights(tab) == ["1,167 g", "1,000 g", "1,000 g"]
+}
+
+test "a fresh rod or a cleared pad is the same candy, and leaves the pieces alone" {
+  set_time_limit(120s)
+  tab = open_with_pieces_of_the_trio()
+  drag(tab, "#pad", [(50.0, 50.0)])
+  for button in ["Fresh rod", "Clear the pad", "Undo", "Undo"] {
+    tab.click(button)
+    expect pieces(tab) == "A, A, A, A, A, A, B, C" and toasts_shown(tab) == []
+  }
+}
+
+test "an example that's already open leaves the pieces alone" {
+  set_time_limit(120s)
+  tab = open_with(Example.flower.recipe())
+  press_each(tab, "Bundle, Add: B")
+  arranged = preview(tab)
+  open_example(tab, Example.flower.label)
+  expect preview(tab) == arranged and toasts_shown(tab) == []
+}
+
+test "if no rod has been named for a piece, another candy leaves the Bundle tool as it is" {
+  set_time_limit(120s)
+  tab = open_with(Recipe {})
+  press_each(tab, "Bundle, Add: Mirrored, Plain rope: Lime, Add a rod, Start blank, Undo, Rod B")
+  expect preview(tab) == "A preview of B, B, B, B, B, B, B\u{a0}mirrored, around lime"
+  expect toasts_shown(tab) == []
+}
