@@ -1,0 +1,152 @@
+// Random sessions, beside a plain model of which rod is which. The model numbers each rod as it's
+// made, and never uses a number twice.
+import random
+import test_tabs { BrowserTab, css }
+import ./helpers { chosen_rod, open_with, pieces, saved_in, toasts_shown }
+import ./rules/drawing { Drawing }
+import ./rules/letter { Letter }
+import ./rules/recipe { Recipe, moves_on }
+
+with test_tabs
+
+type Deed = add | remove | choose | undo | redo | open
+
+// One step for Undo.
+data Change { before: List<Int>, after: List<Int>, is_other_candy: Bool }
+
+type Session {
+  tab: BrowserTab,
+  dice: random.Rng,
+  rods: List<Int> = [0, 1, 2, 3],
+  rods_made: Int = 4,
+  done: List<Change> = [],
+  undone: List<Change> = [],
+
+  // The rod of each piece in the Bundle tool. It's empty until one has been named.
+  ring: List<Int> = [],
+}
+
+fn Session.new(seed: Int) -> Session {
+  tab = open_with(Recipe {
+    drawings: List.filled(4, Drawing {}),
+    moves: moves_on(:a, [:roll(130)]),
+  })
+
+  tab.click("Bundle")
+  Session { tab, dice: random.new(u64(seed)) }
+}
+
+fn Session.press(self, target: Str) { @tab.press_in(target, "enter") }
+
+fn Session.label(self, rod: Int) -> Str? { Letter.all[try @rods.find(rod)].label }
+
+fn Session.chosen(self) -> Int {
+  @rods.first_where(rod => chosen_rod(@tab) == "Rod {@label(rod) else ""}") else panic("none is")
+}
+
+fn Session.make_rods(edit self, count: Int) -> List<Int> {
+  @rods_made += count
+  List.filled_by(count, i => @rods_made - count + i)
+}
+
+fn Session.record(edit self, after: List<Int>, is_other_candy: Bool = false) {
+  @done.push(Change { before: @rods, after, is_other_candy })
+  @undone.clear()
+  @arrive(after, is_other_candy)
+}
+
+fn Session.arrive(edit self, rods: List<Int>, is_other_candy: Bool) {
+  @rods = rods
+  starts_over = is_other_candy and not @ring.is_empty()
+  expect toasts_shown(@tab).map(it => it.ends_with("the Bundle tool has started over."))
+    == List.filled(Int(starts_over), true)
+  if starts_over { @ring.clear() }
+}
+
+// It does nothing if the deed can't be done just now.
+fn Session.try_to(edit self, deed: Deed) {
+  match deed {
+    :add => {
+      if @rods.size == 6 { return }
+      @press("Add a rod")
+      added = @make_rods(1)
+      @record(@rods + added)
+    }
+    :remove => {
+      if @rods.size == 1 { return }
+      removed = @chosen()
+      @press("Remove this rod")
+      @record(@rods.filter(rod => rod != removed))
+    }
+    :choose => @press("Rod {Letter.all[@dice.below(@rods.size)].label}")
+    :undo => {
+      change = @done.pop() else return
+      @press("Undo")
+      @arrive(change.before, change.is_other_candy)
+      @undone.push(change)
+    }
+    :redo => {
+      change = @undone.pop() else return
+      @press("Redo")
+      @arrive(change.after, change.is_other_candy)
+      @done.push(change)
+    }
+    :open => @open_another()
+  }
+}
+
+fn Session.open_another(edit self) {
+  was = saved_in(@tab)
+  @press("Earlier candies")
+  if @tab.count(css(".candies button")) > 0 and @dice.below(3) > 0 {
+    @press(css(".candies li:first-child button"))
+  } else {
+    @tab.press("escape")
+    @press("Start blank")
+  }
+
+  now = saved_in(@tab)
+  if now == was { return }
+  opened = @make_rods(now.drawings.size)
+  @record(opened, is_other_candy: true)
+}
+
+// The more rods have a piece, the sooner one that's taken for another shows.
+fn Session.place_a_piece(edit self) {
+  if @rods.size == 1 { return }
+  rod = copy @rods.last_where(it => not @ring.has(it)) else return
+  if @ring.is_empty() { @ring = List.filled(6, @chosen()) }
+  if @ring.size == 12 {
+    @press("Remove piece 1")
+    _ = @ring.remove(0)
+  }
+
+  @press("Add: {@label(rod) else panic("it's in the recipe")}")
+  @ring.push(rod)
+}
+
+fn Session.expect_page_to_agree(self) {
+  expect saved_in(@tab).drawings.size == @rods.size
+  ring = if @ring.is_empty() { List.filled(6, @chosen()) } else { copy @ring }
+  named = ring.map(rod => @label(rod) else "Gone").filter(it => @rods.size > 1 or it == "Gone")
+  expect pieces(@tab) == named.join(", ")
+}
+
+fn arrange_among(deeds: [Deed], seed: Int) {
+  var session = Session(seed)
+  for _ in 0..25 {
+    session.place_a_piece()
+    session.try_to(deeds[session.dice.below(deeds.size)])
+    session.expect_page_to_agree()
+  }
+}
+
+test "however rods come and go, a piece keeps its rod, or says that it's gone" {
+  set_time_limit(480s)
+  arrange_among([:add, :add, :remove, :choose, :undo, :undo, :redo], each(1..=2))
+}
+
+test "so it does among other candies, or else the tool says that it has started over" {
+  set_time_limit(480s)
+  arrange_among([:add, :remove, :open, :open, :undo, :undo, :redo], each(1..=2))
+}
