@@ -1,9 +1,9 @@
 // The bundle that's being put together, before it's squeezed.
 import extra/sortable
+import widgets/toasts
 import ./kitchen
 import ./rules/bundle { Bundle, Piece, Pose, max_ring, min_ring }
 import ./rules/flavor { Flavor }
-import ./rules/letter { Letter }
 import ./rules/lineup { Tag }
 
 // Rods are held by their tags, so that a piece keeps its rod when the letters move.
@@ -12,13 +12,29 @@ pub type Filling = cut(Tag, Pose) | plain(Flavor)
 
 pub data Seat { key id: Int, filling: Filling }
 
-var ring = List.filled_by(6, id => Seat { id, filling: :cut(kitchen.chosen_tag, :upright) })
+const first_flavor = Flavor.lemon
+
+var ring = six_copies()
 var middle = Center.rope
-pub var rope_flavor = Flavor.lemon
+pub var rope_flavor = first_flavor
 
 // At first the copies are of whichever rod is chosen. Once a rod has been named for a piece, each
 // keeps the rod that it shows.
 var follows_choice = true
+
+fn six_copies() -> List<Seat> {
+  List.filled_by(6, id => Seat { id, filling: :cut(kitchen.chosen_tag, :upright) })
+}
+
+// None of the rods that were named for the pieces is left.
+task start_over {
+  restart on kitchen.turnovers
+
+  if @follows_choice { return }
+  (@ring, @middle, @rope_flavor) = (six_copies(), Center.rope, first_flavor)
+  @follows_choice = true
+  toasts.show("This is a different candy, so the Bundle tool has started over.")
+}
 
 pub live seats = @ring.map(seat => {
   if @follows_choice and seat.filling is :cut(_, pose) {
@@ -37,7 +53,7 @@ pub live center: Center = if @follows_choice and @middle is :cut(_) {
 pub live can_add = @seats.size < max_ring
 pub live can_remove = @seats.size > min_ring
 
-// It's none if the piece's rod has been removed.
+// It's none if the piece's rod is gone.
 pub fn piece_in(seat: Seat) -> Piece? {
   match seat.filling {
     :cut(source, pose) => :cut(try kitchen.tags.letter(source), pose)
@@ -45,7 +61,7 @@ pub fn piece_in(seat: Seat) -> Piece? {
   }
 }
 
-// So is this, if any piece's has.
+// So is this, if any piece's is.
 pub live placed = bundle_of_seats()
 
 fn bundle_of_seats() -> Bundle? {
@@ -60,12 +76,6 @@ fn bundle_of_seats() -> Bundle? {
     },
   }
 }
-
-// Undo can take a rod away and leave its letter free, and then its pieces still have that letter.
-pub live has_gone_rod = @placed is some(placed)
-  and Letter.all.any(it => placed.count_of(it) > 0 and not kitchen.letters.has(it))
-
-pub live names_rods = kitchen.has_several or @has_gone_rod
 
 live rods = kitchen.letters.map(it => Center.cut(kitchen.tags.tag(it)))
 

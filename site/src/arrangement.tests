@@ -164,19 +164,22 @@ test "until a rod is named for a piece, the copies are of the chosen rod" {
   expect tab.name_of(css("#preview")) == "A preview of B, B, B, B, B, B, A, around B"
 }
 
-test "a piece of a rod that's gone is named, and refused" {
+test "a piece of a rod that Undo took away is marked, and refused" {
   set_time_limit(120s)
   tab = open_with(one_rod(steps: [:roll(480)]))
   for button in ["Add a rod", "Rod A"] { tab.click(button) }
-  (pieces, inside) = each(("A, B, A", "Nothing"), ("A, A, A", "Rod B"))
+  (pieces, inside, shown) = each(
+    ("A, B, A", "Nothing", "Gone, around Nothing"),
+    ("A, A, A", "Rod B", ", around A rod that's gone"),
+  )
   arrange(tab, pieces, inside)
   tab.click("Undo")
-  expect forecast(tab) == "Rod B is gone from this recipe."
-  expect tab.texts(css(".seat i")).join(", ") == pieces and tab.value("Center") == inside
+  expect forecast(tab) == "A piece is from a rod that's gone. Take it out of the bundle first."
+  expect seat_letters(tab) == shown
   tab.click("Squeeze together")
   expect tab.has_text(css(".toast"), forecast(tab)) and saved_in(tab).moves.size == 1
   tab.click("Redo")
-  expect forecast(tab).contains("×")
+  expect seat_letters(tab) == "{pieces}, around {inside}" and forecast(tab).contains("×")
 }
 
 fn open_trio() -> BrowserTab {

@@ -16,11 +16,15 @@ import ./rules/rod { Refusal }
 import ./rules/shelf { Candy }
 import ./rules/thumbnail
 
-pub var tags = Lineup()
 var history = undo.History<(Recipe, Lineup)>.new(max_steps: 100)
 
 live saved =
   storage.slot("recipe", Example.strawberry.recipe(), on.outside_change: follow_other_tab())
+
+pub var tags = Lineup(@saved.value.drawings.size)
+
+// This goes up whenever all the rods give way to others.
+pub var turnovers = 0
 
 // The recipe that `tags` is about.
 var tagged = copy @saved.value
@@ -74,11 +78,7 @@ fn chosen_among(rods: Int) -> Letter {
 pub fn choose(named: Letter) { @picked = Pick { tag: @tags.tag(named), letter: named } }
 
 // What that rod is called now. Fails if it's gone.
-pub fn letter_of(meant: Tag) -> Letter {
-  named = @tags.letter(meant) else fail Refusal.removed
-  if Int(named) >= @drawings.size { fail Refusal.gone(named) }
-  named
-}
+pub fn letter_of(meant: Tag) -> Letter { @tags.letter(meant) else fail Refusal.removed }
 
 // What the tools say beforehand has to be about the recipe that they'll act on.
 task catch_up_when_shown {
@@ -90,20 +90,21 @@ task catch_up_when_shown {
 
 // A tab that was frozen may have missed another's save. So this catches up first, and whatever
 // depends on the recipe has to be worked out inside `make_change`. The exception is which rod the
-// user meant, since catching up may choose another.
-fn change<E>(make_change: fn(edit Recipe) fails E) fails E {
+// user meant, since catching up may choose another. Returns false if the recipe stays as it was.
+fn change<E>(make_change: fn(edit Recipe) fails E) -> ignorable Bool fails E {
   @saved.read_again()
   var changed = copy @saved.value
   make_change(edit changed)
-  if changed == @saved.value { return }
+  if changed == @saved.value { return false }
   @history.record((@saved.value, @tags))
   save(changed)
+  true
 }
 
 // A change that takes the place of the candy, which goes to the earlier ones.
-fn replace_candy<E>(make_change: fn(edit Recipe) fails E) fails E {
+fn replace_candy<E>(make_change: fn(edit Recipe) fails E) -> ignorable Bool fails E {
   var replaced: Candy? = none
-  change(it => {
+  has_changed = change(it => {
     make_change(edit it)
     if it != @saved.value and shelf.is_worth_keeping(@saved.value) {
       pictured = @current.face(recipe.last_rod(@stages))
@@ -112,6 +113,7 @@ fn replace_candy<E>(make_change: fn(edit Recipe) fails E) fails E {
   })
 
   if replaced is some(candy) { earlier.keep(candy) }
+  has_changed
 }
 
 pub fn undo_change() {
@@ -128,11 +130,12 @@ pub fn redo_change() {
 
 fn restore(made: Recipe, its_tags: Lineup) {
   save(made)
-  @tags = its_tags
+  if not @tags.shares_a_rod_with(its_tags) { @turnovers += 1 }
+  @tags.restore(its_tags)
 }
 
 pub fn add_rod() {
-  change(it => if @can_add_rod { it.drawings.push(Drawing {}) })
+  if change(it => if @can_add_rod { it.drawings.push(Drawing {}) }) { @tags.add() }
   choose(Letter.all[@drawings.size - 1])
 }
 
@@ -180,7 +183,7 @@ pub fn try_move(move: Move) -> Outcome { recipe.try_move(@start, @stages, move) 
 pub fn take_step(step: Step) {
   (move, seen) = (Move { rod: @chosen, step }, copy @tags)
   change(it => {
-    if Letter.all.any(named => move.uses(named) and @tags.tag(named) != seen.tag(named)) {
+    if Letter.all.any(named => move.uses(named) and @tags.letter(seen.tag(named)) != named) {
       fail Refusal.rods_changed
     }
 
@@ -200,6 +203,10 @@ pub fn keep_steps(count: Int) {
 pub fn start_fresh_rod() { replace_candy(it => it.moves.clear()) }
 
 pub fn open(wanted: Recipe) {
-  replace_candy(it => it = wanted)
+  if replace_candy(it => it = wanted) {
+    @tags.replace(wanted.drawings.size)
+    @turnovers += 1
+  }
+
   choose(recipe.last_rod(@stages))
 }

@@ -8,9 +8,10 @@ import ./recipe { Recipe }
 
 pub type Tag { number: Int }
 
-// Every letter has a tag, even one that has no rod just now.
+// The tags of a recipe's rods, in the order of their letters. No number from `next` on has been
+// given to a rod yet.
 pub type Lineup { numbers: List<Int>, next: Int }
-  claim @numbers.size == Letter.all.size and @numbers.all(it => it < @next)
+  claim 1 <= @numbers.size <= Letter.all.size and @numbers.all(it => it < @next)
   claim are_distinct(@numbers)
 
 spec fn are_distinct(numbers: [Int]) -> Bool {
@@ -19,30 +20,73 @@ spec fn are_distinct(numbers: [Int]) -> Bool {
   }
 }
 
-pub fn Lineup.new() -> Lineup {
-  Lineup { numbers: List.filled_by(Letter.all.size, i => i), next: Letter.all.size }
+pub fn Lineup.new(rods: Int) -> Lineup {
+  require 1 <= rods <= Letter.all.size
+
+  Lineup { numbers: List.filled_by(rods, i => i), next: rods }
 }
 
 pub fn Lineup.tag(self, named: Letter) -> Tag { Tag { number: @numbers[Int(named)] } }
 
-// It's none if that rod has been removed.
+// It's none if that rod is gone.
 pub fn Lineup.letter(self, wanted: Tag) -> Letter? { Letter.all[try @numbers.find(wanted.number)] }
 
+// Undo and Redo keep some rod, unless they go to another candy.
+pub fn Lineup.shares_a_rod_with(self, other: Lineup) -> Bool {
+  @numbers.any(it => other.numbers.has(it))
+}
+
+pub fn Lineup.add(edit self) {
+  require @numbers.size < Letter.all.size
+  claim @numbers.size == (old @numbers).size + 1 and @numbers.starts_with(old @numbers)
+  claim reuses_no_tag(old self, self)
+
+  @numbers.push(@next)
+  @next += 1
+}
+
 pub fn Lineup.remove(edit self, removed: Letter) {
+  require @numbers.size > 1 and Int(removed) < @numbers.size
+
   // Its tag goes to no other rod, and the others' tags move with them.
   claim every named: Letter {
-    now = @letter((old self).tag(named))
-    if named == removed {
-      now is none
-    } else {
-      now is some(moved)
-        and Int(moved) == Int(named) - (if Int(named) > Int(removed) { 1 } else { 0 })
+    if Int(named) < (old @numbers).size {
+      now = @letter((old self).tag(named))
+      if named == removed {
+        now is none
+      } else {
+        now is some(moved)
+          and Int(moved) == Int(named) - (if Int(named) > Int(removed) { 1 } else { 0 })
+      }
     }
   }
 
+  claim @numbers.size == (old @numbers).size - 1 and reuses_no_tag(old self, self)
+
   _ = @numbers.remove(Int(removed))
-  @numbers.push(@next)
-  @next += 1
+}
+
+// Every rod gives way to those of another candy.
+pub fn Lineup.replace(edit self, rods: Int) {
+  require 1 <= rods <= Letter.all.size
+  claim @numbers.size == rods and not @shares_a_rod_with(old self)
+  claim reuses_no_tag(old self, self)
+
+  @numbers = List.filled_by(rods, i => @next + i)
+  @next += rods
+}
+
+// For Undo and Redo. The tags that have been given since stay given.
+pub fn Lineup.restore(edit self, other: Lineup) {
+  claim @numbers == other.numbers and @next >= old @next
+
+  self = Lineup { numbers: other.numbers, next: max(@next, other.next) }
+}
+
+// A rod that's new has a tag that no rod has ever had, not even one that's gone.
+spec fn reuses_no_tag(before: Lineup, after: Lineup) -> Bool {
+  after.next >= before.next
+    and every number in after.numbers { before.numbers.has(number) or number >= before.next }
 }
 
 // Another tab doesn't say what it did, so this works it out from the recipes before and after. A
@@ -50,7 +94,7 @@ pub fn Lineup.remove(edit self, removed: Letter) {
 // sign that letters have moved.
 pub fn Lineup.catch_up(edit self, before: Recipe, after: Recipe) {
   (was, now) = (looks_of(before), looks_of(after))
-  var numbers = List.filled_by(Letter.all.size, i => @next + i), have_moved = now.size < was.size
+  var numbers = List.filled_by(now.size, i => @next + i), have_moved = now.size < was.size
   for i, seen in now {
     // A rod that's still under its own letter hasn't moved to another, however alike they look.
     source = List.filled_by(was.size, it => it).first_where(it => {
@@ -62,9 +106,8 @@ pub fn Lineup.catch_up(edit self, before: Recipe, after: Recipe) {
     if source != i { have_moved = true }
   }
 
-  if not have_moved { return }
-  @numbers = numbers
-  @next += Letter.all.size
+  @numbers = if have_moved { numbers } else { @numbers + numbers[was.size..] }
+  @next += now.size
 }
 
 // A bundle is none here, since the letters in it may have moved.

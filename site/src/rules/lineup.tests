@@ -10,10 +10,11 @@ fn rods(drawn: Str, moves: [Move] = []) -> Recipe {
 
 // The letter that each of the first recipe's rods has in the second.
 fn traced(before: Recipe, after: Recipe) -> Text {
-  var caught_up = Lineup()
+  first = Lineup(before.drawings.size)
+  var caught_up = copy first
   caught_up.catch_up(before, after)
   Letter.all[..before.drawings.size]
-    .map(it => caught_up.letter(Lineup().tag(it))?.label else "-")
+    .map(it => caught_up.letter(first.tag(it))?.label else "-")
     .join("")
 }
 

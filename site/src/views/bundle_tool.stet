@@ -72,7 +72,7 @@ fn squeeze() {
 }
 
 fn name_of(seat: Seat) -> Text {
-  words.piece(arrangement.piece_in(seat) else return "Gone", arrangement.names_rods)
+  words.piece(arrangement.piece_in(seat) else return "Gone", kitchen.has_several)
 }
 
 fn label_of(choice: Center) -> Text {
@@ -80,7 +80,7 @@ fn label_of(choice: Center) -> Text {
     :rope => "A plain rope"
     :cut(source) => {
       named = kitchen.tags.letter(source) else return "A rod that's gone"
-      if arrangement.names_rods { "Rod {named.label}" } else { "A copy" }
+      if kitchen.has_several { "Rod {named.label}" } else { "A copy" }
     }
     :nothing => "Nothing"
   }
@@ -95,11 +95,11 @@ view Preview() {
   live cut = arrangement.placed.map(it => kitchen.current.face_of_bundle(kitchen.chosen, it))
 
   task paint {
-    restart on @cut, arrangement.has_gone_rod, prints.rested_edition
+    restart on @cut, prints.rested_edition
 
     await next_draw()
     pen = fresh_pen(document.element("canvas#preview"), diagram.size) else return
-    if @cut is some(cut) and not arrangement.has_gone_rod {
+    if @cut is some(cut) {
       diagram.paint_bundle(pen, cut, arrangement.seats.size)
     }
   }
@@ -111,7 +111,7 @@ view Preview() {
     role="img"
     aria-label={
       if arrangement.placed is some(placed) {
-        "A preview of {words.ring(placed, arrangement.names_rods)}"
+        "A preview of {words.ring(placed, kitchen.has_several)}"
       } else {
         "No preview"
       }
@@ -126,7 +126,7 @@ view Chip(seat: Seat) {
     <b>"{@number}"</b>
     if arrangement.piece_in(seat) is some(piece) {
       <Symbol piece={piece}/>
-      if arrangement.names_rods and piece is :cut(named, _) { <i>{named.label}</i> }
+      if kitchen.has_several and piece is :cut(named, _) { <i>{named.label}</i> }
     } else {
       <i>{name_of(seat)}</i>
     }
