@@ -114,7 +114,7 @@ def find_chromium():
 
 
 @contextlib.contextmanager
-def open_site():
+def open_site(more_flags=()):
     """Gives a tab that shows the page, and the page's address."""
     handler = functools.partial(QuietHandler, directory=os.environ["SITE"])
     server = http.server.ThreadingHTTPServer(("127.0.0.1", 0), handler)
@@ -122,7 +122,7 @@ def open_site():
     address = f"http://127.0.0.1:{server.server_port}/"
     with tempfile.TemporaryDirectory(ignore_cleanup_errors=True) as profile:
         flags = ["--headless", "--remote-debugging-pipe", "--window-size=1400,1000"]
-        flags += [f"--user-data-dir={profile}"]
+        flags += [f"--user-data-dir={profile}", *more_flags]
         if os.environ.get("STET_NO_BROWSER_SANDBOX") == "1":
             flags.append("--no-sandbox")
 
