@@ -10,7 +10,7 @@ with open_site(AS_WITH_A_GPU) as (tab, _):
     first, saved = settled_pictures(tab), saved_picture(tab)
 
     # The pad, the rod's small picture, its face, the rod, the tray and 11 figures.
-    assert len(first) == 16, first
+    assert len(first) == 16 and saved, first
 
     for when in ["After a restart", "After a second restart"]:
         restart_graphics(tab)

@@ -7,7 +7,7 @@ import time
 # With these, Chromium keeps its canvases as it does with a GPU.
 AS_WITH_A_GPU = """
     --enable-gpu --use-gl=angle --use-angle=swiftshader --enable-unsafe-swiftshader
-    --ignore-gpu-blocklist --enable-gpu-rasterization
+    --ignore-gpu-blocklist --enable-gpu-rasterization --disable-gpu-process-crash-limit
 """.split()
 
 # This leaves room for a slower machine.
@@ -40,18 +40,25 @@ def expect_pictures(tab, wanted, when):
         time.sleep(0.5)
 
 
-def saved_picture(tab):
+def saved_picture(tab, save=lambda tab: tab.click("Save picture")):
+    """It's None if the page says that the picture couldn't be made."""
     with tempfile.TemporaryDirectory() as folder:
         tab.call("Browser.setDownloadBehavior", behavior="allow", downloadPath=folder)
-        tab.click("Save picture")
+        save(tab)
         saved = pathlib.Path(folder, "candy.png")
         while not saved.exists():
-            tab.wait_for_paint()
+            if "The picture couldn't be made" in tab.run("document.querySelector('.toast')?.textContent ?? ''"):
+                tab.run("document.querySelector('.toast button').click()")
+                tab.wait_until("document.querySelector('.toast') === null")
+                return None
+            time.sleep(0.1)
         return digest(saved.read_bytes())
 
 
-def restart_graphics(tab):
-    """Returns once the browser has given the pad back, wiped."""
+def restart_graphics(tab, **scripts):
+    """Returns once the browser has given the pad back, wiped. Each script is run at the event that it's named for."""
+    for event, script in scripts.items():
+        tab.run(f"document.querySelector('#pad').addEventListener('{event}', () => {script}, {{ once: true }})")
     tab.run("""void (window.restored = new Promise(done => {
         document.querySelector('#pad').addEventListener('contextrestored', () => done())
     }))""")
