@@ -1,7 +1,7 @@
 #!/usr/bin/env -S python3 -B
 """Whatever is going on when the browser's graphics restart, every canvas ends up as it would have without that."""
 from lib.chromium import button, open_site
-from lib.graphics import AS_WITH_A_GPU, expect_pictures, restart_graphics, saved_picture, settled_pictures
+from lib.graphics import AS_WITH_A_GPU, are_alike, expect_pictures, restart_graphics, saved_picture, settled_pictures
 
 DOT = {"flavor": "lime", "thickness": "jumbo", "path": [{"x": 150, "y": 150}]}
 STEPS = [{"roll": 480}, {"bundle": {"ring": [{"cut": [letter, "upright"]} for letter in "aaab"]}}, {"slice": 2}]
@@ -48,8 +48,9 @@ with open_site(AS_WITH_A_GPU) as (tab, address):
         expect_pictures(tab, changed, f"After a change at {event}")
         tab.click("Undo")
 
-        saved = saved_picture(tab)
+        shown, saved = settled_pictures(tab), saved_picture(tab)
         pressing = {event: f"{button('Save picture')}.click()"}
         at_once = saved_picture(tab, lambda tab: restart_graphics(tab, **pressing))
-        assert at_once in [saved, None], f"The picture that's saved at {event} is wrong, with no warning"
-        assert saved and saved_picture(tab) == saved, f"The picture that's saved after {event} is wrong"
+        assert at_once is None or are_alike(at_once, saved), f"The picture that's saved at {event} is wrong, with no warning"
+        expect_pictures(tab, shown, f"After a save at {event}")
+        assert are_alike(saved_picture(tab), saved), f"The picture that's saved after {event} is wrong"

@@ -1,5 +1,5 @@
 """For the scripts that restart the browser's graphics, as a reset of the driver would."""
-import hashlib
+import base64
 import pathlib
 import tempfile
 import time
@@ -13,16 +13,32 @@ AS_WITH_A_GPU = """
 # This leaves room for a slower machine.
 MOST_SECONDS = 60
 
+# A GPU smooths edges a little differently from one painting to the next, restart or none. So a
+# picture is compared by the average color in each of 20 by 20 squares, to within this much of 255.
+SHADE = 4
 
-def digest(contents):
-    return hashlib.sha256(contents).hexdigest()[:8]
+SQUARES_OF = """image => {
+    const { width, height } = image, sums = Array(20 * 20 * 4).fill(0)
+    const pen = new OffscreenCanvas(width, height).getContext('2d', { willReadFrequently: true })
+    pen.drawImage(image, 0, 0)
+    const { data } = pen.getImageData(0, 0, width, height)
+    for (let i = 0; i < width * height; i++) {
+        const square = Math.floor(20 * Math.floor(i / width) / height) * 20 + Math.floor(20 * (i % width) / width)
+        for (let c = 0; c < 4; c++) sums[4 * square + c] += data[4 * i + 3] * (c < 3 ? data[4 * i + c] / 255 : 1)
+    }
+    return sums.map(sum => Math.round(sum * 20 * 20 / width / height))
+}"""
+
+
+def are_alike(one, other):
+    return all(abs(a - b) <= SHADE for a, b in zip(one, other, strict=True))
 
 
 def pictures(tab):
     """Every canvas that shows."""
-    shown = tab.run("""[...document.querySelectorAll('canvas')].filter(it => it.checkVisibility())
-        .map(it => [it.id || it.closest('[class]').className, it.toDataURL()])""")
-    return {f"{i}: {name}": digest(image.encode()) for i, (name, image) in enumerate(shown)}
+    shown = tab.run(f"""[...document.querySelectorAll('canvas')].filter(it => it.checkVisibility())
+        .map(it => [it.id || it.closest('[class]').className, ({SQUARES_OF})(it)])""")
+    return {f"{i}: {name}": squares for i, (name, squares) in enumerate(shown)}
 
 
 def settled_pictures(tab):
@@ -34,8 +50,11 @@ def settled_pictures(tab):
 
 def expect_pictures(tab, wanted, when):
     deadline = time.monotonic() + MOST_SECONDS
-    while (seen := pictures(tab)) != wanted:
-        wrong = [name for name in wanted | seen if seen.get(name) != wanted.get(name)]
+    while True:
+        seen = pictures(tab)
+        wrong = [name for name in wanted if name not in seen or not are_alike(seen[name], wanted[name])]
+        if not wrong:
+            return
         assert time.monotonic() < deadline, f"{when}, these pictures are wrong: {wrong}"
         time.sleep(0.5)
 
@@ -52,7 +71,11 @@ def saved_picture(tab, save=lambda tab: tab.click("Save picture")):
                 tab.wait_until("document.querySelector('.toast') === null")
                 return None
             time.sleep(0.1)
-        return digest(saved.read_bytes())
+        address = "data:image/png;base64," + base64.b64encode(saved.read_bytes()).decode()
+    return tab.run(f"""new Promise(done => Object.assign(new Image(), {{
+        src: '{address}',
+        onload() {{ done(({SQUARES_OF})(this)) }},
+    }}))""")
 
 
 def restart_graphics(tab, **scripts):
