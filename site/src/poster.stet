@@ -4,6 +4,7 @@ import widgets/toasts
 import ./kitchen
 import ./paint/brush { Pen, fresh_pen }
 import ./paint/diagram
+import ./paint/graphics
 import ./paint/tray
 import ./rules/recipe { Figure }
 import ./words
@@ -23,10 +24,19 @@ pub action save() {
   canvas = document.element("canvas#poster")
   canvas.width = 2 * width
   canvas.height = 2 * (diagram_top + kitchen.figures.size.ceil_div(columns) * row_height + 20)
-  paint(fresh_pen(canvas, F64(width)) else return)
-  blob = await canvas.blob("image/png") else return toasts.show("The picture couldn't be made.")
+  blob = await picture_on(canvas) else return toasts.show("The picture couldn't be made.")
   bytes = (await blob.array_buffer()).list()
   Files.download(Files.from_bytes("candy.png", "image/png", bytes))
+}
+
+// It's none if the browser's graphics are restarting, since the picture could have blanks in it.
+fn picture_on(canvas: HTMLCanvasElement) -> Blob? {
+  pen = try fresh_pen(canvas, F64(width))
+  if pen.supports("isContextLost") and pen.is_context_lost() { return none }
+  lost = copy graphics.canvases_lost
+  paint(pen)
+  blob = try await canvas.blob("image/png")
+  if graphics.canvases_lost == lost { blob } else { none }
 }
 
 fn paint(pen: Pen) {

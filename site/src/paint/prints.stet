@@ -5,6 +5,7 @@ import ../pad
 import ../rules/face { Face }
 import ../rules/tracer { Tracer }
 import ./candy { Print }
+import ./graphics
 import ./stencil { Inks, Stencil }
 
 // How many pixels across a print is.
@@ -19,7 +20,8 @@ data Kept { face: Face, size: Int, stencil: Stencil, print: Print, edition: Int 
 // A hand that has been still for this long is resting.
 const rest = 150ms
 
-// This goes up whenever a drawing changes. Whatever shows a print has to be painted again then.
+// This goes up whenever a drawing changes or the browser's graphics restart. Whatever shows a print
+// has to be painted again then.
 pub var edition = 0
 
 // Painting everything at every move would make a stroke lag. So most pictures follow this instead,
@@ -41,7 +43,7 @@ fn mix_inks() -> Inks {
 }
 
 task count_editions {
-  restart on kitchen.drawings, pad.fresh_ropes
+  restart on kitchen.drawings, pad.fresh_ropes, graphics.restarts
 
   @edition += 1
   if not pad.fresh_ropes.is_empty() { await sleep(rest) }
@@ -50,7 +52,7 @@ task count_editions {
 
 pub fn print_of(cut: Face, size: Int = small) -> Print {
   var entry = match @kept.find_where(it => it.size == size and it.face == cut) {
-    some(position) => @kept.remove(position)
+    some(position) => mended(@kept.remove(position))
     none => trace_face(cut, size)
   }
 
@@ -63,6 +65,12 @@ pub fn print_of(cut: Face, size: Int = small) -> Print {
   @kept.push(entry)
   if @kept.size > most_kept { _ = @kept.remove(0) }
   print
+}
+
+// A wiped print's canvases may come back later than the page's, so it gets new ones.
+fn mended(take entry: Kept) -> Kept {
+  if entry.print.is_intact() { return entry }
+  Kept { ..entry, print: Print(entry.print.edge, entry.size), edition: -1 }
 }
 
 fn trace_face(cut: Face, size: Int) -> Kept {

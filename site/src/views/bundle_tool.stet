@@ -99,9 +99,7 @@ view Preview() {
 
     await next_draw()
     pen = fresh_pen(document.element("canvas#preview"), diagram.size) else return
-    if @cut is some(cut) {
-      diagram.paint_bundle(pen, cut, arrangement.seats.size)
-    }
+    if @cut is some(cut) { diagram.paint_bundle(pen, cut, arrangement.seats.size) }
   }
 
   <canvas

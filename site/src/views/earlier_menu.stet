@@ -3,6 +3,7 @@ import icons { Icon }
 import widgets/menus
 import ../earlier
 import ../kitchen
+import ../paint/graphics
 import ../rules/shelf { Candy, capacity }
 import ../rules/thumbnail { Thumbnail, flavors_in, side }
 import ../words
@@ -51,6 +52,7 @@ view Choice(candy: Frozen<Candy>) {
       width={side}
       height={side}
       aria-hidden="true"
+      key={graphics.restarts}
       on.mount={paint(element, candy.thumbnail)}
     ></canvas>
     {words.contents(candy.recipe)}

@@ -4,6 +4,7 @@ import ../kitchen
 import ../pad
 import ../pad_keys
 import ../paint/brush { fresh_pen }
+import ../paint/graphics
 import ../paint/ropes
 import ../rules/drawing { Thickness }
 import ../shapes/point { Point }
@@ -56,7 +57,7 @@ pub view PadPanel() {
 view Pad() {
   // The finished ropes are painted once, out of sight, and copied at each move of a stroke.
   task paint {
-    restart on kitchen.design
+    restart on kitchen.design, graphics.restarts
 
     await next_draw()
     finished = document.element("canvas#finished")
