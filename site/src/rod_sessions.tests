@@ -1,5 +1,6 @@
 // Random sessions, beside a plain model of which rod is which. The model numbers each rod as it's
 // made, and never uses a number twice.
+import json
 import random
 import test_tabs { BrowserTab, css }
 import ./helpers { chosen_rod, open_with, pieces, saved_in, toasts_shown }
@@ -9,7 +10,7 @@ import ./rules/recipe { Recipe, moves_on }
 
 with test_tabs
 
-type Deed = add | remove | choose | undo | redo | open
+type Deed = add | remove | choose | undo | redo | open | other_tab
 
 // One step for Undo.
 data Change { before: List<Int>, after: List<Int>, is_other_candy: Bool }
@@ -26,12 +27,12 @@ type Session {
   ring: List<Int> = [],
 }
 
-fn Session.new(seed: Int) -> Session {
-  tab = open_with(Recipe {
-    drawings: List.filled(4, Drawing {}),
-    moves: moves_on(:a, [:roll(130)]),
-  })
+fn blank_rods(count: Int, length: Int = 130) -> Recipe {
+  Recipe { drawings: List.filled(count, Drawing {}), moves: moves_on(:a, [:roll(length)]) }
+}
 
+fn Session.new(seed: Int) -> Session {
+  tab = open_with(blank_rods(4))
   tab.click("Bundle")
   Session { tab, dice: random.new(u64(seed)) }
 }
@@ -92,6 +93,7 @@ fn Session.try_to(edit self, deed: Deed) {
       @done.push(change)
     }
     :open => @open_another()
+    :other_tab => @hear_other_tab()
   }
 }
 
@@ -109,6 +111,17 @@ fn Session.open_another(edit self) {
   if now == was { return }
   opened = @make_rods(now.drawings.size)
   @record(opened, is_other_candy: true)
+}
+
+// Its rods all look alike, and like this tab's.
+fn Session.hear_other_tab(edit self) {
+  (count, position) = (1 + @dice.below(3), @rods.find(@chosen()) else panic("it's in the recipe"))
+  @tab.store(:local, "recipe", json.encode(blank_rods(count, length: 130 + @rods_made)))
+  has_several = count > 1 or @rods.size > 1
+  made = @make_rods(count)
+  (@done, @undone) = ([], [])
+  @arrive(if has_several { made } else { copy @rods }, has_several)
+  expect @chosen() == @rods[min(position, count - 1)]
 }
 
 // The more rods have a piece, the sooner one that's taken for another shows.
@@ -149,4 +162,9 @@ test "however rods come and go, a piece keeps its rod, or says that it's gone" {
 test "so it does among other candies, or else the tool says that it has started over" {
   set_time_limit(480s)
   arrange_among([:add, :remove, :open, :open, :undo, :undo, :redo], each(1..=2))
+}
+
+test "so it does through another tab's changes" {
+  set_time_limit(480s)
+  arrange_among([:add, :remove, :remove, :choose, :undo, :other_tab, :other_tab], each(1..=2))
 }
