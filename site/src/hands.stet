@@ -64,7 +64,7 @@ pub fn release(pointer: Int) {
   if held.pointer != pointer { return }
   wanted = copy @length
   @rub = none
-  _ = kitchen.letter_of(held.rod) catch refusal { return toasts.show(refusal.message()) }
+  _ = kitchen.tags.find(held.rod) catch refusal { return toasts.show(refusal.message()) }
   if held.passes > 0.08 { roll_to(wanted) }
 }
 

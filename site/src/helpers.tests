@@ -148,7 +148,7 @@ pub fn press_each(tab: BrowserTab, buttons: Str) {
 // The rod that each piece in the Bundle tool's ring names, if it names one.
 pub fn pieces(tab: BrowserTab) -> Text { tab.texts(css(".seat i")).join(", ") }
 
-// This dismisses them too, so that each is seen once.
+// The newest comes first. This dismisses them too, so that each is seen once.
 pub fn toasts_shown(tab: BrowserTab) -> List<Text> {
   shown = tab.texts(css(".toast")).map(text => Text(text.replace("×", "").trim()))
   for _ in shown { tab.press_in(css(".toast:first-child button"), "enter") }

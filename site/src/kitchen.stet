@@ -12,7 +12,6 @@ import ./rules/lineup { Lineup, Tag }
 import ./rules/picture { Picture }
 import ./rules/recipe { Outcome, Recipe }
 import ./rules/removal
-import ./rules/rod { Refusal }
 import ./rules/shelf { Candy }
 import ./rules/thumbnail
 
@@ -23,23 +22,19 @@ live saved =
 
 pub var tags = Lineup(@saved.value.drawings.size)
 
-// This goes up whenever all the rods give way to others.
-pub var turnovers = 0
-
-// The recipe that `tags` is about.
-var tagged = copy @saved.value
+// These count the times that all the rods have given way to others, for each cause.
+pub var other_candies = 0
+pub var outside_changes = 0
 
 // Undo would erase what another tab has done, so its changes clear the history.
 fn follow_other_tab() {
   @history.clear()
-  choose(chosen_among(@tagged.drawings.size))
-  @tags.catch_up(@tagged, @saved.value)
-  @tagged = copy @saved.value
-}
-
-fn save(made: Recipe) {
-  @saved.set(made)
-  @tagged = made
+  rods = @saved.value.drawings.size
+  if rods == 1 and @tags.size() == 1 { return }
+  staying = chosen_among(min(rods, @tags.size()))
+  @tags.lose_track(rods)
+  choose(staying)
+  @outside_changes += 1
 }
 
 pub live drawings = @saved.value.drawings
@@ -77,9 +72,6 @@ fn chosen_among(rods: Int) -> Letter {
 
 pub fn choose(named: Letter) { @picked = Pick { tag: @tags.tag(named), letter: named } }
 
-// What that rod is called now. Fails if it's gone.
-pub fn letter_of(meant: Tag) -> Letter { @tags.letter(meant) else fail Refusal.removed }
-
 // What the tools say beforehand has to be about the recipe that they'll act on.
 task catch_up_when_shown {
   loop {
@@ -97,7 +89,7 @@ fn change<E>(make_change: fn(edit Recipe) fails E) -> ignorable Bool fails E {
   make_change(edit changed)
   if changed == @saved.value { return false }
   @history.record((@saved.value, @tags))
-  save(changed)
+  @saved.set(changed)
   true
 }
 
@@ -129,8 +121,8 @@ pub fn redo_change() {
 }
 
 fn restore(made: Recipe, its_tags: Lineup) {
-  save(made)
-  if not @tags.shares_a_rod_with(its_tags) { @turnovers += 1 }
+  @saved.set(made)
+  if not @tags.shares_a_rod_with(its_tags) { @other_candies += 1 }
   @tags.restore(its_tags)
 }
 
@@ -142,17 +134,18 @@ pub fn add_rod() {
 // Fails with the reason if it can't be removed.
 pub fn remove_rod() {
   meant = copy @chosen_tag
-  replace_candy(it => removal.remove_rod(edit it, @pads, letter_of(meant)))
+  replace_candy(it => removal.remove_rod(edit it, @pads, @tags.find(meant)))
   removed = @tags.letter(meant) else panic("it had a letter just now")
   choose(removed)
   @tags.remove(removed)
 }
 
-// Returns false if the recipe has no room for them, and fails if their rod is gone.
+// Returns false if the recipe has no room for them. This and the next three fail with the reason if
+// the rod that was meant can't be found.
 pub fn lay_ropes(meant: Tag, ropes: [Rope]) -> Bool {
   var has_room = false
   change(it => {
-    named = letter_of(meant)
+    named = @tags.find(meant)
     has_room = it.rope_count() + ropes.size <= max_ropes
     if has_room { it.drawings[Int(named)].ropes.extend(ropes) }
   })
@@ -162,38 +155,36 @@ pub fn lay_ropes(meant: Tag, ropes: [Rope]) -> Bool {
 
 pub fn lift_rope(cell: Cell) {
   meant = copy @chosen_tag
-  change(it => it.redraw(@tags.letter(meant) else return, drawn => {
+  change(it => it.redraw(@tags.find(meant), drawn => {
     if drawn.rope_at(cell) is some(position) { _ = drawn.ropes.remove(position) }
   }))
 }
 
 pub fn clear_pad() {
   meant = copy @chosen_tag
-  replace_candy(it => it.redraw(@tags.letter(meant) else return, drawn => drawn.ropes.clear()))
+  replace_candy(it => it.redraw(@tags.find(meant), drawn => drawn.ropes.clear()))
 }
 
 pub fn set_filler(filler: Flavor) {
   meant = copy @chosen_tag
-  change(it => it.redraw(@tags.letter(meant) else return, drawn => drawn.filler = filler))
+  change(it => it.redraw(@tags.find(meant), drawn => drawn.filler = filler))
 }
 
 // These two fail with the reason if the step can't be taken.
 pub fn try_move(move: Move) -> Outcome { recipe.try_move(@start, @stages, move) }
 
+// If another tab has moved the letters in a bundle, the rod that was meant can't be found either.
 pub fn take_step(step: Step) {
-  (move, seen) = (Move { rod: @chosen, step }, copy @tags)
-  change(it => {
-    if Letter.all.any(named => move.uses(named) and @tags.letter(seen.tag(named)) != named) {
-      fail Refusal.rods_changed
-    }
-
-    it.moves = try_move(move).moves
-  })
+  meant = copy @chosen_tag
+  change(it => it.moves = try_move(Move { rod: @tags.find(meant), step }).moves)
 }
 
-// Drops all but the first `count` steps, whichever rods they're on.
+// Drops all but the first `count` steps, whichever rods they're on. Fails with the reason if those
+// may not be the rods that were shown.
 pub fn keep_steps(count: Int) {
+  shown = copy @chosen_tag
   change(it => {
+    _ = @tags.find(shown)
     var kept = @stages.map(stage => stage.move)
     kept.truncate(count)
     it.moves = kept
@@ -205,7 +196,7 @@ pub fn start_fresh_rod() { replace_candy(it => it.moves.clear()) }
 pub fn open(wanted: Recipe) {
   if replace_candy(it => it = wanted) {
     @tags.replace(wanted.drawings.size)
-    @turnovers += 1
+    @other_candies += 1
   }
 
   choose(recipe.last_rod(@stages))

@@ -45,6 +45,14 @@ pub fn toggle_lifting() {
 
 pub fn toggle_mirror() { @is_mirrored = not @is_mirrored }
 
+pub fn set_filler(filler: Flavor) {
+  kitchen.set_filler(filler) catch refusal { toasts.show(refusal.message()) }
+}
+
+pub fn clear() {
+  kitchen.clear_pad() catch refusal { toasts.show(refusal.message()) }
+}
+
 pub fn is_drawing(pointer: Int) -> Bool { @stroke?.pointer == pointer }
 
 pub fn press(pointer: Int, position: Point) {
@@ -59,7 +67,7 @@ pub fn press(pointer: Int, position: Point) {
       position,
       rope: Rope { flavor: @rope_flavor, thickness: @thickness, path: [cell] },
     }
-    :lift => kitchen.lift_rope(cell)
+    :lift => kitchen.lift_rope(cell) catch refusal { toasts.show(refusal.message()) }
   }
 }
 

@@ -158,7 +158,7 @@ test "a squeeze is refused if this tab hadn't shown that another had put a new r
   tab.store(:local, "recipe", json.encode(newer), is_heard: false)
   tab.click("Squeeze together")
   expect saved_in(tab) == newer and preview(tab) == six_of_a
-  expect toasts_shown(tab) == [rods_changed, other_tab]
+  expect toasts_shown(tab) == [other_tab, rods_changed]
   tab.click("Squeeze together")
   expect weights(tab) == ["1,167 g", "1,000 g"]
 }

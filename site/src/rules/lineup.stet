@@ -1,16 +1,14 @@
 // Which rod is which. Removing a rod moves the letters of those after it, so whatever has to stay
 // with a rod, such as a piece in the Bundle tool, holds its tag in place of its letter. Tags aren't
 // saved.
-import ./batch { Step }
-import ./drawing { Drawing }
 import ./letter { Letter }
-import ./recipe { Recipe }
+import ./rod { Refusal }
 
 pub type Tag { number: Int }
 
 // The tags of a recipe's rods, in the order of their letters. No number from `next` on has been
-// given to a rod yet.
-pub type Lineup { numbers: List<Int>, next: Int }
+// given to a rod yet, and those below `known_from` were given before another tab's change.
+pub type Lineup { numbers: List<Int>, next: Int, known_from: Int = 0 }
   claim 1 <= @numbers.size <= Letter.all.size and @numbers.all(it => it < @next)
   claim are_distinct(@numbers)
 
@@ -26,10 +24,18 @@ pub fn Lineup.new(rods: Int) -> Lineup {
   Lineup { numbers: List.filled_by(rods, i => i), next: rods }
 }
 
+pub fn Lineup.size(self) -> Int { @numbers.size }
+
 pub fn Lineup.tag(self, named: Letter) -> Tag { Tag { number: @numbers[Int(named)] } }
 
 // It's none if that rod is gone.
 pub fn Lineup.letter(self, wanted: Tag) -> Letter? { Letter.all[try @numbers.find(wanted.number)] }
+
+// The same, but it fails with the reason.
+pub fn Lineup.find(self, meant: Tag) -> Letter {
+  if @letter(meant) is some(named) { return named }
+  fail if meant.number < @known_from { Refusal.rods_changed } else { Refusal.removed }
+}
 
 // Undo and Redo keep some rod, unless they go to another candy.
 pub fn Lineup.shares_a_rod_with(self, other: Lineup) -> Bool {
@@ -76,48 +82,25 @@ pub fn Lineup.replace(edit self, rods: Int) {
   @next += rods
 }
 
+// Another tab doesn't say what it did, so none of the rods that it leaves is taken for one of these.
+pub fn Lineup.lose_track(edit self, rods: Int) {
+  require 1 <= rods <= Letter.all.size
+  claim @numbers.size == rods and not @shares_a_rod_with(old self)
+  claim reuses_no_tag(old self, self)
+
+  @known_from = @next
+  @replace(rods)
+}
+
 // For Undo and Redo. The tags that have been given since stay given.
 pub fn Lineup.restore(edit self, other: Lineup) {
   claim @numbers == other.numbers and @next >= old @next
 
-  self = Lineup { numbers: other.numbers, next: max(@next, other.next) }
+  self = Lineup { ..self, numbers: other.numbers, next: max(@next, other.next) }
 }
 
 // A rod that's new has a tag that no rod has ever had, not even one that's gone.
 spec fn reuses_no_tag(before: Lineup, after: Lineup) -> Bool {
   after.next >= before.next
     and every number in after.numbers { before.numbers.has(number) or number >= before.next }
-}
-
-// Another tab doesn't say what it did, so this works it out from the recipes before and after. A
-// rod is known by its looks. If one has changed, it's taken to be the same rod only if there's no
-// sign that letters have moved.
-pub fn Lineup.catch_up(edit self, before: Recipe, after: Recipe) {
-  (was, now) = (looks_of(before), looks_of(after))
-  var numbers = List.filled_by(now.size, i => @next + i), have_moved = now.size < was.size
-  for i, seen in now {
-    // A rod that's still under its own letter hasn't moved to another, however alike they look.
-    source = List.filled_by(was.size, it => it).first_where(it => {
-      could_be = if was.get(i) == seen { it == i } else { now.get(it) != seen }
-      could_be and was[it] == seen and not numbers.has(@numbers[it])
-    }) else continue
-
-    numbers[i] = @numbers[source]
-    if source != i { have_moved = true }
-  }
-
-  @numbers = if have_moved { numbers } else { @numbers + numbers[was.size..] }
-  @next += now.size
-}
-
-// A bundle is none here, since the letters in it may have moved.
-data Looks { drawing: Drawing, steps: List<Step?> }
-
-fn looks_of(made: Recipe) -> List<Looks> {
-  List.filled_by(made.drawings.size, i => Looks {
-    drawing: made.drawings[i],
-    steps: made.moves
-      .filter(move => Int(move.rod) == i)
-      .map(move => if move.step is :bundle(_) { none } else { some(move.step) }),
-  })
 }

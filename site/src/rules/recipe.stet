@@ -39,9 +39,8 @@ pub fn moves_on(named: Letter, steps: [Step]) -> List<Move> {
 
 pub fn Recipe.rope_count(self) -> Int { @drawings.sum(it => it.ropes.size) }
 
-// Does nothing if that rod is gone.
 pub fn Recipe.redraw(edit self, named: Letter, make_change: fn(edit Drawing)) {
-  if Int(named) < @drawings.size { make_change(edit @drawings[Int(named)]) }
+  make_change(edit @drawings[Int(named)])
 }
 
 // A move, and how things stood on each side of it.

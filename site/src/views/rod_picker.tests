@@ -2,7 +2,7 @@ import json
 import test_tabs { BrowserTab, css, open_tab }
 import ../helpers {
   arrange, choose_earlier, chosen_rod, drag, earlier_candies, flavor_at, make_the_pair, measures,
-  open_with, point, saved_in, use_tool,
+  open_with, pieces, point, saved_in, use_tool,
 }
 import ../rules/batch { Step }
 import ../rules/drawing { Cell, Drawing, Rope }
@@ -237,10 +237,11 @@ test "what's meant for a rod that another tab has removed isn't done to the one 
   expect saved_in(tab) == Recipe { drawings: [dotted(:cherry), dotted(:grape)] }
 }
 
-test "a tab that's behind removes the rod that it showed, whatever its letter is now" {
+test "a tab that's behind removes no rod, even if the one that it showed is still there" {
   tab = open_behind([:mint, :grape])
   tab.click("Remove this rod")
-  expect saved_in(tab) == Recipe { drawings: [dotted(:grape)] }
+  expect saved_in(tab) == Recipe { drawings: [dotted(:mint), dotted(:grape)] }
+  expect tab.has_text(css(".toast"), "Another tab has changed the rods.")
 }
 
 test "a tab that's behind refuses a bundle with a piece whose letter has moved, and says why" {
@@ -250,28 +251,27 @@ test "a tab that's behind refuses a bundle with a piece whose letter has moved, 
   arrange(tab, "A, C, A", "Nothing")
   tab.store(:local, "recipe", json.encode(newer), is_heard: false)
   tab.click("Squeeze together")
-  expect tab.has_text(css(".toast"), "Another tab has changed the rods.") and saved_in(tab) == newer
-  tab.click("Squeeze together")
-  expect saved_in(tab).moves == moves_on(:a, [bundle_of("ABA")])
+  expect tab.count(css(".toast"), showing: "Another tab has changed the rods.") == 1
+  expect saved_in(tab) == newer and pieces(tab) == "A, A, A, A, A, A"
 }
 
-test "another tab's choice and pieces follow their rods through a removal and its Undo" {
+test "another tab keeps its chosen letter through a removal and its Undo, and its tool starts over" {
   set_time_limit(120s)
   tab = open_with(Recipe { drawings: trio })
   other = open_tab("/")
   other.set_frame_rate(5)
   other.click("Rod B")
   arrange(other, "B, C, B", "Nothing")
-  tab.click("Remove this rod")
-  expect chosen_rod(other) == "Rod A" and other.texts(css(".seat i")) == ["A", "B", "A"]
-  tab.click("Undo")
-  expect chosen_rod(other) == "Rod B" and other.texts(css(".seat i")) == ["B", "C", "B"]
+  for button in ["Remove this rod", "Undo"] {
+    tab.click(button)
+    expect chosen_rod(other) == "Rod B" and pieces(other) == "B, B, B, B, B, B"
+  }
 }
 
-test "a rod that was chosen by taking a removed one's letter stays chosen when another tab moves it" {
+test "a letter that was chosen by a removal stays chosen when another tab moves its rod" {
   set_time_limit(120s)
   tab = open_with(Recipe { drawings: trio + [Drawing { filler: :lemon }] })
   for button in ["Rod B", "Remove this rod"] { tab.click(button) }
   tab.store(:local, "recipe", json.encode(Recipe { drawings: saved_in(tab).drawings[1..] }))
-  expect chosen_rod(tab) == "Rod A" and flavor_at(tab, "#face", 50.0, 50.0) == :grape
+  expect chosen_rod(tab) == "Rod B" and flavor_at(tab, "#face", 50.0, 50.0) == :lemon
 }
