@@ -4,7 +4,7 @@ import json
 import test_tabs { BrowserTab, css, open_tab, wait }
 import ./helpers {
   choose_earlier, chosen_rod, drag, forecast, make_the_pair, make_the_trio, measures, open_example,
-  open_with, pieces, press_each, remove_rod, saved_in, sugar_table, toasts_shown,
+  open_with, pieces, point, press_each, remove_rod, saved_in, sugar_table, toasts_shown,
 }
 import ./rules/drawing { Drawing }
 import ./rules/examples { Example }
@@ -161,4 +161,32 @@ test "a squeeze is refused if this tab hadn't shown that another had put a new r
   expect toasts_shown(tab) == [other_tab, rods_changed]
   tab.click("Squeeze together")
   expect weights(tab) == ["1,167 g", "1,000 g"]
+}
+
+fn rub_through_undo(tab: BrowserTab) {
+  point(tab, "#rod", 25.0, 50.0)
+  tab.pointer_down()
+  point(tab, "#rod", 75.0, 50.0)
+  tab.press("ctrl+z")
+}
+
+test "a rub stays with its rod when Undo brings back another under that letter" {
+  set_time_limit(120s)
+  tab = open_with(Recipe {})
+  make_the_trio(tab)
+  remove_rod(tab, "Rod B")
+  rub_through_undo(tab)
+  expect (chosen_rod(tab), measures(tab)) == ("Rod B", "84 mm across, 12 cm long, 1,000 g")
+  tab.pointer_up()
+  expect saved_in(tab).moves == recipe.moves_on(:c, [:roll(170)]) and toasts_shown(tab) == []
+  expect (chosen_rod(tab), measures(tab)) == ("Rod B", "84 mm across, 12 cm long, 1,000 g")
+}
+
+test "a rub is refused if Undo takes its own rod away" {
+  set_time_limit(120s)
+  tab = open_with(Recipe {})
+  tab.click("Add a rod")
+  rub_through_undo(tab)
+  tab.pointer_up()
+  expect saved_in(tab) == Recipe {} and toasts_shown(tab) == ["That rod is gone from this recipe."]
 }
