@@ -3,7 +3,7 @@
 import json
 import random
 import test_tabs { BrowserTab, css }
-import ./helpers { chosen_rod, open_with, pieces, saved_in, toasts_shown }
+import ./helpers { chosen_rod, open_with, pieces, point, saved_in, toasts_shown }
 import ./rules/drawing { Drawing }
 import ./rules/letter { Letter }
 import ./rules/recipe { Recipe, moves_on }
@@ -145,11 +145,13 @@ fn Session.expect_page_to_agree(self) {
   expect pieces(@tab) == named.join(", ")
 }
 
+fn Session.any_of(edit self, deeds: [Deed]) -> Deed { deeds[@dice.below(deeds.size)] }
+
 fn arrange_among(deeds: [Deed], seed: Int) {
   var session = Session(seed)
   for _ in 0..25 {
     session.place_a_piece()
-    session.try_to(deeds[session.dice.below(deeds.size)])
+    session.try_to(session.any_of(deeds))
     session.expect_page_to_agree()
   }
 }
@@ -167,4 +169,52 @@ test "so it does among other candies, or else the tool says that it has started 
 test "so it does through another tab's changes" {
   set_time_limit(480s)
   arrange_among([:add, :remove, :remove, :choose, :undo, :other_tab, :other_tab], each(1..=2))
+}
+
+// For each rod, how many ropes it has and how long it is.
+fn ropes_and_lengths(made: Recipe) -> List<(Int, Int)> {
+  var rods = made.drawings.map(it => (Int(it.ropes.size), 120))
+  for move in made.moves {
+    if move.step is :roll(length) { rods[Int(move.rod)].1 = length }
+  }
+
+  rods
+}
+
+// Returns false if its rod is gone.
+fn Session.let_go(edit self, canvas: Str, meant: Int) -> Bool {
+  var wanted = ropes_and_lengths(saved_in(@tab))
+  @tab.pointer_up()
+  position = @rods.find(meant) else {
+    expect ropes_and_lengths(saved_in(@tab)) == wanted and toasts_shown(@tab).size == 1
+    return false
+  }
+
+  (ropes, length) = wanted[position]
+  rolled = (F64(length) * 2.0.sqrt()).round().to_int_clamped()
+  wanted[position] = if canvas == "#pad" { (ropes + 1, length) } else { (ropes, rolled) }
+  expect ropes_and_lengths(saved_in(@tab)) == wanted
+  @record(copy @rods)
+  true
+}
+
+test "whatever is done while it's held, a stroke or a rub goes to its own rod, or is refused aloud" {
+  set_time_limit(480s)
+  canvas = each("#rod", "#pad")
+  var session = Session(1), strays = 0, refused = 0
+  for _ in 0..14 {
+    session.try_to(session.any_of([:add, :remove, :choose, :open]))
+    meant = session.chosen()
+    point(session.tab, canvas, 25.0, 50.0)
+    session.tab.pointer_down()
+    point(session.tab, canvas, 75.0, 50.0)
+    for _ in 0..2 {
+      session.try_to(session.any_of([:add, :remove, :choose, :undo, :undo, :redo]))
+    }
+
+    has_strayed = session.chosen() != meant
+    if not session.let_go(canvas, meant) { refused += 1 } else if has_strayed { strays += 1 }
+  }
+
+  expect strays >= 3 and refused >= 3
 }
