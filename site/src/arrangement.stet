@@ -29,7 +29,9 @@ fn six_copies() -> List<Seat> {
 task start_over_for_other_candy {
   restart on kitchen.other_candies
 
-  if start_over() { toasts.show("This is a different candy, so the Bundle tool has started over.") }
+  if start_over() {
+    toasts.show("This is a different candy, so the Bundle tool has started over.")
+  }
 }
 
 // Whoever made the change is looking at the other tab, so this stays until it's dismissed.
@@ -37,7 +39,10 @@ task start_over_for_other_tab {
   restart on kitchen.outside_changes
 
   if start_over() {
-    toasts.show("Another tab has changed the recipe, so the Bundle tool has started over.", duration: 0s)
+    toasts.show(
+      "Another tab has changed the recipe, so the Bundle tool has started over.",
+      duration: 0s,
+    )
   }
 }
 

@@ -3,7 +3,7 @@
 import storage
 import extra/undo
 import ./earlier
-import ./rules/batch { Move, Step }
+import ./rules/batch { Move }
 import ./rules/drawing { Cell, Drawing, Rope, max_ropes }
 import ./rules/examples { Example }
 import ./rules/flavor { Flavor }
@@ -174,9 +174,9 @@ pub fn set_filler(filler: Flavor) {
 pub fn try_move(move: Move) -> Outcome { recipe.try_move(@start, @stages, move) }
 
 // If another tab has moved the letters in a bundle, the rod that was meant can't be found either.
-pub fn take_step(step: Step) {
-  meant = copy @chosen_tag
-  change(it => it.moves = try_move(Move { rod: @tags.find(meant), step }).moves)
+pub fn take_step(move: Move) {
+  meant = @tags.tag(move.rod)
+  change(it => it.moves = try_move(Move { ..move, rod: @tags.find(meant) }).moves)
 }
 
 // Drops all but the first `count` steps, whichever rods they're on. Fails with the reason if those

@@ -2,6 +2,7 @@ import json
 import random
 import test_tabs { BrowserTab, css, open_blank_tab }
 import ./helpers { drag, measures, open_with, saved_in }
+import ./rules/batch { Step }
 import ./rules/drawing { Drawing }
 import ./rules/recipe { one_rod }
 

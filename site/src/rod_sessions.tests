@@ -82,13 +82,13 @@ fn Session.try_to(edit self, deed: Deed) {
     :choose => @press("Rod {Letter.all[@dice.below(@rods.size)].label}")
     :undo => {
       change = @done.pop() else return
-      @press("Undo")
+      @tab.press("ctrl+z")
       @arrive(change.before, change.is_other_candy)
       @undone.push(change)
     }
     :redo => {
       change = @undone.pop() else return
-      @press("Redo")
+      @tab.press("ctrl+shift+z")
       @arrive(change.after, change.is_other_candy)
       @done.push(change)
     }
@@ -202,7 +202,7 @@ test "whatever is done while it's held, a stroke or a rub goes to its own rod, o
   set_time_limit(480s)
   canvas = each("#rod", "#pad")
   var session = Session(1), strays = 0, refused = 0
-  for _ in 0..14 {
+  for _ in 0..20 {
     session.try_to(session.any_of([:add, :remove, :choose, :open]))
     meant = session.chosen()
     point(session.tab, canvas, 25.0, 50.0)

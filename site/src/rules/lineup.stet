@@ -82,7 +82,8 @@ pub fn Lineup.replace(edit self, rods: Int) {
   @next += rods
 }
 
-// Another tab doesn't say what it did, so none of the rods that it leaves is taken for one of these.
+// Another tab doesn't say what it did, so none of the rods that it leaves is taken for one of
+// these.
 pub fn Lineup.lose_track(edit self, rods: Int) {
   require 1 <= rods <= Letter.all.size
   claim @numbers.size == rods and not @shares_a_rod_with(old self)

@@ -59,8 +59,8 @@ view RollTool() {
   </p>
   <div class="sizes">
     for stretch in Stretch.all {
-      length = hands.stretched_by(stretch.factor)
-      <button aria-label={stretch.label} on.click={hands.roll_to(length)}>
+      length = hands.stretched(kitchen.rod, stretch.factor)
+      <button aria-label={stretch.label} on.click={hands.roll_to(kitchen.chosen, length)}>
         <span class="sample">
           <span
             style.width="{stretch.factor * 25.0}%"
