@@ -3,8 +3,9 @@
 import json
 import test_tabs { BrowserTab, css, open_tab, wait }
 import ./helpers {
-  choose_earlier, chosen_rod, drag, forecast, make_the_pair, make_the_trio, measures, open_example,
-  open_with, pieces, point, press_each, remove_rod, saved_in, sugar_table, toasts_shown,
+  choose_earlier, chosen_rod, drag, flavor_at, forecast, make_the_pair, make_the_trio, measures,
+  open_example, open_with, pieces, point, press_each, remove_rod, saved_in, sugar_table,
+  toasts_shown,
 }
 import ./rules/drawing { Drawing }
 import ./rules/examples { Example }
@@ -189,4 +190,16 @@ test "a rub is refused if Undo takes its own rod away" {
   rub_through_undo(tab)
   tab.pointer_up()
   expect saved_in(tab) == Recipe {} and toasts_shown(tab) == ["That rod is gone from this recipe."]
+}
+
+test "when Redo removes the chosen rod, the one that takes the letter that it had by then is chosen" {
+  set_time_limit(120s)
+  tab = open_with(Recipe {})
+  make_the_trio(tab)
+  press_each(tab, "Add a rod, Filler: Lemon, Add a rod, Filler: Lime")
+  press_each(tab, "Rod B, Remove this rod, Remove this rod, Undo, Undo, Rod A, Rod C, Redo")
+  expect chosen_rod(tab) == "Rod B" and flavor_at(tab, "#face", 50.0, 50.0) == :grape
+  tab.click("Redo")
+  expect saved_in(tab).drawings.map(it => it.filler) == [Flavor.cherry, :lemon, :lime]
+  expect chosen_rod(tab) == "Rod B" and flavor_at(tab, "#face", 50.0, 50.0) == :lemon
 }
