@@ -23,6 +23,10 @@ type Session {
   done: List<Change> = [],
   undone: List<Change> = [],
 
+  // These differ once the rod that was picked has gone.
+  picked: Int = 0,
+  chosen: Int = 0,
+
   // The rod of each piece in the Bundle tool. It's empty until one has been named.
   ring: List<Int> = [],
 }
@@ -41,9 +45,7 @@ fn Session.press(self, target: Str) { @tab.press_in(target, "enter") }
 
 fn Session.label(self, rod: Int) -> Str? { Letter.all[try @rods.find(rod)].label }
 
-fn Session.chosen(self) -> Int {
-  @rods.first_where(rod => chosen_rod(@tab) == "Rod {@label(rod) else ""}") else panic("none is")
-}
+fn Session.pick(edit self, rod: Int) { (@picked, @chosen) = (rod, rod) }
 
 fn Session.make_rods(edit self, count: Int) -> List<Int> {
   @rods_made += count
@@ -57,6 +59,9 @@ fn Session.record(edit self, after: List<Int>, is_other_candy: Bool = false) {
 }
 
 fn Session.arrive(edit self, rods: List<Int>, is_other_candy: Bool) {
+  position = @rods.find(@chosen) else panic("it's in the recipe")
+  candidates = [@picked, @chosen, rods[min(position, rods.size - 1)]]
+  @chosen = candidates.first_where(rod => rods.has(rod)) else panic("the last is among them")
   @rods = rods
   starts_over = is_other_candy and not @ring.is_empty()
   expect toasts_shown(@tab).map(it => it.ends_with("the Bundle tool has started over."))
@@ -72,14 +77,21 @@ fn Session.try_to(edit self, deed: Deed) {
       @press("Add a rod")
       added = @make_rods(1)
       @record(@rods + added)
+      @pick(added[0])
     }
     :remove => {
       if @rods.size == 1 { return }
-      removed = @chosen()
+      removed = copy @chosen
       @press("Remove this rod")
+      @pick(removed)
       @record(@rods.filter(rod => rod != removed))
     }
-    :choose => @press("Rod {Letter.all[@dice.below(@rods.size)].label}")
+    :choose => {
+      position = @dice.below(@rods.size)
+      if @rods[position] == @chosen { return }
+      @press("Rod {Letter.all[position].label}")
+      @pick(@rods[position])
+    }
     :undo => {
       change = @done.pop() else return
       @tab.press("ctrl+z")
@@ -108,27 +120,29 @@ fn Session.open_another(edit self) {
   }
 
   now = saved_in(@tab)
-  if now == was { return }
-  opened = @make_rods(now.drawings.size)
-  @record(opened, is_other_candy: true)
+  if now != was {
+    opened = @make_rods(now.drawings.size)
+    @record(opened, is_other_candy: true)
+  }
+
+  @pick(@rods[Int(now.moves.last()?.rod else Letter.a)])
 }
 
 // Its rods all look alike, and like this tab's.
 fn Session.hear_other_tab(edit self) {
-  (count, position) = (1 + @dice.below(3), @rods.find(@chosen()) else panic("it's in the recipe"))
+  count = 1 + @dice.below(3)
   @tab.store(:local, "recipe", json.encode(blank_rods(count, length: 130 + @rods_made)))
   has_several = count > 1 or @rods.size > 1
   made = @make_rods(count)
   (@done, @undone) = ([], [])
   @arrive(if has_several { made } else { copy @rods }, has_several)
-  expect @chosen() == @rods[min(position, count - 1)]
 }
 
 // The more rods have a piece, the sooner one that's taken for another shows.
 fn Session.place_a_piece(edit self) {
   if @rods.size == 1 { return }
   rod = copy @rods.last_where(it => not @ring.has(it)) else return
-  if @ring.is_empty() { @ring = List.filled(6, @chosen()) }
+  if @ring.is_empty() { @ring = List.filled(6, @chosen) }
   if @ring.size == 12 {
     @press("Remove piece 1")
     _ = @ring.remove(0)
@@ -140,7 +154,8 @@ fn Session.place_a_piece(edit self) {
 
 fn Session.expect_page_to_agree(self) {
   expect saved_in(@tab).drawings.size == @rods.size
-  ring = if @ring.is_empty() { List.filled(6, @chosen()) } else { copy @ring }
+  expect chosen_rod(@tab) == "Rod {@label(@chosen) else panic("it's in the recipe")}"
+  ring = if @ring.is_empty() { List.filled(6, @chosen) } else { copy @ring }
   named = ring.map(rod => @label(rod) else "Gone").filter(it => @rods.size > 1 or it == "Gone")
   expect pieces(@tab) == named.join(", ")
 }
@@ -169,6 +184,22 @@ test "so it does among other candies, or else the tool says that it has started 
 test "so it does through another tab's changes" {
   set_time_limit(480s)
   arrange_among([:add, :remove, :remove, :choose, :undo, :other_tab, :other_tab], each(1..=2))
+}
+
+test "whichever rod is chosen, the choice follows it through every Undo and Redo, or else its letter" {
+  set_time_limit(480s)
+  var session = Session(each(1..=3))
+  for deed in [Deed.add, :add, :choose, :remove, :choose, :remove, :choose, :remove] {
+    session.try_to(deed)
+  }
+
+  for direction in [Deed.undo, :redo, :undo, :redo] {
+    session.try_to(:choose)
+    for _ in 0..5 {
+      session.try_to(direction)
+      session.expect_page_to_agree()
+    }
+  }
 }
 
 // For each rod, how many ropes it has and how long it is.
@@ -204,7 +235,7 @@ test "whatever is done while it's held, a stroke or a rub goes to its own rod, o
   var session = Session(1), strays = 0, refused = 0
   for _ in 0..20 {
     session.try_to(session.any_of([:add, :remove, :choose, :open]))
-    meant = session.chosen()
+    meant = copy session.chosen
     point(session.tab, canvas, 25.0, 50.0)
     session.tab.pointer_down()
     point(session.tab, canvas, 75.0, 50.0)
@@ -212,7 +243,7 @@ test "whatever is done while it's held, a stroke or a rub goes to its own rod, o
       session.try_to(session.any_of([:add, :remove, :choose, :undo, :undo, :redo]))
     }
 
-    has_strayed = session.chosen() != meant
+    has_strayed = session.chosen != meant
     if not session.let_go(canvas, meant) { refused += 1 } else if has_strayed { strays += 1 }
   }
 
