@@ -20,8 +20,6 @@ var history = undo.History<(Recipe, Lineup)>.new(max_steps: 100)
 live saved =
   storage.slot("recipe", Example.strawberry.recipe(), on.outside_change: follow_other_tab())
 
-pub var tags = Lineup(@saved.value.drawings.size)
-
 // These count the times that all the rods have given way to others, for each cause.
 pub var other_candies = 0
 pub var outside_changes = 0
@@ -31,9 +29,7 @@ fn follow_other_tab() {
   @history.clear()
   rods = @saved.value.drawings.size
   if rods == 1 and @tags.size() == 1 { return }
-  staying = chosen_among(min(rods, @tags.size()))
   @tags.lose_track(rods)
-  choose(staying)
   @outside_changes += 1
 }
 
@@ -53,24 +49,16 @@ pub live skipped_count = @moves.size - @stages.size
 pub live can_undo = @history.can_undo()
 pub live can_redo = @history.can_redo()
 
-// A rod, and the letter that it had when it was picked.
-data Pick { tag: Tag, letter: Letter }
+pub var tags = Lineup(@drawings.size, recipe.last_rod(@stages))
 
-var picked = Pick { tag: @tags.tag(recipe.last_rod(@stages)), letter: recipe.last_rod(@stages) }
-
-// The rod that the pad and the tools act on. If the one that was picked is gone, it's the one that
-// took its letter, or else the last.
-pub live chosen = chosen_among(@drawings.size)
+// The rod that the pad and the tools act on.
+pub live chosen = @tags.chosen
 pub live chosen_tag = @tags.tag(@chosen)
 pub live design = @drawings[Int(@chosen)]
 pub live rod = @current.rod(@chosen)
 pub live face = @current.face(@chosen)
 
-fn chosen_among(rods: Int) -> Letter {
-  Letter.all[min(Int(@tags.letter(@picked.tag) else @picked.letter), rods - 1)]
-}
-
-pub fn choose(named: Letter) { @picked = Pick { tag: @tags.tag(named), letter: named } }
+pub fn choose(named: Letter) { @tags.choose(named) }
 
 // What the tools say beforehand has to be about the recipe that they'll act on.
 task catch_up_when_shown {
@@ -135,9 +123,7 @@ pub fn add_rod() {
 pub fn remove_rod() {
   meant = copy @chosen_tag
   replace_candy(it => removal.remove_rod(edit it, @pads, @tags.find(meant)))
-  removed = @tags.letter(meant) else panic("it had a letter just now")
-  choose(removed)
-  @tags.remove(removed)
+  @tags.remove_chosen()
 }
 
 // Returns false if the recipe has no room for them. This and the next three fail with the reason if

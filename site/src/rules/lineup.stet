@@ -1,16 +1,29 @@
-// Which rod is which. Removing a rod moves the letters of those after it, so whatever has to stay
-// with a rod, such as a piece in the Bundle tool, holds its tag in place of its letter. Tags aren't
-// saved.
+// Which rod is which, and which is chosen. Removing a rod moves the letters of those after it, so
+// whatever has to stay with a rod, such as a piece in the Bundle tool, holds its tag in place of
+// its letter. Tags aren't saved.
 import ./letter { Letter }
 import ./rod { Refusal }
 
 pub type Tag { number: Int }
 
-// The tags of a recipe's rods, in the order of their letters. No number from `next` on has been
-// given to a rod yet, and those below `known_from` were given before another tab's change.
-pub type Lineup { numbers: List<Int>, next: Int, known_from: Int = 0 }
+pub type Lineup {
+  // The tags of the recipe's rods, in the order of their letters.
+  numbers: List<Int>,
+
+  // No number from this one on has been given to a rod yet.
+  next: Int,
+
+  // Those below this one were given before another tab's change.
+  known_from: Int = 0,
+
+  // The rod that the user last picked. If it's gone, another is chosen until it comes back.
+  picked: Int,
+  pub readonly chosen: Letter,
+}
   claim 1 <= @numbers.size <= Letter.all.size and @numbers.all(it => it < @next)
   claim are_distinct(@numbers)
+  claim Int(@chosen) < @numbers.size and @picked < @next
+  claim if @numbers.has(@picked) { @numbers[Int(@chosen)] == @picked }
 
 spec fn are_distinct(numbers: [Int]) -> Bool {
   every later in 0..numbers.size {
@@ -18,10 +31,29 @@ spec fn are_distinct(numbers: [Int]) -> Bool {
   }
 }
 
-pub fn Lineup.new(rods: Int) -> Lineup {
-  require 1 <= rods <= Letter.all.size
+// A rod that's new has a tag that no rod has ever had, not even one that's gone.
+spec fn reuses_no_tag(before: Lineup, after: Lineup) -> Bool {
+  after.next >= before.next
+    and every number in after.numbers { before.numbers.has(number) or number >= before.next }
+}
 
-  Lineup { numbers: List.filled_by(rods, i => i), next: rods }
+// Unless the picked rod is there, the choice stays with its rod, or else its letter, or else is the
+// last.
+spec fn keeps_the_choice(before: Lineup, after: Lineup) -> Bool {
+  was = before.numbers[Int(before.chosen)]
+  if after.numbers.has(after.picked) {
+    after.numbers[Int(after.chosen)] == after.picked
+  } else if after.numbers.has(was) {
+    after.numbers[Int(after.chosen)] == was
+  } else {
+    Int(after.chosen) == min(Int(before.chosen), after.numbers.size - 1)
+  }
+}
+
+pub fn Lineup.new(rods: Int, chosen: Letter) -> Lineup {
+  require Int(chosen) < rods <= Letter.all.size
+
+  Lineup { numbers: List.filled_by(rods, i => i), next: rods, picked: Int(chosen), chosen }
 }
 
 pub fn Lineup.size(self) -> Int { @numbers.size }
@@ -29,10 +61,18 @@ pub fn Lineup.size(self) -> Int { @numbers.size }
 pub fn Lineup.tag(self, named: Letter) -> Tag { Tag { number: @numbers[Int(named)] } }
 
 // It's none if that rod is gone.
-pub fn Lineup.letter(self, wanted: Tag) -> Letter? { Letter.all[try @numbers.find(wanted.number)] }
+pub fn Lineup.letter(self, wanted: Tag) -> Letter? {
+  claim every named: Letter {
+    (result == named) == (@numbers.get(Int(named)) == wanted.number)
+  }
+
+  Letter.all[try @numbers.find(wanted.number)]
+}
 
 // The same, but it fails with the reason.
 pub fn Lineup.find(self, meant: Tag) -> Letter {
+  claim if fails { @letter(meant) is none } else { @letter(meant) == result }
+
   if @letter(meant) is some(named) { return named }
   fail if meant.number < @known_from { Refusal.rods_changed } else { Refusal.removed }
 }
@@ -42,19 +82,27 @@ pub fn Lineup.shares_a_rod_with(self, other: Lineup) -> Bool {
   @numbers.any(it => other.numbers.has(it))
 }
 
+pub fn Lineup.choose(edit self, named: Letter) {
+  require Int(named) < @numbers.size
+  claim identical(self, Lineup { ..old self, picked: @numbers[Int(named)], chosen: named })
+
+  self = Lineup { ..self, picked: @numbers[Int(named)], chosen: named }
+}
+
 pub fn Lineup.add(edit self) {
   require @numbers.size < Letter.all.size
   claim @numbers.size == (old @numbers).size + 1 and @numbers.starts_with(old @numbers)
-  claim reuses_no_tag(old self, self)
+  claim reuses_no_tag(old self, self) and @chosen == old @chosen
 
-  @numbers.push(@next)
-  @next += 1
+  @change_to(@numbers + [@next], @next + 1)
 }
 
-pub fn Lineup.remove(edit self, removed: Letter) {
-  require @numbers.size > 1 and Int(removed) < @numbers.size
+// The rod counts as picked, so that Undo chooses it again.
+pub fn Lineup.remove_chosen(edit self) {
+  require @numbers.size > 1
 
   // Its tag goes to no other rod, and the others' tags move with them.
+  spec removed = old @chosen
   claim every named: Letter {
     if Int(named) < (old @numbers).size {
       now = @letter((old self).tag(named))
@@ -68,18 +116,20 @@ pub fn Lineup.remove(edit self, removed: Letter) {
   }
 
   claim @numbers.size == (old @numbers).size - 1 and reuses_no_tag(old self, self)
+  claim Int(@chosen) == min(Int(removed), @numbers.size - 1)
 
-  _ = @numbers.remove(Int(removed))
+  var others = copy @numbers
+  @picked = others.remove(Int(@chosen))
+  @change_to(others, @next)
 }
 
 // Every rod gives way to those of another candy.
 pub fn Lineup.replace(edit self, rods: Int) {
   require 1 <= rods <= Letter.all.size
   claim @numbers.size == rods and not @shares_a_rod_with(old self)
-  claim reuses_no_tag(old self, self)
+  claim reuses_no_tag(old self, self) and Int(@chosen) == min(Int(old @chosen), rods - 1)
 
-  @numbers = List.filled_by(rods, i => @next + i)
-  @next += rods
+  @change_to(List.filled_by(rods, i => @next + i), @next + rods)
 }
 
 // Another tab doesn't say what it did, so none of the rods that it leaves is taken for one of
@@ -87,7 +137,7 @@ pub fn Lineup.replace(edit self, rods: Int) {
 pub fn Lineup.lose_track(edit self, rods: Int) {
   require 1 <= rods <= Letter.all.size
   claim @numbers.size == rods and not @shares_a_rod_with(old self)
-  claim reuses_no_tag(old self, self)
+  claim reuses_no_tag(old self, self) and Int(@chosen) == min(Int(old @chosen), rods - 1)
 
   @known_from = @next
   @replace(rods)
@@ -96,12 +146,16 @@ pub fn Lineup.lose_track(edit self, rods: Int) {
 // For Undo and Redo. The tags that have been given since stay given.
 pub fn Lineup.restore(edit self, other: Lineup) {
   claim @numbers == other.numbers and @next >= old @next
+  claim @picked == old @picked and keeps_the_choice(old self, self)
 
-  self = Lineup { ..self, numbers: other.numbers, next: max(@next, other.next) }
+  @change_to(other.numbers, max(@next, other.next))
 }
 
-// A rod that's new has a tag that no rod has ever had, not even one that's gone.
-spec fn reuses_no_tag(before: Lineup, after: Lineup) -> Bool {
-  after.next >= before.next
-    and every number in after.numbers { before.numbers.has(number) or number >= before.next }
+fn Lineup.change_to(edit self, numbers: [Int], next: Int) {
+  proved require 1 <= numbers.size <= Letter.all.size and are_distinct(numbers)
+  proved require next >= @next and numbers.all(it => it < next)
+
+  was = Int(@chosen)
+  position = numbers.find(@picked) else numbers.find(@numbers[was]) else min(was, numbers.size - 1)
+  self = Lineup { ..self, numbers, next, chosen: Letter.all[position] }
 }
