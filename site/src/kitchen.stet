@@ -20,11 +20,8 @@ var history = undo.History<(Recipe, Lineup)>.new(max_steps: 100)
 live saved =
   storage.slot("recipe", Example.strawberry.recipe(), on.outside_change: follow_other_tab())
 
-// These count the times that all the rods have given way to others, for each cause.
-pub var other_candies = 0
-pub var outside_changes = 0
-
-// Undo would erase what another tab has done, so its changes clear the history.
+// Undo would erase what another tab has done, so its changes clear the history. A lone rod is still
+// taken to be the same one.
 fn follow_other_tab() {
   @history.clear()
   rods = @saved.value.drawings.size
@@ -50,6 +47,10 @@ pub live can_undo = @history.can_undo()
 pub live can_redo = @history.can_redo()
 
 pub var tags = Lineup(@drawings.size, recipe.last_rod(@stages))
+
+// These count the times that all the rods have given way to others, for each cause.
+pub var other_candies = 0
+pub var outside_changes = 0
 
 // The rod that the pad and the tools act on.
 pub live chosen = @tags.chosen

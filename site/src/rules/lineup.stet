@@ -117,6 +117,7 @@ pub fn Lineup.remove_chosen(edit self) {
 
   claim @numbers.size == (old @numbers).size - 1 and reuses_no_tag(old self, self)
   claim Int(@chosen) == min(Int(removed), @numbers.size - 1)
+  claim @picked == (old @numbers)[Int(removed)]
 
   var others = copy @numbers
   @picked = others.remove(Int(@chosen))
@@ -126,7 +127,7 @@ pub fn Lineup.remove_chosen(edit self) {
 // Every rod gives way to those of another candy.
 pub fn Lineup.replace(edit self, rods: Int) {
   require 1 <= rods <= Letter.all.size
-  claim @numbers.size == rods and not @shares_a_rod_with(old self)
+  claim @numbers.size == rods and @numbers.all(it => it >= old @next)
   claim reuses_no_tag(old self, self) and Int(@chosen) == min(Int(old @chosen), rods - 1)
 
   @change_to(List.filled_by(rods, i => @next + i), @next + rods)
@@ -136,7 +137,7 @@ pub fn Lineup.replace(edit self, rods: Int) {
 // these.
 pub fn Lineup.lose_track(edit self, rods: Int) {
   require 1 <= rods <= Letter.all.size
-  claim @numbers.size == rods and not @shares_a_rod_with(old self)
+  claim @numbers.size == rods and @numbers.all(it => it >= old @next)
   claim reuses_no_tag(old self, self) and Int(@chosen) == min(Int(old @chosen), rods - 1)
 
   @known_from = @next
