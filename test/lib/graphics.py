@@ -29,6 +29,15 @@ SQUARES_OF = """image => {
     return sums.map(sum => Math.round(sum * 20 * 20 / width / height))
 }"""
 
+# Two rods, a bundle of both and two sweets, which are quick to paint.
+DOT = {"flavor": "lime", "thickness": "jumbo", "path": [{"x": 150, "y": 150}]}
+STEPS = [{"roll": 480}, {"bundle": {"ring": [{"cut": [letter, "upright"]} for letter in "aaab"]}}, {"slice": 2}]
+RECIPE = {
+    "stet_version": 2,
+    "drawings": [{"ropes": [DOT], "filler": filler} for filler in ["cherry", "mint"]],
+    "moves": [{"rod": "a", "step": step} for step in STEPS],
+}
+
 
 def are_alike(one, other):
     return all(abs(a - b) <= SHADE for a, b in zip(one, other, strict=True))
