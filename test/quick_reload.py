@@ -3,6 +3,7 @@
 import time
 
 from lib.chromium import open_site
+from lib.samples import jumbo_dot
 
 ENTRIES = "[...document.querySelectorAll('.candies button')].map(it => it.textContent)"
 
@@ -16,8 +17,7 @@ def expect_entries(wanted):
 
 
 with open_site() as (tab, address):
-    dot = {"flavor": "cherry", "thickness": "jumbo", "path": [{"x": 199, "y": 199}]}
-    tab.save_recipe({"drawing": {"ropes": [dot]}, "steps": [{"roll": 240}]})
+    tab.save_recipe({"drawing": {"ropes": [jumbo_dot()]}, "steps": [{"roll": 240}]})
     tab.visit(address)
 
     # This stands in for a slow disk, so that the test doesn't depend on the machine's speed.

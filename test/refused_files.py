@@ -1,6 +1,7 @@
 #!/usr/bin/env -S python3 -B
 """A browser may refuse the earlier candies and still save the recipe, which a page test's can't."""
 from lib.chromium import open_site
+from lib.samples import jumbo_dot
 
 REFUSALS = {
     "to write": "IDBObjectStore.prototype.put = () => { throw new DOMException('', 'QuotaExceededError') }",
@@ -8,8 +9,7 @@ REFUSALS = {
 }
 
 with open_site() as (tab, address):
-    dot = {"flavor": "cherry", "thickness": "jumbo", "path": [{"x": 199, "y": 199}]}
-    tab.save_recipe({"drawing": {"ropes": [dot]}})
+    tab.save_recipe({"drawing": {"ropes": [jumbo_dot()]}})
     for refusal, script in REFUSALS.items():
         tab.call("Page.addScriptToEvaluateOnNewDocument", source=script)
         tab.visit(address)
@@ -17,7 +17,7 @@ with open_site() as (tab, address):
         assert tab.saved_ropes() == []
         tab.wait_until("document.body.innerText.includes('Only Undo can bring it back.')")
         tab.click("Undo")
-        assert tab.saved_ropes() == [dot]
+        assert tab.saved_ropes() == [jumbo_dot()]
 
         # A list that couldn't be read mustn't pass for an empty one.
         tab.click("Earlier candies")

@@ -3,6 +3,7 @@
 import json
 
 from lib.chromium import button, open_site
+from lib.samples import jumbo_dot
 
 with open_site() as (tab, address):
     # A page may open another only once it has been touched.
@@ -11,10 +12,9 @@ with open_site() as (tab, address):
     tab.run("void (window.other = open(location.href))")
     tab.wait_until("other.document.querySelector('#pad') !== null")
 
-    dot = {"flavor": "cherry", "thickness": "jumbo", "path": [{"x": 199, "y": 199}]}
     script = ""
     for count, window in enumerate(["window", "other"] * 2, start=1):
-        recipe = json.dumps({"drawing": {"ropes": [dot] * count}})
+        recipe = json.dumps({"drawing": {"ropes": [jumbo_dot()] * count}})
         script += f"localStorage.recipe = {json.dumps(recipe)};"
         script += f"{button('Start blank', window)}.click();"
     tab.run(script)

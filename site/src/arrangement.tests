@@ -7,6 +7,7 @@ import ./helpers {
 import ./rules/drawing { Cell, Drawing, Rope }
 import ./rules/flavor { Flavor }
 import ./rules/recipe { Recipe, moves_on, one_rod }
+import ./rules/samples { trio }
 import ./shapes/point { Point }
 
 with test_tabs
@@ -182,20 +183,13 @@ test "a piece of a rod that Undo took away is marked, and refused" {
   expect seat_letters(tab) == "{pieces}, around {inside}" and forecast(tab).contains("×")
 }
 
-fn open_trio() -> BrowserTab {
-  open_with(Recipe {
-    drawings: [Flavor.cherry, :mint, :grape].map(filler => Drawing { filler }),
-    moves: moves_on(:a, [:roll(480)]),
-  })
-}
-
 fn seat_letters(tab: BrowserTab) -> Text {
   "{tab.texts(css(".seat i")).join(", ")}, around {tab.value("Center")}"
 }
 
 test "each piece keeps its rod when the letters move, and through Undo and Redo" {
   set_time_limit(120s)
-  tab = open_trio()
+  tab = open_with(Recipe { drawings: trio, moves: moves_on(:a, [:roll(480)]) })
   arrange(tab, "A, C, A, C", "Rod C")
   remove_rod(tab, "Rod B")
   expect seat_letters(tab) == "A, B, A, B, around Rod B"
@@ -207,7 +201,7 @@ test "each piece keeps its rod when the letters move, and through Undo and Redo"
 
 test "a piece of a removed rod isn't taken from the rod that has its letter now" {
   set_time_limit(120s)
-  tab = open_trio()
+  tab = open_with(Recipe { drawings: trio, moves: moves_on(:a, [:roll(480)]) })
   (pieces, inside, shown) = each(
     ("A, B, C, A", "Nothing", "A, Gone, B, A, around Nothing"),
     ("A, A, A", "Rod B", "A, A, A, around A rod that's gone"),
@@ -226,7 +220,7 @@ test "a piece of a removed rod isn't taken from the rod that has its letter now"
 
 test "with one rod left the tool names none, and works once the removed rod's pieces are out" {
   set_time_limit(120s)
-  tab = open_trio()
+  tab = open_with(Recipe { drawings: trio, moves: moves_on(:a, [:roll(480)]) })
   arrange(tab, "A, B, A, A", "Rod A")
   for _ in 0..2 { remove_rod(tab, "Rod B") }
   expect seat_letters(tab) == "Gone, around A copy"

@@ -1,14 +1,15 @@
 import json
 import test_tabs { BrowserTab, css, open_tab }
 import ./helpers {
-  choose_earlier, flavor_at, drag, open_with, earlier_candies, make_the_v, measures, open_example,
-  open_new, saved_in,
+  choose_earlier, drag, earlier_candies, flavor_at, make_the_v, measures, open_example, open_new,
+  open_with, saved_in,
 }
 import ./rules/drawing { Cell, Drawing, Rope }
 import ./rules/examples { Example }
 import ./rules/face { Jacket }
 import ./rules/flavor { Flavor }
 import ./rules/recipe { Recipe, one_rod }
+import ./rules/samples { jumbo_dot }
 
 with test_tabs
 
@@ -189,11 +190,10 @@ fn picture_of(tab: BrowserTab, position: Int) -> List<Flavor?> {
 
 test "each entry shows its own cut face, whatever is done afterward" {
   set_time_limit(120s)
-  dot = Rope { flavor: :cherry, thickness: :jumbo, path: [Cell { x: 199, y: 199 }] }
   tab = open_with(Recipe {})
 
   // This tab hasn't heard of the candy that it replaces.
-  wrapped = one_rod(drawing: Drawing { ropes: [dot], filler: :lemon }, steps: [
+  wrapped = one_rod(drawing: Drawing { ropes: [jumbo_dot(:cherry)], filler: :lemon }, steps: [
     :wrap(Jacket { flavor: :mint, stripe: :mint }),
   ])
 

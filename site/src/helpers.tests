@@ -102,12 +102,6 @@ pub fn make_the_pair(tab: BrowserTab) {
   }
 }
 
-// The pair, and rod C with grape filler, which is chosen.
-pub fn make_the_trio(tab: BrowserTab) {
-  make_the_pair(tab)
-  for button in ["Add a rod", "Filler: Grape"] { tab.click(button) }
-}
-
 pub fn remove_rod(tab: BrowserTab, rod: Str) {
   tab.click(rod)
   tab.click("Remove this rod")

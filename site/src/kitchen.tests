@@ -5,12 +5,9 @@ import ./helpers { drag, measures, open_with, saved_in }
 import ./rules/batch { Step }
 import ./rules/drawing { Drawing }
 import ./rules/recipe { one_rod }
+import ./rules/samples { jumbo_dot, pinches }
 
 with test_tabs
-
-fn dot(flavor: Flavor, x: Int) -> Rope {
-  Rope { flavor, thickness: :jumbo, path: [Cell { x, y: 199 }] }
-}
 
 // This tab has drawn one dot, and has missed the save in which another put a dot under it and
 // rolled the rod.
@@ -18,7 +15,7 @@ fn open_behind() -> BrowserTab {
   tab = open_with(Recipe {})
   tab.click("Jumbo")
   drag(tab, "#pad", [(50.0, 50.0)])
-  ropes = [dot(:cherry, 80)] + saved_in(tab).drawings[0].ropes
+  ropes = [jumbo_dot(:cherry, x: 80)] + saved_in(tab).drawings[0].ropes
   newer = one_rod(drawing: Drawing { ropes }, steps: [:roll(480)])
   tab.store(:local, "recipe", json.encode(newer), is_heard: false)
   tab
@@ -127,9 +124,8 @@ test "whatever another tab saves, each of its steps is in the diagram or counted
 
 test "a recipe of thirty steps takes no more, and says why" {
   set_time_limit(120s)
-  pinches = List.filled_by(30, i => Step.pinch(if i % 2 == 0 { :star } else { :heart }))
-  tab = open_with(one_rod(steps: pinches))
+  tab = open_with(one_rod(steps: pinches(30)))
   tab.click("A little")
   expect tab.is_visible("The sugar has set. Undo a step, or start a fresh rod.")
-  expect steps_in(tab) == pinches and tab.count(css(".diagram li")) == 31
+  expect steps_in(tab) == pinches(30) and tab.count(css(".diagram li")) == 31
 }

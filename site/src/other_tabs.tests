@@ -1,11 +1,12 @@
 // Each way to act on a rod, against each kind of change that another tab can make.
 import json
-import test_tabs { BrowserTab, css }
+import test_tabs { BrowserTab }
 import ./helpers { chosen_rod, drag, open_with, point, saved_in, toasts_shown }
-import ./rules/drawing { Cell, Drawing, Rope }
+import ./rules/drawing { Drawing }
 import ./rules/flavor { Flavor }
 import ./rules/letter { Letter }
 import ./rules/recipe { Recipe }
+import ./rules/samples { jumbo_dot }
 
 with test_tabs
 
@@ -13,9 +14,8 @@ const rods_changed = "Another tab has changed the rods. Check them, and try agai
 
 // Every tool can work each of these rods, and nothing tells them apart.
 fn alike(rods: Int, filler: Flavor) -> Recipe {
-  dot = Rope { flavor: :lime, thickness: :jumbo, path: [Cell { x: 199, y: 199 }] }
   Recipe {
-    drawings: List.filled(rods, Drawing { ropes: [dot], filler }),
+    drawings: List.filled(rods, Drawing { ropes: [jumbo_dot(:lime)], filler }),
     moves: Letter.all[..rods].flat_map(named => recipe.moves_on(named, [:roll(480)])),
   }
 }

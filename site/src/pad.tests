@@ -4,6 +4,7 @@ import ./helpers { color_at, drag, flavor_at, flavor_under_gloss, open_with, poi
 import ./rules/drawing { Drawing, max_ropes }
 import ./rules/picture { Picture }
 import ./rules/recipe { Recipe, one_rod }
+import ./rules/samples { fine_dots }
 import ./shapes/point as plane { Point }
 
 with test_tabs
@@ -58,8 +59,7 @@ test "a second finger draws nothing, and an interrupted stroke leaves nothing" {
 }
 
 test "a full pad says so" {
-  dot = Rope { flavor: :lime, thickness: :fine, path: [Cell { x: 99, y: 99 }] }
-  tab = open_with(one_rod(drawing: Drawing { ropes: List.filled(max_ropes - 1, dot) }))
+  tab = open_with(one_rod(drawing: Drawing { ropes: fine_dots(max_ropes - 1) }))
   drag(tab, "#pad", [(50.0, 50.0)])
   drag(tab, "#pad", [(60.0, 60.0)])
   expect ropes_on(tab) == "150 ropes"

@@ -2,11 +2,11 @@ import test_tabs { BrowserTab, TestColor, css, wait }
 import ./helpers { flavor_under_gloss, open_with }
 import ./png_reader { Image, read_png }
 import ./rules/batch { Step }
-import ./rules/drawing { Cell, Drawing, Rope }
+import ./rules/drawing { Drawing }
 import ./rules/face { Jacket }
 import ./rules/flavor { Flavor }
 import ./rules/recipe { Recipe, moves_on, one_rod }
-import ./rules/squeeze { bundle_of }
+import ./rules/samples { bundle_of, jumbo_dot }
 
 with test_tabs
 
@@ -38,11 +38,10 @@ fn has_caption(saved: Image, figure: Int) -> Bool {
 
 test "the saved picture has the sweet and every step, with the drawing as it is now" {
   set_time_limit(240s)
-  dot = Rope { flavor: :cherry, thickness: :jumbo, path: [Cell { x: 199, y: 199 }] }
   jackets: List<Flavor> = [:mint, :grape, :orange, :blueberry, :licorice, :lime]
   tab = open_with(
     one_rod(
-      drawing: Drawing { ropes: [dot], filler: :lemon },
+      drawing: Drawing { ropes: [jumbo_dot(:cherry)], filler: :lemon },
       steps: jackets.map(flavor => Step.wrap(Jacket { flavor, stripe: flavor })) + [:slice(1)],
     )
   )

@@ -1,12 +1,12 @@
 // Whole sessions in which a rod is removed, whose figures were worked out by hand.
 import test_tabs { BrowserTab, css }
 import ./helpers {
-  arrange, choose_earlier, chosen_rod, drag, earlier_candies, flavor_at, make_the_pair,
-  make_the_trio, measures, open_with, remove_rod, saved_in, sugar_table, use_tool,
+  arrange, choose_earlier, chosen_rod, drag, earlier_candies, flavor_at, make_the_pair, measures,
+  open_with, press_each, remove_rod, saved_in, sugar_table, use_tool,
 }
 import ./rules/drawing { Drawing }
 import ./rules/recipe { Recipe, moves_on, one_rod }
-import ./rules/squeeze { bundle_of }
+import ./rules/samples { bundle_of, pair, trio }
 
 with test_tabs
 
@@ -23,7 +23,8 @@ fn filler_shown(tab: BrowserTab) -> Text { flavor_at(tab, "#face", 50.0, 50.0)?.
 test "the middle one of three blank rods goes, and the next takes its letter" {
   set_time_limit(120s)
   tab = open_with(Recipe {})
-  make_the_trio(tab)
+  make_the_pair(tab)
+  press_each(tab, "Add a rod, Filler: Grape")
   remove_rod(tab, "Rod B")
   expect (chosen_rod(tab), filler_shown(tab), measures(tab)) == ("Rod B", "grape", fresh)
   tab.click("Rod A")
@@ -38,8 +39,7 @@ test "the middle one of three blank rods goes, and the next takes its letter" {
 
 test "its steps and sweets go with it, and come back by Undo or from the earlier candies" {
   set_time_limit(240s)
-  tab = open_with(Recipe {})
-  make_the_trio(tab)
+  tab = open_with(Recipe { drawings: trio })
   for (rod, roll, cut) in [
     ("Rod A", "Twice as long", "Cut six"),
     ("Rod B", "Half as wide", "Cut six"),
@@ -144,10 +144,7 @@ test "a rod weighs the same alone, in company, and alone again" {
 
 test "a rod that was used up by the removed one's bundle is whole again" {
   set_time_limit(120s)
-  tab = open_with(Recipe {
-    drawings: [Drawing { filler: :cherry }, Drawing { filler: :mint }],
-    moves: moves_on(:a, [:roll(480), bundle_of("ABAB")]),
-  })
+  tab = open_with(Recipe { drawings: pair, moves: moves_on(:a, [:roll(480), bundle_of("ABAB")]) })
 
   remove_rod(tab, "Rod A")
   expect (filler_shown(tab), measures(tab)) == ("mint", fresh)

@@ -3,14 +3,14 @@
 import json
 import test_tabs { BrowserTab, css, open_tab, wait }
 import ./helpers {
-  choose_earlier, chosen_rod, drag, flavor_at, forecast, make_the_pair, make_the_trio, measures,
-  open_example, open_with, pieces, point, press_each, remove_rod, saved_in, sugar_table,
-  toasts_shown,
+  choose_earlier, chosen_rod, drag, flavor_at, forecast, make_the_pair, measures, open_example,
+  open_with, pieces, point, press_each, remove_rod, saved_in, sugar_table, toasts_shown,
 }
 import ./rules/drawing { Drawing }
 import ./rules/examples { Example }
 import ./rules/flavor { Flavor }
 import ./rules/recipe { Recipe }
+import ./rules/samples { trio }
 
 with test_tabs
 
@@ -56,8 +56,7 @@ test "that piece has its rod again after Redo" {
 }
 
 fn open_with_pieces_of_the_trio() -> BrowserTab {
-  tab = open_with(Recipe {})
-  make_the_trio(tab)
+  tab = open_with(Recipe { drawings: trio })
   press_each(tab, "Rod A, Half as wide, Bundle, Add: B, Add: C")
   tab
 }
@@ -173,8 +172,7 @@ fn rub_through_undo(tab: BrowserTab) {
 
 test "a rub stays with its rod when Undo brings back another under that letter" {
   set_time_limit(120s)
-  tab = open_with(Recipe {})
-  make_the_trio(tab)
+  tab = open_with(Recipe { drawings: trio })
   remove_rod(tab, "Rod B")
   rub_through_undo(tab)
   expect (chosen_rod(tab), measures(tab)) == ("Rod B", "84 mm across, 12 cm long, 1,000 g")
@@ -194,8 +192,7 @@ test "a rub is refused if Undo takes its own rod away" {
 
 test "when Redo removes the chosen rod, the one that takes the letter that it had by then is chosen" {
   set_time_limit(120s)
-  tab = open_with(Recipe {})
-  make_the_trio(tab)
+  tab = open_with(Recipe { drawings: trio })
   press_each(tab, "Add a rod, Filler: Lemon, Add a rod, Filler: Lime")
   press_each(tab, "Rod B, Remove this rod, Remove this rod, Undo, Undo, Rod A, Rod C, Redo")
   expect chosen_rod(tab) == "Rod B" and flavor_at(tab, "#face", 50.0, 50.0) == :grape

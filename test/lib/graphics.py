@@ -4,6 +4,8 @@ import pathlib
 import tempfile
 import time
 
+from lib.samples import jumbo_dot
+
 # With these, Chromium keeps its canvases as it does with a GPU.
 AS_WITH_A_GPU = """
     --enable-gpu --use-gl=angle --use-angle=swiftshader --enable-unsafe-swiftshader
@@ -30,11 +32,10 @@ SQUARES_OF = """image => {
 }"""
 
 # Two rods, a bundle of both and two sweets, which are quick to paint.
-DOT = {"flavor": "lime", "thickness": "jumbo", "path": [{"x": 150, "y": 150}]}
 STEPS = [{"roll": 480}, {"bundle": {"ring": [{"cut": [letter, "upright"]} for letter in "aaab"]}}, {"slice": 2}]
 RECIPE = {
     "stet_version": 2,
-    "drawings": [{"ropes": [DOT], "filler": filler} for filler in ["cherry", "mint"]],
+    "drawings": [{"ropes": [jumbo_dot("lime", x=150, y=150)], "filler": filler} for filler in ["cherry", "mint"]],
     "moves": [{"rod": "a", "step": step} for step in STEPS],
 }
 

@@ -4,17 +4,17 @@ import json
 import test_tabs { BrowserTab, css, open_tab, wait }
 import ../helpers { drag, flavor_at, open_with, saved_in }
 import ../rules/bundle { Bundle, Piece }
-import ../rules/drawing { Cell, Drawing, Rope }
+import ../rules/drawing { Drawing }
 import ../rules/flavor { Flavor }
 import ../rules/recipe { Recipe, one_rod }
+import ../rules/samples { jumbo_dot }
 
 with test_tabs
 
 // The bundle has a copy in its center, so every picture has the middle of the pad in its own.
 fn dotted() -> Recipe {
-  dot = Rope { flavor: :cherry, thickness: :jumbo, path: [Cell { x: 199, y: 199 }] }
   placed = Bundle { ring: List.filled(3, Piece.cut(:a, :upright)), center: :cut(:a, :upright) }
-  one_rod(drawing: Drawing { ropes: [dot], filler: :lemon }, steps: [
+  one_rod(drawing: Drawing { ropes: [jumbo_dot(:cherry)], filler: :lemon }, steps: [
     :roll(480),
     :slice(1),
     :pinch(:square),

@@ -1,7 +1,7 @@
 import ./bundle { Piece }
 import ./drawing { Cell, Drawing, Rope }
 import ./picture { Picture }
-import ./squeeze { bundle_of }
+import ./samples { bundle_of }
 import ./tracer { specks }
 
 // This is lopsided, and touches both the center and the edge, so that uneven squeezing would show.

@@ -5,7 +5,7 @@ import ./drawing { Drawing }
 import ./face { Jacket }
 import ./flavor { Flavor }
 import ./recipe { follow, moves_on, start_of }
-import ./squeeze { bundle_of }
+import ./samples { bundle_of }
 
 // Each rod has a filler of its own, by which it can be told whatever its letter is.
 fn recipe_of(rods: Size, moves: [Move]) -> Recipe {

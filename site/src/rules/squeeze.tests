@@ -2,6 +2,7 @@ import random
 import ./batch { Batch, Step }
 import ./bundle { Piece, Pose }
 import ./face { Jacket }
+import ./samples { bundle_of }
 import ./sugar { sum_of }
 
 fn heap(flavor: Flavor, weight: Int) -> Sugar {
@@ -11,14 +12,6 @@ fn heap(flavor: Flavor, weight: Int) -> Sugar {
 }
 
 fn kilogram() -> Sugar { sum_of([heap(:cherry, 300_000), heap(:vanilla, 700_000)]) }
-
-// `ring` has a letter for each piece.
-pub fn bundle_of(ring: Str, center: Piece? = none) -> Step {
-  :bundle(Bundle {
-    ring: ring.bytes.map(letter => Piece.cut(Letter.all[letter - 'A'], :upright)),
-    center,
-  })
-}
 
 fn sizes(batch: Batch) -> List<(Int, Int)> { batch.rods.map(it => (it.length, it.sugar.total())) }
 

@@ -1,8 +1,9 @@
 import math { tau }
 import ../shapes/point { Point }
-import ./drawing { Cell, Drawing, Rope }
+import ./drawing { Drawing }
 import ./face { Face }
 import ./picture { Picture }
+import ./samples { jumbo_dot }
 
 fn flower_of(placed: Bundle, tip: Mold) -> Face {
   Face { layers: [(:a, :bundled(tip, placed))], shape: :flower(tip, placed.ring.size) }
@@ -47,7 +48,7 @@ test "going around a bundle meets its pieces in the order that they were placed"
 }
 
 test "each copy shows the drawing once, in the pose that it was placed in" {
-  top_right = Rope { flavor: :cherry, thickness: :jumbo, path: [Cell { x: 290, y: 110 }] }
+  top_right = jumbo_dot(:cherry, x: 290, y: 110)
   ring: List<Piece> = [
     :cut(:a, :upright), :cut(:a, :mirrored), :plain(:lime), :cut(:a, :upside_down),
   ]
@@ -77,7 +78,7 @@ test "each copy shows the drawing once, in the pose that it was placed in" {
 test "a copy in the center is the right way up" {
   ring = List.filled(each(3..=12), Piece.plain(:lime))
   cut = flower_of(Bundle { ring, center: :cut(:a, :upright) }, :round)
-  bottom_left = Rope { flavor: :cherry, thickness: :jumbo, path: [Cell { x: 110, y: 290 }] }
+  bottom_left = jumbo_dot(:cherry, x: 110, y: 290)
   dot = specks(cut, [Picture(Drawing { ropes: [bottom_left] })]).filter(speck => speck.1 == :cherry)
   expect not dot.is_empty() and dot.all(speck => speck.0.x < 0.0 and speck.0.y > 0.0)
 }

@@ -4,7 +4,7 @@ import ../rules/bundle { Bundle }
 import ../rules/drawing { Drawing }
 import ../rules/face { Jacket }
 import ../rules/recipe { Recipe, moves_on, one_rod }
-import ../rules/squeeze { bundle_of }
+import ../rules/samples { bundle_of }
 
 with test_tabs
 

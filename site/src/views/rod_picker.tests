@@ -5,10 +5,10 @@ import ../helpers {
   open_with, pieces, point, saved_in, use_tool,
 }
 import ../rules/batch { Step }
-import ../rules/drawing { Cell, Drawing, Rope }
+import ../rules/drawing { Drawing }
 import ../rules/flavor { Flavor }
 import ../rules/recipe { Recipe, moves_on }
-import ../rules/squeeze { bundle_of }
+import ../rules/samples { bundle_of, fine_dots, jumbo_dot, pair, trio }
 
 with test_tabs
 
@@ -19,8 +19,6 @@ fn in_picker(tab: BrowserTab) -> List<Flavor?> {
 }
 
 fn rope_counts(tab: BrowserTab) -> List<Int> { saved_in(tab).drawings.map(it => it.ropes.size) }
-
-const pair: List<Drawing> = [Drawing { filler: :cherry }, Drawing { filler: :mint }]
 
 test "the pad and the tools act on the chosen rod, and each rod's small picture keeps up" {
   set_time_limit(120s)
@@ -74,9 +72,8 @@ test "a rod can be removed by the keyboard, and by a finger on a phone" {
 
 test "a removed rod's ropes and steps no longer count toward the limits" {
   set_time_limit(120s)
-  dot = Rope { flavor: :lime, thickness: :fine, path: [Cell { x: 99, y: 99 }] }
   tab = open_with(Recipe {
-    drawings: [Drawing {}, Drawing { ropes: List.filled(150, dot) }],
+    drawings: [Drawing {}, Drawing { ropes: fine_dots(150) }],
     moves: moves_on(:b, List.filled_by(30, i => Step.roll(130 + i))),
   })
 
@@ -118,8 +115,7 @@ test "every tool says why a used-up rod can't be worked" {
 }
 
 test "the 150 ropes are shared by all the rods" {
-  dot = Rope { flavor: :lime, thickness: :fine, path: [Cell { x: 99, y: 99 }] }
-  tab = open_with(Recipe { drawings: [Drawing {}, Drawing { ropes: List.filled(149, dot) }] })
+  tab = open_with(Recipe { drawings: [Drawing {}, Drawing { ropes: fine_dots(149) }] })
   for x in [40.0, 60.0] { drag(tab, "#pad", [(x, 50.0)]) }
   expect rope_counts(tab) == [1, 149]
   expect tab.is_visible("Between them, the pads are full. Lift some ropes off to make room.")
@@ -127,8 +123,7 @@ test "the 150 ropes are shared by all the rods" {
 
 test "what's meant for a rod that another tab has taken away isn't done to a different one" {
   set_time_limit(120s)
-  dot = Rope { flavor: :lime, thickness: :jumbo, path: [Cell { x: 199, y: 199 }] }
-  drawn = Drawing { ropes: [dot] }
+  drawn = Drawing { ropes: [jumbo_dot(:lime)] }
   tab = open_with(Recipe { drawings: [drawn, drawn] })
   tab.click("Rod B")
   tab.store(:local, "recipe", json.encode(Recipe { drawings: [drawn] }), is_heard: false)
@@ -160,8 +155,6 @@ test "a stroke stays with the rod that it was begun on" {
   tab.pointer_up()
   expect rope_counts(tab) == [1, 0]
 }
-
-const trio: List<Drawing> = pair + [Drawing { filler: :grape }]
 
 test "the chosen rod stays chosen when Undo or Redo moves its letter" {
   set_time_limit(120s)
@@ -195,12 +188,7 @@ test "a stroke or a rub whose rod is removed isn't given to the rod that takes i
   expect tab.has_text(css(".toast"), "That rod is gone from this recipe.")
 }
 
-fn dotted(filler: Flavor) -> Drawing {
-  Drawing {
-    ropes: [Rope { flavor: :lime, thickness: :jumbo, path: [Cell { x: 199, y: 199 }] }],
-    filler,
-  }
-}
+fn dotted(filler: Flavor) -> Drawing { Drawing { ropes: [jumbo_dot(:lime)], filler } }
 
 // This tab has B chosen, and has missed the save in which another tab removed a rod.
 fn open_behind(fillers_left: [Flavor]) -> BrowserTab {

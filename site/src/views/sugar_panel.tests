@@ -1,8 +1,7 @@
 import test_tabs { css }
 import ../helpers { drag, open_with, sugar_table }
-import ../rules/drawing { Drawing }
 import ../rules/recipe { Recipe, moves_on }
-import ../rules/squeeze { bundle_of }
+import ../rules/samples { bundle_of, trio }
 
 with test_tabs
 
@@ -20,10 +19,7 @@ test "the table has just the flavors in use, and keeps up with the drawing" {
 test "the table follows each flavor into the rods, the tray and the offcuts, and fits a phone" {
   // A piece is 200 g, and the bundle is 20 cm long. Five sweets are a fifth of it.
   bundled = bundle_of("ABBBBBC", center: :plain(:lemon))
-  tab = open_with(Recipe {
-    drawings: [Drawing { filler: :cherry }, Drawing { filler: :mint }, Drawing { filler: :grape }],
-    moves: moves_on(:a, [:roll(1000), bundled, :slice(5)]),
-  })
+  tab = open_with(Recipe { drawings: trio, moves: moves_on(:a, [:roll(1000), bundled, :slice(5)]) })
 
   expect sugar_table(tab) == [
     "Flavor Put in Rod A Rod B Rod C Tray Offcuts",

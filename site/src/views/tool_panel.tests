@@ -3,6 +3,7 @@ import test_tabs { BrowserTab, css }
 import ../helpers { open_with, saved_in }
 import ../rules/batch { Step }
 import ../rules/recipe { Recipe, one_rod }
+import ../rules/samples { pinches }
 
 with test_tabs
 
@@ -14,10 +15,6 @@ fn outcome_of(tab: BrowserTab, button: Str) -> Text {
   reason = tab.texts(css(".toast")).join(" ").replace("×", "").trim()
   tab.click(css(".toast button"))
   reason
-}
-
-fn pinches(count: Int) -> List<Step> {
-  List.filled_by(count, i => Step.pinch(if i % 2 == 0 { :star } else { :heart }))
 }
 
 // There's a short, a thick and a thin rod, and recipes that are full or nearly so.
