@@ -1,8 +1,8 @@
 import math { tau }
 import test_tabs { BrowserTab, css }
 import ./helpers {
-  arrange, color_at, flavor_at, flavor_under_gloss, forecast, measures, open_new, open_with,
-  remove_rod, saved_in, settle,
+  arrange, color_at, flavor_at, flavor_under_gloss, forecast, measures, open_new, open_with, pieces,
+  press_each, preview, remove_rod, saved_in, settle, toasts_shown,
 }
 import ./rules/drawing { Cell, Drawing, Rope }
 import ./rules/flavor { Flavor }
@@ -54,7 +54,7 @@ test "a rod that hasn't been rolled is too thick to bundle, and is left as it wa
   tab = open_with(Recipe {})
   tab.click("Bundle")
   tab.click("Squeeze together")
-  expect tab.has_text(css(".toast"), too_thick)
+  expect toasts_shown(tab) == [too_thick]
   expect tab.is_disabled("Undo")
 }
 
@@ -64,7 +64,7 @@ test "the tool says beforehand why a bundle would be refused, or else how large 
   tab.click("Start blank")
   tab.click("Bundle")
   expect tab.texts(css(".squeeze p")) == [too_thick]
-  for button in ["Roll", "Twice as long", "Bundle"] { tab.click(button) }
+  press_each(tab, "Roll, Twice as long, Bundle")
   expect tab.texts(css(".squeeze p")) == ["157 mm × 4 cm"]
   tab.click("Squeeze together")
   expect measures(tab) == "157 mm across, 4 cm long, 1,167 g"
@@ -109,7 +109,7 @@ test "a mirrored or upturned copy is that way round in the preview, the rod and 
   tab = open_with(one_rod(drawing: quarters(), steps: [:roll(1000)]))
   tab.click("Bundle")
   tab.click("Plain rope: Blueberry")
-  for piece in ["Mirrored", "Upturned", "Blueberry"] { tab.click("Add: {piece}") }
+  press_each(tab, "Add: Mirrored, Add: Upturned, Add: Blueberry")
   for _ in 0..5 { tab.click("Remove piece 1") }
   tab.type("Center", "Nothing")
   ends: List<Text> = ["cherry mint", "mint cherry", "lemon grape", "blueberry blueberry"]
@@ -144,11 +144,11 @@ test "each piece shows its own rod, the way round that it was placed, whichever 
   ends: List<Text> = ["mint cherry", "blueberry blueberry", "lemon grape", "cherry mint"]
   for rod in ["Rod C", "Rod A"] {
     tab.click(rod)
-    expect tab.texts(css(".seat i")) == ["B", "A", "B", "B"]
+    expect pieces(tab) == "B, A, B, B"
     expect petal_ends(tab, "#preview", Point { x: 50.0, y: 50.0 }, 40.0) == ends
   }
 
-  for button in ["Squeeze together", "Slice", "Cut one"] { tab.click(button) }
+  press_each(tab, "Squeeze together, Slice, Cut one")
   expect petal_ends(tab, "#face", Point { x: 50.0, y: 48.8 }, 44.0) == ends
   expect petal_ends(tab, "#tray", Point { x: 50.0, y: 48.7 }, 24.0) == ends
   expect flavor_at(tab, "#face", 50.0, 49.0) == :orange
@@ -160,32 +160,30 @@ test "until a rod is named for a piece, the copies are of the chosen rod" {
   tab.click("Bundle")
   tab.type("Center", "A copy")
   tab.click("Add a rod")
-  expect tab.name_of(css("#preview")) == "A preview of 6 of B, around B"
-  for button in ["Add: A", "Rod A"] { tab.click(button) }
-  expect tab.name_of(css("#preview")) == "A preview of B, B, B, B, B, B, A, around B"
+  expect preview(tab) == "A preview of 6 of B, around B"
+  press_each(tab, "Add: A, Rod A")
+  expect preview(tab) == "A preview of B, B, B, B, B, B, A, around B"
 }
 
 test "a piece of a rod that Undo took away is marked, and refused" {
   set_time_limit(120s)
   tab = open_with(one_rod(steps: [:roll(480)]))
-  for button in ["Add a rod", "Rod A"] { tab.click(button) }
-  (pieces, inside, shown) = each(
+  press_each(tab, "Add a rod, Rod A")
+  (around, inside, shown) = each(
     ("A, B, A", "Nothing", "Gone, around Nothing"),
     ("A, A, A", "Rod B", ", around A rod that's gone"),
   )
-  arrange(tab, pieces, inside)
+  arrange(tab, around, inside)
   tab.click("Undo")
   expect forecast(tab) == "A piece is from a rod that's gone. Take it out of the bundle first."
   expect seat_letters(tab) == shown
   tab.click("Squeeze together")
-  expect tab.has_text(css(".toast"), forecast(tab)) and saved_in(tab).moves.size == 1
+  expect toasts_shown(tab) == [forecast(tab)] and saved_in(tab).moves.size == 1
   tab.click("Redo")
-  expect seat_letters(tab) == "{pieces}, around {inside}" and forecast(tab).contains("×")
+  expect seat_letters(tab) == "{around}, around {inside}" and forecast(tab).contains("×")
 }
 
-fn seat_letters(tab: BrowserTab) -> Text {
-  "{tab.texts(css(".seat i")).join(", ")}, around {tab.value("Center")}"
-}
+fn seat_letters(tab: BrowserTab) -> Text { "{pieces(tab)}, around {tab.value("Center")}" }
 
 test "each piece keeps its rod when the letters move, and through Undo and Redo" {
   set_time_limit(120s)
@@ -195,27 +193,27 @@ test "each piece keeps its rod when the letters move, and through Undo and Redo"
   expect seat_letters(tab) == "A, B, A, B, around Rod B"
   tab.click("Undo")
   expect seat_letters(tab) == "A, C, A, C, around Rod C"
-  for button in ["Redo", "Rod A", "Squeeze together"] { tab.click(button) }
+  press_each(tab, "Redo, Rod A, Squeeze together")
   expect compass(tab, "#face") == "cherry grape cherry grape grape"
 }
 
 test "a piece of a removed rod isn't taken from the rod that has its letter now" {
   set_time_limit(120s)
   tab = open_with(Recipe { drawings: trio, moves: moves_on(:a, [:roll(480)]) })
-  (pieces, inside, shown) = each(
+  (around, inside, shown) = each(
     ("A, B, C, A", "Nothing", "A, Gone, B, A, around Nothing"),
     ("A, A, A", "Rod B", "A, A, A, around A rod that's gone"),
   )
-  arrange(tab, pieces, inside)
+  arrange(tab, around, inside)
   remove_rod(tab, "Rod B")
   tab.click("Rod A")
   expect seat_letters(tab) == shown
   expect forecast(tab) == "A piece is from a rod that's gone. Take it out of the bundle first."
   expect compass(tab, "#preview") == "none none none none none"
   tab.click("Squeeze together")
-  expect tab.has_text(css(".toast"), forecast(tab)) and saved_in(tab).moves.size == 1
+  expect toasts_shown(tab) == [forecast(tab)] and saved_in(tab).moves.size == 1
   tab.click("Undo")
-  expect seat_letters(tab) == "{pieces}, around {inside}" and forecast(tab).contains("×")
+  expect seat_letters(tab) == "{around}, around {inside}" and forecast(tab).contains("×")
 }
 
 test "with one rod left the tool names none, and works once the removed rod's pieces are out" {
@@ -224,7 +222,7 @@ test "with one rod left the tool names none, and works once the removed rod's pi
   arrange(tab, "A, B, A, A", "Rod A")
   for _ in 0..2 { remove_rod(tab, "Rod B") }
   expect seat_letters(tab) == "Gone, around A copy"
-  for button in ["Remove piece 2", "Squeeze together"] { tab.click(button) }
+  press_each(tab, "Remove piece 2, Squeeze together")
   expect tab.is_visible("3 copies, around a copy")
 }
 

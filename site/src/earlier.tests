@@ -1,8 +1,8 @@
 import json
-import test_tabs { BrowserTab, css, open_tab }
+import test_tabs { BrowserTab, css }
 import ./helpers {
   choose_earlier, drag, earlier_candies, flavor_at, make_the_v, measures, open_example, open_new,
-  open_with, saved_in,
+  open_second_tab, open_with, press_each, save_from_another_tab, saved_in, toasts_shown,
 }
 import ./rules/drawing { Cell, Drawing, Rope }
 import ./rules/examples { Example }
@@ -48,11 +48,11 @@ test "a fresh rod and a cleared pad are listed, and Undo, Redo and going back ch
   tab = open_new()
   make_the_v(tab)
   the_v = saved_in(tab)
-  for button in ["Fresh rod", "Clear the pad", "Start blank"] { tab.click(button) }
+  press_each(tab, "Fresh rod, Clear the pad, Start blank")
   expect earlier_candies(tab) == ["1 rope, 0 steps", "1 rope, 2 steps"]
   for _ in 0..2 { tab.click("Undo") }
   expect saved_in(tab) == the_v
-  for button in ["Redo", "Undo", "Go back to step 1"] { tab.click(button) }
+  press_each(tab, "Redo, Undo, Go back to step 1")
   expect earlier_candies(tab) == ["1 rope, 0 steps", "1 rope, 2 steps"]
 }
 
@@ -84,14 +84,15 @@ test "each time that the browser won't store a candy, the page goes on and warns
   for count in 1..=2 {
     tab.click("Start blank")
     expect tab.texts(css(".diagram li")) == ["Draw 0 ropes, packed in vanilla"]
-    expect tab.count(css(".toast"), showing: warning) == count and earlier_candies(tab) == []
+    expect toasts_shown(tab, leaves_them: true) == List.filled(count, Text(warning))
+    expect earlier_candies(tab) == []
     tab.click("Undo")
     expect measures(tab) == "59 mm across, 19.2 cm long, 800 g"
   }
 
   tab.set_storage_full(false)
   tab.click("Start blank")
-  expect tab.count(css(".toast"), showing: warning) == 2
+  expect toasts_shown(tab) == [warning, warning]
   choose_earlier(tab, 0)
   expect saved_in(tab) == the_v
 }
@@ -111,14 +112,13 @@ fn ropes_from(most: Int, least: Int) -> List<Text> {
 test "the newest twenty are kept, after a reload and in every tab" {
   set_time_limit(480s)
   tab = open_new()
-  other = open_tab("/")
-  other.set_frame_rate(5)
+  other = open_second_tab()
   other.hide()
   tab.click("Start blank")
   var two_dots = Recipe {}
   for count in 1..=21 {
     // Drawing all 231 dots takes minutes, so only each candy's last is drawn.
-    tab.store(:local, "recipe", json.encode(dots(count - 1)))
+    save_from_another_tab(tab, dots(count - 1))
     drag(tab, "#pad", [(50.0, 30.0)])
     if count == 2 { two_dots = saved_in(tab) }
     tab.click("Start blank")
@@ -130,7 +130,7 @@ test "the newest twenty are kept, after a reload and in every tab" {
 
   // The chosen one is opened, even though the one that it replaces pushes it off the list.
   other.click("Earlier candies")
-  tab.store(:local, "recipe", json.encode(dots(22)))
+  save_from_another_tab(tab, dots(22))
   choose_earlier(tab, 19)
   expect saved_in(tab) == two_dots and other.texts(css(".candies button")) == ropes_from(22, 3)
 }
@@ -153,7 +153,7 @@ test "the oldest is erased only once the candy that takes its place has been sto
   tab = open_with_twenty()
   tab.set_storage_full(true)
   tab.click("Start blank")
-  expect tab.has_text(css(".toast"), warning) and earlier_candies(tab) == ropes_from(20, 1)
+  expect toasts_shown(tab) == [warning] and earlier_candies(tab) == ropes_from(20, 1)
   tab.set_storage_full(false)
   tab.reload()
   expect earlier_candies(tab) == ropes_from(20, 1)
@@ -197,7 +197,7 @@ test "each entry shows its own cut face, whatever is done afterward" {
     :wrap(Jacket { flavor: :mint, stripe: :mint }),
   ])
 
-  tab.store(:local, "recipe", json.encode(wrapped), is_heard: false)
+  save_from_another_tab(tab, wrapped, is_heard: false)
   tab.click("Start blank")
   choose_earlier(tab, 0)
   expect saved_in(tab) == wrapped

@@ -1,5 +1,5 @@
 import test_tabs { css }
-import ./helpers { drag, flavor_at, measures, open_with, point, settle }
+import ./helpers { drag, flavor_at, measures, open_with, point, settle, toasts_shown }
 import ./rules/recipe { Recipe }
 
 with test_tabs
@@ -11,7 +11,7 @@ test "rolling gives the size that its button promised, and keeps the weight" {
   expect measures(tab) == "42 mm across, 48 cm long, 1,000 g"
   for _ in 0..3 { tab.click("Half as wide") }
   expect measures(tab) == "13 mm across, 500 cm long, 1,000 g"
-  expect tab.is_visible("The rod won't stretch any further. Bundle it, or slice it.")
+  expect toasts_shown(tab) == ["The rod won't stretch any further. Bundle it, or slice it."]
 }
 
 test "rubbing there and back is one roll, which shows as it goes" {
@@ -50,7 +50,7 @@ test "pinching changes the shape alone, and packing then fills only the gaps" {
   expect flavor_at(tab, "#face", 22.0, 66.0) == :grape
   expect flavor_at(tab, "#face", 50.0, 85.0) == :vanilla
   tab.click("Pack the gaps")
-  expect tab.is_visible("A round rod has no gaps to pack. Pinch it or bundle it first.")
+  expect toasts_shown(tab) == ["A round rod has no gaps to pack. Pinch it or bundle it first."]
 }
 
 test "a striped jacket adds a fifth to the rod, in two flavors" {

@@ -1,13 +1,17 @@
 // Steps and questions that the page's tests share.
 import json
-import test_tabs { BrowserTab, TestColor, css, open_blank_tab, wait }
+import test_tabs { BrowserTab, TestColor, css, open_blank_tab, open_tab, wait }
 import ./rules/flavor { Flavor }
 import ./rules/recipe { Recipe }
 
 pub fn open_with(saved: Recipe, browser: Str = "tab") -> BrowserTab {
+  open_with_text(json.encode(saved), browser: browser)
+}
+
+pub fn open_with_text(saved: Str, browser: Str = "tab") -> BrowserTab {
   tab = open_blank_tab(browser: browser)
   tab.set_frame_rate(5)
-  tab.store(:local, "recipe", json.encode(saved))
+  tab.store(:local, "recipe", saved)
   tab.visit("/")
   tab
 }
@@ -20,8 +24,36 @@ pub fn open_new() -> BrowserTab {
   tab
 }
 
+// It shares the first tab's storage.
+pub fn open_second_tab() -> BrowserTab {
+  other = open_tab("/")
+  other.set_frame_rate(5)
+  other
+}
+
+// A tab that doesn't hear of the save is behind, as one that was frozen would be.
+pub fn save_from_another_tab(tab: BrowserTab, newer: Recipe, is_heard: Bool = true) {
+  tab.store(:local, "recipe", json.encode(newer), is_heard: is_heard)
+}
+
 pub fn saved_in(tab: BrowserTab) -> Recipe {
   json.decode<Recipe>(tab.stored(:local, "recipe") else panic("nothing has been saved"))
+}
+
+// How many ropes each rod has.
+pub fn rope_counts(tab: BrowserTab) -> List<Int> { saved_in(tab).drawings.map(it => it.ropes.size) }
+
+pub fn press_each(tab: BrowserTab, buttons: Str) {
+  for button in buttons.split_text(", ") { tab.click(button) }
+}
+
+// The newest comes first. This dismisses them too, so that each is seen once, unless it's told to
+// leave them.
+pub fn toasts_shown(tab: BrowserTab, leaves_them: Bool = false) -> List<Text> {
+  shown = tab.texts(css(".toast")).map(text => Text(text.replace("×", "").trim()))
+  if leaves_them { return shown }
+  for _ in shown { tab.press_in(css(".toast:first-child button"), "enter") }
+  shown
 }
 
 // Here and below, a position is in hundredths of the canvas's width and height.
@@ -67,14 +99,19 @@ pub fn flavor_under_gloss(seen: TestColor) -> Flavor? {
 
 pub fn measures(tab: BrowserTab) -> Text { tab.texts(css(".measures li")).join(", ") }
 
+// Each rod's weight. It leaves the last rod chosen.
+pub fn weights(tab: BrowserTab) -> List<Text> {
+  List.filled_by(tab.count(css(".rods canvas")), i => {
+    tab.click(css(".rods [role=tab]:nth-child({i + 1})"))
+    tab.texts(css(".measures b"))[2]
+  })
+}
+
 // One stroke, rolled and sliced.
 pub fn make_the_v(tab: BrowserTab) {
   tab.click("Start blank")
   drag(tab, "#pad", [(30.0, 30.0), (50.0, 70.0), (70.0, 30.0)])
-  tab.click("Roll")
-  tab.click("Twice as long")
-  tab.click("Slice")
-  tab.click("Cut six")
+  press_each(tab, "Roll, Twice as long, Slice, Cut six")
 }
 
 pub fn open_example(tab: BrowserTab, label: Str) {
@@ -97,9 +134,7 @@ pub fn choose_earlier(tab: BrowserTab, position: Int) {
 
 // Rod A has cherry filler and rod B mint, and A is chosen.
 pub fn make_the_pair(tab: BrowserTab) {
-  for button in ["Start blank", "Filler: Cherry", "Add a rod", "Filler: Mint", "Rod A"] {
-    tab.click(button)
-  }
+  press_each(tab, "Start blank, Filler: Cherry, Add a rod, Filler: Mint, Rod A")
 }
 
 pub fn remove_rod(tab: BrowserTab, rod: Str) {
@@ -131,20 +166,11 @@ pub fn arrange(tab: BrowserTab, ring: Str, center: Str) {
   tab.type("Center", center)
 }
 
+pub fn preview(tab: BrowserTab) -> Text { tab.name_of(css("#preview")) }
+
 pub fn forecast(tab: BrowserTab) -> Text { tab.texts(css(".squeeze p")).join(" ") }
 
 pub fn sugar_table(tab: BrowserTab) -> List<Text> { tab.texts(css(".sugar-panel tr")) }
 
-pub fn press_each(tab: BrowserTab, buttons: Str) {
-  for button in buttons.split_text(", ") { tab.click(button) }
-}
-
 // The rod that each piece in the Bundle tool's ring names, if it names one.
 pub fn pieces(tab: BrowserTab) -> Text { tab.texts(css(".seat i")).join(", ") }
-
-// The newest comes first. This dismisses them too, so that each is seen once.
-pub fn toasts_shown(tab: BrowserTab) -> List<Text> {
-  shown = tab.texts(css(".toast")).map(text => Text(text.replace("×", "").trim()))
-  for _ in shown { tab.press_in(css(".toast:first-child button"), "enter") }
-  shown
-}

@@ -1,7 +1,8 @@
-import json
 import random
-import test_tabs { BrowserTab, css, open_blank_tab }
-import ./helpers { drag, measures, open_with, saved_in }
+import test_tabs { BrowserTab, css }
+import ./helpers {
+  drag, measures, open_with, open_with_text, save_from_another_tab, saved_in, toasts_shown,
+}
 import ./rules/batch { Step }
 import ./rules/drawing { Drawing }
 import ./rules/recipe { one_rod }
@@ -17,7 +18,7 @@ fn open_behind() -> BrowserTab {
   drag(tab, "#pad", [(50.0, 50.0)])
   ropes = [jumbo_dot(:cherry, x: 80)] + saved_in(tab).drawings[0].ropes
   newer = one_rod(drawing: Drawing { ropes }, steps: [:roll(480)])
-  tab.store(:local, "recipe", json.encode(newer), is_heard: false)
+  save_from_another_tab(tab, newer, is_heard: false)
   tab
 }
 
@@ -55,20 +56,12 @@ test "Undo in a tab that's behind doesn't erase the other's work" {
   expect summary(tab) == ([:cherry, :blueberry], [:roll(480)])
 }
 
-fn open_text(text: Str) -> BrowserTab {
-  tab = open_blank_tab()
-  tab.set_frame_rate(5)
-  tab.store(:local, "recipe", text)
-  tab.visit("/")
-  tab
-}
-
 const whole_save = `{"drawing":{"ropes":[{"flavor":"cherry","thickness":"fine","path":[{"x":80,"y":199}]}],"filler":"mint"},"steps":[{"roll":480},{"slice":2},{"bundle":{"ring":[{"cut":"upright"},{"cut":"mirrored"},{"plain":"lime"}]}}]}`
 
 fn warnings(tab: BrowserTab) -> List<Text> { tab.texts(css(".alert")) }
 
 test "a save that was written out by hand is read" {
-  tab = open_text(whole_save)
+  tab = open_with_text(whole_save)
   expect warnings(tab) == []
   expect tab.texts(css(".diagram li")) == [
     "Draw 1 rope, packed in mint",
@@ -91,7 +84,7 @@ test "a damaged save gives way to the first example with a warning, and is put a
     whole_save.replace(`,{"plain":"lime"}`, ""),
     whole_save.replace(`{"slice":2},`, `{"slice":1},`.repeat(29)),
   )
-  tab = open_text(damaged)
+  tab = open_with_text(damaged)
   expect tab.texts(css(".tray-panel p")) == ["26 sweets, 471 g"]
   expect warnings(tab) == ["Your saved recipe couldn't be read, so this is an example."]
   expect tab.stored(:local, "recipe") == damaged
@@ -116,7 +109,7 @@ test "whatever another tab saves, each of its steps is in the diagram or counted
   tab = open_with(Recipe {})
   for size in 1..=10 {
     saved_steps = List.filled_by(size, _ => choices[dice.below(choices.size)])
-    tab.store(:local, "recipe", json.encode(one_rod(steps: saved_steps)))
+    save_from_another_tab(tab, one_rod(steps: saved_steps))
     counted = warnings(tab).flat_map(text => text.words().list().filter_map(word => word.to_int()))
     expect tab.count(css(".diagram li")) - 1 + counted.sum() == size
   }
@@ -126,6 +119,6 @@ test "a recipe of thirty steps takes no more, and says why" {
   set_time_limit(120s)
   tab = open_with(one_rod(steps: pinches(30)))
   tab.click("A little")
-  expect tab.is_visible("The sugar has set. Undo a step, or start a fresh rod.")
+  expect toasts_shown(tab) == ["The sugar has set. Undo a step, or start a fresh rod."]
   expect steps_in(tab) == pinches(30) and tab.count(css(".diagram li")) == 31
 }

@@ -1,7 +1,8 @@
 // Each way to act on a rod, against each kind of change that another tab can make.
-import json
 import test_tabs { BrowserTab }
-import ./helpers { chosen_rod, drag, open_with, point, saved_in, toasts_shown }
+import ./helpers {
+  chosen_rod, drag, open_with, point, save_from_another_tab, saved_in, toasts_shown,
+}
 import ./rules/drawing { Drawing }
 import ./rules/flavor { Flavor }
 import ./rules/letter { Letter }
@@ -24,7 +25,7 @@ fn alike(rods: Int, filler: Flavor) -> Recipe {
 fn any_counts() -> (Int, Int) { each((1, 1), (1, 2), (2, 1), (2, 2), (3, 2)) }
 
 fn show_last_of(tab: BrowserTab, rods: Int) {
-  tab.store(:local, "recipe", json.encode(alike(rods, :cherry)))
+  save_from_another_tab(tab, alike(rods, :cherry))
   tab.click("Rod {Letter.all[rods - 1].label}")
 }
 
@@ -48,7 +49,7 @@ test "with several rods, a press is refused if this tab hadn't shown the change,
     if act == "Remove this rod" and (before, after) == (1, 1) { continue }
     show_last_of(tab, before)
     tab.click(tool)
-    tab.store(:local, "recipe", json.encode(alike(after, :mint)), is_heard: false)
+    save_from_another_tab(tab, alike(after, :mint), is_heard: false)
     if act == "#pad" { drag(tab, act, [(50.0, 50.0)]) } else { tab.click(act) }
     expect_outcome(tab, act, before, after)
   }
@@ -63,7 +64,7 @@ test "so is a stroke or a rub that's under way, whether or not the change is hea
     point(tab, canvas, 30.0, 50.0)
     tab.pointer_down()
     point(tab, canvas, 70.0, 50.0)
-    tab.store(:local, "recipe", json.encode(alike(after, :mint)), is_heard: is_heard)
+    save_from_another_tab(tab, alike(after, :mint), is_heard: is_heard)
     tab.pointer_up()
     expect_outcome(tab, canvas, before, after)
   }

@@ -1,6 +1,9 @@
 import random
-import test_tabs { BrowserTab, css, open_tab }
-import ./helpers { color_at, drag, flavor_at, flavor_under_gloss, open_with, point, saved_in }
+import test_tabs { BrowserTab, css }
+import ./helpers {
+  color_at, drag, flavor_at, flavor_under_gloss, open_second_tab, open_with, point, saved_in,
+  toasts_shown,
+}
 import ./rules/drawing { Drawing, max_ropes }
 import ./rules/picture { Picture }
 import ./rules/recipe { Recipe, one_rod }
@@ -63,13 +66,13 @@ test "a full pad says so" {
   drag(tab, "#pad", [(50.0, 50.0)])
   drag(tab, "#pad", [(60.0, 60.0)])
   expect ropes_on(tab) == "150 ropes"
-  expect tab.is_visible("The pad is full. Lift some ropes off to make room.")
+  expect toasts_shown(tab) == ["The pad is full. Lift some ropes off to make room."]
 }
 
 test "Undo doesn't erase what another tab has drawn" {
   first = open_with(Recipe {})
   drag(first, "#pad", [(50.0, 50.0)])
-  drag(open_tab("/"), "#pad", [(30.0, 30.0)])
+  drag(open_second_tab(), "#pad", [(30.0, 30.0)])
   expect ropes_on(first) == "2 ropes" and first.is_disabled("Undo")
 }
 

@@ -2,7 +2,7 @@
 import test_tabs { BrowserTab, css }
 import ./helpers {
   arrange, choose_earlier, chosen_rod, drag, earlier_candies, flavor_at, make_the_pair, measures,
-  open_with, press_each, remove_rod, saved_in, sugar_table, use_tool,
+  open_with, press_each, remove_rod, saved_in, sugar_table, toasts_shown, use_tool,
 }
 import ./rules/drawing { Drawing }
 import ./rules/recipe { Recipe, moves_on, one_rod }
@@ -93,7 +93,7 @@ test "two rolls that end up together stay two, and the rod that's left has no na
   ]
   expect tab.texts(css("#pad-title, #bench-title")) == ["Draw", "The rod"]
   tab.click("Remove this rod")
-  expect tab.has_text(css(".toast"), "A recipe's only rod can't be removed.")
+  expect toasts_shown(tab) == ["A recipe's only rod can't be removed."]
   expect saved_in(tab)
     == one_rod(drawing: Drawing { filler: :cherry }, steps: [:roll(240), :roll(480)])
 }
@@ -116,13 +116,9 @@ test "its sweets no longer fill the tray" {
   set_time_limit(120s)
   tab = open_with(Recipe {})
   make_the_pair(tab)
-  for button in [
-    "Rod B", "Half as wide", "Half as wide", "Slice", "Cut all 120", "Rod A", "Cut one",
-  ] {
-    tab.click(button)
-  }
+  press_each(tab, "Rod B, Half as wide, Half as wide, Slice, Cut all 120, Rod A, Cut one")
 
-  expect tab.has_text(css(".toast"), "There isn't room on the tray")
+  expect toasts_shown(tab) == ["There isn't room on the tray for that many."]
   remove_rod(tab, "Rod B")
   expect tray(tab) == "0 sweets, 0 g"
   tab.click("Cut one")
@@ -135,7 +131,7 @@ test "a rod weighs the same alone, in company, and alone again" {
   tab.click("Half as wide")
   arrange(tab, "Copy, Lemon, Lemon, Lemon", "A plain rope")
   for buttons in ["Squeeze together", "Add a rod, Rod A", "Rod B, Remove this rod"] {
-    for button in buttons.split_text(", ") { tab.click(button) }
+    press_each(tab, buttons)
     expect measures(tab) == "94 mm across, 48 cm long, 5,000 g"
   }
 
@@ -172,9 +168,9 @@ test "a refusal names the step in the diagram, and changes nothing, not even wha
   }
 
   tab = open_with(made)
-  for button in ["Filler: Lime", "Undo"] { tab.click(button) }
+  press_each(tab, "Filler: Lime, Undo")
   remove_rod(tab, rod)
-  expect tab.has_text(css(".toast"), reason)
+  expect toasts_shown(tab) == [reason]
   expect tab.texts(css(".diagram b"))[if rod == "Rod A" { 3 } else { 4 }] == step
   expect saved_in(tab) == made and chosen_rod(tab) == rod and earlier_candies(tab) == []
   expect tab.is_disabled("Undo") and tab.is_enabled("Redo")

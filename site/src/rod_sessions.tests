@@ -1,9 +1,10 @@
 // Random sessions, beside a plain model of which rod is which. The model numbers each rod as it's
 // made, and never uses a number twice.
-import json
 import random
 import test_tabs { BrowserTab, css }
-import ./helpers { chosen_rod, open_with, pieces, point, saved_in, toasts_shown }
+import ./helpers {
+  chosen_rod, open_with, pieces, point, save_from_another_tab, saved_in, toasts_shown,
+}
 import ./rules/drawing { Drawing }
 import ./rules/letter { Letter }
 import ./rules/recipe { Recipe, moves_on }
@@ -131,7 +132,7 @@ fn Session.open_another(edit self) {
 // Its rods all look alike, and like this tab's.
 fn Session.hear_other_tab(edit self) {
   count = 1 + @dice.below(3)
-  @tab.store(:local, "recipe", json.encode(blank_rods(count, length: 130 + @rods_made)))
+  save_from_another_tab(@tab, blank_rods(count, length: 130 + @rods_made))
   has_several = count > 1 or @rods.size > 1
   made = @make_rods(count)
   (@done, @undone) = ([], [])

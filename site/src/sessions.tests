@@ -1,9 +1,9 @@
 // Long sessions of steps that are chosen at random.
 import random
-import test_tabs { BrowserTab, TestColor, css, open_tab }
+import test_tabs { BrowserTab, TestColor, css }
 import ./helpers {
-  choose_earlier, chosen_rod, drag, earlier_candies, measures, open_example, open_with, saved_in,
-  sugar_table, use_tool,
+  choose_earlier, chosen_rod, drag, earlier_candies, measures, open_example, open_second_tab,
+  open_with, press_each, saved_in, sugar_table, toasts_shown, use_tool,
 }
 import ./rules/examples { Example }
 import ./rules/flavor { Flavor }
@@ -90,11 +90,11 @@ test "so it does after a session that goes back and forth among several rods" {
   set_time_limit(480s)
   var dice = random.new(each(1..=2))
   tab = open_with(Recipe {})
-  for button in ["Thick", "Add a rod", "Add a rod"] { tab.click(button) }
+  press_each(tab, "Thick, Add a rod, Add a rod")
   for _ in 0..5 {
     letters = Letter.all[..saved_in(tab).drawings.size]
     tab.click(css(".rods [role=tab]:nth-child({dice.below(letters.size) + 1})"))
-    for button in ["Roll", "Half as wide", "Bundle", "Remove piece 1"] { tab.click(button) }
+    press_each(tab, "Roll, Half as wide, Bundle, Remove piece 1")
     tab.click("Add: {letters[dice.below(letters.size)].label} mirrored")
     tab.type("Center", chosen_rod(tab).cut(',').0)
     tab.click("Squeeze together")
@@ -122,7 +122,7 @@ test "in any session, a removal is refused and changes nothing, or else Undo tak
     tab.click("Remove this rod")
     if saved_in(tab) == before {
       refused += 1
-      expect tab.count(css(".toast"), showing: "can't be removed") > 0
+      expect toasts_shown(tab).any(it => it.contains("can't be removed"))
       expect (figures_shown(tab), chosen_rod(tab), earlier_candies(tab)) == (shown, chosen, listed)
       continue
     }
@@ -171,8 +171,7 @@ fn replace_candy(tab: BrowserTab, earlier: [Recipe], edit dice: random.Rng) {
 test "in any session, in either of two tabs, each candy that's replaced can be had back exactly" {
   set_time_limit(480s)
   var dice = random.new(each(1..=2)), earlier = List<Recipe>()
-  tabs = [open_with(Recipe {}), open_tab("/")]
-  tabs[1].set_frame_rate(5)
+  tabs = [open_with(Recipe {}), open_second_tab()]
   for _ in 0..16 {
     tab = tabs[dice.below(2)]
     for _ in 0..dice.below(4) { work_on_candy(tab, edit dice) }

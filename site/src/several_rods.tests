@@ -3,7 +3,8 @@ import math { tau }
 import test_tabs { BrowserTab, css }
 import ./helpers {
   arrange, choose_earlier, chosen_rod, color_at, drag, earlier_candies, flavor_under_gloss,
-  forecast, make_the_pair, measures, open_with, saved_in, sugar_table, use_tool,
+  forecast, make_the_pair, measures, open_with, press_each, saved_in, sugar_table, toasts_shown,
+  use_tool,
 }
 import ./paint/tray
 import ./rules/flavor { Flavor }
@@ -15,7 +16,6 @@ import ./shapes/rosette { Rosette }
 
 with test_tabs
 
-const six_of_a = "A, A, A, A, A, A"
 const alternating = "A, B, A, B, A, B"
 
 fn open_pair() -> BrowserTab {
@@ -46,7 +46,7 @@ test "six of A around one of B take a sixth of B, and Undo gives it back" {
   set_time_limit(120s)
   tab = open_pair()
   tab.click("Twice as long")
-  arrange(tab, six_of_a, "Rod B")
+  arrange(tab, "A, A, A, A, A, A", "Rod B")
   expect forecast(tab) == "157 mm × 4 cm"
   tab.click("Squeeze together")
   expect measures(tab) == "157 mm across, 4 cm long, 1,167 g"
@@ -69,8 +69,8 @@ test "a stroke on a used-up rod shows in just its own pieces, in the bundle and 
     == ["Cherry 1,000 g 700 g 0 g 300 g 0 g", "Mint 1,000 g 700 g 0 g 300 g 0 g"]
   tab.click("Rod B, used up")
   use_tool(tab, "Roll", "Twice as long")
-  expect tab.has_text(css(".toast"), "Rod B is used up.")
-  for button in ["Rope: Licorice", "Jumbo"] { tab.click(button) }
+  expect toasts_shown(tab) == ["Rod B is used up. You can still draw on it."]
+  press_each(tab, "Rope: Licorice, Jumbo")
   drag(tab, "#pad", [(50.0, 35.0), (50.0, 65.0)])
   expect measures(tab) == "Used up"
   expect measures_of(tab, "Rod A") == "103 mm across, 11.2 cm long, 1,400 g"
@@ -94,9 +94,9 @@ test "six of B around one of A are too thick until A is rolled, and leave most o
   tab = open_pair()
   arrange(tab, "B, B, B, B, B, B", "Rod A")
   tab.click("Squeeze together")
-  expect tab.has_text(css(".toast"), "too thick")
+  expect toasts_shown(tab) == ["That would be too thick to handle. Roll the rod thinner first."]
   expect measures_of(tab, "Rod B") == "84 mm across, 12 cm long, 1,000 g"
-  for button in ["Rod A", "Roll", "Twice as long", "Bundle"] { tab.click(button) }
+  press_each(tab, "Rod A, Roll, Twice as long, Bundle")
   expect forecast(tab) == "157 mm × 4 cm, with 833 g of offcuts. Rod B would be used up."
   tab.click("Squeeze together")
   expect measures(tab) == "157 mm across, 4 cm long, 1,167 g"
@@ -147,15 +147,11 @@ test "a piece keeps the face that its rod had then, and a later piece has the ro
   flower = Rosette(:round, 6, true)
   tab = open_pair()
   tab.click("Twice as long")
-  arrange(tab, six_of_a, "Rod B")
-  for button in ["Squeeze together", "Rod B", "Wrap", "Sugar: Grape", "Plain jacket", "Rod A"] {
-    tab.click(button)
-  }
+  arrange(tab, "A, A, A, A, A, A", "Rod B")
+  press_each(tab, "Squeeze together, Rod B, Wrap, Sugar: Grape, Plain jacket, Rod A")
 
   expect met_between(tab, Point {}, middle_of(3, flower)) == [:mint, :cherry]
-  for button in ["Roll", "Half as wide", "Half as wide", "Bundle", "Squeeze together"] {
-    tab.click(button)
-  }
+  press_each(tab, "Roll, Half as wide, Half as wide, Bundle, Squeeze together")
 
   expect measures(tab) == "104 mm across, 10.6 cm long, 1,361 g"
   expect sugar_table(tab)[1..] == [
@@ -225,7 +221,7 @@ test "four rods spell LOVE clockwise, and come back from the earlier candies as 
     drag(tab, "#pad", glyph.path)
   }
 
-  for button in ["Rod A", "Half as wide"] { tab.click(button) }
+  press_each(tab, "Rod A, Half as wide")
   arrange(tab, "A, B, C, D", "A plain rope")
   tab.click("Squeeze together")
   expect measures(tab) == "94 mm across, 48 cm long, 5,000 g" and tab.count(css(".used-up")) == 3

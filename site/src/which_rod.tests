@@ -1,10 +1,10 @@
 // Whole sessions in which one rod could be taken for another, whose figures were worked out by
 // hand.
-import json
-import test_tabs { BrowserTab, css, open_tab, wait }
+import test_tabs { BrowserTab, wait }
 import ./helpers {
   choose_earlier, chosen_rod, drag, flavor_at, forecast, make_the_pair, measures, open_example,
-  open_with, pieces, point, press_each, remove_rod, saved_in, sugar_table, toasts_shown,
+  open_second_tab, open_with, pieces, point, press_each, preview, remove_rod, save_from_another_tab,
+  saved_in, sugar_table, toasts_shown, weights,
 }
 import ./rules/drawing { Drawing }
 import ./rules/examples { Example }
@@ -17,16 +17,6 @@ with test_tabs
 const six_of_a = "A preview of 6 of A, around lemon"
 const gone_piece = "A piece is from a rod that's gone. Take it out of the bundle first."
 const other_candy = "This is a different candy, so the Bundle tool has started over."
-
-fn preview(tab: BrowserTab) -> Text { tab.name_of(css("#preview")) }
-
-// Each rod's weight. It leaves the last rod chosen.
-fn weights(tab: BrowserTab) -> List<Text> {
-  List.filled_by(tab.count(css(".rods canvas")), i => {
-    tab.click(css(".rods [role=tab]:nth-child({i + 1})"))
-    tab.texts(css(".measures b"))[2]
-  })
-}
 
 // The seventh piece is of a mint rod, which Undo has taken away.
 fn open_with_undone_piece() -> BrowserTab {
@@ -104,12 +94,6 @@ test "if no rod has been named for a piece, another candy leaves the Bundle tool
 const other_tab = "Another tab has changed the recipe, so the Bundle tool has started over."
 const rods_changed = "Another tab has changed the rods. Check them, and try again."
 
-fn open_second_tab() -> BrowserTab {
-  other = open_tab("/")
-  other.set_frame_rate(5)
-  other
-}
-
 test "another tab's removal of one of two rods that are alike starts the Bundle tool over" {
   set_time_limit(240s)
   tab = open_with(Recipe {})
@@ -155,7 +139,7 @@ test "a squeeze is refused if this tab hadn't shown that another had put a new r
     drawings: [Flavor.cherry, :lime].map(filler => Drawing { filler }),
   }
 
-  tab.store(:local, "recipe", json.encode(newer), is_heard: false)
+  save_from_another_tab(tab, newer, is_heard: false)
   tab.click("Squeeze together")
   expect saved_in(tab) == newer and preview(tab) == six_of_a
   expect toasts_shown(tab) == [other_tab, rods_changed]

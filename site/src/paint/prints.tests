@@ -1,8 +1,7 @@
 // Prints are kept from one painting to the next. These check that none is left showing an old
 // drawing, or the wrong face.
-import json
-import test_tabs { BrowserTab, css, open_tab, wait }
-import ../helpers { drag, flavor_at, open_with, saved_in }
+import test_tabs { BrowserTab, css, wait }
+import ../helpers { drag, flavor_at, open_second_tab, open_with, save_from_another_tab, saved_in }
 import ../rules/bundle { Bundle, Piece }
 import ../rules/drawing { Drawing }
 import ../rules/flavor { Flavor }
@@ -84,7 +83,7 @@ test "a stroke that's interrupted is wiped from every picture" {
 test "every picture follows another tab's change, even one that's made while it's hidden" {
   set_time_limit(120s)
   tab = open_dotted()
-  other = open_tab("/")
+  other = open_second_tab()
   other.click("Clear the pad")
   expect_in_every_middle(tab, :lemon)
   tab.hide()
@@ -98,7 +97,7 @@ test "a face that comes back has the drawing as it is now" {
   tab = open_dotted()
   tab.click("Fresh rod")
   tab.click("Clear the pad")
-  tab.store(:local, "recipe", json.encode(Recipe { ..saved_in(tab), moves: dotted().moves }))
+  save_from_another_tab(tab, Recipe { ..saved_in(tab), moves: dotted().moves })
   expect_in_every_middle(tab, :lemon)
 }
 

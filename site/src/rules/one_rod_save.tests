@@ -1,5 +1,5 @@
-import test_tabs { css, open_blank_tab }
-import ../helpers { choose_earlier, earlier_candies, measures, saved_in }
+import test_tabs { css }
+import ../helpers { choose_earlier, earlier_candies, measures, open_with_text, saved_in }
 import ./drawing { Cell, Rope }
 import ./recipe { Recipe, one_rod }
 
@@ -37,10 +37,7 @@ fn old_candy(steps: Str) -> Text {
 
 test "an old save, an old earlier candy and one that was waiting all open" with test_tabs {
   set_time_limit(120s)
-  tab = open_blank_tab()
-  tab.set_frame_rate(5)
-  tab.store(:local, "recipe", old_recipe(`{"roll":240},{"slice":6}`))
-  tab.visit("/")
+  tab = open_with_text(old_recipe(`{"roll":240},{"slice":6}`))
   tab.store_file("earlier/0000000001-test", old_candy("").bytes)
   tab.store(:session, "waiting", "[{old_candy(`{"pinch":"star"}`)}]", is_heard: false)
   tab.reload()

@@ -1,8 +1,8 @@
-import json
-import test_tabs { BrowserTab, css, open_tab }
+import test_tabs { BrowserTab, css }
 import ../helpers {
   arrange, choose_earlier, chosen_rod, drag, earlier_candies, flavor_at, make_the_pair, measures,
-  open_with, pieces, point, saved_in, use_tool,
+  open_second_tab, open_with, pieces, point, press_each, rope_counts, save_from_another_tab,
+  saved_in, toasts_shown, use_tool,
 }
 import ../rules/batch { Step }
 import ../rules/drawing { Drawing }
@@ -18,14 +18,12 @@ fn in_picker(tab: BrowserTab) -> List<Flavor?> {
   })
 }
 
-fn rope_counts(tab: BrowserTab) -> List<Int> { saved_in(tab).drawings.map(it => it.ropes.size) }
-
 test "the pad and the tools act on the chosen rod, and each rod's small picture keeps up" {
   set_time_limit(120s)
   tab = open_with(Recipe {})
   make_the_pair(tab)
   expect in_picker(tab) == [some(Flavor.cherry), :mint]
-  for button in ["Twice as long", "Rod B", "Jumbo"] { tab.click(button) }
+  press_each(tab, "Twice as long, Rod B, Jumbo")
   expect measures(tab) == "84 mm across, 12 cm long, 1,000 g"
   drag(tab, "#pad", [(50.0, 50.0)])
   expect in_picker(tab) == [some(Flavor.cherry), :blueberry]
@@ -40,7 +38,7 @@ test "the pad and the tools act on the chosen rod, and each rod's small picture 
 test "adding a rod chooses it and is a change for Undo, and a seventh can't be added" {
   set_time_limit(120s)
   tab = open_with(Recipe {})
-  for button in ["Add a rod", "Rod A", "Rod B", "Undo"] { tab.click(button) }
+  press_each(tab, "Add a rod, Rod A, Rod B, Undo")
   expect chosen_rod(tab) == "Rod A" and saved_in(tab) == Recipe {} and tab.is_disabled("Undo")
   for _ in 0..5 { tab.click("Add a rod") }
   expect chosen_rod(tab) == "Rod F" and tab.is_disabled("Add a rod")
@@ -77,7 +75,7 @@ test "a removed rod's ropes and steps no longer count toward the limits" {
     moves: moves_on(:b, List.filled_by(30, i => Step.roll(130 + i))),
   })
 
-  for button in ["Remove this rod", "Twice as long"] { tab.click(button) }
+  press_each(tab, "Remove this rod, Twice as long")
   drag(tab, "#pad", [(50.0, 50.0)])
   expect rope_counts(tab) == [1] and saved_in(tab).moves == moves_on(:a, [:roll(240)])
 }
@@ -87,7 +85,7 @@ test "the rod of the last step is chosen when a recipe opens, and pictured among
   made = Recipe { drawings: pair + [Drawing {}], moves: moves_on(:b, [:roll(240)]) }
   tab = open_with(made)
   expect chosen_rod(tab) == "Rod B"
-  for button in ["Rod C", "Start blank", "Earlier candies"] { tab.click(button) }
+  press_each(tab, "Rod C, Start blank, Earlier candies")
   expect flavor_at(tab, ".candies canvas", 50.0, 50.0) == :mint
   tab.press("escape")
   choose_earlier(tab, 0)
@@ -99,18 +97,18 @@ test "the rod of the last step is chosen when a recipe opens, and pictured among
 
 test "every tool says why a used-up rod can't be worked" {
   set_time_limit(120s)
+  reason = "Rod B is used up. You can still draw on it."
   made = Recipe { drawings: pair, moves: moves_on(:a, [:roll(480), bundle_of("ABAB")]) }
   tab = open_with(made)
   tab.click("Rod B, used up")
   expect measures(tab) == "Used up" and tab.texts(css(".sizes small")).all(it => it == "Used up")
   drag(tab, "#rod", [(20.0, 80.0), (80.0, 80.0)])
   for (tool, button) in [("Pinch", "Star"), ("Wrap", "Plain jacket"), ("Slice", "Cut one")] {
-    expect tab.count(css(".toast"), showing: "Rod B is used up.") == 1
-    tab.click(css(".toast button"))
+    expect toasts_shown(tab) == [reason]
     use_tool(tab, tool, button)
   }
 
-  expect tab.has_text(css(".toast"), "Rod B is used up.") and tab.is_disabled("Cut the rest")
+  expect toasts_shown(tab) == [reason] and tab.is_disabled("Cut the rest")
   expect saved_in(tab) == made
 }
 
@@ -118,7 +116,7 @@ test "the 150 ropes are shared by all the rods" {
   tab = open_with(Recipe { drawings: [Drawing {}, Drawing { ropes: fine_dots(149) }] })
   for x in [40.0, 60.0] { drag(tab, "#pad", [(x, 50.0)]) }
   expect rope_counts(tab) == [1, 149]
-  expect tab.is_visible("Between them, the pads are full. Lift some ropes off to make room.")
+  expect toasts_shown(tab) == ["Between them, the pads are full. Lift some ropes off to make room."]
 }
 
 test "what's meant for a rod that another tab has taken away isn't done to a different one" {
@@ -126,7 +124,7 @@ test "what's meant for a rod that another tab has taken away isn't done to a dif
   drawn = Drawing { ropes: [jumbo_dot(:lime)] }
   tab = open_with(Recipe { drawings: [drawn, drawn] })
   tab.click("Rod B")
-  tab.store(:local, "recipe", json.encode(Recipe { drawings: [drawn] }), is_heard: false)
+  save_from_another_tab(tab, Recipe { drawings: [drawn] }, is_heard: false)
   match each(
     "Filler: Grape",
     "Clear the pad",
@@ -159,7 +157,7 @@ test "a stroke stays with the rod that it was begun on" {
 test "the chosen rod stays chosen when Undo or Redo moves its letter" {
   set_time_limit(120s)
   tab = open_with(Recipe { drawings: trio })
-  for button in ["Remove this rod", "Rod B", "Rod A", "Undo"] { tab.click(button) }
+  press_each(tab, "Remove this rod, Rod B, Rod A, Undo")
   expect chosen_rod(tab) == "Rod B" and flavor_at(tab, "#face", 50.0, 50.0) == :mint
   tab.click("Redo")
   expect chosen_rod(tab) == "Rod A" and flavor_at(tab, "#face", 50.0, 50.0) == :mint
@@ -167,7 +165,7 @@ test "the chosen rod stays chosen when Undo or Redo moves its letter" {
 
 test "a stroke follows its rod to a new letter" {
   tab = open_with(Recipe { drawings: trio })
-  for button in ["Remove this rod", "Rod B"] { tab.click(button) }
+  press_each(tab, "Remove this rod, Rod B")
   point(tab, "#pad", 50.0, 50.0)
   tab.pointer_down()
   tab.press("ctrl+z")
@@ -185,7 +183,7 @@ test "a stroke or a rub whose rod is removed isn't given to the rod that takes i
   tab.press_in("Remove this rod", "enter")
   tab.pointer_up()
   expect saved_in(tab) == Recipe { drawings: trio[1..] }
-  expect tab.has_text(css(".toast"), "That rod is gone from this recipe.")
+  expect toasts_shown(tab) == ["That rod is gone from this recipe."]
 }
 
 fn dotted(filler: Flavor) -> Drawing { Drawing { ropes: [jumbo_dot(:lime)], filler } }
@@ -194,12 +192,7 @@ fn dotted(filler: Flavor) -> Drawing { Drawing { ropes: [jumbo_dot(:lime)], fill
 fn open_behind(fillers_left: [Flavor]) -> BrowserTab {
   tab = open_with(Recipe { drawings: [Flavor.cherry, :mint, :grape].map(dotted) })
   tab.click("Rod B")
-  tab.store(
-    :local,
-    "recipe",
-    json.encode(Recipe { drawings: fillers_left.map(dotted) }),
-    is_heard: false,
-  )
+  save_from_another_tab(tab, Recipe { drawings: fillers_left.map(dotted) }, is_heard: false)
   tab
 }
 
@@ -229,7 +222,7 @@ test "a tab that's behind removes no rod, even if the one that it showed is stil
   tab = open_behind([:mint, :grape])
   tab.click("Remove this rod")
   expect saved_in(tab) == Recipe { drawings: [dotted(:mint), dotted(:grape)] }
-  expect tab.has_text(css(".toast"), "Another tab has changed the rods.")
+  expect toasts_shown(tab) == ["Another tab has changed the rods. Check them, and try again."]
 }
 
 test "a tab that's behind refuses a bundle with a piece whose letter has moved, and says why" {
@@ -237,17 +230,18 @@ test "a tab that's behind refuses a bundle with a piece whose letter has moved, 
   tab = open_with(Recipe { drawings: [Flavor.cherry, :mint, :grape].map(dotted) })
   newer = Recipe { drawings: [dotted(:cherry), dotted(:grape), Drawing {}] }
   arrange(tab, "A, C, A", "Nothing")
-  tab.store(:local, "recipe", json.encode(newer), is_heard: false)
+  save_from_another_tab(tab, newer, is_heard: false)
   tab.click("Squeeze together")
-  expect tab.count(css(".toast"), showing: "Another tab has changed the rods.") == 1
+  expect toasts_shown(tab)
+      .count(it => it == "Another tab has changed the rods. Check them, and try again.")
+    == 1
   expect saved_in(tab) == newer and pieces(tab) == "A, A, A, A, A, A"
 }
 
 test "another tab keeps its chosen letter through a removal and its Undo, and its tool starts over" {
   set_time_limit(120s)
   tab = open_with(Recipe { drawings: trio })
-  other = open_tab("/")
-  other.set_frame_rate(5)
+  other = open_second_tab()
   other.click("Rod B")
   arrange(other, "B, C, B", "Nothing")
   for button in ["Remove this rod", "Undo"] {
@@ -259,7 +253,7 @@ test "another tab keeps its chosen letter through a removal and its Undo, and it
 test "a letter that was chosen by a removal stays chosen when another tab moves its rod" {
   set_time_limit(120s)
   tab = open_with(Recipe { drawings: trio + [Drawing { filler: :lemon }] })
-  for button in ["Rod B", "Remove this rod"] { tab.click(button) }
-  tab.store(:local, "recipe", json.encode(Recipe { drawings: saved_in(tab).drawings[1..] }))
+  press_each(tab, "Rod B, Remove this rod")
+  save_from_another_tab(tab, Recipe { drawings: saved_in(tab).drawings[1..] })
   expect chosen_rod(tab) == "Rod B" and flavor_at(tab, "#face", 50.0, 50.0) == :lemon
 }

@@ -1,6 +1,6 @@
 import random
 import test_tabs { BrowserTab, css }
-import ../helpers { open_with, saved_in }
+import ../helpers { open_with, saved_in, toasts_shown }
 import ../rules/batch { Step }
 import ../rules/recipe { Recipe, one_rod }
 import ../rules/samples { pinches }
@@ -12,9 +12,7 @@ fn outcome_of(tab: BrowserTab, button: Str) -> Text {
   was = saved_in(tab)
   tab.click(button)
   if saved_in(tab) != was { return tab.texts(css(".measures b"))[..2].join(" × ") }
-  reason = tab.texts(css(".toast")).join(" ").replace("×", "").trim()
-  tab.click(css(".toast button"))
-  reason
+  toasts_shown(tab).join(" ")
 }
 
 // There's a short, a thick and a thin rod, and recipes that are full or nearly so.

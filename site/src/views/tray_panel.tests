@@ -1,5 +1,5 @@
 import test_tabs { css }
-import ../helpers { drag, flavor_at, measures, open_with, settle }
+import ../helpers { drag, flavor_at, measures, open_with, toasts_shown }
 import ../rules/recipe { Recipe, one_rod }
 
 with test_tabs
@@ -14,7 +14,7 @@ test "what the tray gains, the rod loses, until only its end is left" {
   tab.click("Cut all 7")
   expect tab.texts(css(".tray-panel p")) == ["13 sweets, 867 g"]
   tab.click("Cut one")
-  expect tab.is_visible("The rod is too short for that. Roll it longer first.")
+  expect toasts_shown(tab) == ["The rod is too short for that. Roll it longer first."]
 }
 
 test "a long rod fills the tray and no more" {
@@ -23,7 +23,7 @@ test "a long rod fills the tray and no more" {
   tab.click("Cut all 120")
   tab.click("Cut one")
   expect tab.texts(css(".tray-panel p")) == ["120 sweets, 500 g"]
-  expect tab.is_visible("There isn't room on the tray for that many.")
+  expect toasts_shown(tab) == ["There isn't room on the tray for that many."]
 }
 
 test "a slice is drawn to scale, and shows a stroke that's made after it was cut" {
