@@ -166,6 +166,9 @@ pub fn arrange(tab: BrowserTab, ring: Str, center: Str) {
   tab.type("Center", center)
 }
 
+// What the preview says once the Bundle tool has started over, with several rods and A chosen.
+pub const six_of_a = "A preview of 6 of A, around lemon"
+
 pub fn preview(tab: BrowserTab) -> Text { tab.name_of(css("#preview")) }
 
 pub fn forecast(tab: BrowserTab) -> Text { tab.texts(css(".squeeze p")).join(" ") }

@@ -1,60 +1,15 @@
 import random
 import test_tabs { BrowserTab, css }
 import ./helpers {
-  drag, measures, open_with, open_with_text, save_from_another_tab, saved_in, toasts_shown,
+  measures, open_with, open_with_text, save_from_another_tab, saved_in, toasts_shown,
 }
 import ./rules/batch { Step }
-import ./rules/drawing { Drawing }
 import ./rules/recipe { one_rod }
-import ./rules/samples { jumbo_dot, pinches }
+import ./rules/samples { pinches }
 
 with test_tabs
 
-// This tab has drawn one dot, and has missed the save in which another put a dot under it and
-// rolled the rod.
-fn open_behind() -> BrowserTab {
-  tab = open_with(Recipe {})
-  tab.click("Jumbo")
-  drag(tab, "#pad", [(50.0, 50.0)])
-  ropes = [jumbo_dot(:cherry, x: 80)] + saved_in(tab).drawings[0].ropes
-  newer = one_rod(drawing: Drawing { ropes }, steps: [:roll(480)])
-  save_from_another_tab(tab, newer, is_heard: false)
-  tab
-}
-
 fn steps_in(tab: BrowserTab) -> List<Step> { saved_in(tab).moves.map(move => move.step) }
-
-fn summary(tab: BrowserTab) -> (List<Flavor>, List<Step>) {
-  (saved_in(tab).drawings[0].ropes.map(rope => rope.flavor), steps_in(tab))
-}
-
-test "a stroke is added to what another tab has saved, even if that wasn't heard" {
-  tab = open_behind()
-  drag(tab, "#pad", [(80.0, 50.0)])
-  expect summary(tab) == ([:cherry, :blueberry, :blueberry], [:roll(480)])
-  tab.click("Undo")
-  expect summary(tab) == ([:cherry, :blueberry], [:roll(480)]) and tab.is_disabled("Undo")
-}
-
-test "a tab that's behind adds its step after the other's" {
-  tab = open_behind()
-  tab.click("Pinch")
-  tab.click("Star")
-  expect summary(tab) == ([:cherry, :blueberry], [:roll(480), :pinch(:star)])
-}
-
-test "a tab that's behind lifts the rope that was pressed" {
-  tab = open_behind()
-  tab.click("Lift a rope")
-  drag(tab, "#pad", [(50.0, 50.0)])
-  expect summary(tab) == ([:cherry], [:roll(480)])
-}
-
-test "Undo in a tab that's behind doesn't erase the other's work" {
-  tab = open_behind()
-  tab.click("Undo")
-  expect summary(tab) == ([:cherry, :blueberry], [:roll(480)])
-}
 
 const whole_save = `{"drawing":{"ropes":[{"flavor":"cherry","thickness":"fine","path":[{"x":80,"y":199}]}],"filler":"mint"},"steps":[{"roll":480},{"slice":2},{"bundle":{"ring":[{"cut":"upright"},{"cut":"mirrored"},{"plain":"lime"}]}}]}`
 

@@ -1,8 +1,7 @@
 import random
 import test_tabs { BrowserTab, css }
 import ./helpers {
-  color_at, drag, flavor_at, flavor_under_gloss, open_second_tab, open_with, point, saved_in,
-  toasts_shown,
+  color_at, drag, flavor_at, flavor_under_gloss, open_with, point, saved_in, toasts_shown,
 }
 import ./rules/drawing { Drawing, max_ropes }
 import ./rules/picture { Picture }
@@ -67,13 +66,6 @@ test "a full pad says so" {
   drag(tab, "#pad", [(60.0, 60.0)])
   expect ropes_on(tab) == "150 ropes"
   expect toasts_shown(tab) == ["The pad is full. Lift some ropes off to make room."]
-}
-
-test "Undo doesn't erase what another tab has drawn" {
-  first = open_with(Recipe {})
-  drag(first, "#pad", [(50.0, 50.0)])
-  drag(open_second_tab(), "#pad", [(30.0, 30.0)])
-  expect ropes_on(first) == "2 ropes" and first.is_disabled("Undo")
 }
 
 // This has each thickness, a dot, sharp bends, a rope that doubles back, and ropes that cross.

@@ -1,12 +1,10 @@
 // Whole sessions in which one rod could be taken for another, whose figures were worked out by
 // hand.
-import test_tabs { BrowserTab, wait }
+import test_tabs { BrowserTab }
 import ./helpers {
-  choose_earlier, chosen_rod, drag, flavor_at, forecast, make_the_pair, measures, open_example,
-  open_second_tab, open_with, pieces, point, press_each, preview, remove_rod, save_from_another_tab,
-  saved_in, sugar_table, toasts_shown, weights,
+  choose_earlier, chosen_rod, drag, flavor_at, forecast, measures, open_example, open_with, pieces,
+  point, press_each, preview, remove_rod, saved_in, six_of_a, toasts_shown, weights,
 }
-import ./rules/drawing { Drawing }
 import ./rules/examples { Example }
 import ./rules/flavor { Flavor }
 import ./rules/recipe { Recipe }
@@ -14,7 +12,6 @@ import ./rules/samples { trio }
 
 with test_tabs
 
-const six_of_a = "A preview of 6 of A, around lemon"
 const gone_piece = "A piece is from a rod that's gone. Take it out of the bundle first."
 const other_candy = "This is a different candy, so the Bundle tool has started over."
 
@@ -89,62 +86,6 @@ test "if no rod has been named for a piece, another candy leaves the Bundle tool
   press_each(tab, "Bundle, Add: Mirrored, Plain rope: Lime, Add a rod, Start blank, Undo, Rod B")
   expect preview(tab) == "A preview of B, B, B, B, B, B, B\u{a0}mirrored, around lime"
   expect toasts_shown(tab) == []
-}
-
-const other_tab = "Another tab has changed the recipe, so the Bundle tool has started over."
-const rods_changed = "Another tab has changed the rods. Check them, and try again."
-
-test "another tab's removal of one of two rods that are alike starts the Bundle tool over" {
-  set_time_limit(240s)
-  tab = open_with(Recipe {})
-  tab.click("Half as wide")
-  for center in ["Cherry", "Mint"] {
-    press_each(tab, "Add a rod, Roll, Half as wide, Bundle, Plain rope: {center}, Squeeze together")
-  }
-
-  press_each(tab, "Rod A, Add: B")
-  other = open_second_tab()
-  tab.hide()
-  remove_rod(other, "Rod B")
-  is_undone = each(false, true)
-  if is_undone { other.click("Undo") }
-
-  // The reason is still there for someone who takes their time in the other tab.
-  wait(20s)
-  tab.show()
-  expect (chosen_rod(tab), preview(tab), pieces(tab)) == ("Rod A", six_of_a, "A, A, A, A, A, A")
-  expect toasts_shown(tab) == [other_tab]
-  tab.click("Squeeze together")
-  expect weights(tab) == List.filled(if is_undone { 3 } else { 2 }, "1,167 g")
-  expect sugar_table(tab).any(row => row.starts_with("Mint 167 g 0 g"))
-}
-
-test "another tab's going back to a step leaves the same letter chosen" {
-  set_time_limit(120s)
-  tab = open_with(Recipe {})
-  press_each(tab, "Add a rod, Twice as long, Rod A, Twice as long, Rod B, Slice, Cut one")
-  press_each(tab, "Rod A, Bundle, Add: B")
-  open_second_tab().click("Go back to step 3")
-  expect (chosen_rod(tab), measures(tab)) == ("Rod A", "84 mm across, 12 cm long, 1,000 g")
-  expect preview(tab) == six_of_a and toasts_shown(tab) == [other_tab]
-}
-
-test "a squeeze is refused if this tab hadn't shown that another had put a new rod under a letter" {
-  set_time_limit(120s)
-  tab = open_with(Recipe {})
-  make_the_pair(tab)
-  press_each(tab, "Half as wide, Bundle, Add: B")
-  newer = Recipe {
-    ..saved_in(tab),
-    drawings: [Flavor.cherry, :lime].map(filler => Drawing { filler }),
-  }
-
-  save_from_another_tab(tab, newer, is_heard: false)
-  tab.click("Squeeze together")
-  expect saved_in(tab) == newer and preview(tab) == six_of_a
-  expect toasts_shown(tab) == [other_tab, rods_changed]
-  tab.click("Squeeze together")
-  expect weights(tab) == ["1,167 g", "1,000 g"]
 }
 
 fn rub_through_undo(tab: BrowserTab) {

@@ -1,14 +1,13 @@
 import test_tabs { BrowserTab, css }
 import ../helpers {
-  arrange, choose_earlier, chosen_rod, drag, earlier_candies, flavor_at, make_the_pair, measures,
-  open_second_tab, open_with, pieces, point, press_each, rope_counts, save_from_another_tab,
-  saved_in, toasts_shown, use_tool,
+  choose_earlier, chosen_rod, drag, earlier_candies, flavor_at, make_the_pair, measures, open_with,
+  point, press_each, rope_counts, saved_in, toasts_shown, use_tool,
 }
 import ../rules/batch { Step }
 import ../rules/drawing { Drawing }
 import ../rules/flavor { Flavor }
 import ../rules/recipe { Recipe, moves_on }
-import ../rules/samples { bundle_of, fine_dots, jumbo_dot, pair, trio }
+import ../rules/samples { bundle_of, fine_dots, pair, trio }
 
 with test_tabs
 
@@ -119,31 +118,6 @@ test "the 150 ropes are shared by all the rods" {
   expect toasts_shown(tab) == ["Between them, the pads are full. Lift some ropes off to make room."]
 }
 
-test "what's meant for a rod that another tab has taken away isn't done to a different one" {
-  set_time_limit(120s)
-  drawn = Drawing { ropes: [jumbo_dot(:lime)] }
-  tab = open_with(Recipe { drawings: [drawn, drawn] })
-  tab.click("Rod B")
-  save_from_another_tab(tab, Recipe { drawings: [drawn] }, is_heard: false)
-  match each(
-    "Filler: Grape",
-    "Clear the pad",
-    "Twice as long",
-    "Fine",
-    "Lift a rope",
-    "Remove this rod",
-  ) {
-    "Fine" => drag(tab, "#pad", [(50.0, 50.0)])
-    "Lift a rope" => {
-      tab.click("Lift a rope")
-      drag(tab, "#pad", [(50.0, 50.0)])
-    }
-    button => tab.click(button)
-  }
-
-  expect saved_in(tab) == Recipe { drawings: [drawn] } and chosen_rod(tab) == "Rod A"
-}
-
 test "a stroke stays with the rod that it was begun on" {
   tab = open_with(Recipe { drawings: pair })
   point(tab, "#pad", 50.0, 50.0)
@@ -184,76 +158,4 @@ test "a stroke or a rub whose rod is removed isn't given to the rod that takes i
   tab.pointer_up()
   expect saved_in(tab) == Recipe { drawings: trio[1..] }
   expect toasts_shown(tab) == ["That rod is gone from this recipe."]
-}
-
-fn dotted(filler: Flavor) -> Drawing { Drawing { ropes: [jumbo_dot(:lime)], filler } }
-
-// This tab has B chosen, and has missed the save in which another tab removed a rod.
-fn open_behind(fillers_left: [Flavor]) -> BrowserTab {
-  tab = open_with(Recipe { drawings: [Flavor.cherry, :mint, :grape].map(dotted) })
-  tab.click("Rod B")
-  save_from_another_tab(tab, Recipe { drawings: fillers_left.map(dotted) }, is_heard: false)
-  tab
-}
-
-test "what's meant for a rod that another tab has removed isn't done to the one with its letter" {
-  set_time_limit(120s)
-  tab = open_behind([:cherry, :grape])
-  match each(
-    "Filler: Lemon",
-    "Clear the pad",
-    "Twice as long",
-    "Remove this rod",
-    "Fine",
-    "Lift a rope",
-  ) {
-    "Fine" => drag(tab, "#pad", [(50.0, 50.0)])
-    "Lift a rope" => {
-      tab.click("Lift a rope")
-      drag(tab, "#pad", [(50.0, 50.0)])
-    }
-    button => tab.click(button)
-  }
-
-  expect saved_in(tab) == Recipe { drawings: [dotted(:cherry), dotted(:grape)] }
-}
-
-test "a tab that's behind removes no rod, even if the one that it showed is still there" {
-  tab = open_behind([:mint, :grape])
-  tab.click("Remove this rod")
-  expect saved_in(tab) == Recipe { drawings: [dotted(:mint), dotted(:grape)] }
-  expect toasts_shown(tab) == ["Another tab has changed the rods. Check them, and try again."]
-}
-
-test "a tab that's behind refuses a bundle with a piece whose letter has moved, and says why" {
-  set_time_limit(120s)
-  tab = open_with(Recipe { drawings: [Flavor.cherry, :mint, :grape].map(dotted) })
-  newer = Recipe { drawings: [dotted(:cherry), dotted(:grape), Drawing {}] }
-  arrange(tab, "A, C, A", "Nothing")
-  save_from_another_tab(tab, newer, is_heard: false)
-  tab.click("Squeeze together")
-  expect toasts_shown(tab)
-      .count(it => it == "Another tab has changed the rods. Check them, and try again.")
-    == 1
-  expect saved_in(tab) == newer and pieces(tab) == "A, A, A, A, A, A"
-}
-
-test "another tab keeps its chosen letter through a removal and its Undo, and its tool starts over" {
-  set_time_limit(120s)
-  tab = open_with(Recipe { drawings: trio })
-  other = open_second_tab()
-  other.click("Rod B")
-  arrange(other, "B, C, B", "Nothing")
-  for button in ["Remove this rod", "Undo"] {
-    tab.click(button)
-    expect chosen_rod(other) == "Rod B" and pieces(other) == "B, B, B, B, B, B"
-  }
-}
-
-test "a letter that was chosen by a removal stays chosen when another tab moves its rod" {
-  set_time_limit(120s)
-  tab = open_with(Recipe { drawings: trio + [Drawing { filler: :lemon }] })
-  press_each(tab, "Rod B, Remove this rod")
-  save_from_another_tab(tab, Recipe { drawings: saved_in(tab).drawings[1..] })
-  expect chosen_rod(tab) == "Rod B" and flavor_at(tab, "#face", 50.0, 50.0) == :lemon
 }

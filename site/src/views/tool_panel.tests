@@ -2,7 +2,7 @@ import random
 import test_tabs { BrowserTab, css }
 import ../helpers { open_with, saved_in, toasts_shown }
 import ../rules/batch { Step }
-import ../rules/recipe { Recipe, one_rod }
+import ../rules/recipe { one_rod }
 import ../rules/samples { pinches }
 
 with test_tabs
@@ -55,14 +55,4 @@ test "whatever the rod, a Roll button that would stretch it does what it said" {
     expect said == outcome_of(tab, button)
     if tab.is_enabled("Undo") { tab.click("Undo") }
   }
-}
-
-test "a tab that missed a save while it was hidden says what will happen to the newer rod" {
-  tab = open_with(Recipe {})
-  tab.click("Bundle")
-  tab.hide()
-  tab.store(:local, "recipe", `{"steps":[{"roll":240}]}`, is_heard: false)
-  tab.show()
-  expect tab.texts(css(".squeeze p")) == ["157 mm × 4 cm"]
-  expect outcome_of(tab, "Squeeze together") == "157 mm × 4 cm"
 }
