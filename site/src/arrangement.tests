@@ -1,16 +1,22 @@
 import math { tau }
 import test_tabs { BrowserTab, css }
 import ./helpers {
-  arrange, color_at, flavor_at, flavor_under_gloss, forecast, measures, open_new, open_with, pieces,
-  press_each, preview, remove_rod, saved_in, settle, toasts_shown,
+  arrange, choose_earlier, color_at, drag, flavor_at, flavor_under_gloss, forecast, measures,
+  open_example, open_new, open_with, pieces, press_each, preview, remove_rod, saved_in, settle,
+  six_of_a, toasts_shown, weights,
 }
 import ./rules/drawing { Cell, Drawing, Rope }
+import ./rules/examples { Example }
 import ./rules/flavor { Flavor }
 import ./rules/recipe { Recipe, moves_on, one_rod }
 import ./rules/samples { trio }
 import ./shapes/point { Point }
 
 with test_tabs
+
+const too_thick = "That would be too thick to handle. Roll the rod thinner first."
+const gone_piece = "A piece is from a rod that's gone. Take it out of the bundle first."
+const other_candy = "This is a different candy, so the Bundle tool has started over."
 
 // The flavors at the top, right, bottom, left and center.
 fn compass(tab: BrowserTab, canvas: Str) -> Text {
@@ -47,8 +53,6 @@ test "a bundle of copies alone is shorter and thicker, and weighs the same" {
   tab.click("Squeeze together")
   expect measures(tab) == "84 mm across, 12 cm long, 1,000 g"
 }
-
-const too_thick = "That would be too thick to handle. Roll the rod thinner first."
 
 test "a rod that hasn't been rolled is too thick to bundle, and is left as it was" {
   tab = open_with(Recipe {})
@@ -175,7 +179,7 @@ test "a piece of a rod that Undo took away is marked, and refused" {
   )
   arrange(tab, around, inside)
   tab.click("Undo")
-  expect forecast(tab) == "A piece is from a rod that's gone. Take it out of the bundle first."
+  expect forecast(tab) == gone_piece
   expect seat_letters(tab) == shown
   tab.click("Squeeze together")
   expect toasts_shown(tab) == [forecast(tab)] and saved_in(tab).moves.size == 1
@@ -208,7 +212,7 @@ test "a piece of a removed rod isn't taken from the rod that has its letter now"
   remove_rod(tab, "Rod B")
   tab.click("Rod A")
   expect seat_letters(tab) == shown
-  expect forecast(tab) == "A piece is from a rod that's gone. Take it out of the bundle first."
+  expect forecast(tab) == gone_piece
   expect compass(tab, "#preview") == "none none none none none"
   tab.click("Squeeze together")
   expect toasts_shown(tab) == [forecast(tab)] and saved_in(tab).moves.size == 1
@@ -239,4 +243,77 @@ test "the tool names each rod that would be used up, and fits a phone with six r
   expect not tab.overflows_horizontally(css("html, .pose"))
   tab.click("Squeeze together")
   expect forecast(tab) == "Rod B is used up. You can still draw on it."
+}
+
+// The seventh piece is of a mint rod, which Undo has taken away.
+fn open_with_undone_piece() -> BrowserTab {
+  tab = open_with(Recipe {})
+  press_each(tab, "Half as wide, Add a rod, Filler: Mint, Rod A, Bundle, Add: B, Undo, Undo")
+  tab
+}
+
+test "a piece of a rod that Undo took away isn't taken from the next rod that's added" {
+  set_time_limit(120s)
+  tab = open_with_undone_piece()
+  expect pieces(tab) == "Gone"
+  press_each(tab, "Add a rod, Filler: Grape, Rod A, Squeeze together")
+  expect pieces(tab) == "A, A, A, A, A, A, Gone" and forecast(tab) == gone_piece
+  expect toasts_shown(tab) == [gone_piece] and weights(tab) == ["1,000 g", "1,000 g"]
+  press_each(tab, "Rod A, Remove piece 7, Add: B, Squeeze together")
+  expect measures(tab) == "119 mm across, 8 cm long, 1,333 g"
+}
+
+test "a piece of a rod that Undo took away has its rod again after Redo" {
+  set_time_limit(120s)
+  tab = open_with_undone_piece()
+  press_each(tab, "Redo, Redo")
+  expect pieces(tab) == "A, A, A, A, A, A, B"
+  tab.click("Squeeze together")
+  expect weights(tab) == ["1,333 g", "833 g"]
+}
+
+fn open_with_pieces_of_the_trio() -> BrowserTab {
+  tab = open_with(Recipe { drawings: trio })
+  press_each(tab, "Rod A, Half as wide, Bundle, Add: B, Add: C")
+  tab
+}
+
+test "opening an earlier candy starts the Bundle tool over, and says why" {
+  set_time_limit(120s)
+  tab = open_with_pieces_of_the_trio()
+  tab.click("Plain rope: Lime")
+  tab.type("Center", "Rod C")
+  remove_rod(tab, "Rod B")
+  choose_earlier(tab, 0)
+  expect preview(tab) == six_of_a and toasts_shown(tab) == [other_candy]
+  tab.click("Squeeze together")
+  expect measures(tab) == "111 mm across, 8 cm long, 1,167 g"
+  expect weights(tab) == ["1,167 g", "1,000 g", "1,000 g"]
+}
+
+test "a fresh rod or a cleared pad is the same candy, and leaves the pieces alone" {
+  set_time_limit(120s)
+  tab = open_with_pieces_of_the_trio()
+  drag(tab, "#pad", [(50.0, 50.0)])
+  for button in ["Fresh rod", "Clear the pad", "Undo", "Undo"] {
+    tab.click(button)
+    expect pieces(tab) == "A, A, A, A, A, A, B, C" and toasts_shown(tab) == []
+  }
+}
+
+test "an example that's already open leaves the pieces alone" {
+  set_time_limit(120s)
+  tab = open_with(Example.flower.recipe())
+  press_each(tab, "Bundle, Add: B")
+  arranged = preview(tab)
+  open_example(tab, Example.flower.label)
+  expect preview(tab) == arranged and toasts_shown(tab) == []
+}
+
+test "if no rod has been named for a piece, another candy leaves the Bundle tool as it is" {
+  set_time_limit(120s)
+  tab = open_with(Recipe {})
+  press_each(tab, "Bundle, Add: Mirrored, Plain rope: Lime, Add a rod, Start blank, Undo, Rod B")
+  expect preview(tab) == "A preview of B, B, B, B, B, B, B\u{a0}mirrored, around lime"
+  expect toasts_shown(tab) == []
 }

@@ -1,6 +1,10 @@
-import test_tabs { css }
-import ./helpers { drag, flavor_at, measures, open_with, point, settle, toasts_shown }
-import ./rules/recipe { Recipe }
+import test_tabs { BrowserTab, css }
+import ./helpers {
+  chosen_rod, drag, flavor_at, measures, open_with, point, remove_rod, saved_in, settle,
+  toasts_shown, use_tool,
+}
+import ./rules/recipe { Recipe, moves_on }
+import ./rules/samples { bundle_of, pair, trio }
 
 with test_tabs
 
@@ -62,4 +66,48 @@ test "a striped jacket adds a fifth to the rod, in two flavors" {
   expect measures(tab) == "92 mm across, 12 cm long, 1,200 g"
   expect flavor_at(tab, "#face", 50.0, 90.5) == :cherry
   expect flavor_at(tab, "#face", 60.8, 89.0) == :mint
+}
+
+test "every tool says why a used-up rod can't be worked" {
+  set_time_limit(120s)
+  reason = "Rod B is used up. You can still draw on it."
+  made = Recipe { drawings: pair, moves: moves_on(:a, [:roll(480), bundle_of("ABAB")]) }
+  tab = open_with(made)
+  tab.click("Rod B, used up")
+  expect measures(tab) == "Used up" and tab.texts(css(".sizes small")).all(it => it == "Used up")
+  drag(tab, "#rod", [(20.0, 80.0), (80.0, 80.0)])
+  for (tool, button) in [("Pinch", "Star"), ("Wrap", "Plain jacket"), ("Slice", "Cut one")] {
+    expect toasts_shown(tab) == [reason]
+    use_tool(tab, tool, button)
+  }
+
+  expect toasts_shown(tab) == [reason] and tab.is_disabled("Cut the rest")
+  expect saved_in(tab) == made
+}
+
+fn rub_through_undo(tab: BrowserTab) {
+  point(tab, "#rod", 25.0, 50.0)
+  tab.pointer_down()
+  point(tab, "#rod", 75.0, 50.0)
+  tab.press("ctrl+z")
+}
+
+test "a rub stays with its rod when Undo brings back another under that letter" {
+  set_time_limit(120s)
+  tab = open_with(Recipe { drawings: trio })
+  remove_rod(tab, "Rod B")
+  rub_through_undo(tab)
+  expect (chosen_rod(tab), measures(tab)) == ("Rod B", "84 mm across, 12 cm long, 1,000 g")
+  tab.pointer_up()
+  expect saved_in(tab).moves == moves_on(:c, [:roll(170)]) and toasts_shown(tab) == []
+  expect (chosen_rod(tab), measures(tab)) == ("Rod B", "84 mm across, 12 cm long, 1,000 g")
+}
+
+test "a rub is refused if Undo takes its own rod away" {
+  set_time_limit(120s)
+  tab = open_with(Recipe {})
+  tab.click("Add a rod")
+  rub_through_undo(tab)
+  tab.pointer_up()
+  expect saved_in(tab) == Recipe {} and toasts_shown(tab) == ["That rod is gone from this recipe."]
 }

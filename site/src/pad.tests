@@ -1,12 +1,13 @@
 import random
 import test_tabs { BrowserTab, css }
 import ./helpers {
-  color_at, drag, flavor_at, flavor_under_gloss, open_with, point, saved_in, toasts_shown,
+  color_at, drag, flavor_at, flavor_under_gloss, open_with, point, press_each, rope_counts,
+  saved_in, toasts_shown,
 }
 import ./rules/drawing { Drawing, max_ropes }
 import ./rules/picture { Picture }
 import ./rules/recipe { Recipe, one_rod }
-import ./rules/samples { fine_dots }
+import ./rules/samples { fine_dots, pair, trio }
 import ./shapes/point as plane { Point }
 
 with test_tabs
@@ -66,6 +67,13 @@ test "a full pad says so" {
   drag(tab, "#pad", [(60.0, 60.0)])
   expect ropes_on(tab) == "150 ropes"
   expect toasts_shown(tab) == ["The pad is full. Lift some ropes off to make room."]
+}
+
+test "the 150 ropes are shared by all the rods" {
+  tab = open_with(Recipe { drawings: [Drawing {}, Drawing { ropes: fine_dots(149) }] })
+  for x in [40.0, 60.0] { drag(tab, "#pad", [(x, 50.0)]) }
+  expect rope_counts(tab) == [1, 149]
+  expect toasts_shown(tab) == ["Between them, the pads are full. Lift some ropes off to make room."]
 }
 
 // This has each thickness, a dot, sharp bends, a rope that doubles back, and ropes that cross.
@@ -191,4 +199,24 @@ test "wherever the pointer goes, there's rope within its reach and nowhere else"
       tab.click("Undo")
     }
   }
+}
+
+test "a stroke stays with the rod that it was begun on" {
+  tab = open_with(Recipe { drawings: pair })
+  point(tab, "#pad", 50.0, 50.0)
+  tab.pointer_down()
+  tab.press_in("Rod A", "right")
+  expect flavor_at(tab, "#face", 50.0, 49.0) == :mint
+  tab.pointer_up()
+  expect rope_counts(tab) == [1, 0]
+}
+
+test "a stroke follows its rod to a new letter" {
+  tab = open_with(Recipe { drawings: trio })
+  press_each(tab, "Remove this rod, Rod B")
+  point(tab, "#pad", 50.0, 50.0)
+  tab.pointer_down()
+  tab.press("ctrl+z")
+  tab.pointer_up()
+  expect rope_counts(tab) == [0, 0, 1]
 }

@@ -2,11 +2,13 @@
 import test_tabs { BrowserTab, css }
 import ./helpers {
   arrange, choose_earlier, chosen_rod, drag, earlier_candies, flavor_at, make_the_pair, measures,
-  open_with, press_each, remove_rod, saved_in, sugar_table, toasts_shown, use_tool,
+  open_with, point, press_each, remove_rod, rope_counts, saved_in, sugar_table, toasts_shown,
+  use_tool,
 }
+import ./rules/batch { Step }
 import ./rules/drawing { Drawing }
 import ./rules/recipe { Recipe, moves_on, one_rod }
-import ./rules/samples { bundle_of, pair, trio }
+import ./rules/samples { bundle_of, fine_dots, pair, trio }
 
 with test_tabs
 
@@ -20,7 +22,7 @@ fn rod_count(tab: BrowserTab) -> Int { tab.count(css(".rods canvas")) }
 
 fn filler_shown(tab: BrowserTab) -> Text { flavor_at(tab, "#face", 50.0, 50.0)?.name else "none" }
 
-test "the middle one of three blank rods goes, and the next takes its letter" {
+test "the middle one of three blank rods is removed, and the next takes its letter" {
   set_time_limit(120s)
   tab = open_with(Recipe {})
   make_the_pair(tab)
@@ -37,7 +39,7 @@ test "the middle one of three blank rods goes, and the next takes its letter" {
   ]
 }
 
-test "its steps and sweets go with it, and come back by Undo or from the earlier candies" {
+test "a removed rod's steps and sweets go with it, and come back by Undo or from the earlier candies" {
   set_time_limit(240s)
   tab = open_with(Recipe { drawings: trio })
   for (rod, roll, cut) in [
@@ -75,7 +77,7 @@ test "its steps and sweets go with it, and come back by Undo or from the earlier
   expect saved_in(tab) == before and (rod_count(tab), tray(tab)) == (3, "13 sweets, 333 g")
 }
 
-test "two rolls that end up together stay two, and the rod that's left has no name and stays" {
+test "two rolls that a removal leaves together stay two, and the rod that's left has no name and stays" {
   set_time_limit(120s)
   tab = open_with(Recipe {})
   make_the_pair(tab)
@@ -112,7 +114,7 @@ test "removing the first of six makes room for another, and removing the last ch
   expect (rod_count(tab), chosen_rod(tab), filler_shown(tab)) == (5, "Rod E", "blueberry")
 }
 
-test "its sweets no longer fill the tray" {
+test "a removed rod's sweets no longer fill the tray" {
   set_time_limit(120s)
   tab = open_with(Recipe {})
   make_the_pair(tab)
@@ -147,7 +149,7 @@ test "a rod that was used up by the removed one's bundle is whole again" {
   expect sugar_table(tab)[1..] == ["Mint 1,000 g 1,000 g 0 g 0 g"]
 }
 
-test "a refusal names the step in the diagram, and changes nothing, not even what Redo would do" {
+test "a refused removal names the step in the diagram, and changes nothing, not even what Redo would do" {
   set_time_limit(120s)
   (rod, reason, step) = each(
     (
@@ -174,4 +176,29 @@ test "a refusal names the step in the diagram, and changes nothing, not even wha
   expect tab.texts(css(".diagram b"))[if rod == "Rod A" { 3 } else { 4 }] == step
   expect saved_in(tab) == made and chosen_rod(tab) == rod and earlier_candies(tab) == []
   expect tab.is_disabled("Undo") and tab.is_enabled("Redo")
+}
+
+test "a removed rod's ropes and steps no longer count toward the limits" {
+  set_time_limit(120s)
+  tab = open_with(Recipe {
+    drawings: [Drawing {}, Drawing { ropes: fine_dots(150) }],
+    moves: moves_on(:b, List.filled_by(30, i => Step.roll(130 + i))),
+  })
+
+  press_each(tab, "Remove this rod, Twice as long")
+  drag(tab, "#pad", [(50.0, 50.0)])
+  expect rope_counts(tab) == [1] and saved_in(tab).moves == moves_on(:a, [:roll(240)])
+}
+
+test "a stroke or a rub whose rod is removed isn't given to the rod that takes its letter" {
+  set_time_limit(120s)
+  tab = open_with(Recipe { drawings: trio })
+  canvas = each("#pad", "#rod")
+  point(tab, canvas, 30.0, 50.0)
+  tab.pointer_down()
+  point(tab, canvas, 70.0, 50.0)
+  tab.press_in("Remove this rod", "enter")
+  tab.pointer_up()
+  expect saved_in(tab) == Recipe { drawings: trio[1..] }
+  expect toasts_shown(tab) == ["That rod is gone from this recipe."]
 }

@@ -177,12 +177,12 @@ test "however rods come and go, a piece keeps its rod, or says that it's gone" {
   arrange_among([:add, :add, :remove, :choose, :undo, :undo, :redo], each(1..=2))
 }
 
-test "so it does among other candies, or else the tool says that it has started over" {
+test "however candies are opened, a piece keeps its rod, or else the tool says that it has started over" {
   set_time_limit(480s)
   arrange_among([:add, :remove, :open, :open, :undo, :undo, :redo], each(1..=2))
 }
 
-test "so it does through another tab's changes" {
+test "whatever another tab changes, a piece keeps its rod, or else the tool says that it has started over" {
   set_time_limit(480s)
   arrange_among([:add, :remove, :remove, :choose, :undo, :other_tab, :other_tab], each(1..=2))
 }

@@ -86,7 +86,7 @@ test "after any session, the page looks as it does when its recipe is opened afr
   }
 }
 
-test "so it does after a session that goes back and forth among several rods" {
+test "after a session among several rods, the page looks as it does when its recipe is opened afresh" {
   set_time_limit(480s)
   var dice = random.new(each(1..=2))
   tab = open_with(Recipe {})

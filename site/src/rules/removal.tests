@@ -34,7 +34,7 @@ fn sizes(made: Recipe) -> List<(Int, Int)> {
   outcome(made).rods.map(it => (it.length, it.sugar.total()))
 }
 
-test "the rods after it move up a letter, in the ring and the center of a bundle too" {
+test "the rods after a removed one move up a letter, in the ring and the center of a bundle too" {
   made = recipe_of(
     4,
     moves_on(:b, [:slice(1)])
@@ -46,13 +46,13 @@ test "the rods after it move up a letter, in the ring and the center of a bundle
   }
 }
 
-test "two rolls or two cuts that end up together stay two steps" {
+test "two rolls or two cuts that a removal leaves together stay two steps" {
   (first, second) = each((Step.roll(240), Step.roll(480)), (:slice(1), :slice(2)))
   made = recipe_of(2, moves_on(:a, [first]) + moves_on(:b, [first]) + moves_on(:a, [second]))
   expect less(made, :b).moves == moves_on(:a, [first, second])
 }
 
-test "the only rod stays, and so does one that has a piece in another's bundle" {
+test "the only rod can't be removed, and nor can one that has a piece in another's bundle" {
   expect less(recipe_of(1, []), :a) fails Obstacle.only_rod
   bundled = each(bundle_of("AAB"), bundle_of("AAA", center: :cut(:b, :upright)))
   made = recipe_of(2, moves_on(:a, [:roll(480), bundled]))
@@ -64,7 +64,7 @@ test "what a removed rod took from another goes back, even if that was used up" 
   expect sizes(made)[0] == (0, 0) and sizes(less(made, :b)) == [(120, 1_000_000)]
 }
 
-test "it's refused if the sugar that would go back would cost another rod a step" {
+test "a removal is refused if the sugar that would go back would cost another rod a step" {
   // This leaves A 10 cm long, where it would be 12.
   borrowing = moves_on(:b, [:roll(240), bundle_of("BBBBBB", center: :cut(:a, :upright))])
   expect less(

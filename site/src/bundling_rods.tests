@@ -1,4 +1,4 @@
-// Whole sessions with several rods, whose figures were worked out by hand.
+// Whole sessions that bundle pieces of several rods, whose figures were worked out by hand.
 import math { tau }
 import test_tabs { BrowserTab, css }
 import ./helpers {
