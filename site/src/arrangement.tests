@@ -1,9 +1,9 @@
 import math { tau }
 import test_tabs { BrowserTab, css }
 import ./helpers {
-  arrange, choose_earlier, color_at, drag, flavor_at, flavor_under_gloss, forecast, measures,
-  open_example, open_new, open_with, pieces, press_each, preview, remove_rod, saved_in, settle,
-  six_of_a, toasts_shown, weights,
+  arrange, choose_earlier, color_at, drag, flavor_at, flavor_under_gloss, forecast, make_the_pair,
+  measures, open_example, open_new, open_with, other_candy, pieces, press_each, preview, remove_rod,
+  saved_in, settle, six_of_a, toasts_shown, weights,
 }
 import ./rules/drawing { Cell, Drawing, Rope }
 import ./rules/examples { Example }
@@ -16,7 +16,6 @@ with test_tabs
 
 const too_thick = "That would be too thick to handle. Roll the rod thinner first."
 const gone_piece = "A piece is from a rod that's gone. Take it out of the bundle first."
-const other_candy = "This is a different candy, so the Bundle tool has started over."
 
 // The flavors at the top, right, bottom, left and center.
 fn compass(tab: BrowserTab, canvas: Str) -> Text {
@@ -316,4 +315,19 @@ test "if no rod has been named for a piece, another candy leaves the Bundle tool
   press_each(tab, "Bundle, Add: Mirrored, Plain rope: Lime, Add a rod, Start blank, Undo, Rod B")
   expect preview(tab) == "A preview of B, B, B, B, B, B, B\u{a0}mirrored, around lime"
   expect toasts_shown(tab) == []
+}
+
+test "naming the center's rod counts as naming a piece's" {
+  set_time_limit(120s)
+  tab = open_with(Recipe {})
+  make_the_pair(tab)
+  press_each(tab, "Bundle, Plain rope: Lime, Remove piece 1")
+  tab.type("Center", "Rod B")
+  tab.click("Rod B")
+  expect preview(tab) == "A preview of 5 of A, around B"
+  tab.click("Start blank")
+  expect preview(tab) == "A preview of 6 copies, around lemon"
+  expect toasts_shown(tab) == [other_candy]
+  tab.click("Undo")
+  expect preview(tab) == six_of_a
 }

@@ -1,12 +1,14 @@
 import test_tabs { BrowserTab, css }
 import ./helpers {
-  chosen_rod, drag, flavor_at, measures, open_with, point, remove_rod, saved_in, settle,
-  toasts_shown, use_tool,
+  chosen_rod, drag, flavor_at, measures, open_with, point, press_each, remove_rod, rod_gone,
+  saved_in, settle, toasts_shown, use_tool,
 }
 import ./rules/recipe { Recipe, moves_on }
 import ./rules/samples { bundle_of, pair, trio }
 
 with test_tabs
+
+const too_thin = "The rod won't stretch any further. Bundle it, or slice it."
 
 test "rolling gives the size that its button promised, and keeps the weight" {
   tab = open_with(Recipe {})
@@ -15,7 +17,19 @@ test "rolling gives the size that its button promised, and keeps the weight" {
   expect measures(tab) == "42 mm across, 48 cm long, 1,000 g"
   for _ in 0..3 { tab.click("Half as wide") }
   expect measures(tab) == "13 mm across, 500 cm long, 1,000 g"
-  expect toasts_shown(tab) == ["The rod won't stretch any further. Bundle it, or slice it."]
+  expect toasts_shown(tab) == [too_thin]
+}
+
+test "the Roll buttons stop at 5 m, and a roll that's refused is no change for Undo" {
+  tab = open_with(Recipe {})
+  press_each(tab, "Half as wide, Half as wide")
+  expect tab.texts(css(".sizes small")) == ["19 mm × 240 cm", "15 mm × 384 cm", "13 mm × 500 cm"]
+  tab.click("Half as wide")
+  expect tab.texts(css(".sizes small")) == List.filled(3, Text("13 mm × 500 cm"))
+  tab.click("A little")
+  expect toasts_shown(tab) == [too_thin]
+  tab.click("Undo")
+  expect measures(tab) == "21 mm across, 192 cm long, 1,000 g"
 }
 
 test "rubbing there and back is one roll, which shows as it goes" {
@@ -38,6 +52,15 @@ test "a click on the rod, or a rub that's interrupted, doesn't roll it" {
   tab.finger_move(css("#rod"), 400.0, 100.0)
   tab.cancel_touch()
   expect measures(tab) == "84 mm across, 12 cm long, 1,000 g" and tab.is_disabled("Undo")
+}
+
+test "a rub across a twentieth of the bench does nothing, and one across a tenth is a roll" {
+  tab = open_with(Recipe {})
+  drag(tab, "#rod", [(50.0, 50.0), (55.0, 50.0)])
+  expect measures(tab) == "84 mm across, 12 cm long, 1,000 g"
+  expect saved_in(tab) == Recipe {} and toasts_shown(tab) == []
+  drag(tab, "#rod", [(50.0, 50.0), (60.0, 50.0)])
+  expect measures(tab) == "81 mm across, 12.9 cm long, 1,000 g"
 }
 
 test "pinching changes the shape alone, and packing then fills only the gaps" {
@@ -109,5 +132,5 @@ test "a rub is refused if Undo takes its own rod away" {
   tab.click("Add a rod")
   rub_through_undo(tab)
   tab.pointer_up()
-  expect saved_in(tab) == Recipe {} and toasts_shown(tab) == ["That rod is gone from this recipe."]
+  expect saved_in(tab) == Recipe {} and toasts_shown(tab) == [rod_gone]
 }

@@ -169,6 +169,9 @@ pub fn arrange(tab: BrowserTab, ring: Str, center: Str) {
 // What the preview says once the Bundle tool has started over, with several rods and A chosen.
 pub const six_of_a = "A preview of 6 of A, around lemon"
 
+pub const other_candy = "This is a different candy, so the Bundle tool has started over."
+pub const rod_gone = "That rod is gone from this recipe."
+
 pub fn preview(tab: BrowserTab) -> Text { tab.name_of(css("#preview")) }
 
 pub fn forecast(tab: BrowserTab) -> Text { tab.texts(css(".squeeze p")).join(" ") }

@@ -4,6 +4,7 @@ import ./helpers {
   measures, open_with, open_with_text, save_from_another_tab, saved_in, toasts_shown,
 }
 import ./rules/batch { Step }
+import ./rules/drawing { Drawing }
 import ./rules/recipe { one_rod }
 import ./rules/samples { pinches }
 
@@ -76,4 +77,19 @@ test "a recipe of thirty steps takes no more, and says why" {
   tab.click("A little")
   expect toasts_shown(tab) == ["The sugar has set. Undo a step, or start a fresh rod."]
   expect steps_in(tab) == pinches(30) and tab.count(css(".diagram li")) == 31
+}
+
+test "Undo holds the last hundred changes" {
+  set_time_limit(480s)
+  tab = open_with(Recipe {})
+  for i in 0..101 {
+    tab.press_in(if i % 2 == 0 { "Filler: Mint" } else { "Filler: Grape" }, "enter")
+  }
+
+  for _ in 0..100 {
+    expect tab.is_enabled("Undo")
+    tab.press("ctrl+z")
+  }
+
+  expect tab.is_disabled("Undo") and saved_in(tab) == one_rod(drawing: Drawing { filler: :mint })
 }

@@ -2,16 +2,16 @@
 // tool and Undo when another changes the recipe.
 import test_tabs { BrowserTab, css, wait }
 import ./helpers {
-  arrange, chosen_rod, drag, flavor_at, forecast, make_the_pair, measures, open_second_tab,
-  open_with, pieces, point, press_each, preview, remove_rod, save_from_another_tab, saved_in,
-  six_of_a, sugar_table, toasts_shown, weights,
+  arrange, choose_earlier, chosen_rod, drag, earlier_candies, flavor_at, forecast, make_the_pair,
+  measures, open_second_tab, open_with, other_candy, pieces, point, press_each, preview, remove_rod,
+  save_from_another_tab, saved_in, six_of_a, sugar_table, toasts_shown, weights,
 }
 import ./rules/batch { Step }
 import ./rules/drawing { Drawing }
 import ./rules/flavor { Flavor }
 import ./rules/letter { Letter }
 import ./rules/recipe { Recipe, moves_on, one_rod }
-import ./rules/samples { jumbo_dot, trio }
+import ./rules/samples { jumbo_dot, pair, trio }
 
 with test_tabs
 
@@ -244,4 +244,48 @@ test "a tab that's behind refuses a bundle with a piece whose letter has moved, 
   tab.click("Squeeze together")
   expect toasts_shown(tab).count(it => it == rods_changed) == 1
   expect saved_in(tab) == newer and pieces(tab) == "A, A, A, A, A, A"
+}
+
+// This tab has rolled A of the pair, and has missed the save in which another added a grape rod.
+fn open_missing_a_third_rod() -> BrowserTab {
+  tab = open_with(Recipe {})
+  make_the_pair(tab)
+  tab.click("Twice as long")
+  save_from_another_tab(tab, Recipe { ..saved_in(tab), drawings: trio }, is_heard: false)
+  tab
+}
+
+const rolled_trio = Recipe { drawings: trio, moves: moves_on(:a, [:roll(240)]) }
+
+test "Add a rod goes ahead in a tab that's behind, and Undo takes back only that" {
+  set_time_limit(120s)
+  tab = open_missing_a_third_rod()
+  tab.click("Add a rod")
+  expect toasts_shown(tab) == [] and chosen_rod(tab) == "Rod D"
+  expect saved_in(tab) == Recipe { ..rolled_trio, drawings: trio + [Drawing { filler: :vanilla }] }
+  tab.click("Undo")
+  expect saved_in(tab) == rolled_trio and chosen_rod(tab) == "Rod C" and tab.is_disabled("Undo")
+}
+
+test "Fresh rod goes ahead in a tab that's behind, and lists the candy as the other tab left it" {
+  set_time_limit(120s)
+  tab = open_missing_a_third_rod()
+  tab.click("Fresh rod")
+  expect toasts_shown(tab) == [] and saved_in(tab) == Recipe { drawings: trio }
+  expect earlier_candies(tab) == ["0 ropes, 1 step"]
+  choose_earlier(tab, 0)
+  expect saved_in(tab) == rolled_trio
+}
+
+test "the Bundle tool blames another candy and not another tab, if the candy came later" {
+  set_time_limit(120s)
+  tab = open_with(Recipe { drawings: pair })
+  press_each(tab, "Bundle, Add: B")
+  save_from_another_tab(tab, Recipe { drawings: trio }, is_heard: false)
+  tab.click("Start blank")
+  expect toasts_shown(tab) == [other_candy]
+
+  // This goes back to the rods that the other tab left.
+  press_each(tab, "Add a rod, Add: A, Undo, Undo")
+  expect saved_in(tab) == Recipe { drawings: trio } and toasts_shown(tab) == [other_candy]
 }

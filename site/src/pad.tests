@@ -1,10 +1,11 @@
 import random
 import test_tabs { BrowserTab, css }
 import ./helpers {
-  color_at, drag, flavor_at, flavor_under_gloss, open_with, point, press_each, rope_counts,
-  saved_in, toasts_shown,
+  color_at, drag, flavor_at, flavor_under_gloss, open_example, open_with, point, press_each,
+  rod_gone, rope_counts, saved_in, toasts_shown,
 }
 import ./rules/drawing { Drawing, max_ropes }
+import ./rules/examples { Example }
 import ./rules/picture { Picture }
 import ./rules/recipe { Recipe, one_rod }
 import ./rules/samples { fine_dots, pair, trio }
@@ -61,12 +62,24 @@ test "a second finger draws nothing, and an interrupted stroke leaves nothing" {
   expect ropes_on(tab) == "0 ropes" and flavor_at(tab, "#pad", 51.0, 51.0) == :vanilla
 }
 
+const pad_full = "The pad is full. Lift some ropes off to make room."
+
 test "a full pad says so" {
   tab = open_with(one_rod(drawing: Drawing { ropes: fine_dots(max_ropes - 1) }))
   drag(tab, "#pad", [(50.0, 50.0)])
   drag(tab, "#pad", [(60.0, 60.0)])
   expect ropes_on(tab) == "150 ropes"
-  expect toasts_shown(tab) == ["The pad is full. Lift some ropes off to make room."]
+  expect toasts_shown(tab) == [pad_full]
+}
+
+test "with room for one more rope, neither a dot nor its mirror image is laid" {
+  tab = open_with(one_rod(drawing: Drawing { ropes: fine_dots(149) }))
+  tab.click("Mirror")
+  drag(tab, "#pad", [(25.0, 50.0)])
+  expect ropes_on(tab) == "149 ropes" and toasts_shown(tab) == [pad_full]
+  tab.click("Mirror")
+  drag(tab, "#pad", [(25.0, 50.0)])
+  expect ropes_on(tab) == "150 ropes" and toasts_shown(tab) == []
 }
 
 test "the 150 ropes are shared by all the rods" {
@@ -219,4 +232,20 @@ test "a stroke follows its rod to a new letter" {
   tab.press("ctrl+z")
   tab.pointer_up()
   expect rope_counts(tab) == [0, 0, 1]
+}
+
+test "a stroke is refused if Undo goes to another candy under it, even with one rod" {
+  set_time_limit(120s)
+  tab = open_with(Recipe {})
+  tab.click("Filler: Mint")
+  open_example(tab, "Panda")
+  point(tab, "#pad", 50.0, 50.0)
+  tab.pointer_down()
+  tab.press("ctrl+z")
+  tab.pointer_up()
+  expect toasts_shown(tab) == [rod_gone]
+  expect saved_in(tab) == one_rod(drawing: Drawing { filler: :mint })
+  tab.click("Redo")
+  expect saved_in(tab) == Example.panda.recipe() and ropes_on(tab) == "14 ropes"
+  expect tab.texts(css(".tray-panel p"))[0].starts_with("22 sweets, ")
 }

@@ -2,8 +2,8 @@
 import test_tabs { BrowserTab, css }
 import ./helpers {
   arrange, choose_earlier, chosen_rod, drag, earlier_candies, flavor_at, make_the_pair, measures,
-  open_with, point, press_each, remove_rod, rope_counts, saved_in, sugar_table, toasts_shown,
-  use_tool,
+  open_with, point, press_each, remove_rod, rod_gone, rope_counts, saved_in, sugar_table,
+  toasts_shown, use_tool,
 }
 import ./rules/batch { Step }
 import ./rules/drawing { Drawing }
@@ -200,5 +200,5 @@ test "a stroke or a rub whose rod is removed isn't given to the rod that takes i
   tab.press_in("Remove this rod", "enter")
   tab.pointer_up()
   expect saved_in(tab) == Recipe { drawings: trio[1..] }
-  expect toasts_shown(tab) == ["That rod is gone from this recipe."]
+  expect toasts_shown(tab) == [rod_gone]
 }
