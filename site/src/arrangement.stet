@@ -2,9 +2,11 @@
 import extra/sortable
 import widgets/toasts
 import ./kitchen
+import ./rules/batch { Step }
 import ./rules/bundle { Bundle, Piece, Pose, max_ring, min_ring }
 import ./rules/flavor { Flavor }
 import ./rules/lineup { Tag }
+import ./rules/refusal { Refusal }
 
 // Rods are held by their tags, so that a piece keeps its rod when the letters move.
 pub type Center = rope | cut(Tag) | nothing
@@ -94,6 +96,9 @@ fn bundle_of_seats() -> Bundle? {
     },
   }
 }
+
+// The step that squeezes the pieces together. Fails if any piece's rod is gone.
+pub fn step() -> Step { :bundle(@placed else fail Refusal.gone(:piece)) }
 
 live rods = kitchen.letters.map(it => Center.cut(kitchen.tags.tag(it)))
 

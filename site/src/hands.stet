@@ -1,14 +1,19 @@
 // Working the rod: taking a step, or rolling it by rubbing the bench.
-import widgets/toasts
 import ./kitchen
+import ./refusals
 import ./rules/batch { Move, Step }
 import ./rules/letter { Letter }
 import ./rules/lineup { Tag }
-import ./rules/rod { Refusal, Rod }
+import ./rules/refusal { Refusal }
+import ./rules/rod { Rod }
 import ./words
 
 // Rubbing from one end of the bench to the other makes the rod this many times as long.
 const stretch_a_pass = 2.0
+
+// A rub of no more than this share of the bench is just a click with a shaky hand. Any longer one
+// adds at least a millimeter to even the shortest rod.
+const least_rub = 0.08
 
 // It stays with the rod that it was begun on. `passes` is how far the pointer has gone, in lengths
 // of the bench.
@@ -26,15 +31,23 @@ pub live length = if @rub is some(held) and held.rod == kitchen.chosen_tag {
 }
 
 // A rod's length if it were rolled this many times as long, or as far as it goes.
-pub fn stretched(now: Rod, factor: F64) -> Int {
+fn stretched(now: Rod, factor: F64) -> Int {
   (F64(now.length) * factor).round().to_int_clamped(now.length, max(now.length, now.longest()))
 }
 
-// If the step can't be taken, this tells the user why.
-pub fn work(step: Step) { work_on(kitchen.chosen, step) }
+// The step that rolls it that far. Fails with the reason if it won't stretch at all.
+fn roll_step(named: Letter, factor: F64) -> Step {
+  now = kitchen.current.rod(named)
+  if now.is_used_up() { fail Refusal.used_up(named) }
+  wanted = stretched(now, factor)
+  if wanted == now.length { fail Refusal.too_thin }
+  :roll(wanted)
+}
 
-fn work_on(named: Letter, step: Step) {
-  kitchen.take_step(Move { rod: named, step }) catch refusal { toasts.show(refusal.message()) }
+pub fn work(step: Step) { kitchen.take_step(Move { rod: kitchen.chosen, step }) }
+
+pub fn roll(named: Letter, factor: F64) {
+  refusals.attempt(() => kitchen.take_step(Move { rod: named, step: roll_step(named, factor) }))
 }
 
 // What `work` would do: what it would leave, or why it would refuse.
@@ -46,14 +59,10 @@ pub fn forecast(step: Step) -> Text {
   words.outcome(kitchen.current, outcome.batch, kitchen.chosen)
 }
 
-pub fn roll_to(named: Letter, wanted: Int) {
-  now = copy kitchen.current.rod(named)
-  if wanted > now.length {
-    work_on(named, :roll(wanted))
-  } else if now.is_used_up() {
-    toasts.show(Refusal.used_up(named).message())
-  } else {
-    toasts.show(Refusal.too_thin.message())
+// The same for rolling the chosen rod. If that won't stretch at all, this just says how it is now.
+pub fn forecast_roll(factor: F64) -> Text {
+  forecast(roll_step(kitchen.chosen, factor)) catch refusal {
+    if refusal is :used_up(_) { "Used up" } else { words.size(kitchen.rod) }
   }
 }
 
@@ -73,10 +82,10 @@ pub fn release(pointer: Int) {
   held = copy @rub else return
   if held.pointer != pointer { return }
   @rub = none
-  named = kitchen.tags.find(held.rod) catch refusal { return toasts.show(refusal.message()) }
-  if held.passes > 0.08 {
-    roll_to(named, stretched(kitchen.current.rod(named), held.factor()))
-  }
+  refusals.attempt(() => {
+    named = kitchen.tags.find(held.rod)
+    if held.passes > least_rub { roll(named, held.factor()) }
+  })
 }
 
 pub fn cancel(pointer: Int) {

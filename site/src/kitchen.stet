@@ -3,6 +3,7 @@
 import storage
 import extra/undo
 import ./earlier
+import ./refusals
 import ./rules/batch { Move }
 import ./rules/drawing { Cell, Drawing, Rope, max_ropes }
 import ./rules/examples { Example }
@@ -11,6 +12,7 @@ import ./rules/letter { Letter }
 import ./rules/lineup { Lineup, Tag }
 import ./rules/picture { Picture }
 import ./rules/recipe { Outcome, Recipe }
+import ./rules/refusal { Refusal }
 import ./rules/removal
 import ./rules/shelf { Candy }
 import ./rules/thumbnail
@@ -71,11 +73,12 @@ task catch_up_when_shown {
 
 // A tab that was frozen may have missed another's save. So this catches up first, and whatever
 // depends on the recipe has to be worked out inside `make_change`. The exception is which rod the
-// user meant, since catching up may choose another. Returns false if the recipe stays as it was.
-fn change<E>(make_change: fn(edit Recipe) fails E) -> ignorable Bool fails E {
+// user meant, since catching up may choose another. Returns false if the recipe stays as it was. If
+// that's because the change is refused, the user is told why.
+fn change(make_change: fn(edit Recipe) fails Refusal) -> ignorable Bool {
   @saved.read_again()
   var changed = copy @saved.value
-  make_change(edit changed)
+  refusals.attempt(() => make_change(edit changed))
   if changed == @saved.value { return false }
   @history.record((@saved.value, @tags))
   @saved.set(changed)
@@ -83,7 +86,7 @@ fn change<E>(make_change: fn(edit Recipe) fails E) -> ignorable Bool fails E {
 }
 
 // A change that takes the place of the candy, which goes to the earlier ones.
-fn replace_candy<E>(make_change: fn(edit Recipe) fails E) -> ignorable Bool fails E {
+fn replace_candy(make_change: fn(edit Recipe) fails Refusal) -> ignorable Bool {
   var replaced: Candy? = none
   has_changed = change(it => {
     make_change(edit it)
@@ -120,24 +123,19 @@ pub fn add_rod() {
   choose(Letter.all[@drawings.size - 1])
 }
 
-// Fails with the reason if it can't be removed.
 pub fn remove_rod() {
   meant = copy @chosen_tag
-  replace_candy(it => removal.remove_rod(edit it, @pads, @tags.find(meant)))
-  @tags.remove_chosen()
+  if replace_candy(it => removal.remove_rod(edit it, @pads, @tags.find(meant))) {
+    @tags.remove_chosen()
+  }
 }
 
-// Returns false if the recipe has no room for them. This and the next three fail with the reason if
-// the rod that was meant can't be found.
-pub fn lay_ropes(meant: Tag, ropes: [Rope]) -> Bool {
-  var has_room = false
+pub fn lay_ropes(meant: Tag, ropes: [Rope]) {
   change(it => {
     named = @tags.find(meant)
-    has_room = it.rope_count() + ropes.size <= max_ropes
-    if has_room { it.drawings[Int(named)].ropes.extend(ropes) }
+    if it.rope_count() + ropes.size > max_ropes { fail Refusal.too_many_ropes(it.drawings.size) }
+    it.drawings[Int(named)].ropes.extend(ropes)
   })
-
-  has_room
 }
 
 pub fn lift_rope(cell: Cell) {
@@ -157,7 +155,7 @@ pub fn set_filler(filler: Flavor) {
   change(it => it.redraw(@tags.find(meant), drawn => drawn.filler = filler))
 }
 
-// These two fail with the reason if the step can't be taken.
+// Fails with the reason if the step can't be taken.
 pub fn try_move(move: Move) -> Outcome { recipe.try_move(@start, @stages, move) }
 
 // If another tab has moved the letters in a bundle, the rod that was meant can't be found either.
@@ -166,8 +164,8 @@ pub fn take_step(move: Move) {
   change(it => it.moves = try_move(Move { ..move, rod: @tags.find(meant) }).moves)
 }
 
-// Drops all but the first `count` steps, whichever rods they're on. Fails with the reason if those
-// may not be the rods that were shown.
+// Drops all but the first `count` steps, whichever rods they're on. It's refused if those may not
+// be the rods that were shown.
 pub fn keep_steps(count: Int) {
   shown = copy @chosen_tag
   change(it => {

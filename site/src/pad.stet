@@ -1,7 +1,6 @@
 // The drawing tools, and the stroke that's being made with them.
-import widgets/toasts
 import ./kitchen
-import ./rules/drawing { Cell, Rope, Thickness, bends_between, is_on_pad, max_bends, nearest_cell }
+import ./rules/drawing { Rope, Thickness, bends_between, is_on_pad, max_bends, nearest_cell }
 import ./rules/flavor { Flavor }
 import ./rules/lineup { Tag }
 import ./shapes/point { Point }
@@ -45,14 +44,6 @@ pub fn toggle_lifting() {
 
 pub fn toggle_mirror() { @is_mirrored = not @is_mirrored }
 
-pub fn set_filler(filler: Flavor) {
-  kitchen.set_filler(filler) catch refusal { toasts.show(refusal.message()) }
-}
-
-pub fn clear() {
-  kitchen.clear_pad() catch refusal { toasts.show(refusal.message()) }
-}
-
 pub fn is_drawing(pointer: Int) -> Bool { @stroke?.pointer == pointer }
 
 pub fn press(pointer: Int, position: Point) {
@@ -67,7 +58,7 @@ pub fn press(pointer: Int, position: Point) {
       position,
       rope: Rope { flavor: @rope_flavor, thickness: @thickness, path: [cell] },
     }
-    :lift => kitchen.lift_rope(cell) catch refusal { toasts.show(refusal.message()) }
+    :lift => kitchen.lift_rope(cell)
   }
 }
 
@@ -99,16 +90,7 @@ pub fn release(pointer: Int) {
   }
 }
 
-fn lay(held: Stroke) {
-  has_room = kitchen.lay_ropes(held.rod, with_mirror_image(held.rope)) catch refusal {
-    return toasts.show(refusal.message())
-  }
-
-  if not has_room {
-    full = if kitchen.has_several { "Between them, the pads are full" } else { "The pad is full" }
-    toasts.show("{full}. Lift some ropes off to make room.")
-  }
-}
+fn lay(held: Stroke) { kitchen.lay_ropes(held.rod, with_mirror_image(held.rope)) }
 
 fn with_mirror_image(rope: Rope) -> List<Rope> {
   if @is_mirrored { [rope, rope.mirrored()] } else { [rope] }

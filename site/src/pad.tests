@@ -4,7 +4,7 @@ import ./helpers {
   color_at, drag, flavor_at, flavor_under_gloss, open_example, open_with, point, press_each,
   rod_gone, rope_counts, saved_in, toasts_shown,
 }
-import ./rules/drawing { Drawing, max_ropes }
+import ./rules/drawing { Cell, Drawing, max_ropes }
 import ./rules/examples { Example }
 import ./rules/picture { Picture }
 import ./rules/recipe { Recipe, one_rod }

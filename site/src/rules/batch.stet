@@ -5,7 +5,8 @@ import ./bundle { Bundle }
 import ./face { Face, Jacket, Layer }
 import ./flavor { Flavor }
 import ./letter { Letter }
-import ./rod { Length, Refusal, Rod }
+import ./refusal { Refusal }
+import ./rod { Length, Rod }
 import ./rulebook { Gauge }
 import ./squeeze { check_usable, squeeze }
 import ./sugar { Sugar }

@@ -109,7 +109,7 @@ test "each rod is worked by itself, and they share one tray" {
   for step in [Step.roll(2000), :pinch(:star), :pack(:lemon), :slice(110)] { batch.apply(:b, step) }
   expect batch.face(:a) == wrapped and batch.rods.map(it => it.length) == [120, 1120]
   expect batch.apply(:a, :slice(11)) fails Refusal.tray_full
-  expect batch.apply(:c, :slice(1)) fails Refusal.gone(:c)
+  expect batch.apply(:c, :slice(1)) fails Refusal.gone(:step(:c))
   for named in [Letter.a, :b] { expect_face_to_match_sugar(batch, named, arts) }
 }
 

@@ -2,7 +2,7 @@
 // whatever has to stay with a rod, such as a piece in the Bundle tool, holds its tag in place of
 // its letter. Tags aren't saved.
 import ./letter { Letter }
-import ./rod { Refusal }
+import ./refusal { Refusal }
 
 pub type Tag { number: Int }
 
@@ -74,7 +74,7 @@ pub fn Lineup.find(self, meant: Tag) -> Letter {
   claim if fails { @letter(meant) is none } else { @letter(meant) == result }
 
   if @letter(meant) is some(named) { return named }
-  fail if meant.number < @known_from { Refusal.rods_changed } else { Refusal.removed }
+  fail if meant.number < @known_from { Refusal.rods_changed } else { Refusal.gone(:gesture) }
 }
 
 // Undo and Redo keep some rod, unless they go to another candy.

@@ -8,7 +8,7 @@ import ./face { Face }
 import ./letter { Letter }
 import ./one_rod_save { RecipeV1, move_of }
 import ./picture { Picture }
-import ./rod { Refusal }
+import ./refusal { Refusal }
 import ./rulebook { Gauge, RodGauge }
 import ./sugar { Sugar }
 
@@ -218,7 +218,7 @@ pub fn add_move(edit moves: List<Move>, move: Move) {
       moves[moves.size - 1] = Move { rod: move.rod, step: :slice(earlier + more) }
     }
     else => {
-      if moves.size >= max_steps { fail Refusal.too_cold }
+      if moves.size >= max_steps { fail Refusal.too_many_steps }
       moves.push(move)
     }
   }

@@ -21,8 +21,8 @@ test "steps on different rods aren't merged" {
 test "a full recipe takes no new step, though its last can go on" {
   var moves = moves_on(:a, List.filled(max_steps - 1, Step.pinch(:star)) + [:slice(1)])
   add_move(edit moves, Move { rod: :a, step: :slice(1) })
-  expect add_move(edit moves, Move { rod: :a, step: :roll(500) }) fails Refusal.too_cold
-  expect add_move(edit moves, Move { rod: :b, step: :slice(1) }) fails Refusal.too_cold
+  expect add_move(edit moves, Move { rod: :a, step: :roll(500) }) fails Refusal.too_many_steps
+  expect add_move(edit moves, Move { rod: :b, step: :slice(1) }) fails Refusal.too_many_steps
   expect moves.last()?.step == :slice(2)
 }
 

@@ -3,23 +3,8 @@ import ./batch { Move }
 import ./bundle { Bundle, Piece }
 import ./letter { Letter }
 import ./recipe { Recipe, first_gauge }
+import ./refusal { Refusal }
 import ./sugar { Sugar }
-
-// Why a rod can't be removed. `figure` is a step's number in the diagram, and `rod` is its rod.
-pub type Obstacle =
-  | only_rod
-  | in_bundle(figure: Int, rod: Letter)
-  | costs_a_step(figure: Int, rod: Letter)
-
-pub fn Obstacle.message(self, removed: Letter) -> Text {
-  cannot = "Rod {removed.label} can't be removed"
-  match self {
-    :only_rod => "A recipe's only rod can't be removed."
-    :in_bundle(figure, named) =>
-      "{cannot}, because rod {named.label} has a piece of it, from the bundle in step {figure}."
-    :costs_a_step(figure, named) => "{cannot}. The sugar that it took from other rods would go back, and then step {figure}, on rod {named.label}, couldn't be taken."
-  }
-}
 
 // `pads` is what the drawings weigh. Like any change to the steps, this drops those of a save that
 // can't be taken, so none of them can come to life on a rod that it wasn't meant for.
@@ -56,10 +41,10 @@ pub fn remove_rod(edit made: Recipe, pads: [Sugar], removed: Letter) {
     every i in 0..made.moves.size { first_gauge(left, made.moves).takes_at(made.moves, i) }
   }
 
-  if pads.size == 1 { fail Obstacle.only_rod }
+  if pads.size == 1 { fail Refusal.only_rod }
   taken = recipe.follow(recipe.start_of(pads, made.moves), made.moves).map(stage => stage.move)
   if taken.find_where(move => move.rod != removed and move.uses(removed)) is some(position) {
-    fail Obstacle.in_bundle(pads.size + position + 1, taken[position].rod)
+    fail Refusal.in_bundle(removed, pads.size + position + 1, taken[position].rod)
   }
 
   moves = taken.filter(move => move.rod != removed).map(move => relettered(move, removed))
@@ -70,7 +55,7 @@ pub fn remove_rod(edit made: Recipe, pads: [Sugar], removed: Letter) {
   prove start.gauge() == first_gauge(left, due)
   if recipe.which_taken(start, moves).find(false) is some(lost) {
     position = List.filled_by(taken.size, i => i).filter(i => taken[i].rod != removed)[lost]
-    fail Obstacle.costs_a_step(pads.size + position + 1, taken[position].rod)
+    fail Refusal.costs_a_step(removed, pads.size + position + 1, taken[position].rod)
   }
 
   made = Recipe { drawings: without(made.drawings, removed), moves }

@@ -53,10 +53,10 @@ test "two rolls or two cuts that a removal leaves together stay two steps" {
 }
 
 test "the only rod can't be removed, and nor can one that has a piece in another's bundle" {
-  expect less(recipe_of(1, []), :a) fails Obstacle.only_rod
+  expect less(recipe_of(1, []), :a) fails Refusal.only_rod
   bundled = each(bundle_of("AAB"), bundle_of("AAA", center: :cut(:b, :upright)))
   made = recipe_of(2, moves_on(:a, [:roll(480), bundled]))
-  expect less(made, :b) fails Obstacle.in_bundle(4, :a)
+  expect less(made, :b) fails Refusal.in_bundle(:b, 4, :a)
 }
 
 test "what a removed rod took from another goes back, even if that was used up" {
@@ -70,7 +70,7 @@ test "a removal is refused if the sugar that would go back would cost another ro
   expect less(
     recipe_of(2, borrowing + moves_on(:a, [:slice(1), :roll(112)])),
     :b,
-  ) fails Obstacle.costs_a_step(6, :a)
+  ) fails Refusal.costs_a_step(:b, 6, :a)
   expect sizes(less(recipe_of(2, borrowing + moves_on(:a, [:slice(1), :roll(113)])), :b))
     == [(113, 933_334)]
 }
@@ -144,8 +144,8 @@ test "in any recipe, the others keep their steps, and one that shares no sugar c
           and made.drawings.any(other => other != drawn and has_piece(it, other.filler))
       })
 
-      after = less(made, Letter.all[i]) catch obstacle {
-        expect if has_given { obstacle is :in_bundle(_, _) } else { has_taken }
+      after = less(made, Letter.all[i]) catch reason {
+        expect if has_given { reason is :in_bundle(_, _, _) } else { has_taken }
         ways.get_or_insert(if has_given { "in a bundle" } else { "costs a step" }, 0) += 1
         continue
       }

@@ -7,6 +7,7 @@ import ../shapes/mold { Mold }
 import ./face { Jacket, Shape }
 import ./flavor { Flavor }
 import ./letter { Letter }
+import ./refusal { Refusal }
 import ./rulebook { RodGauge }
 import ./sugar { Sugar, grains_a_milligram }
 
@@ -24,42 +25,6 @@ const max_thickness = 47_123
 const milligrams_a_cubic_millimeter = 1.5
 
 pub type Length = Int where min_length <= it <= max_length
-
-pub type Refusal =
-  | not_longer
-  | too_thin
-  | too_thick
-  | too_short
-  | same_shape
-  | no_gaps
-  | no_copies
-  | tray_full
-  | too_cold
-  | gone(Letter)
-  | removed
-  | rods_changed
-  | used_up(Letter)
-  | left_too_thick(Letter)
-
-pub fn Refusal.message(self) -> Text {
-  match self {
-    :not_longer => "Rolling can only make the rod longer."
-    :too_thin => "The rod won't stretch any further. Bundle it, or slice it."
-    :too_thick => "That would be too thick to handle. Roll the rod thinner first."
-    :too_short => "The rod is too short for that. Roll it longer first."
-    :same_shape => "The rod already has that shape."
-    :no_gaps => "A round rod has no gaps to pack. Pinch it or bundle it first."
-    :no_copies => "A bundle needs at least one copy of the chosen rod."
-    :tray_full => "There isn't room on the tray for that many."
-    :too_cold => "The sugar has set. Undo a step, or start a fresh rod."
-    :gone(named) => "Rod {named.label} is gone from this recipe."
-    :removed => "That rod is gone from this recipe."
-    :rods_changed => "Another tab has changed the rods. Check them, and try again."
-    :used_up(named) => "Rod {named.label} is used up. You can still draw on it."
-    :left_too_thick(named) =>
-      "That would leave rod {named.label} too thick to handle. Roll it thinner first."
-  }
-}
 
 // One that's used up has no sugar and no length.
 pub type Rod { pub readonly sugar: Sugar, pub readonly length: Int, pub readonly shape: Shape }

@@ -2,7 +2,8 @@
 import ./bundle { Bundle, Piece }
 import ./flavor { Flavor }
 import ./letter { Letter }
-import ./rod { Refusal, Rod }
+import ./refusal { Refusal }
+import ./rod { Rod }
 import ./rulebook { RodGauge, after_bundle, count_at, has_pieces, least_a_piece, piece_weight }
 import ./sugar { Milligrams, Sugar, grains_a_milligram }
 
@@ -13,7 +14,7 @@ pub data Squeezed { rods: List<Rod>, fresh: Sugar, offcuts: Sugar }
 
 // Fails with the reason if this rod can't be worked or bundled.
 pub fn check_usable(rods: [Rod], named: Letter) {
-  found = rods.get(Int(named)) else fail Refusal.gone(named)
+  found = rods.get(Int(named)) else fail Refusal.gone(:step(named))
   if found.is_used_up() { fail Refusal.used_up(named) }
 }
 

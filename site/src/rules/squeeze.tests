@@ -62,7 +62,7 @@ test "a rod with a centimeter left is kept, and one with less is used up and can
     ) fails Refusal.used_up(:b)
   }
 
-  expect batch.apply(:a, bundle_of("AAC")) fails Refusal.gone(:c)
+  expect batch.apply(:a, bundle_of("AAC")) fails Refusal.gone(:step(:c))
 }
 
 test "a bundle is refused if it would leave another rod a hair over 200 mm across" {

@@ -6,7 +6,7 @@ import ../paint/bench
 import ../paint/brush { fresh_pen }
 import ../paint/closeup
 import ../paint/prints
-import ../rules/rod { Refusal }
+import ../rules/refusal { Refusal }
 import ../words
 import ./rod_picker { RodPicker }
 

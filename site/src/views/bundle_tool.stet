@@ -1,18 +1,16 @@
 import browser
 import icons { Icon }
 import extra/sortable { Sortable }
-import widgets/toasts
 import ../arrangement { Center, Seat }
 import ../hands
 import ../kitchen
 import ../paint/brush { fresh_pen }
 import ../paint/diagram
 import ../paint/prints
+import ../refusals
 import ../rules/bundle { Piece, Pose }
 import ../words
 import ./swatches { Drop, Swatches }
-
-const removed_piece = "A piece is from a rod that's gone. Take it out of the bundle first."
 
 pub view BundleTool() {
   <div class="ring">
@@ -57,18 +55,14 @@ pub view BundleTool() {
     <button class="primary" aria-describedby="forecast" on.click={squeeze()}>
       "Squeeze together"
     </button>
-    <p id="forecast" role="status">
-      if arrangement.placed is some(placed) {
-        {hands.forecast(:bundle(placed))}
-      } else {
-        {removed_piece}
-      }
-    </p>
+    <p id="forecast" role="status">{forecast()}</p>
   </div>
 }
 
-fn squeeze() {
-  hands.work(:bundle(arrangement.placed else return toasts.show(removed_piece)))
+fn squeeze() { refusals.attempt(() => hands.work(arrangement.step())) }
+
+fn forecast() -> Text {
+  hands.forecast(arrangement.step()) catch refusal { refusal.message() }
 }
 
 fn name_of(seat: Seat) -> Text {

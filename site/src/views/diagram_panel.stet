@@ -1,6 +1,5 @@
 import browser
 import icons { Icon }
-import widgets/toasts
 import ../kitchen
 import ../paint/brush { fresh_pen }
 import ../paint/diagram
@@ -18,10 +17,6 @@ pub view DiagramPanel() {
     </ol>
     if kitchen.stages.is_empty() { <p>"Each thing that you do to the rod is added here."</p> }
   </section>
-}
-
-fn keep_steps(count: Int) {
-  kitchen.keep_steps(count) catch refusal { toasts.show(refusal.message()) }
 }
 
 view Item(position: Int, shown: Figure) {
@@ -46,7 +41,7 @@ view Item(position: Int, shown: Figure) {
         class="ghost icon small"
         aria-label="Go back to step {position + 1}"
         data-tip="Go back to here"
-        on.click={keep_steps(@steps_so_far)}
+        on.click={kitchen.keep_steps(@steps_so_far)}
       >
         <Icon name={icons.rotate_ccw}/>
       </button>

@@ -1,14 +1,11 @@
 import browser
 import icons { Icon }
 import widgets/tabs
-import widgets/toasts
 import ../kitchen
 import ../paint/brush { fresh_pen }
 import ../paint/closeup
 import ../paint/prints
 import ../rules/face { Face }
-import ../rules/removal { Obstacle }
-import ../rules/rod { Refusal }
 
 pub view RodPicker() {
   <div class="rods">
@@ -31,20 +28,11 @@ pub view RodPicker() {
         <Icon name={icons.plus}/>"Add a rod"
       </button>
       // It's never disabled, so that a finger or the keyboard can find out why a rod has to stay.
-      <button class="ghost small" on.click={remove_rod()}>
+      <button class="ghost small" on.click={kitchen.remove_rod()}>
         <Icon name={icons.minus}/>"Remove this rod"
       </button>
     </div>
   </div>
-}
-
-fn remove_rod() {
-  kitchen.remove_rod() catch reason {
-    toasts.show(match reason {
-      Obstacle(obstacle) => obstacle.message(kitchen.chosen)
-      Refusal(refusal) => refusal.message()
-    })
-  }
 }
 
 view SmallFace(cut: Face, ...canvas) {

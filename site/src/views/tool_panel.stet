@@ -59,8 +59,7 @@ view RollTool() {
   </p>
   <div class="sizes">
     for stretch in Stretch.all {
-      length = hands.stretched(kitchen.rod, stretch.factor)
-      <button aria-label={stretch.label} on.click={hands.roll_to(kitchen.chosen, length)}>
+      <button aria-label={stretch.label} on.click={hands.roll(kitchen.chosen, stretch.factor)}>
         <span class="sample">
           <span
             style.width="{stretch.factor * 25.0}%"
@@ -69,15 +68,7 @@ view RollTool() {
         </span>
         <span>
           {stretch.label}
-          <small>
-            if length > kitchen.rod.length {
-              {hands.forecast(:roll(length))}
-            } else if kitchen.rod.is_used_up() {
-              "Used up"
-            } else {
-              {words.size(kitchen.rod)}
-            }
-          </small>
+          <small>{hands.forecast_roll(stretch.factor)}</small>
         </span>
       </button>
     }
