@@ -28,32 +28,22 @@ fn six_copies() -> List<Seat> {
   List.filled_by(6, id => Seat { id, filling: :cut(kitchen.chosen_tag, :upright) })
 }
 
-task start_over_for_other_candy {
-  restart on kitchen.other_candies
+// If no rod has been named for a piece, the pieces suit the new rods as well as they did the old.
+task start_over_for_other_rods {
+  restart on kitchen.tags.generation
 
-  if start_over() {
-    toasts.show("This is a different candy, so the Bundle tool has started over.")
-  }
-}
+  if @follows_choice { return }
+  (@ring, @middle, @rope_flavor) = (six_copies(), Center.rope, first_flavor)
+  @follows_choice = true
+  match kitchen.tags.generation.cause {
+    :other_candy => toasts.show("This is a different candy, so the Bundle tool has started over.")
 
-// Whoever made the change is looking at the other tab, so this stays until it's dismissed.
-task start_over_for_other_tab {
-  restart on kitchen.outside_changes
-
-  if start_over() {
-    toasts.show(
+    // Whoever made the change is looking at the other tab, so this stays until it's dismissed.
+    :other_tab => toasts.show(
       "Another tab has changed the recipe, so the Bundle tool has started over.",
       duration: 0s,
     )
   }
-}
-
-// Returns false, and leaves the pieces as they are, if no rod has been named for one.
-fn start_over() -> Bool {
-  if @follows_choice { return false }
-  (@ring, @middle, @rope_flavor) = (six_copies(), Center.rope, first_flavor)
-  @follows_choice = true
-  true
 }
 
 pub live seats = @ring.map(seat => {

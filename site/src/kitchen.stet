@@ -22,14 +22,10 @@ var history = undo.History<(Recipe, Lineup)>.new(max_steps: 100)
 live saved =
   storage.slot("recipe", Example.strawberry.recipe(), on.outside_change: follow_other_tab())
 
-// Undo would erase what another tab has done, so its changes clear the history. A lone rod is still
-// taken to be the same one.
+// Undo would erase what another tab has done, so its changes clear the history.
 fn follow_other_tab() {
   @history.clear()
-  rods = @saved.value.drawings.size
-  if rods == 1 and @tags.size() == 1 { return }
-  @tags.lose_track(rods)
-  @outside_changes += 1
+  @tags.follow_other_tab(@saved.value.drawings.size)
 }
 
 pub live drawings = @saved.value.drawings
@@ -49,10 +45,6 @@ pub live can_undo = @history.can_undo()
 pub live can_redo = @history.can_redo()
 
 pub var tags = Lineup(@drawings.size, recipe.last_rod(@stages))
-
-// These count the times that all the rods have given way to others, for each cause.
-pub var other_candies = 0
-pub var outside_changes = 0
 
 // The rod that the pad and the tools act on.
 pub live chosen = @tags.chosen
@@ -114,7 +106,6 @@ pub fn redo_change() {
 
 fn restore(made: Recipe, its_tags: Lineup) {
   @saved.set(made)
-  if not @tags.shares_a_rod_with(its_tags) { @other_candies += 1 }
   @tags.restore(its_tags)
 }
 
@@ -179,10 +170,6 @@ pub fn keep_steps(count: Int) {
 pub fn start_fresh_rod() { replace_candy(it => it.moves.clear()) }
 
 pub fn open(wanted: Recipe) {
-  if replace_candy(it => it = wanted) {
-    @tags.replace(wanted.drawings.size)
-    @other_candies += 1
-  }
-
+  if replace_candy(it => it = wanted) { @tags.replace(wanted.drawings.size) }
   choose(recipe.last_rod(@stages))
 }

@@ -6,6 +6,11 @@ import ./refusal { Refusal }
 
 pub type Tag { number: Int }
 
+// A generation begins whenever all the rods give way to others. Its number is its first rod's tag.
+// `cause` is why the last one gave way to it.
+pub data Generation { number: Int, cause: Cause }
+pub type Cause = other_candy | other_tab
+
 pub type Lineup {
   // The tags of the recipe's rods, in the order of their letters.
   numbers: List<Int>,
@@ -19,10 +24,11 @@ pub type Lineup {
   // The rod that the user last picked. If it's gone, another is chosen until it comes back.
   picked: Int,
   pub readonly chosen: Letter,
+  pub readonly generation: Generation,
 }
   claim 1 <= @numbers.size <= Letter.all.size and @numbers.all(it => it < @next)
   claim are_distinct(@numbers)
-  claim Int(@chosen) < @numbers.size and @picked < @next
+  claim Int(@chosen) < @numbers.size and @picked < @next and @generation.number < @next
   claim if @numbers.has(@picked) { @numbers[Int(@chosen)] == @picked }
 
 spec fn are_distinct(numbers: [Int]) -> Bool {
@@ -50,10 +56,26 @@ spec fn keeps_the_choice(before: Lineup, after: Lineup) -> Bool {
   }
 }
 
+// None of the rods is one that there has been before, and the choice stays with its letter.
+spec fn begins_a_generation(before: Lineup, after: Lineup, rods: Int, cause: Cause) -> Bool {
+  after.numbers.size == rods
+    and after.numbers.all(it => it >= before.next)
+    and reuses_no_tag(before, after)
+    and Int(after.chosen) == min(Int(before.chosen), rods - 1)
+    and after.generation.number > before.generation.number
+    and after.generation.cause == cause
+}
+
 pub fn Lineup.new(rods: Int, chosen: Letter) -> Lineup {
   require Int(chosen) < rods <= Letter.all.size
 
-  Lineup { numbers: List.filled_by(rods, i => i), next: rods, picked: Int(chosen), chosen }
+  Lineup {
+    numbers: List.filled_by(rods, i => i),
+    next: rods,
+    picked: Int(chosen),
+    chosen,
+    generation: Generation { number: 0, cause: :other_candy },
+  }
 }
 
 pub fn Lineup.size(self) -> Int { @numbers.size }
@@ -77,11 +99,6 @@ pub fn Lineup.find(self, meant: Tag) -> Letter {
   fail if meant.number < @known_from { Refusal.rods_changed } else { Refusal.gone(:gesture) }
 }
 
-// Undo and Redo keep some rod, unless they go to another candy.
-pub fn Lineup.shares_a_rod_with(self, other: Lineup) -> Bool {
-  @numbers.any(it => other.numbers.has(it))
-}
-
 pub fn Lineup.choose(edit self, named: Letter) {
   require Int(named) < @numbers.size
   claim identical(self, Lineup { ..old self, picked: @numbers[Int(named)], chosen: named })
@@ -93,6 +110,7 @@ pub fn Lineup.add(edit self) {
   require @numbers.size < Letter.all.size
   claim @numbers.size == (old @numbers).size + 1 and @numbers.starts_with(old @numbers)
   claim reuses_no_tag(old self, self) and @chosen == old @chosen
+  claim @generation == old @generation
 
   @change_to(@numbers + [@next], @next + 1)
 }
@@ -117,7 +135,7 @@ pub fn Lineup.remove_chosen(edit self) {
 
   claim @numbers.size == (old @numbers).size - 1 and reuses_no_tag(old self, self)
   claim Int(@chosen) == min(Int(removed), @numbers.size - 1)
-  claim @picked == (old @numbers)[Int(removed)]
+  claim @picked == (old @numbers)[Int(removed)] and @generation == old @generation
 
   var others = copy @numbers
   @picked = others.remove(Int(@chosen))
@@ -127,21 +145,24 @@ pub fn Lineup.remove_chosen(edit self) {
 // Every rod gives way to those of another candy.
 pub fn Lineup.replace(edit self, rods: Int) {
   require 1 <= rods <= Letter.all.size
-  claim @numbers.size == rods and @numbers.all(it => it >= old @next)
-  claim reuses_no_tag(old self, self) and Int(@chosen) == min(Int(old @chosen), rods - 1)
+  claim begins_a_generation(old self, self, rods, :other_candy)
 
-  @change_to(List.filled_by(rods, i => @next + i), @next + rods)
+  @begin_generation(rods, :other_candy)
 }
 
 // Another tab doesn't say what it did, so none of the rods that it leaves is taken for one of
-// these.
-pub fn Lineup.lose_track(edit self, rods: Int) {
+// these, unless there's a lone rod both before and after.
+pub fn Lineup.follow_other_tab(edit self, rods: Int) {
   require 1 <= rods <= Letter.all.size
-  claim @numbers.size == rods and @numbers.all(it => it >= old @next)
-  claim reuses_no_tag(old self, self) and Int(@chosen) == min(Int(old @chosen), rods - 1)
+  claim if rods == 1 and (old @numbers).size == 1 {
+    identical(self, old self)
+  } else {
+    begins_a_generation(old self, self, rods, :other_tab)
+  }
 
+  if rods == 1 and @numbers.size == 1 { return }
   @known_from = @next
-  @replace(rods)
+  @begin_generation(rods, :other_tab)
 }
 
 // For Undo and Redo. The tags that have been given since stay given.
@@ -149,7 +170,26 @@ pub fn Lineup.restore(edit self, other: Lineup) {
   claim @numbers == other.numbers and @next >= old @next
   claim @picked == old @picked and keeps_the_choice(old self, self)
 
+  // Another tab's change can't be undone, so it's only ever another candy that's gone back to.
+  claim @generation
+    == if other.generation.number == old @generation.number {
+      old @generation
+    } else {
+      Generation { number: other.generation.number, cause: :other_candy }
+    }
+
   @change_to(other.numbers, max(@next, other.next))
+  if other.generation.number != @generation.number {
+    @generation = Generation { ..other.generation, cause: :other_candy }
+  }
+}
+
+fn Lineup.begin_generation(edit self, rods: Int, cause: Cause) {
+  proved require 1 <= rods <= Letter.all.size
+
+  first = copy @next
+  @change_to(List.filled_by(rods, i => first + i), first + rods)
+  @generation = Generation { number: first, cause }
 }
 
 fn Lineup.change_to(edit self, numbers: [Int], next: Int) {
