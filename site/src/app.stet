@@ -4,7 +4,9 @@ import widgets/menus
 import widgets/shortcuts
 import widgets/toasts
 import widgets/tooltips
+import ./changes
 import ./kitchen
+import ./notebook
 import ./poster
 import ./rules/examples { Example }
 import ./rules/recipe { Recipe }
@@ -27,8 +29,8 @@ var listener = shortcuts.Listener()
 
 fn press_key(event: KeyEvent) {
   match @listener.press(event, commands) {
-    some(:undo) => kitchen.undo_change()
-    some(:redo) => kitchen.redo_change()
+    some(:undo) => notebook.undo_change()
+    some(:redo) => notebook.redo_change()
     none => {}
   }
 }
@@ -52,7 +54,7 @@ view Page() {
 }
 
 view Warning() {
-  if kitchen.is_save_damaged {
+  if notebook.is_save_damaged {
     <p class="alert warning" role="alert">
       "Your saved recipe couldn't be read, so this is an example."
     </p>
@@ -70,7 +72,7 @@ view Masthead() {
       <menus.Menu class="ghost">
         view label() { "Examples" <Icon name={icons.chevron_down}/> }
         for example in Example.all {
-          <menus.MenuItem on.click={kitchen.open(example.recipe())}>{example.label}</menus.MenuItem>
+          <menus.MenuItem on.click={changes.open(example.recipe())}>{example.label}</menus.MenuItem>
         }
       </menus.Menu>
       <EarlierMenu/>
@@ -78,17 +80,17 @@ view Masthead() {
         class="ghost"
         data-tip="Keep the {if kitchen.has_several { "drawings" } else { "drawing" }}, and drop the steps"
         disabled={kitchen.moves.is_empty()}
-        on.click={kitchen.start_fresh_rod()}
+        on.click={changes.start_fresh_rod()}
       >
         "Fresh rod"
       </button>
-      <button class="ghost" on.click={kitchen.open(Recipe {})}>"Start blank"</button>
+      <button class="ghost" on.click={changes.open(Recipe {})}>"Start blank"</button>
       <button
         class="ghost icon"
         aria-label="Undo"
         data-tip="Undo"
-        disabled={not kitchen.can_undo}
-        on.click={kitchen.undo_change()}
+        disabled={not notebook.can_undo}
+        on.click={notebook.undo_change()}
       >
         <Icon name={icons.undo_2}/>
       </button>
@@ -96,8 +98,8 @@ view Masthead() {
         class="ghost icon"
         aria-label="Redo"
         data-tip="Redo"
-        disabled={not kitchen.can_redo}
-        on.click={kitchen.redo_change()}
+        disabled={not notebook.can_redo}
+        on.click={notebook.redo_change()}
       >
         <Icon name={icons.redo_2}/>
       </button>

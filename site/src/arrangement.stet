@@ -2,6 +2,7 @@
 import extra/sortable
 import widgets/toasts
 import ./kitchen
+import ./notebook
 import ./rules/batch { Step }
 import ./rules/bundle { Bundle, Piece, Pose, max_ring, min_ring }
 import ./rules/flavor { Flavor }
@@ -30,12 +31,12 @@ fn six_copies() -> List<Seat> {
 
 // If no rod has been named for a piece, the pieces suit the new rods as well as they did the old.
 task start_over_for_other_rods {
-  restart on kitchen.tags.generation
+  restart on notebook.lineup.generation
 
   if @follows_choice { return }
   (@ring, @middle, @rope_flavor) = (six_copies(), Center.rope, first_flavor)
   @follows_choice = true
-  match kitchen.tags.generation.cause {
+  match notebook.lineup.generation.cause {
     :other_candy => toasts.show("This is a different candy, so the Bundle tool has started over.")
 
     // Whoever made the change is looking at the other tab, so this stays until it's dismissed.
@@ -66,7 +67,7 @@ pub live can_remove = @seats.size > min_ring
 // It's none if the piece's rod is gone.
 pub fn piece_in(seat: Seat) -> Piece? {
   match seat.filling {
-    :cut(source, pose) => :cut(try kitchen.tags.letter(source), pose)
+    :cut(source, pose) => :cut(try notebook.lineup.letter(source), pose)
     :plain(flavor) => :plain(flavor)
   }
 }
@@ -81,7 +82,7 @@ fn bundle_of_seats() -> Bundle? {
     ring: pieces,
     center: match @center {
       :rope => :plain(@rope_flavor)
-      :cut(source) => :cut(try kitchen.tags.letter(source), :upright)
+      :cut(source) => :cut(try notebook.lineup.letter(source), :upright)
       :nothing => none
     },
   }
@@ -90,7 +91,7 @@ fn bundle_of_seats() -> Bundle? {
 // The step that squeezes the pieces together. Fails if any piece's rod is gone.
 pub fn step() -> Step { :bundle(@placed else fail Refusal.gone(:piece)) }
 
-live rods = kitchen.letters.map(it => Center.cut(kitchen.tags.tag(it)))
+live rods = kitchen.letters.map(it => Center.cut(notebook.lineup.tag(it)))
 
 // The center is still listed if its rod is gone.
 pub live centers = [Center.rope]
@@ -111,7 +112,7 @@ pub fn add(piece: Piece) {
   if piece is :cut(_, _) { stop_following() }
   id = (@ring.map(seat => seat.id).max() else 0) + 1
   filling: Filling = match piece {
-    :cut(named, pose) => :cut(kitchen.tags.tag(named), pose)
+    :cut(named, pose) => :cut(notebook.lineup.tag(named), pose)
     :plain(flavor) => :plain(flavor)
   }
 

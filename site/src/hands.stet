@@ -1,5 +1,7 @@
 // Working the rod: taking a step, or rolling it by rubbing the bench.
+import ./changes
 import ./kitchen
+import ./notebook
 import ./refusals
 import ./rules/batch { Move, Step }
 import ./rules/letter { Letter }
@@ -44,10 +46,10 @@ fn roll_step(named: Letter, factor: F64) -> Step {
   :roll(wanted)
 }
 
-pub fn work(step: Step) { kitchen.take_step(Move { rod: kitchen.chosen, step }) }
+pub fn work(step: Step) { changes.take_step(Move { rod: kitchen.chosen, step }) }
 
 pub fn roll(named: Letter, factor: F64) {
-  refusals.attempt(() => kitchen.take_step(Move { rod: named, step: roll_step(named, factor) }))
+  refusals.attempt(() => changes.take_step(Move { rod: named, step: roll_step(named, factor) }))
 }
 
 // What `work` would do: what it would leave, or why it would refuse.
@@ -83,7 +85,7 @@ pub fn release(pointer: Int) {
   if held.pointer != pointer { return }
   @rub = none
   refusals.attempt(() => {
-    named = kitchen.tags.find(held.rod)
+    named = notebook.lineup.find(held.rod)
     if held.passes > least_rub { roll(named, held.factor()) }
   })
 }

@@ -3,8 +3,8 @@ import ./helpers {
   chosen_rod, drag, flavor_at, measures, open_with, point, press_each, remove_rod, rod_gone,
   saved_in, settle, toasts_shown, use_tool,
 }
-import ./rules/recipe { Recipe, moves_on }
-import ./rules/samples { bundle_of, pair, trio }
+import ./rules/recipe { Recipe, moves_on, one_rod }
+import ./rules/samples { bundle_of, pair, pinches, trio }
 
 with test_tabs
 
@@ -133,4 +133,12 @@ test "a rub is refused if Undo takes its own rod away" {
   rub_through_undo(tab)
   tab.pointer_up()
   expect saved_in(tab) == Recipe {} and toasts_shown(tab) == [rod_gone]
+}
+
+test "a recipe of thirty steps takes no more, and says why" {
+  set_time_limit(120s)
+  tab = open_with(one_rod(steps: pinches(30)))
+  tab.click("A little")
+  expect toasts_shown(tab) == ["The sugar has set. Undo a step, or start a fresh rod."]
+  expect saved_in(tab).moves == moves_on(:a, pinches(30)) and tab.count(css(".diagram li")) == 31
 }

@@ -1,4 +1,5 @@
 // The drawing tools, and the stroke that's being made with them.
+import ./changes
 import ./kitchen
 import ./rules/drawing { Rope, Thickness, bends_between, is_on_pad, max_bends, nearest_cell }
 import ./rules/flavor { Flavor }
@@ -58,7 +59,7 @@ pub fn press(pointer: Int, position: Point) {
       position,
       rope: Rope { flavor: @rope_flavor, thickness: @thickness, path: [cell] },
     }
-    :lift => kitchen.lift_rope(cell)
+    :lift => changes.lift_rope(cell)
   }
 }
 
@@ -90,7 +91,7 @@ pub fn release(pointer: Int) {
   }
 }
 
-fn lay(held: Stroke) { kitchen.lay_ropes(held.rod, with_mirror_image(held.rope)) }
+fn lay(held: Stroke) { changes.lay_ropes(held.rod, with_mirror_image(held.rope)) }
 
 fn with_mirror_image(rope: Rope) -> List<Rope> {
   if @is_mirrored { [rope, rope.mirrored()] } else { [rope] }

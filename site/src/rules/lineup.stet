@@ -66,14 +66,14 @@ spec fn begins_a_generation(before: Lineup, after: Lineup, rods: Int, cause: Cau
     and after.generation.cause == cause
 }
 
-pub fn Lineup.new(rods: Int, chosen: Letter) -> Lineup {
-  require Int(chosen) < rods <= Letter.all.size
+pub fn Lineup.new(rods: Int) -> Lineup {
+  require 1 <= rods <= Letter.all.size
 
   Lineup {
     numbers: List.filled_by(rods, i => i),
     next: rods,
-    picked: Int(chosen),
-    chosen,
+    picked: 0,
+    chosen: :a,
     generation: Generation { number: 0, cause: :other_candy },
   }
 }

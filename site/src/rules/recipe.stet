@@ -39,10 +39,6 @@ pub fn moves_on(named: Letter, steps: [Step]) -> List<Move> {
 
 pub fn Recipe.rope_count(self) -> Int { @drawings.sum(it => it.ropes.size) }
 
-pub fn Recipe.redraw(edit self, named: Letter, make_change: fn(edit Drawing)) {
-  make_change(edit @drawings[Int(named)])
-}
-
 // A move, and how things stood on each side of it.
 pub data Stage { move: Move, before: Batch, after: Batch }
 
@@ -135,9 +131,6 @@ pub fn figures(drawings: [Drawing], stages: [Stage]) -> List<Figure> {
   List.filled_by(drawings.size, i => Figure.drawn(Letter.all[i], drawings[i]))
     + stages.map(stage => Figure.worked(stage))
 }
-
-// The rod of the last step, or else A.
-pub fn last_rod(stages: [Stage]) -> Letter { stages.last()?.move.rod else :a }
 
 spec fn last_gauge(start: Batch, stages: [Stage]) -> Gauge {
   (stages.last()?.after else start).gauge()

@@ -4,6 +4,7 @@ import extra/sortable { Sortable }
 import ../arrangement { Center, Seat }
 import ../hands
 import ../kitchen
+import ../notebook
 import ../paint/brush { fresh_pen }
 import ../paint/diagram
 import ../paint/prints
@@ -73,7 +74,7 @@ fn label_of(choice: Center) -> Text {
   match choice {
     :rope => "A plain rope"
     :cut(source) => {
-      named = kitchen.tags.letter(source) else return "A rod that's gone"
+      named = notebook.lineup.letter(source) else return "A rod that's gone"
       if kitchen.has_several { "Rod {named.label}" } else { "A copy" }
     }
     :nothing => "Nothing"

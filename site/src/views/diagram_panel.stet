@@ -1,5 +1,6 @@
 import browser
 import icons { Icon }
+import ../changes
 import ../kitchen
 import ../paint/brush { fresh_pen }
 import ../paint/diagram
@@ -41,7 +42,7 @@ view Item(position: Int, shown: Figure) {
         class="ghost icon small"
         aria-label="Go back to step {position + 1}"
         data-tip="Go back to here"
-        on.click={kitchen.keep_steps(@steps_so_far)}
+        on.click={changes.keep_steps(@steps_so_far)}
       >
         <Icon name={icons.rotate_ccw}/>
       </button>

@@ -1,8 +1,8 @@
 import browser
 import icons { Icon }
 import widgets/menus
+import ../changes
 import ../earlier
-import ../kitchen
 import ../paint/graphics
 import ../rules/shelf { Candy, capacity }
 import ../rules/thumbnail { Thumbnail, flavors_in, side }
@@ -45,7 +45,7 @@ view Choice(candy: Frozen<Candy>) {
     class="ghost"
     on.click={
       menus.close_popover()
-      kitchen.open(candy.recipe)
+      changes.open(candy.recipe)
     }
   >
     <canvas

@@ -1,5 +1,6 @@
 import browser
 import icons { Icon }
+import ../changes
 import ../kitchen
 import ../pad
 import ../pad_keys
@@ -39,7 +40,7 @@ pub view PadPanel() {
         </button>
       }
     </div>
-    <Swatches label="Filler" chosen={kitchen.design.filler} on.choose={kitchen.set_filler(value)}/>
+    <Swatches label="Filler" chosen={kitchen.design.filler} on.choose={changes.set_filler(value)}/>
     <div class="choices">
       <button aria-pressed={pad.is_mirrored} on.click={pad.toggle_mirror()}>
         <Icon name={icons.flip_horizontal_2}/>"Mirror"
@@ -47,7 +48,7 @@ pub view PadPanel() {
       <button aria-pressed={pad.tool == :lift} on.click={pad.toggle_lifting()}>
         <Icon name={icons.eraser}/>"Lift a rope"
       </button>
-      <button disabled={kitchen.design.ropes.is_empty()} on.click={kitchen.clear_pad()}>
+      <button disabled={kitchen.design.ropes.is_empty()} on.click={changes.clear_pad()}>
         <Icon name={icons.trash_2}/>"Clear the pad"
       </button>
     </div>

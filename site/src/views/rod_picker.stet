@@ -1,7 +1,9 @@
 import browser
 import icons { Icon }
 import widgets/tabs
+import ../changes
 import ../kitchen
+import ../notebook
 import ../paint/brush { fresh_pen }
 import ../paint/closeup
 import ../paint/prints
@@ -14,7 +16,7 @@ pub view RodPicker() {
       aria-label="Rods"
       items={kitchen.letters}
       selected={kitchen.chosen}
-      on.select={kitchen.choose(value)}
+      on.select={notebook.choose(value)}
     >
       view label(named) {
         is_used_up = (kitchen.current.rods.get(Int(named)) else return).is_used_up()
@@ -24,11 +26,11 @@ pub view RodPicker() {
       }
     </tabs.Tabs>
     <div class="row">
-      <button class="ghost small" disabled={not kitchen.can_add_rod} on.click={kitchen.add_rod()}>
+      <button class="ghost small" disabled={not kitchen.can_add_rod} on.click={changes.add_rod()}>
         <Icon name={icons.plus}/>"Add a rod"
       </button>
       // It's never disabled, so that a finger or the keyboard can find out why a rod has to stay.
-      <button class="ghost small" on.click={kitchen.remove_rod()}>
+      <button class="ghost small" on.click={changes.remove_rod()}>
         <Icon name={icons.minus}/>"Remove this rod"
       </button>
     </div>

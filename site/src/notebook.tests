@@ -1,12 +1,9 @@
 import random
 import test_tabs { BrowserTab, css }
-import ./helpers {
-  measures, open_with, open_with_text, save_from_another_tab, saved_in, toasts_shown,
-}
+import ./helpers { measures, open_with, open_with_text, save_from_another_tab, saved_in }
 import ./rules/batch { Step }
 import ./rules/drawing { Drawing }
-import ./rules/recipe { one_rod }
-import ./rules/samples { pinches }
+import ./rules/recipe { Recipe, one_rod }
 
 with test_tabs
 
@@ -69,14 +66,6 @@ test "whatever another tab saves, each of its steps is in the diagram or counted
     counted = warnings(tab).flat_map(text => text.words().list().filter_map(word => word.to_int()))
     expect tab.count(css(".diagram li")) - 1 + counted.sum() == size
   }
-}
-
-test "a recipe of thirty steps takes no more, and says why" {
-  set_time_limit(120s)
-  tab = open_with(one_rod(steps: pinches(30)))
-  tab.click("A little")
-  expect toasts_shown(tab) == ["The sugar has set. Undo a step, or start a fresh rod."]
-  expect steps_in(tab) == pinches(30) and tab.count(css(".diagram li")) == 31
 }
 
 test "Undo holds the last hundred changes" {
