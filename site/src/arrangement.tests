@@ -186,7 +186,9 @@ test "a piece of a rod that Undo took away is marked, and refused" {
   expect seat_letters(tab) == "{around}, around {inside}" and forecast(tab).contains("×")
 }
 
-fn seat_letters(tab: BrowserTab) -> Text { "{pieces(tab)}, around {tab.value("Center")}" }
+fn seat_letters(tab: BrowserTab) -> Text {
+  "{pieces(tab)}, around {tab.texts(css("select option:checked")).join("")}"
+}
 
 test "each piece keeps its rod when the letters move, and through Undo and Redo" {
   set_time_limit(120s)

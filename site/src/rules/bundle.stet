@@ -13,13 +13,15 @@ pub type Tick = Int where 0 <= it < ticks_around
 // An upright copy has its top away from the bundle's center.
 pub type Pose = upright | mirrored | upside_down
 
-// A piece is a length cut from a rod, or else a plain rope of the same size.
-pub type Piece = cut(Letter, Pose) | plain(Flavor)
+// A piece is a length cut from a rod, or else a plain rope of the same size. R says which rod, and
+// in a recipe that's its letter.
+pub type PieceOf<R> = cut(R, Pose) | plain(Flavor)
+pub type Piece = PieceOf<Letter>
 
 // The ring goes clockwise from the top.
 pub data Bundle { ring: List<Piece>, center: Piece? = none } where min_ring <= ring.size <= max_ring
 
-pub fn Piece.is_from(self, named: Letter) -> Bool { self is :cut(source, _) and source == named }
+fn is_from(piece: Piece, named: Letter) -> Bool { piece is :cut(source, _) and source == named }
 
 pub fn Bundle.pieces(self) -> List<Piece> {
   claim result.starts_with(@ring) and result.get(@ring.size) == @center
@@ -34,7 +36,7 @@ pub fn Bundle.count_of(self, named: Letter) -> Int {
     == @ring.count(piece => piece is :cut(source, _) and source == named)
       + (if @center is some(:cut(source, _)) and source == named { 1 } else { 0 })
 
-  @pieces().count(piece => piece.is_from(named))
+  @pieces().count(piece => is_from(piece, named))
 }
 
 pub fn Bundle.ticks_a_seat(self) -> Int {

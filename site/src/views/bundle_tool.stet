@@ -1,10 +1,9 @@
 import browser
 import icons { Icon }
 import extra/sortable { Sortable }
-import ../arrangement { Center, Seat }
+import ../arrangement { Placed, Seat }
 import ../hands
 import ../kitchen
-import ../notebook
 import ../paint/brush { fresh_pen }
 import ../paint/diagram
 import ../paint/prints
@@ -47,12 +46,7 @@ pub view BundleTool() {
     on.choose={arrangement.choose_rope_flavor(value)}
   />
   <div class="squeeze">
-    <label>
-      <span class="caption">"Center"</span>
-      <select value={label_of(arrangement.center)} on.change={choose_center(value)}>
-        for label in arrangement.centers.map(label_of) { <option value={label}>{label}</option> }
-      </select>
-    </label>
+    <CenterChoice/>
     <button class="primary" aria-describedby="forecast" on.click={squeeze()}>
       "Squeeze together"
     </button>
@@ -67,27 +61,33 @@ fn forecast() -> Text {
 }
 
 fn name_of(seat: Seat) -> Text {
-  words.piece(arrangement.piece_in(seat) else return "Gone", kitchen.has_several)
+  words.piece(arrangement.lettered(seat.piece) else return "Gone", kitchen.has_several)
 }
 
-fn label_of(choice: Center) -> Text {
-  match choice {
-    :rope => "A plain rope"
-    :cut(source) => {
-      named = notebook.lineup.letter(source) else return "A rod that's gone"
-      if kitchen.has_several { "Rod {named.label}" } else { "A copy" }
-    }
-    :nothing => "Nothing"
+view CenterChoice() {
+  <label>
+    <span class="caption">"Center"</span>
+    <select
+      value={arrangement.centers.find(arrangement.center) else panic("it's always listed")}
+      on.change={arrangement.choose_center(arrangement.centers.get(value) else return)}
+    >
+      for position, choice in arrangement.centers key position {
+        <option value={position}>{center_label(choice)}</option>
+      }
+    </select>
+  </label>
+}
+
+fn center_label(choice: Placed?) -> Text {
+  match arrangement.lettered(choice else return "Nothing") {
+    some(:plain(_)) => "A plain rope"
+    some(:cut(named, _)) => if kitchen.has_several { "Rod {named.label}" } else { "A copy" }
+    none => "A rod that's gone"
   }
 }
 
-fn choose_center(label: Str) {
-  choice = copy arrangement.centers.first_where(it => label_of(it) == label) else return
-  arrangement.choose_center(choice)
-}
-
 view Preview() {
-  live cut = arrangement.placed.map(it => kitchen.current.face_of_bundle(kitchen.chosen, it))
+  live cut = arrangement.bundle.map(it => kitchen.current.face_of_bundle(kitchen.chosen, it))
 
   task paint {
     restart on @cut, prints.rested_edition
@@ -103,7 +103,7 @@ view Preview() {
     height="280"
     role="img"
     aria-label={
-      if arrangement.placed is some(placed) {
+      if arrangement.bundle is some(placed) {
         "A preview of {words.ring(placed, kitchen.has_several)}"
       } else {
         "No preview"
@@ -117,7 +117,7 @@ view Chip(seat: Seat) {
 
   <span class="seat">
     <b>"{@number}"</b>
-    if arrangement.piece_in(seat) is some(piece) {
+    if arrangement.lettered(seat.piece) is some(piece) {
       <Symbol piece={piece}/>
       if kitchen.has_several and piece is :cut(named, _) { <i>{named.label}</i> }
     } else {
