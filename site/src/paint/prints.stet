@@ -24,8 +24,7 @@ const rest = 150ms
 // has to be painted again then.
 pub var edition = 0
 
-// Painting everything at every move would make a stroke lag. So most pictures follow this instead,
-// which catches up when the hand rests or the stroke ends.
+// This catches up with it when the hand rests or the stroke ends.
 pub var rested_edition = 0
 
 // The one that was used longest ago comes first.

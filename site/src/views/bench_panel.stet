@@ -3,7 +3,8 @@ import widgets/tabs
 import ../hands
 import ../kitchen
 import ../paint/bench
-import ../paint/brush { fresh_pen }
+import ../paint/brush { Pen }
+import ../paint/canvas { Canvas }
 import ../paint/closeup
 import ../paint/prints
 import ../rules/refusal { Refusal }
@@ -14,24 +15,14 @@ pub view BenchPanel() {
   var pixels = bench.width
   live shown = kitchen.rod
 
-  fn follow_width(canvas: HTMLCanvasElement) {
-    ResizeObserver(_ => if canvas.client_width > 0 { @pixels = F64(canvas.client_width) })
-      .observe(canvas)
+  task follow_width {
+    await next_draw()
+    rod = document.element("canvas#rod")
+    ResizeObserver(_ => if rod.client_width > 0 { @pixels = F64(rod.client_width) }).observe(rod)
+    await sleep(forever)
   }
 
-  task paint_face {
-    restart on kitchen.face, prints.edition
-
-    await next_draw()
-    pen = fresh_pen(document.element("canvas#face"), closeup.size) else return
-    closeup.paint(pen, kitchen.face, prints.large)
-  }
-
-  task paint_rod {
-    restart on @shown, kitchen.face, hands.length, @pixels, prints.rested_edition
-
-    await next_draw()
-    pen = fresh_pen(document.element("canvas#rod"), bench.width) else return
+  fn paint_rod(pen: Pen) {
     if @shown.is_used_up() { return }
     bench.paint(pen, @shown, kitchen.face, F64(hands.length), @pixels)
   }
@@ -53,25 +44,31 @@ pub view BenchPanel() {
       </ul>
     </header>
     <tabs.Panel id="rods" class="bench">
-      <canvas
+      <Canvas
         id="face"
+        shows={kitchen.face}
+        units={closeup.size}
+        paint={pen => closeup.paint(pen, kitchen.face, prints.large)}
+        pace={:every_move}
         width="500"
         height="500"
         role="img"
         aria-label="The rod's cut face, enlarged"
-      ></canvas>
-      <canvas
+      />
+      <Canvas
         id="rod"
+        shows={(@shown, kitchen.face, hands.length, @pixels)}
+        units={bench.width}
+        paint={pen => paint_rod(pen)}
         width="1240"
         height="500"
         role="img"
         aria-label="The rod on the bench"
-        on.mount={follow_width(element)}
         on.pointerdown={if event.button == 0 { hands.press(event.id, event.x / event.width) }}
         on.pointermove={hands.move(event.id, event.x / event.width)}
         on.pointerup={hands.release(event.id)}
         on.pointercancel={hands.cancel(event.id)}
-      ></canvas>
+      />
       if @shown.is_used_up() { <p>{Refusal.used_up(kitchen.chosen).message()}</p> }
     </tabs.Panel>
   </section>

@@ -1,12 +1,10 @@
-import browser
 import icons { Icon }
 import extra/sortable { Sortable }
 import ../arrangement { Placed, Seat }
 import ../hands
 import ../kitchen
-import ../paint/brush { fresh_pen }
+import ../paint/canvas { Canvas }
 import ../paint/diagram
-import ../paint/prints
 import ../refusals
 import ../rules/bundle { Piece, Pose }
 import ../words
@@ -89,16 +87,11 @@ fn center_label(choice: Placed?) -> Text {
 view Preview() {
   live cut = arrangement.bundle.map(it => kitchen.current.face_of_bundle(kitchen.chosen, it))
 
-  task paint {
-    restart on @cut, prints.rested_edition
-
-    await next_draw()
-    pen = fresh_pen(document.element("canvas#preview"), diagram.size) else return
-    if @cut is some(cut) { diagram.paint_bundle(pen, cut, arrangement.seats.size) }
-  }
-
-  <canvas
+  <Canvas
     id="preview"
+    shows={@cut}
+    units={diagram.size}
+    paint={pen => if @cut is some(cut) { diagram.paint_bundle(pen, cut, arrangement.seats.size) }}
     width="280"
     height="280"
     role="img"
@@ -109,7 +102,7 @@ view Preview() {
         "No preview"
       }
     }
-  ></canvas>
+  />
 }
 
 view Chip(seat: Seat) {

@@ -1,10 +1,8 @@
-import browser
 import icons { Icon }
 import ../changes
 import ../kitchen
-import ../paint/brush { fresh_pen }
+import ../paint/canvas { Canvas }
 import ../paint/diagram
-import ../paint/prints
 import ../rules/recipe { Figure }
 import ../words
 
@@ -21,20 +19,18 @@ pub view DiagramPanel() {
 }
 
 view Item(position: Int, shown: Figure) {
-  var canvas: HTMLCanvasElement? = none
   live caption = words.caption(shown, kitchen.has_several)
   live steps_so_far = max(position + 1 - kitchen.drawings.size, 0)
 
-  task paint {
-    restart on shown, prints.rested_edition
-
-    await next_draw()
-    pen = fresh_pen(@canvas else return, diagram.size) else return
-    diagram.paint(pen, shown)
-  }
-
   <li class.drawn={shown is :drawn(_, _)}>
-    <canvas width="280" height="280" aria-hidden="true" on.mount={@canvas = element}></canvas>
+    <Canvas
+      shows={shown}
+      units={diagram.size}
+      paint={pen => diagram.paint(pen, shown)}
+      width="280"
+      height="280"
+      aria-hidden="true"
+    />
     <b>{@caption.title}</b>
     <small>{@caption.detail}</small>
     if @steps_so_far < kitchen.stages.size {

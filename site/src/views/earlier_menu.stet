@@ -1,11 +1,11 @@
-import browser
 import icons { Icon }
 import widgets/menus
 import ../changes
 import ../earlier
-import ../paint/graphics
+import ../paint/canvas { Canvas }
+import ../paint/thumbnails
 import ../rules/shelf { Candy, capacity }
-import ../rules/thumbnail { Thumbnail, flavors_in, side }
+import ../rules/thumbnail { side }
 import ../words
 
 pub view EarlierMenu() {
@@ -48,28 +48,15 @@ view Choice(candy: Frozen<Candy>) {
       changes.open(candy.recipe)
     }
   >
-    <canvas
+    <Canvas
+      shows={candy.thumbnail}
+      units={F64(side)}
+      paint={pen => thumbnails.paint(pen, candy.thumbnail)}
+      pace={:has_no_prints}
       width={side}
       height={side}
       aria-hidden="true"
-      key={graphics.restarts}
-      on.mount={paint(element, candy.thumbnail)}
-    ></canvas>
+    />
     {words.contents(candy.recipe)}
   </button>
-}
-
-fn paint(canvas: HTMLCanvasElement, picture: Thumbnail) {
-  pen = canvas.get_context("2d") else return
-  image = pen.create_image_data(side, side)
-  image.data.update(pixels => {
-    for i, pixel in flavors_in(picture) {
-      taste = pixel else continue
-      for channel, level in [taste.red, taste.green, taste.blue, 255] {
-        pixels[4 * i + channel] = level
-      }
-    }
-  })
-
-  pen.put_image_data(image, 0, 0)
 }

@@ -4,8 +4,8 @@ import ../changes
 import ../kitchen
 import ../pad
 import ../pad_keys
-import ../paint/brush { fresh_pen }
-import ../paint/graphics
+import ../paint/brush { Pen }
+import ../paint/canvas { Canvas }
 import ../paint/ropes
 import ../rules/drawing { Thickness }
 import ../shapes/point { Point }
@@ -56,27 +56,37 @@ pub view PadPanel() {
 }
 
 view Pad() {
-  // The finished ropes are painted once, out of sight, and copied at each move of a stroke.
-  task paint {
-    restart on kitchen.design, graphics.restarts
+  // The finished ropes are painted once, out of sight, and copied at each move of a stroke. This
+  // counts their paintings, so that the copy follows each one.
+  var paintings = 0
 
-    await next_draw()
-    finished = document.element("canvas#finished")
-    ropes.paint(fresh_pen(finished, ropes.size) else return, kitchen.design)
-    loop {
-      fresh_ropes = copy pad.fresh_ropes
-      pen = fresh_pen(document.element("canvas#pad"), ropes.size) else return
-      pen.draw_image(finished, 0, 0, ropes.size, ropes.size)
-      ropes.paint_on_top(pen, fresh_ropes)
-      await until pad.fresh_ropes != fresh_ropes
-      await next_draw()
-    }
+  fn paint_finished(pen: Pen) {
+    ropes.paint(pen, kitchen.design)
+    @paintings += 1
   }
 
-  <canvas id="finished" width="798" height="798" hidden></canvas>
+  fn paint_pad(pen: Pen) {
+    pen.draw_image(document.element("canvas#finished"), 0, 0, ropes.size, ropes.size)
+    ropes.paint_on_top(pen, pad.fresh_ropes)
+  }
+
+  <Canvas
+    id="finished"
+    shows={kitchen.design}
+    units={ropes.size}
+    paint={pen => paint_finished(pen)}
+    pace={:has_no_prints}
+    width="798"
+    height="798"
+    hidden
+  />
   <div class="pad">
-    <canvas
+    <Canvas
       id="pad"
+      shows={(@paintings, pad.fresh_ropes)}
+      units={ropes.size}
+      paint={pen => paint_pad(pen)}
+      pace={:has_no_prints}
       class.lifting={pad.tool == :lift}
       width="798"
       height="798"
@@ -93,7 +103,7 @@ view Pad() {
       on.pointercancel={pad.cancel(event.id)}
       on.keydown={pad_keys.press(event)}
       on.blur={pad_keys.finish()}
-    ></canvas>
+    />
     <span
       class="cursor"
       style.left="{100.0 * (pad_keys.cursor.x + 0.5) / ropes.size}%"

@@ -1,13 +1,11 @@
-import browser
 import icons { Icon }
 import widgets/tabs
 import ../changes
 import ../kitchen
 import ../notebook
-import ../paint/brush { fresh_pen }
+import ../paint/canvas { Canvas }
 import ../paint/closeup
 import ../paint/prints
-import ../rules/face { Face }
 
 pub view RodPicker() {
   <div class="rods">
@@ -20,7 +18,16 @@ pub view RodPicker() {
     >
       view label(named) {
         is_used_up = (kitchen.current.rods.get(Int(named)) else return).is_used_up()
-        <SmallFace cut={kitchen.current.face(named)} class.used-up={is_used_up}/>
+        cut = kitchen.current.face(named)
+        <Canvas
+          shows={cut}
+          units={closeup.size}
+          paint={pen => closeup.paint(pen, cut, prints.small)}
+          class.used-up={is_used_up}
+          width="120"
+          height="120"
+          aria-hidden="true"
+        />
         <span aria-hidden="true">{named.label}</span>
         <span class="sr-only">"Rod {named.label}{if is_used_up { ", used up" } else { "" }}"</span>
       }
@@ -35,18 +42,4 @@ pub view RodPicker() {
       </button>
     </div>
   </div>
-}
-
-view SmallFace(cut: Face, ...canvas) {
-  var shown: HTMLCanvasElement? = none
-
-  task paint {
-    restart on cut, prints.rested_edition
-
-    await next_draw()
-    pen = fresh_pen(@shown else return, closeup.size) else return
-    closeup.paint(pen, cut, prints.small)
-  }
-
-  <canvas width="120" height="120" aria-hidden="true" on.mount={@shown = element} ...></canvas>
 }
