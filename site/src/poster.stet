@@ -29,14 +29,8 @@ pub action save() {
   Files.download(Files.from_bytes("candy.png", "image/png", bytes))
 }
 
-// It's none if the browser's graphics are restarting, since the picture could have blanks in it.
 fn picture_on(canvas: HTMLCanvasElement) -> Blob? {
-  pen = try fresh_pen(canvas, F64(width))
-  if pen.supports("isContextLost") and pen.is_context_lost() { return none }
-  lost = copy graphics.canvases_lost
-  paint(pen)
-  blob = try await canvas.blob("image/png")
-  if graphics.canvases_lost == lost { blob } else { none }
+  await graphics.whole_png(try fresh_pen(canvas, F64(width)), paint)
 }
 
 fn paint(pen: Pen) {

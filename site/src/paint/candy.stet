@@ -4,13 +4,10 @@ import math { pi, tau }
 import ../shapes/outline { Outline }
 import ../shapes/point { Point }
 import ./brush { Pen }
+import ./graphics
 import ./stencil { Inks, Stencil }
 
 const rim_size = 160
-
-// A canvas that's wiped forgets its pen's settings too. So one that nothing here uses is set to
-// this, as a seal.
-const seal = 7.0
 
 const toward_light = Point { x: 0.14, y: -0.99 }
 
@@ -42,22 +39,17 @@ pub fn Print.ink(self, cut: Stencil, inks: Inks) {
   image = pen.create_image_data(@face.width, @face.height)
   image.data.update(pixels => cut.fill(edit pixels, inks))
   pen.put_image_data(image, 0, 0)
-  pen.miter_limit = seal
+  graphics.seal(pen)
   @light_rim()
 }
 
 // Whether it still has its ink, which a restart of the browser's graphics takes away.
-pub fn Print.is_intact(self) -> Bool {
-  [@face, @rim].all(canvas => {
-    pen = canvas.get_context("2d") else return false
-    pen.miter_limit == seal and not (pen.supports("isContextLost") and pen.is_context_lost())
-  })
-}
+pub fn Print.is_intact(self) -> Bool { graphics.is_intact(@face) and graphics.is_intact(@rim) }
 
 fn Print.light_rim(self) {
   pen = @rim.get_context("2d") else return
   pen.reset()
-  pen.miter_limit = seal
+  graphics.seal(pen)
   scale = F64(rim_size) / 2.0 / @radius
   pen.set_transform(scale, 0, 0, scale, rim_size / 2, rim_size / 2)
   pen.clip(@path)

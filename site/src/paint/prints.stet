@@ -15,7 +15,8 @@ pub const large = 360
 // This is enough for every rod, step and slice of the longest recipe.
 const most_kept = 48
 
-data Kept { face: Face, size: Int, stencil: Stencil, print: Print, edition: Int }
+// `inked_at` is the edition that the print shows. It's none while the print is still blank.
+data Kept { face: Face, size: Int, stencil: Stencil, print: Print, inked_at: Int? = none }
 
 // A hand that has been still for this long is resting.
 const rest = 150ms
@@ -55,9 +56,9 @@ pub fn print_of(cut: Face, size: Int = small) -> Print {
     none => trace_face(cut, size)
   }
 
-  if entry.edition != @edition {
+  if entry.inked_at != @edition {
     entry.print.ink(entry.stencil, @inks)
-    entry.edition = @edition
+    entry.inked_at = @edition
   }
 
   print = copy entry.print
@@ -69,16 +70,10 @@ pub fn print_of(cut: Face, size: Int = small) -> Print {
 // A wiped print's canvases may come back later than the page's, so it gets new ones.
 fn mended(take entry: Kept) -> Kept {
   if entry.print.is_intact() { return entry }
-  Kept { ..entry, print: Print(entry.print.edge, entry.size), edition: -1 }
+  Kept { ..entry, print: Print(entry.print.edge, entry.size), inked_at: none }
 }
 
 fn trace_face(cut: Face, size: Int) -> Kept {
   edge = cut.shape.outline()
-  Kept {
-    face: cut,
-    size,
-    stencil: Stencil(edge, Tracer(cut), size),
-    print: Print(edge, size),
-    edition: -1,
-  }
+  Kept { face: cut, size, stencil: Stencil(edge, Tracer(cut), size), print: Print(edge, size) }
 }
