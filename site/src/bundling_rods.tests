@@ -10,6 +10,8 @@ import ./paint/tray
 import ./rules/flavor { Flavor }
 import ./rules/picture { Picture }
 import ./rules/recipe { Recipe }
+import ./rules/stages { follow }
+import ./rules/weighing { start_of }
 import ./shapes/mold { Mold }
 import ./shapes/point { Point }
 import ./shapes/rosette { Rosette }
@@ -76,8 +78,8 @@ test "a stroke on a used-up rod shows in just its own pieces, in the bundle and 
   expect measures_of(tab, "Rod A") == "103 mm across, 11.2 cm long, 1,400 g"
 
   made = saved_in(tab)
-  start = recipe.start_of(made.drawings.map(it => Picture(it).weigh()), made.moves)
-  sweets = tray.lay_out(recipe.follow(start, made.moves)[2].after.tray)
+  start = start_of(made.drawings.map(it => Picture(it).weigh()), made.moves)
+  sweets = tray.lay_out(follow(start, made.moves).stages[2].after.tray)
   expect sweets.size == 6
   for seat, flavor in [Flavor.cherry, :licorice, :cherry, :licorice, :cherry, :licorice] {
     middle = middle_of(seat, Rosette(:round, 6, false))

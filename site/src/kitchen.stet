@@ -1,18 +1,21 @@
 // All that follows from the recipe, and from which rod is chosen. Nothing here changes either.
 import ./notebook
 import ./rules/batch { Move }
+import ./rules/figures { figures_of }
 import ./rules/letter { Letter }
+import ./rules/next_move { Outcome }
 import ./rules/picture { Picture }
-import ./rules/recipe { Outcome }
+import ./rules/stages { follow }
+import ./rules/weighing
 
 pub live drawings = notebook.recipe.drawings
 pub live moves = notebook.recipe.moves
 pub live arts = @drawings.map(it => Picture(it))
 pub live pads = @arts.map(art => art.weigh())
-live start = recipe.start_of(@pads, @moves)
-pub live stages = recipe.follow(@start, @moves)
+live start = weighing.start_of(@pads, @moves)
+pub live stages = follow(@start, @moves).stages
 pub live current = @stages.last()?.after else @start
-pub live figures = recipe.figures(@drawings, @stages)
+pub live figures = figures_of(@drawings, @stages)
 pub live letters = Letter.all[..@drawings.size]
 pub live has_several = @drawings.size > 1
 pub live can_add_rod = @drawings.size < Letter.all.size
@@ -29,4 +32,4 @@ pub live rod = @current.rod(@chosen)
 pub live face = @current.face(@chosen)
 
 // Fails with the reason if the step can't be taken.
-pub fn try_move(move: Move) -> Outcome { recipe.try_move(@start, @stages, move) }
+pub fn try_move(move: Move) -> Outcome { next_move.try_move(@start, @stages, move) }

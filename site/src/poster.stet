@@ -6,7 +6,7 @@ import ./paint/brush { Pen, fresh_pen }
 import ./paint/diagram
 import ./paint/graphics
 import ./paint/tray
-import ./rules/recipe { Figure }
+import ./rules/figures { Figure }
 import ./words
 
 const width = 1000

@@ -1,9 +1,11 @@
 // How the page says things.
 import ./rules/batch { Batch }
 import ./rules/bundle { Bundle, Piece }
+import ./rules/figures { Figure }
 import ./rules/letter { Letter }
-import ./rules/recipe { Figure, Recipe, Stage }
+import ./rules/recipe { Recipe }
 import ./rules/rod { Rod }
+import ./rules/stages { Stage }
 
 pub data Caption { title: Text, detail: Text }
 

@@ -3,7 +3,8 @@ import browser
 import math { tau }
 import ../rules/drawing { Drawing }
 import ../rules/face { Face }
-import ../rules/recipe { Figure, Stage }
+import ../rules/figures { Figure }
+import ../rules/stages { Stage }
 import ../shapes/outline { Outline }
 import ../shapes/point { Point }
 import ./brush { Pen, trace_circle, trace_line }

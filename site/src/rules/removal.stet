@@ -2,9 +2,11 @@
 import ./batch { Move }
 import ./bundle { Bundle, Piece }
 import ./letter { Letter }
-import ./recipe { Recipe, first_gauge }
+import ./recipe { Recipe }
 import ./refusal { Refusal }
+import ./stages { follow }
 import ./sugar { Sugar }
+import ./weighing { first_gauge, start_of }
 
 // `pads` is what the drawings weigh. Like any change to the steps, this drops those of a save that
 // can't be taken, so none of them can come to life on a rod that it wasn't meant for.
@@ -42,7 +44,7 @@ pub fn remove_rod(edit made: Recipe, pads: [Sugar], removed: Letter) {
   }
 
   if pads.size == 1 { fail Refusal.only_rod }
-  taken = recipe.follow(recipe.start_of(pads, made.moves), made.moves).map(stage => stage.move)
+  taken = follow(start_of(pads, made.moves), made.moves).stages.map(stage => stage.move)
   if taken.find_where(move => move.rod != removed and move.uses(removed)) is some(position) {
     fail Refusal.in_bundle(removed, pads.size + position + 1, taken[position].rod)
   }
@@ -51,9 +53,9 @@ pub fn remove_rod(edit made: Recipe, pads: [Sugar], removed: Letter) {
   prove moves == due
   rest = without(pads, removed)
   prove rest.map(it => it.weight()) == left
-  start = recipe.start_of(rest, moves)
+  start = start_of(rest, moves)
   prove start.gauge() == first_gauge(left, due)
-  if recipe.which_taken(start, moves).find(false) is some(lost) {
+  if follow(start, moves).taken.find(false) is some(lost) {
     position = List.filled_by(taken.size, i => i).filter(i => taken[i].rod != removed)[lost]
     fail Refusal.costs_a_step(removed, pads.size + position + 1, taken[position].rod)
   }

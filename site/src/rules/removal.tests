@@ -4,7 +4,7 @@ import ./bundle { Pose }
 import ./drawing { Drawing }
 import ./face { Jacket }
 import ./flavor { Flavor }
-import ./recipe { follow, moves_on, start_of }
+import ./recipe { moves_on }
 import ./samples { bundle_of }
 
 // Each rod has a filler of its own, by which it can be told whatever its letter is.
@@ -27,7 +27,7 @@ fn less(take made: Recipe, removed: Letter) -> Recipe {
 
 fn outcome(made: Recipe) -> Batch {
   start = start_of(pads_of(made), made.moves)
-  follow(start, made.moves).last()?.after else start
+  follow(start, made.moves).stages.last()?.after else start
 }
 
 fn sizes(made: Recipe) -> List<(Int, Int)> {
@@ -153,7 +153,7 @@ test "in any recipe, the others keep their steps, and one that shares no sugar c
       ways.get_or_insert(if has_taken { "gives back" } else { "shares none" }, 0) += 1
       expect not has_given and after.drawings == made.drawings.filter(it => it != drawn)
       expect told(after) == others
-      expect follow(start_of(pads_of(after), after.moves), after.moves).size == others.size
+      expect follow(start_of(pads_of(after), after.moves), after.moves).stages.size == others.size
       expect outcome(after).put_in.amount(drawn.filler) == 0
       if not has_taken {
         expect sizes(after) == sizes(made)[..i] + sizes(made)[i + 1..]

@@ -3,7 +3,7 @@ import ../changes
 import ../kitchen
 import ../paint/canvas { Canvas }
 import ../paint/diagram
-import ../rules/recipe { Figure }
+import ../rules/figures { Figure }
 import ../words
 
 pub view DiagramPanel() {
