@@ -47,20 +47,21 @@ fn paint(pen: Pen) {
   tray.paint(pen, kitchen.current.tray, tray.lay_out(kitchen.current.tray))
   pen.restore()
 
-  for position, shown in kitchen.figures { paint_figure(pen, position, shown) }
+  for figure in kitchen.figures { paint_figure(pen, figure) }
 }
 
-fn paint_figure(pen: Pen, position: Int, shown: Figure) {
-  caption = words.caption(shown, kitchen.has_several)
+fn paint_figure(pen: Pen, figure: Figure) {
+  position = figure.number - 1
+  caption = words.caption(figure.subject, kitchen.has_several)
   pen.save()
   pen.translate(
     margin + position % columns * column_width,
     diagram_top + position / columns * row_height,
   )
-  diagram.paint(pen, shown)
+  diagram.paint(pen, figure.subject)
   pen.fill_style = "#5a2a3c"
   pen.font = "bold 16px Georgia, serif"
-  pen.fill_text("{position + 1}. {caption.title}", diagram.size / 2.0, 158)
+  pen.fill_text("{figure.number}. {caption.title}", diagram.size / 2.0, 158)
   pen.font = "11px system-ui, sans-serif"
   var y = 175
   for line in caption.detail.split(' ').list().chunks(3) {

@@ -1,7 +1,7 @@
 // How the page says things.
 import ./rules/batch { Batch }
 import ./rules/bundle { Bundle, Piece }
-import ./rules/figures { Figure }
+import ./rules/figures { Subject }
 import ./rules/letter { Letter }
 import ./rules/recipe { Recipe }
 import ./rules/rod { Rod }
@@ -81,7 +81,7 @@ pub fn ring(placed: Bundle, names_rods: Bool) -> Text {
   }
 }
 
-pub fn caption(shown: Figure, names_rods: Bool) -> Caption {
+pub fn caption(shown: Subject, names_rods: Bool) -> Caption {
   (named, bare) = match shown {
     :drawn(owner, design) => (
       owner,

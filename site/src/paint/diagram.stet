@@ -3,7 +3,7 @@ import browser
 import math { tau }
 import ../rules/drawing { Drawing }
 import ../rules/face { Face }
-import ../rules/figures { Figure }
+import ../rules/figures { Subject }
 import ../rules/stages { Stage }
 import ../shapes/outline { Outline }
 import ../shapes/point { Point }
@@ -19,7 +19,7 @@ const depth = 4.0
 const ink = "#5a2a3c"
 const pencil = "#b0808f"
 
-pub fn paint(pen: Pen, shown: Figure) {
+pub fn paint(pen: Pen, shown: Subject) {
   match shown {
     :drawn(_, design) => paint_drawing(pen, design)
     :worked(done) => paint_stage(pen, done)

@@ -5,7 +5,8 @@ import ./sugar { Sugar }
 
 pub const cell_count = pad_size * pad_size
 
-// At this weight, the whole pad comes to a kilogram.
+// At this weight, the whole pad comes to 136 mg over a kilogram. A rod is weighed out from it in
+// weighing.stet.
 const milligrams_a_cell = 8
 
 // `laid` has the pad's cells row by row, and a cell that no rope covers is a gap.

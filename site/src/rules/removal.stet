@@ -1,6 +1,7 @@
 // Taking a rod out of a recipe, without costing any other rod a step.
 import ./batch { Move }
 import ./bundle { Bundle, Piece }
+import ./figures { number_of_step }
 import ./letter { Letter }
 import ./recipe { Recipe }
 import ./refusal { Refusal }
@@ -46,7 +47,7 @@ pub fn remove_rod(edit made: Recipe, pads: [Sugar], removed: Letter) {
   if pads.size == 1 { fail Refusal.only_rod }
   taken = follow(start_of(pads, made.moves), made.moves).stages.map(stage => stage.move)
   if taken.find_where(move => move.rod != removed and move.uses(removed)) is some(position) {
-    fail Refusal.in_bundle(removed, pads.size + position + 1, taken[position].rod)
+    fail Refusal.in_bundle(removed, number_of_step(pads.size, position), taken[position].rod)
   }
 
   moves = taken.filter(move => move.rod != removed).map(move => relettered(move, removed))
@@ -57,7 +58,7 @@ pub fn remove_rod(edit made: Recipe, pads: [Sugar], removed: Letter) {
   prove start.gauge() == first_gauge(left, due)
   if follow(start, moves).taken.find(false) is some(lost) {
     position = List.filled_by(taken.size, i => i).filter(i => taken[i].rod != removed)[lost]
-    fail Refusal.costs_a_step(removed, pads.size + position + 1, taken[position].rod)
+    fail Refusal.costs_a_step(removed, number_of_step(pads.size, position), taken[position].rod)
   }
 
   made = Recipe { drawings: without(made.drawings, removed), moves }
