@@ -1,8 +1,29 @@
 import test_tabs { css, wait }
-import ./helpers { measures, open_with }
+import ./helpers { drag, flavor_at, forecast, measures, open_new, open_with, press_each, preview }
 import ./rules/recipe { Recipe, one_rod }
 
 with test_tabs
+
+test "the first candy in README.md comes out as it says" {
+  set_time_limit(120s)
+  tab = open_new()
+  tab.click("Start blank")
+  expect measures(tab) == "84 mm across, 12 cm long, 1,000 g"
+  press_each(tab, "Rope: Cherry, Jumbo")
+  drag(tab, "#pad", [(50.0, 50.0)])
+  expect flavor_at(tab, "#face", 50.0, 49.0) == :cherry
+  tab.click("Half as wide")
+  expect measures(tab) == "42 mm across, 48 cm long, 1,000 g"
+  tab.click("Bundle")
+  expect preview(tab) == "A preview of 6 copies, around lemon" and forecast(tab) == "111 mm × 8 cm"
+  tab.click("Squeeze together")
+  expect measures(tab) == "111 mm across, 8 cm long, 1,167 g"
+  press_each(tab, "Roll, Half as wide")
+  expect measures(tab) == "56 mm across, 32 cm long, 1,167 g"
+  press_each(tab, "Slice, Cut six")
+  expect tab.texts(css(".tray-panel p")) == ["6 sweets, 175 g"]
+  expect measures(tab) == "56 mm across, 27.2 cm long, 992 g"
+}
 
 test "an example replaces the recipe, and a fresh rod keeps only its drawing" {
   tab = open_with(Recipe {})
